@@ -1,0 +1,56 @@
+// Days, runs of days, and the rolling periods that an allowance covers.
+import time
+
+// A date, as the number of days since 1970-01-01.
+pub type Day = time.DayNumber
+
+// The length of a rolling period.
+pub type Years = Int where it >= 1
+
+const earliest_day: Day = -719_528  // 0000-01-01
+
+// A run of days that includes both of its ends. It's written as 2027-03-01/2027-05-31, or as one
+// date if it has one day.
+pub data Span { first: Day, last: Day } where first <= last
+
+pub fn date_of(day: Day) -> time.Date { time.Date.from_day_number(day) }
+
+pub fn Span.has(self, day: Int) -> Bool { @first <= day <= @last }
+
+pub fn Span.day_count(self) -> Int { @last - @first + 1 }
+
+pub Span is Shown {
+  fn text(self) -> Text {
+    if @first == @last { "{date_of(@first)}" } else { "{date_of(@first)}/{date_of(@last)}" }
+  }
+}
+
+pub Span is FromText {
+  misfit = "must be a date, or a first and a last date as in 2027-03-01/2027-05-31"
+
+  fn read(text: Str) -> Span? {
+    (first_text, last_text) = text.cut('/')
+    first = (try time.Date.read(first_text)).day_number()
+    last = (try time.Date.read(last_text else first_text)).day_number()
+    if first <= last { Span { first, last } } else { none }
+  }
+}
+
+// Whether one rolling period can hold both days: `last` is before the anniversary of `first`.
+pub spec fn is_one_period(first: Day, last: Day, years: Int) -> Bool {
+  a = time.date_of_epoch_day(first)
+  b = time.date_of_epoch_day(last)
+  b.year < a.year + years
+    or b.year == a.year + years and (b.month < a.month or b.month == a.month and b.day < a.day)
+}
+
+// Returns the longest rolling period that ends on this day.
+pub fn period_ending(last: Day, years: Years) -> Span {
+  claim result.last == last
+  claim every first: Day { (result.first <= first) == is_one_period(first, last, years) }
+
+  date = date_of(last)
+  if date.year < years { return Span { first: earliest_day, last } }
+  years_before = date.plus_months(-12 * years) else panic("the year is 0 or later")
+  Span { first: years_before.day_number() + 1, last }
+}
