@@ -1,0 +1,73 @@
+// A gallery's days, worked out in advance so that any run of them adds up in one step.
+import ./days { Day, Span }
+import ./gallery { Gallery, GalleryDay, Lux }
+
+data Totals { case_minutes: Int, room_light: Int }
+
+pub type Calendar {
+  first: Day,
+  days: List<GalleryDay>,
+  before: List<Totals>,  // for each day and for the end, the totals of all earlier days
+}
+  claim @before.size == @days.size + 1
+  claim every i in 0..@days.size {
+    @before[i + 1].case_minutes == @before[i].case_minutes + @days[i].case_minutes
+      and @before[i + 1].room_light == @before[i].room_light + @days[i].room_light
+  }
+
+pub fn Calendar.new(gallery: Gallery, span: Span) -> Calendar {
+  var days = List<GalleryDay>()
+  for day in span.first..=span.last { days.push(gallery.day(day)) }
+  Calendar.of_days(span.first, days)
+}
+
+pub fn Calendar.of_days(first: Day, take days: List<GalleryDay>) -> Calendar {
+  var before: List<Totals> = [Totals { case_minutes: 0, room_light: 0 }]
+  for i, day in days {
+    before.push(Totals {
+      case_minutes: before[i].case_minutes + day.case_minutes,
+      room_light: before[i].room_light + day.room_light,
+    })
+  }
+
+  Calendar { first, days, before }
+}
+
+pub fn Calendar.has(self, day: Int) -> Bool { @first <= day < @first + @days.size }
+
+pub fn Calendar.is_open(self, day: Day) -> Bool {
+  require @has(day)
+
+  @days[day - @first].is_open
+}
+
+// The lux-minutes that a case of this brightness gets on one day.
+pub spec fn Calendar.light_on(self, day: Int, lux: Int) -> Int {
+  claim if lux >= 0 { result >= 0 }
+
+  found = @days.get(day - @first) else return 0
+  lux * found.case_minutes + found.room_light
+}
+
+// Returns the lux-minutes that a case of this brightness gets over these days.
+pub fn Calendar.light(self, span: Span, lux: Lux) -> Int {
+  require @has(span.first) and @has(span.last)
+  claim result == range_list(span.first, span.last + 1).sum(day => @light_on(day, lux))
+
+  proof totals_add_up(self, span.first, span.last + 1, lux)
+  start = @before[span.first - @first]
+  end = @before[span.last - @first + 1]
+  lux * (end.case_minutes - start.case_minutes) + (end.room_light - start.room_light)
+}
+
+proof fn totals_add_up(calendar: Calendar, from: Int, to: Int, lux: Int) {
+  require calendar.first <= from <= to <= calendar.first + calendar.days.size
+  decreases to - from
+
+  spec start = calendar.before[from - calendar.first]
+  spec end = calendar.before[to - calendar.first]
+  claim range_list(from, to).sum(day => calendar.light_on(day, lux))
+    == lux * (end.case_minutes - start.case_minutes) + (end.room_light - start.room_light)
+
+  if from < to { totals_add_up(calendar, from, to - 1, lux) }
+}
