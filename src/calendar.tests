@@ -1,18 +1,6 @@
-import json
-import ./helpers { day, span }
+import ./helpers { day, print_case, span }
 
-fn march() -> Calendar {
-  gallery = json.decode_strict<Gallery>("""
-    \{
-      "name": "Print Room",
-      "opening": [\{"on": ["tue", "wed", "thu", "fri", "sat", "sun"], "hours": "10:00-17:00"}],
-      "cleaning": [\{"on": ["mon"], "hours": "08:00-09:00", "lux": 200, "case_lights": false}]
-    }
-    """)
-  Calendar.new(gallery, span("2027-03-01/2027-03-31"))
-}
-
-fn light_at_50_lux(dates: Str) -> Int { march().light(span(dates), 50) }
+fn light_at_50_lux(dates: Str) -> Int { print_case().calendar.light(span(dates), 50) }
 
 test light_at_50_lux {
   "2027-03-01"            => 12_000
@@ -22,6 +10,6 @@ test light_at_50_lux {
 }
 
 test "a calendar knows which days are closed" {
-  expect not march().is_open(day("2027-03-29"))
-  expect march().is_open(day("2027-03-30"))
+  expect not print_case().calendar.is_open(day("2027-03-29"))
+  expect print_case().calendar.is_open(day("2027-03-30"))
 }

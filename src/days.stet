@@ -19,6 +19,12 @@ pub fn Span.has(self, day: Int) -> Bool { @first <= day <= @last }
 
 pub fn Span.day_count(self) -> Int { @last - @first + 1 }
 
+pub fn Span.overlap(self, other: Span) -> Span? {
+  first = max(@first, other.first)
+  last = min(@last, other.last)
+  if first <= last { Span { first, last } } else { none }
+}
+
 pub Span is Shown {
   fn text(self) -> Text {
     if @first == @last { "{date_of(@first)}" } else { "{date_of(@first)}/{date_of(@last)}" }

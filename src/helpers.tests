@@ -1,7 +1,28 @@
-// Short ways to write dates in tests.
+// Short ways to write dates and cases in tests.
+import json
 import time
+import ./calendar { Calendar }
 import ./days { Day, Span }
+import ./display { Case }
+import ./gallery { Gallery }
 
 pub fn day(text: Str) -> Day { (time.Date.read(text) else panic("not a date")).day_number() }
 
 pub fn span(text: Str) -> Span { Span.read(text) else panic("not a span") }
+
+// A case that gets 21,000 lux-minutes on an open day. It's closed on Mondays, such as 2027-03-01,
+// when it gets 12,000 from the cleaning.
+pub fn print_case() -> Frozen<Case> {
+  gallery = json.decode_strict<Gallery>("""
+    \{
+      "name": "Print Room",
+      "opening": [\{"on": ["tue", "wed", "thu", "fri", "sat", "sun"], "hours": "10:00-17:00"}],
+      "cleaning": [\{"on": ["mon"], "hours": "08:00-09:00", "lux": 200, "case_lights": false}]
+    }
+    """) catch e {
+    panic("{e}")
+  }
+
+  calendar = Calendar.new(gallery, span("2026-01-01/2028-12-31")) catch e { panic("{e}") }
+  Frozen.of(Case { name: "A", lux: 50, calendar: Frozen.of(calendar) })
+}

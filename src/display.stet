@@ -1,0 +1,45 @@
+// One spell in the light, past or planned, and how much light it gives an object.
+import ./calendar { Calendar }
+import ./days { Span }
+import ./gallery { DailyDose, Lux }
+
+// A display case. It shares its calendar with the other cases in its gallery.
+pub data Case { name: Text, lux: Lux, calendar: Frozen<Calendar> }
+
+pub type Place = case(Frozen<Case>) | elsewhere(DailyDose)
+
+// The object gets all the light of each of these days, including the first and the last.
+pub data Display { place: Place, days: Span }
+
+pub spec fn Place.light_on(self, day: Int) -> Int {
+  claim result >= 0
+
+  match self {
+    :case(case) => case.calendar.light_on(day, case.lux)
+    :elsewhere(dose) => dose
+  }
+}
+
+// The lux-minutes that this display gives from `first` to `last`, added up a day at a time.
+pub spec fn Display.exposure(self, first: Int, last: Int) -> Int {
+  range_list(max(first, @days.first), min(last, @days.last) + 1).sum(day => @place.light_on(day))
+}
+
+// Returns the lux-minutes that this display gives within the period.
+pub fn Display.light(self, period: Span) -> Int {
+  claim result == @exposure(period.first, period.last)
+
+  shared = @days.overlap(period) else return 0
+  match @place {
+    :case(case) => case.calendar.light(shared, case.lux)
+    :elsewhere(dose) => {
+      proof sum_bounds(
+        range_list(shared.first, shared.last + 1),
+        day => @place.light_on(day),
+        dose,
+        dose,
+      )
+      dose * shared.day_count()
+    }
+  }
+}
