@@ -23,6 +23,9 @@ pub type Deadline =
   | no_closed_day(last_safe: Day)    // it runs out before it reaches one
   | spent                            // it can't take even the first day's light
 
+// A planned display: the days whose light the object gets, and why it ends when it does.
+pub data Stay { days: Span, deadline: Deadline }
+
 pub fn Budget.new(limits: Limits, plan: Span, take past: List<Display>) -> Budget {
   require past.all(display => display.days.last < plan.first)
   claim result.limits == limits and result.plan == plan and result.displays == old past
@@ -81,4 +84,51 @@ pub fn Budget.deadline(self, case: Frozen<Case>, up: Day) -> Deadline {
   }
 
   :no_closed_day(last_safe: over - 1)
+}
+
+// Whether the object has had its rest since every display, by the time that it goes up on `up`.
+pub fn Budget.is_rested(self, up: Day) -> Bool {
+  @displays.all(display => up - display.days.last - 1 >= @limits.rest_days)
+}
+
+// Whether the object is rested, and can stay in the case from `up` until it has been seen on an
+// open day and can be taken down again.
+pub fn Budget.can_hang(self, case: Frozen<Case>, up: Day) -> Bool {
+  require @plan.has(up)
+
+  if not @is_rested(up) { return false }
+  stay = case.shortest_stay(up, @plan.last) else return false
+  @first_day_over(case, stay) is none
+}
+
+// Puts the object in the case on `up`, for as long as its allowance lets it stay. Returns none,
+// and changes nothing, unless `can_hang` is true.
+pub fn Budget.hang(edit self, case: Frozen<Case>, up: Day) -> Stay? {
+  require @plan.has(up)
+
+  if not @can_hang(case, up) { return none }
+  @show(case, up)
+}
+
+// Plans for an object that has been in the case since before the plan starts. It has to be the
+// first thing that's planned for the object.
+pub fn Budget.keep_up(edit self, case: Frozen<Case>, since: Day) -> Stay {
+  require since < @plan.first
+  require @displays.all(display => display.days.last < @plan.first)
+
+  @show(case, since)
+}
+
+fn Budget.show(edit self, case: Frozen<Case>, up: Day) -> Stay {
+  deadline = @deadline(case, up)
+  down = match deadline {
+    :lasts => @plan.last
+    :swap(closed_day, _) => closed_day
+    :no_closed_day(last_safe) => last_safe
+    :spent => @plan.first - 1
+  }
+
+  days = Span { first: up, last: down }
+  @displays.push(Display { place: :case(case), days })
+  Stay { days, deadline }
 }

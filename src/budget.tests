@@ -50,3 +50,40 @@ test "an object that's already up is charged from the day that it went up" {
 test "an object may run out before any closed day" {
   expect budget(50_000).deadline_from("2027-03-02") == :no_closed_day(day("2027-03-03"))
 }
+
+fn Budget.hang_on(edit self, date: Str) -> Span? { @hang(print_case(), day(date))?.days }
+
+test "an object that's hung stays until its swap, and that light is spent" {
+  var object = budget(2 * week + 12_000)
+  expect object.hang_on("2027-03-01") == span("2027-03-01/2027-03-15")
+  expect object.light(span("2027-01-01/2027-12-31")) == 2 * week + 12_000
+  expect object.hang_on("2027-06-07") is none
+}
+
+test "rest is counted in whole days between one display and the next" {
+  past = [loan("2027-02-01/2027-02-18", 1)]
+  expect budget(50 * week, past, rest_days: 10).can_hang(print_case(), day("2027-03-01"))
+  expect not budget(50 * week, past, rest_days: 11).can_hang(print_case(), day("2027-03-01"))
+}
+
+test "rest runs from the latest display, in whatever order they're listed" {
+  past = [loan("2027-02-20", 1), loan("2026-01-01", 1)]
+  expect not budget(50 * week, past, rest_days: 30).is_rested(day("2027-03-01"))
+}
+
+test "an object that needs no rest still isn't in two cases on one day" {
+  var object = budget(50 * week)
+  expect object.hang_on("2027-03-01") == span("2027-03-01/2027-12-31")
+  expect object.hang_on(each("2027-03-01", "2027-12-31")) is none
+}
+
+test "an object isn't hung unless it can reach the next closed day" {
+  expect not budget(week + 11_999).can_hang(print_case(), day("2027-03-01"))
+  expect budget(week + 12_000).can_hang(print_case(), day("2027-03-01"))
+}
+
+test "an object that's up and has nothing left gets no light from the plan" {
+  var object = budget(week)
+  expect object.keep_up(print_case(), day("2027-02-01"))
+    == Stay { days: span("2027-02-01/2027-02-28"), deadline: :spent }
+}

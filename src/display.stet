@@ -1,6 +1,6 @@
 // One spell in the light, past or planned, and how much light it gives an object.
 import ./calendar { Calendar }
-import ./days { Span }
+import ./days { Day, Span }
 import ./gallery { DailyDose, Lux }
 
 // A display case. It shares its calendar with the other cases in its gallery.
@@ -10,6 +10,21 @@ pub type Place = case(Frozen<Case>) | elsewhere(DailyDose)
 
 // The object gets all the light of each of these days, including the first and the last.
 pub data Display { place: Place, days: Span }
+
+// Returns the shortest stay from `up` that's worth making: it has an open day, and it ends on a
+// closed day or on `end`. Returns none if the gallery doesn't open by then.
+pub fn Case.shortest_stay(self, up: Day, end: Day) -> Span? {
+  var has_opened = false
+  for day in up..end + 1 {
+    if @calendar.is_open(day) {
+      has_opened = true
+    } else if has_opened {
+      return Span { first: up, last: day }
+    }
+  }
+
+  if has_opened { Span { first: up, last: end } } else { none }
+}
 
 pub spec fn Place.light_on(self, day: Int) -> Int {
   claim result >= 0
