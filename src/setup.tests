@@ -1,0 +1,78 @@
+import json
+import ./exhibition
+import ./helpers { day, span }
+
+const sample = """
+  \{
+    "dates": "2027-03-01/2027-06-30",
+    "galleries": [\{"name": "Hall", "opening": [\{"on": ["sat", "sun"], "hours": "10:00-12:00"}]}],
+    "cases": [
+      \{"name": "A", "gallery": "Hall", "lux": 50, "approved": ["Quilt", "Map"]},
+      \{"name": "B", "gallery": "Hall", "lux": 10, "approved": [],
+        "showing": \{"object": "Map", "since": "2027-02-01"}}
+    ],
+    "objects": [
+      \{"name": "Map", "allowance": \{"lux_hours": 1000, "years": 5}, "rest_days": 90},
+      \{"name": "Quilt", "allowance": \{"lux_hours": 2000, "years": 10}, "rest_days": 365,
+        "past_displays": [
+          \{"dates": "2025-01-06/2025-01-19", "case": "A"},
+          \{"dates": "2024-01-01/2024-01-10", "lux": 40, "minutes_per_day": 480}
+        ]}
+    ]
+  }
+  """
+
+fn set_up(text: Str) -> Setup { Setup.new(exhibition.read(text)) }
+
+test "names become positions, and lux-hours become lux-minutes" {
+  setup = set_up(sample)
+  expect setup.slots[0].approved == [1, 0]
+  expect setup.slots[1].showing == Occupant { object: 0, since: day("2027-02-01") }
+  expect setup.objects[0].budget.limits == Limits { allowance: 60_000, years: 5, rest_days: 90 }
+}
+
+test "a past display is lit by its case's timetable, or by the figures that are given" {
+  quilt = set_up(sample).objects[1].budget
+  expect quilt.light(span("2025-01-01/2025-12-31")) == 4 * 120 * 50
+  expect quilt.light(span("2024-01-01/2024-12-31")) == 10 * 480 * 40
+}
+
+fn problem_after(before: Str, after: Str) -> Text {
+  _ = set_up(sample.replace(before, after)) catch e { return "{e}" }
+  "accepted"
+}
+
+test problem_after {
+  `"name": "B"`, `"name": "A"`            => `more than one case is named "A"`
+  `"name": "Quilt"`, `"name": "Map"`      => `more than one object is named "Map"`
+  `"name": "Hall"`, `"name": "Attic"`     => `no gallery is named "Hall"`
+  `"case": "A"`, `"case": "C"`            => `no case is named "C"`
+  `"approved": []`, `"approved": ["Mop"]` => `no object is named "Mop"`
+  `"object": "Map"`, `"object": "Mop"`    => `no object is named "Mop"`
+}
+
+test "an object can't be showing in two cases" {
+  showing = `"lux": 50, "showing": {"object": "Map", "since": "2027-01-01"},`
+  expect set_up(sample.replace(`"lux": 50,`, showing)) fails Problem.in_two_cases("Map")
+}
+
+test "past and current displays have to come before the plan" {
+  expect set_up(sample.replace("2027-02-01", "2027-03-01")) fails Problem.not_in_the_past("Map")
+  expect set_up(sample.replace("2025-01-19", "2027-03-01")) fails Problem.not_in_the_past("Quilt")
+}
+
+test "a misspelled field, or a past display with unclear light, is refused" {
+  (before, after) = each(
+    ("past_displays", "past_display"),
+    (`"case": "A"`, `"case": "A", "lux": 1`),
+    (`"lux": 40, `, ""),
+    (`"lux": 40`, `"lux": -40`),
+  )
+  expect set_up(sample.replace(before, after)) fails json.Error { .. }
+}
+
+test "a history that's too large to add up is refused" {
+  ages = `{"dates": "0000-01-01/2026-01-01", "lux": 200000, "minutes_per_day": 1440},`
+  history = sample.replace(`"past_displays": [`, `"past_displays": [` + ages.repeat(50_000))
+  expect set_up(history) fails Problem.too_much_past_light("Quilt")
+}
