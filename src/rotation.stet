@@ -1,0 +1,41 @@
+// The objects that one case shows in turn, and the stretches when it has none.
+import ./budget { Stay }
+import ./days { Day, Span }
+
+pub data Turn { object: Size, stay: Stay }
+
+pub type Rotation { pub readonly turns: List<Turn> = [] }
+  // The case holds one object at a time, though two share the day on which they're swapped.
+  claim every i in 0..@turns.size {
+    every j in i + 1..@turns.size { @turns[i].stay.days.last <= @turns[j].stay.days.first }
+  }
+
+pub fn Rotation.new() -> Rotation { Rotation {} }
+
+// Whether every object so far has come down by the end of this day.
+pub fn Rotation.is_free(self, day: Day) -> Bool {
+  claim result == every turn in @turns { turn.stay.days.last <= day }
+
+  latest = @turns.last() else return true
+  latest.stay.days.last <= day
+}
+
+pub fn Rotation.add(edit self, turn: Turn) {
+  require @is_free(turn.stay.days.first)
+  claim @turns == old @turns + [turn]
+
+  @turns.push(turn)
+}
+
+// Returns the runs of days in the plan on which no object is in the case.
+pub fn Rotation.gaps(self, plan: Span) -> List<Span> {
+  var gaps = List<Span>(), next: Int = plan.first
+  for turn in @turns {
+    last = min(turn.stay.days.first - 1, plan.last)
+    if next <= last { gaps.push(Span { first: next, last }) }
+    next = max(next, turn.stay.days.last + 1)
+  }
+
+  if next <= plan.last { gaps.push(Span { first: next, last: plan.last }) }
+  gaps
+}
