@@ -1,6 +1,7 @@
 // Plans what every case shows, by going through the days in order and filling the vacant cases.
 import ./days { Day, Span }
 import ./display { Case }
+import ./matching
 import ./rotation { Rotation, Turn }
 import ./setup { Object, Setup, Slot }
 
@@ -33,12 +34,17 @@ fn is_hanging_day(slot: Slot, day: Day, dates: Span) -> Bool {
 }
 
 fn Plan.fill_vacant_cases(edit self, slots: [Slot], day: Day) {
+  var vacant = List<Size>(), choices = List<List<Size>>()
   for at, slot in slots {
     if not is_hanging_day(slot, day, @dates) or not @cases[at].rotation.is_free(day) { continue }
-    for object in slot.approved {
-      stay = @objects[object].budget.hang(slot.case, day) else continue
-      @cases[at].rotation.add(Turn { object, stay })
-      break
-    }
+    vacant.push(at)
+    choices.push(slot.approved.filter(object => @objects[object].budget.can_hang(slot.case, day)))
+  }
+
+  for i, pick in matching.assign(choices) {
+    object = pick else continue
+    edit vacancy = @cases[vacant[i]]
+    stay = @objects[object].budget.hang(vacancy.case, day) else panic("it was one of the choices")
+    vacancy.rotation.add(Turn { object, stay })
   }
 }

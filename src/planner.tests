@@ -59,3 +59,11 @@ test "nothing is hung for closed days alone" {
     == ["a 2027-03-01/2027-03-08"]
   expect planned("2027-03-01", [slot([0])], [object("a", 1)]) == ["empty 2027-03-01"]
 }
+
+test "a case takes its second choice, to leave another case its only one" {
+  expect planned(
+    "2027-03-01/2027-03-31",
+    [slot([0, 1]), slot([0])],
+    [object("a", 9), object("b", 9)],
+  ) == ["b 2027-03-01/2027-03-31", "a 2027-03-01/2027-03-31"]
+}
