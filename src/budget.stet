@@ -52,6 +52,25 @@ pub fn Budget.light(self, period: Span) -> Int {
   total
 }
 
+// Returns the rolling period with the most light, of those that end in the plan. A total can only
+// rise on a day of display, so other days needn't be tried.
+pub fn Budget.peak_period(self) -> Span {
+  var peak = period_ending(@plan.first, @limits.years), most = @light(peak)
+  for display in @displays {
+    planned = display.days.overlap(@plan) else continue
+    for day in planned.first..planned.last + 1 {
+      period = period_ending(day, @limits.years)
+      light = @light(period)
+      if light > most {
+        peak = period
+        most = light
+      }
+    }
+  }
+
+  peak
+}
+
 // Whether a stay in the case from `up` to `day` would take the period that ends on `day` over the
 // allowance.
 pub fn Budget.is_over(self, case: Frozen<Case>, up: Day, day: Day) -> Bool {

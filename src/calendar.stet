@@ -41,6 +41,12 @@ pub fn Calendar.is_open(self, day: Day) -> Bool {
   @days[day - @first].is_open
 }
 
+pub fn Calendar.open_days(self, span: Span) -> Int {
+  require @has(span.first) and @has(span.last)
+
+  @days[span.first - @first..span.last - @first + 1].count(day => day.is_open)
+}
+
 // The lux-minutes that a case of this brightness gets on one day.
 pub spec fn Calendar.light_on(self, day: Int, lux: Int) -> Int {
   claim if lux >= 0 { result >= 0 }
