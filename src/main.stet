@@ -5,24 +5,33 @@ import json
 import system
 import ./exhibition
 import ./report
+import ./report_text
 
 // Plans the swaps that keep fragile objects within their light allowances.
-data Options { command: Command }
+data Options {
+  as_json: Bool,  // print JSON
+  command: Command,
+}
 
 type Command =
   | plan(file: cli.FileOrDash)  // plan every case's swaps
 
-Options is cli.Cli { command as "COMMAND" }
+Options is cli.Cli { as_json as "--json", command as "COMMAND" }
 
 fn answer(options: Options) -> Text {
   match options.command {
-    :plan(file) => json.pretty(json.encode(report.plan(read_exhibition(file)))) + "\n"
+    :plan(file) => {
+      plan = report.plan(read_exhibition(file))
+      if options.as_json { json_text(plan) } else { report_text.plan_text(plan) }
+    }
   }
 }
 
 fn read_exhibition(file: cli.FileOrDash) -> exhibition.Exhibition {
   exhibition.read(io.reader_or_stdin(file.path()).read_all())
 }
+
+fn json_text<T: json.Json>(value: T) -> Text { json.pretty(json.encode(value)) + "\n" }
 
 fn complain(exit_code: u8, message: Str) -> u8 {
   io.report(exit_code, "light-budget: {system.unquoted_line(message)}")

@@ -15,7 +15,7 @@ fn refusal(message: Str) -> CommandResult {
 
 test "a plan is printed as JSON" with scenarios {
   with_tool(() => {
-    printed = json.parse(run_command("plan room.json").stdout)
+    printed = json.parse(run_command("plan room.json --json").stdout)
     textiles = printed.at("cases").item(1)
 
     // By 2027-07-04 the robe has had 18 weeks of 112,800 lux-minutes, five late Fridays of 9,600
@@ -38,5 +38,49 @@ test "input that can't be used is refused, with the reason" with scenarios {
       == refusal(`"cases[1].lux": must be 0 to 200000`)
     expect run_command("plan -", input: example_text().replace(`"Sampler"]`, `"Shawl"]`))
       == refusal(`no object is named "Shawl"`)
+  })
+}
+
+test "a plan is printed as tables, and then what needs attention" with scenarios {
+  expected = """
+    Plan for 2027-03-01/2028-02-28. Light is in lux-minutes.
+
+    Watercolors       Up          Down        Last safe day      Light
+      Harbor at Dawn  2027-01-04  2027-05-31  2027-06-02     2,938,800
+      Iris Study      2027-05-31  2027-09-13  2027-09-17     2,238,000
+      Salt Marsh      2027-09-13  2028-02-28  -              3,261,000
+
+    Textiles     Up          Down        Last safe day      Light
+      Silk Robe  2027-03-01  2027-07-05  2027-07-07     2,115,600
+      Sampler    2027-08-09  2028-02-28  -              3,261,600
+
+    Objects             Planned       Peak  Allowance  Peak period
+      Harbor at Dawn  1,834,800  2,938,800  3,000,000  2022-06-01/2027-05-31
+      Iris Study      2,238,000  4,398,000  4,500,000  2022-09-14/2027-09-13
+      Salt Marsh      3,261,000  3,261,000  4,500,000  2023-03-01/2028-02-28
+      Silk Robe       2,115,600  2,115,600  2,160,000  2024-07-06/2027-07-05
+      Sampler         3,261,600  4,288,800  5,400,000  2025-03-01/2028-02-28
+
+    Needs attention
+      Textiles stands empty from 2027-07-06 to 2027-08-08 (30 open days).
+
+    """
+  with_tool(() => expect run_command("plan room.json") == CommandResult { stdout: expected })
+}
+
+test "an object that can't wait for a closed day is flagged" with scenarios {
+  // By the plan's start, which is now a Tuesday, the harbor has had 18,600 lux-hours.
+  tuesday = example_text().replace("2027-03-01/", "2027-03-02/")
+  with_tool(() => {
+    short = run_command("plan -", input: tuesday.replace("50000", "19300")).stdout
+    expect short.contains("can't last until a closed day. Take it out of Watercolors on 2027-03-03")
+    expect short.contains("Watercolors stands empty from 2027-03-04 to 2027-03-07 (4 open days).")
+
+    spent = run_command("plan -", input: tuesday.replace("50000", "18600")).stdout
+    expect spent.contains("Take it out of Watercolors before the plan starts.")
+    expect not spent.contains("over its allowance")
+
+    over = run_command("plan -", input: tuesday.replace("50000", "18599")).stdout
+    expect over.contains("Harbor at Dawn is over its allowance from light that it had before")
   })
 }

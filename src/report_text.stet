@@ -1,0 +1,81 @@
+// Lays out a report as plain text.
+import printf
+import unicode
+import ./days { date_of }
+import ./report { CaseReport, DisplayReport, Gap, ObjectReport, Report }
+
+pub fn plan_text(report: Report) -> Text {
+  var sections: List<Text> = ["Plan for {report.dates}. Light is in lux-minutes.\n"]
+  for case in report.cases { sections.push(case_table(case)) }
+  sections.push(object_table(report.objects))
+  sections.push(warnings(report))
+  sections.join("\n")
+}
+
+fn case_table(case: CaseReport) -> Text {
+  var rows: List<List<Text>> = [[case.name, "Up", "Down", "Last safe day", "Light"]]
+  for display in case.displays {
+    rows.push([
+      "  {display.object}",
+      "{display.up}",
+      "{display.down}",
+      if display.last_safe_day is some(day) { "{day}" } else { "-" },
+      display.lux_minutes.with_commas(),
+    ])
+  }
+
+  unicode.format_table(rows, [:left, :left, :left, :left, :right])
+}
+
+fn object_table(objects: [ObjectReport]) -> Text {
+  var rows: List<List<Text>> = [["Objects", "Planned", "Peak", "Allowance", "Peak period"]]
+  for object in objects {
+    rows.push([
+      "  {object.name}",
+      object.planned.with_commas(),
+      object.peak.with_commas(),
+      object.allowance.with_commas(),
+      "{object.peak_period}",
+    ])
+  }
+
+  unicode.format_table(rows, [:left, :right, :right, :right])
+}
+
+fn warnings(report: Report) -> Text {
+  var lines = List<Text>()
+  for object in report.objects {
+    if object.peak > object.allowance {
+      lines.push("{object.name} is over its allowance from light that it had before the plan.")
+    }
+  }
+
+  for case in report.cases {
+    lines.append(case.displays.filter_map(display => early_removal(case.name, display)))
+    lines.append(case.empty.map(gap => empty_stretch(case.name, gap)))
+  }
+
+  if lines.is_empty() { return "No case stands empty.\n" }
+  "Needs attention\n" + lines.map(line => "  {printf.replace_control_chars(line)}\n").join("")
+}
+
+fn early_removal(case: Str, display: DisplayReport) -> Text? {
+  match display.ending {
+    :end_of_plan | :closed_day => none
+    :open_day =>
+      "{display.object} can't last until a closed day. Take it out of {case} on {display.down}."
+    :before_start =>
+      "{display.object} can't take another day. Take it out of {case} before the plan starts."
+  }
+}
+
+fn empty_stretch(case: Str, gap: Gap) -> Text {
+  open_days = gap.open_days.with_noun("open day", "open days")
+  dates = if gap.dates.day_count() == 1 {
+    "on {gap.dates}"
+  } else {
+    "from {date_of(gap.dates.first)} to {date_of(gap.dates.last)}"
+  }
+
+  "{case} stands empty {dates} ({open_days})."
+}
