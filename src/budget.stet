@@ -105,6 +105,22 @@ pub fn Budget.deadline(self, case: Frozen<Case>, up: Day) -> Deadline {
   :no_closed_day(last_safe: over - 1)
 }
 
+// Returns the stay from `up` to the deadline, or none if it would have no days.
+pub fn Budget.longest_stay(self, case: Frozen<Case>, up: Day) -> Stay? {
+  require up <= @plan.last
+
+  deadline = @deadline(case, up)
+  down: Int = match deadline {
+    :lasts => @plan.last
+    :swap(closed_day, _) => closed_day
+    :no_closed_day(last_safe) => last_safe
+    :spent => max(up, @plan.first) - 1
+  }
+
+  if down < up { return none }
+  Stay { days: Span { first: up, last: down }, deadline }
+}
+
 // Whether the object has had its rest since every display, by the time that it goes up on `up`.
 pub fn Budget.is_rested(self, up: Day) -> Bool {
   @displays.all(display => up - display.days.last - 1 >= @limits.rest_days)
@@ -139,15 +155,7 @@ pub fn Budget.keep_up(edit self, case: Frozen<Case>, since: Day) -> Stay {
 }
 
 fn Budget.show(edit self, case: Frozen<Case>, up: Day) -> Stay {
-  deadline = @deadline(case, up)
-  down = match deadline {
-    :lasts => @plan.last
-    :swap(closed_day, _) => closed_day
-    :no_closed_day(last_safe) => last_safe
-    :spent => @plan.first - 1
-  }
-
-  days = Span { first: up, last: down }
-  @displays.push(Display { place: :case(case), days })
-  Stay { days, deadline }
+  stay = @longest_stay(case, up) else panic("the object is up already, or can be hung")
+  @displays.push(Display { place: :case(case), days: stay.days })
+  stay
 }

@@ -3,9 +3,11 @@ import cli
 import io
 import json
 import system
+import time
 import ./exhibition
 import ./report
 import ./report_text
+import ./what_if
 
 // Plans the swaps that keep fragile objects within their light allowances.
 data Options {
@@ -14,7 +16,18 @@ data Options {
 }
 
 type Command =
-  | plan(file: cli.FileOrDash)  // plan every case's swaps
+  | plan(file: cli.FileOrDash)                // plan every case's swaps
+  | deadline(file: cli.FileOrDash, Question)  // find when one object must come down
+
+data Question {
+  object: Text,
+  case: Text,
+  up: time.Date?,  // when it goes up, if that isn't the plan's first day
+}
+
+Question is cli.Cli {
+  object as "--object NAME", case as "--case NAME", up as "--up DATE"
+}
 
 Options is cli.Cli { as_json as "--json", command as "COMMAND" }
 
@@ -23,6 +36,10 @@ fn answer(options: Options) -> Text {
     :plan(file) => {
       plan = report.plan(read_exhibition(file))
       if options.as_json { json_text(plan) } else { report_text.plan_text(plan) }
+    }
+    :deadline(file, asked) => {
+      display = what_if.deadline(read_exhibition(file), asked.object, asked.case, asked.up)
+      if options.as_json { json_text(display) } else { report_text.deadline_text(display) }
     }
   }
 }

@@ -84,3 +84,14 @@ test "an object that can't wait for a closed day is flagged" with scenarios {
     expect over.contains("Harbor at Dawn is over its allowance from light that it had before")
   })
 }
+
+test "one object's deadline is printed as text or as JSON" with scenarios {
+  question = "deadline room.json --object Sampler --case Watercolors"
+  with_tool(() => {
+    expect run_command("{question} --up 2027-08-09").stdout
+      == "Sampler can stay up until the plan ends on 2028-02-28.\n"
+        + "From 2027-08-09 until then, it gets 3,987,000 lux-minutes.\n"
+    expect run_command("{question} --up 2027-08-09 --json").stdout.contains(`"down": "2028-02-28"`)
+    expect run_command(question) == refusal("the object hasn't had its rest by that day")
+  })
+}

@@ -23,6 +23,8 @@ pub data DisplayReport {
   lux_minutes: Int,      // from `up` to `down`, including any days before the plan
 }
 
+pub DisplayReport is Json
+
 // When an object comes down.
 pub type Ending = end_of_plan | closed_day | open_day | before_start
 
@@ -59,7 +61,7 @@ fn case_report(planned: CasePlan, plan: Plan) -> CaseReport {
   }
 }
 
-fn display_report(object: Str, case: Case, stay: Stay) -> DisplayReport {
+internal fn display_report(object: Str, case: Case, stay: Stay) -> DisplayReport {
   (ending, last_safe_day): (Ending, Date?) = match stay.deadline {
     :lasts => (:end_of_plan, none)
     :swap(_, last_safe) => (:closed_day, date_of(last_safe))

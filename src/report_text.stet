@@ -12,6 +12,19 @@ pub fn plan_text(report: Report) -> Text {
   sections.join("\n")
 }
 
+pub fn deadline_text(display: DisplayReport) -> Text {
+  outcome = match display.ending {
+    :end_of_plan => "can stay up until the plan ends on {display.down}."
+    :closed_day => "must come down on {display.down}, the last closed day that it can reach."
+    :open_day => "must come down on {display.down}, since it can't last until a closed day."
+    :before_start => "must come down before the plan starts."
+  }
+
+  object = printf.replace_control_chars(display.object)
+  light = display.lux_minutes.with_commas()
+  "{object} {outcome}\nFrom {display.up} until then, it gets {light} lux-minutes.\n"
+}
+
 fn case_table(case: CaseReport) -> Text {
   var rows: List<List<Text>> = [[case.name, "Up", "Down", "Last safe day", "Light"]]
   for display in case.displays {

@@ -1,0 +1,46 @@
+// Answers how long one object could stay in one case, apart from any plan.
+import time { Date }
+import ./days { Day, Span }
+import ./exhibition { Exhibition }
+import ./report { DisplayReport, display_report }
+import ./setup { Problem, Setup }
+
+pub table Refusal | message: Str {
+  outside_plan    | "that day isn't in the plan"
+  already_showing | "the object is already up, so ask about its own case and leave out the day"
+  still_resting   | "the object hasn't had its rest by that day"
+  nothing_left    | "the object's allowance doesn't cover even that one day"
+}
+
+pub Refusal is Shown {
+  fn text(self) -> Text { @message }
+}
+
+// Finds when the object must come down if it goes up in the case on `up`. With no `up`, that's the
+// day on which it did go up if it's showing, and otherwise the plan's first day.
+pub fn deadline(exhibition: Exhibition, object: Str, case: Str, up: Date? = none) -> DisplayReport {
+  setup = Setup.new(exhibition)
+  object_at = setup.objects.find_where(each => each.name == object)
+    else fail Problem.unknown_name(:object, object)
+  case_at = setup.slots.find_where(slot => slot.case.name == case)
+    else fail Problem.unknown_name(:case, case)
+
+  first = first_day_up(setup, object_at, case_at, up)
+  place = setup.slots[case_at].case
+  stay = setup.objects[object_at].budget.longest_stay(place, first) else fail Refusal.nothing_left
+  display_report(object, place.value, stay)
+}
+
+fn first_day_up(setup: Setup, object: Size, case: Size, up: Date?) -> Day {
+  for at, slot in setup.slots {
+    if slot.showing is some(occupant) and occupant.object == object {
+      if at != case or up is not none { fail Refusal.already_showing }
+      return occupant.since
+    }
+  }
+
+  first = up?.day_number() else setup.dates.first
+  if not setup.dates.has(first) { fail Refusal.outside_plan }
+  if not setup.objects[object].budget.is_rested(first) { fail Refusal.still_resting }
+  first
+}
