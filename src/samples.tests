@@ -1,0 +1,85 @@
+// Makes small, crowded exhibitions from a seed. Their plans take in a leap day and are longer than
+// the shortest rolling period. All of their hours are multiples of half an hour.
+import format
+import random { Rng }
+import ./days { Day, Span, date_of }
+import ./exhibition { Allowance, CaseDetails, Exhibition, ObjectDetails, PastDisplay, Showing }
+import ./gallery { Gallery, Lighting }
+import ./helpers { day }
+import ./timetable { Days, Hours, Session, Weekday }
+
+pub fn random_exhibition(seed: u64) -> Exhibition {
+  var rng = random.new(seed)
+  first = day("2027-01-01") + rng.below(420)
+  dates = Span { first, last: first + if rng.below(4) == 0 { rng.below(20) } else { 500 } }
+
+  var galleries = List<Gallery>(), cases = List<CaseDetails>(), objects = List<ObjectDetails>()
+  for name in ["north", "south"] { galleries.push(random_gallery(edit rng, name, first)) }
+  for at in 0..3 { cases.push(random_case(edit rng, at, first)) }
+  for at in 0..5 { objects.push(random_object(edit rng, at, first)) }
+  Exhibition { dates, galleries, cases, objects }
+}
+
+fn random_span(edit rng: Rng, around: Day, max_days: Int) -> Span {
+  first = around - 100 + rng.below(600)
+  Span { first, last: first + rng.below(max_days) }
+}
+
+fn random_session(edit rng: Rng, start: Day, weekdays: Int) -> Session {
+  var on: List<Days> = [:dated(random_span(edit rng, start, 3))]
+  for _ in 0..weekdays { on.push(:weekly(Weekday.all[rng.below(7)])) }
+  from = rng.below(48)
+  to = (from + rng.below(20)) % 48 + 1
+  during: Span? = if rng.below(4) == 0 { random_span(edit rng, start, 300) } else { none }
+  Session { on, during, hours: Hours { from: from * 30, to: to * 30 } }
+}
+
+fn random_lighting(edit rng: Rng, start: Day, weekdays: Int) -> Lighting {
+  session = format.Flat(random_session(edit rng, start, weekdays))
+  Lighting { session, lux: rng.below(100), case_lights: rng.below(2) == 0 }
+}
+
+fn random_gallery(edit rng: Rng, name: Str, start: Day) -> Gallery {
+  Gallery {
+    name,
+    opening: [random_session(edit rng, start, 8), random_session(edit rng, start, 3)],
+    closures: [random_span(edit rng, start, 30)],
+    cleaning: [random_lighting(edit rng, start, 2)],
+    events: [random_lighting(edit rng, start, 0), random_lighting(edit rng, start, 1)],
+  }
+}
+
+fn random_case(edit rng: Rng, at: Int, start: Day) -> CaseDetails {
+  var approved = List<Text>()
+  for _ in 0..rng.below(6) { approved.push("object {rng.below(5)}") }
+  showing = Showing { object: "object {at}", since: date_of(start - 1 - rng.below(40)) }
+  CaseDetails {
+    name: "case {at}",
+    gallery: if rng.below(2) == 0 { "north" } else { "south" },
+    lux: rng.below(80),
+    approved,
+    showing: if rng.below(2) == 0 { showing } else { none },
+  }
+}
+
+fn random_object(edit rng: Rng, at: Int, start: Day) -> ObjectDetails {
+  var past_displays = List<PastDisplay>()
+  for _ in 0..rng.below(3) {
+    last = start - 1 - rng.below(500)
+    dates = Span { first: last - rng.below(60), last }
+    past_displays.push(
+      if rng.below(2) == 0 {
+        PastDisplay { dates, case: "case {rng.below(3)}", lux: none, minutes_per_day: none }
+      } else {
+        PastDisplay { dates, case: none, lux: rng.below(60), minutes_per_day: rng.below(500) }
+      }
+    )
+  }
+
+  ObjectDetails {
+    name: "object {at}",
+    allowance: Allowance { lux_hours: rng.below(40_000), years: 1 + rng.below(2) },
+    rest_days: if rng.below(3) == 0 { 0 } else { rng.below(200) },
+    past_displays,
+  }
+}
