@@ -1,6 +1,8 @@
 // One object's limits and displays, and the day on which it has to come down.
+part proofs/budget
+
 import ./days { Day, Span, Years, is_one_period, period_ending }
-import ./display { Case, Display }
+import ./display { Case, Display, Place }
 
 pub type Count = Int where it >= 0
 
@@ -15,6 +17,23 @@ pub type Budget {
   pub readonly plan: Span,
   pub readonly displays: List<Display>,
 }
+  // No rolling period in which the plan shows the object takes it over its allowance. Only light
+  // from before the plan can do that.
+  claim every first: Day {
+    every last: Day {
+      if is_one_period(first, last, @limits.years)
+          and is_shown(@displays, max(first, @plan.first), last) {
+        exposure(@displays, first, last) <= @limits.allowance
+      }
+    }
+  }
+  // A display that the plan starts comes a full rest after each display that's listed before it.
+  claim every later in 0..@displays.size {
+    every earlier in 0..later {
+      up = @displays[later].days.first
+      if up >= @plan.first { @displays[earlier].days.last + @limits.rest_days < up }
+    }
+  }
 
 // How long an object can stay in a case.
 pub type Deadline =
@@ -36,6 +55,13 @@ pub fn Budget.new(limits: Limits, plan: Span, take past: List<Display>) -> Budge
 // The lux-minutes that the object gets from `first` to `last`, in all of its displays.
 pub spec fn exposure(displays: [Display], first: Int, last: Int) -> Int {
   displays.sum(display => display.exposure(first, last))
+}
+
+// Whether the object is on display on any day from `first` to `last`.
+pub spec fn is_shown(displays: [Display], first: Int, last: Int) -> Bool {
+  any display in displays {
+    max(first, display.days.first) <= min(last, display.days.last)
+  }
 }
 
 // Returns the lux-minutes that the object gets within the period.
@@ -71,18 +97,49 @@ pub fn Budget.peak_period(self) -> Span {
   peak
 }
 
-// Whether a stay in the case from `up` to `day` would take the period that ends on `day` over the
-// allowance.
-pub fn Budget.is_over(self, case: Frozen<Case>, up: Day, day: Day) -> Bool {
+// Whether a stay in the case from `up` to `day` keeps every rolling period that ends on `day`
+// within the allowance.
+pub spec fn Budget.fits(self, case: Frozen<Case>, up: Day, day: Day) -> Bool {
+  opaque
+  every first: Day {
+    if is_one_period(first, day, @limits.years) {
+      exposure(@displays, first, day) + Place.case(case).exposure(max(first, up), day)
+        <= @limits.allowance
+    }
+  }
+}
+
+fn Budget.is_over(self, case: Frozen<Case>, up: Day, day: Day) -> Bool {
   require up <= day
+  claim result == not @fits(case, up, day)
 
   period = period_ending(day, @limits.years)
   stay = Display { place: :case(case), days: Span { first: up, last: day } }
+  prove every first: Day {
+    if period.first <= first {
+      exposure(@displays, first, day) <= exposure(@displays, period.first, day)
+        and stay.place.exposure(max(first, up), day)
+          <= stay.place.exposure(max(period.first, up), day)
+    }
+  } by {
+    fewer_days_less_light(@displays, period.first, day, first, day)
+    place_fewer_days(stay.place, max(period.first, up), day, max(first, up), day)
+  }
+
+  prove is_one_period(period.first, day, @limits.years)
   @light(period) + stay.light(period) > @limits.allowance
 }
 
 // Returns the first day of the plan on which this stay would be over the allowance.
 fn Budget.first_day_over(self, case: Frozen<Case>, stay: Span) -> Day? {
+  spec from = max(stay.first, @plan.first)
+  claim match result {
+    some(over) => from <= over <= stay.last
+      and not @fits(case, stay.first, over)
+      and every day in from..over { @fits(case, stay.first, day) }
+    none => every day in from..stay.last + 1 { @fits(case, stay.first, day) }
+  }
+
   for day in max(stay.first, @plan.first)..stay.last + 1 {
     if @is_over(case, stay.first, day) { return day }
   }
@@ -90,10 +147,38 @@ fn Budget.first_day_over(self, case: Frozen<Case>, stay: Span) -> Day? {
   none
 }
 
+// Whether the allowance covers a stay from `up` on every day of the plan up to `last`.
+pub spec fn Budget.lasts_until(self, case: Frozen<Case>, up: Day, last: Day) -> Bool {
+  every day in max(up, @plan.first)..last + 1 { @fits(case, up, day) }
+}
+
+// Whether the allowance covers a stay from `up` to `last`, and not a day more.
+pub spec fn Budget.runs_out(self, case: Frozen<Case>, up: Day, last: Day) -> Bool {
+  max(up, @plan.first) <= last < @plan.last
+    and @lasts_until(case, up, last)
+    and not @fits(case, up, last + 1)
+}
+
+// Whether this is the right deadline for a stay from `up`.
+pub spec fn Budget.is_deadline(self, case: Frozen<Case>, up: Day, deadline: Deadline) -> Bool {
+  from = max(up, @plan.first)
+  match deadline {
+    :lasts => @lasts_until(case, up, @plan.last)
+    :swap(down, last_safe) => @runs_out(case, up, last_safe)
+      and from <= down <= last_safe
+      and case.calendar.is_closed(down)
+      and every day in down + 1..last_safe + 1 { not case.calendar.is_closed(day) }
+    :no_closed_day(last_safe) => @runs_out(case, up, last_safe)
+      and every day in from..last_safe + 1 { not case.calendar.is_closed(day) }
+    :spent => not @fits(case, up, from)
+  }
+}
+
 // Finds when the object has to come down if it's in the case from `up`, which may be before the
 // plan starts.
 pub fn Budget.deadline(self, case: Frozen<Case>, up: Day) -> Deadline {
   require up <= @plan.last
+  claim @is_deadline(case, up, result)
 
   from = max(up, @plan.first)
   over = @first_day_over(case, Span { first: up, last: @plan.last }) else return :lasts
@@ -105,9 +190,24 @@ pub fn Budget.deadline(self, case: Frozen<Case>, up: Day) -> Deadline {
   :no_closed_day(last_safe: over - 1)
 }
 
+pub spec fn Budget.is_longest_stay(self, case: Frozen<Case>, up: Day, stay: Stay) -> Bool {
+  stay.days.first == up
+    and @is_deadline(case, up, stay.deadline)
+    and stay.days.last == match stay.deadline {
+      :lasts => @plan.last
+      :swap(down, _) => down
+      :no_closed_day(last_safe) => last_safe
+      :spent => @plan.first - 1
+    }
+}
+
 // Returns the stay from `up` to the deadline, or none if it would have no days.
 pub fn Budget.longest_stay(self, case: Frozen<Case>, up: Day) -> Stay? {
   require up <= @plan.last
+  claim match result {
+    some(stay) => @is_longest_stay(case, up, stay)
+    none => up >= @plan.first and not @fits(case, up, up)
+  }
 
   deadline = @deadline(case, up)
   down: Int = match deadline {
@@ -136,10 +236,24 @@ pub fn Budget.can_hang(self, case: Frozen<Case>, up: Day) -> Bool {
   @first_day_over(case, stay) is none
 }
 
+// Whether this is the other budget with one stay added, and nothing else changed.
+pub spec fn Budget.is_after(self, before: Budget, case: Frozen<Case>, stay: Stay) -> Bool {
+  @limits == before.limits
+    and @plan == before.plan
+    and @displays == before.displays + [Display { place: :case(case), days: stay.days }]
+}
+
 // Puts the object in the case on `up`, for as long as its allowance lets it stay. Returns none,
 // and changes nothing, unless `can_hang` is true.
 pub fn Budget.hang(edit self, case: Frozen<Case>, up: Day) -> Stay? {
   require @plan.has(up)
+  claim (result is not none) == (old self).can_hang(case, up)
+  claim match result {
+    some(stay) => (old self).is_longest_stay(case, up, stay)
+      and @is_after(old self, case, stay)
+      and stay.deadline is :lasts | :swap(_, _)
+    none => self == old self
+  }
 
   if not @can_hang(case, up) { return none }
   @show(case, up)
@@ -150,12 +264,25 @@ pub fn Budget.hang(edit self, case: Frozen<Case>, up: Day) -> Stay? {
 pub fn Budget.keep_up(edit self, case: Frozen<Case>, since: Day) -> Stay {
   require since < @plan.first
   require @displays.all(display => display.days.last < @plan.first)
+  claim (old self).is_longest_stay(case, since, result) and @is_after(old self, case, result)
 
   @show(case, since)
 }
 
 fn Budget.show(edit self, case: Frozen<Case>, up: Day) -> Stay {
+  proved require every display in @displays {
+    if up < @plan.first {
+      display.days.last < @plan.first
+    } else {
+      display.days.last + @limits.rest_days < up
+    }
+  }
+
+  claim (old self).is_longest_stay(case, up, result)
+  claim @is_after(old self, case, result)
+
   stay = @longest_stay(case, up) else panic("the object is up already, or can be hung")
+  proof stays_within_allowance(self, case, stay.days)
   @displays.push(Display { place: :case(case), days: stay.days })
   stay
 }

@@ -35,8 +35,13 @@ pub fn Calendar.of_days(first: Day, take days: List<GalleryDay>) -> Calendar {
 
 pub fn Calendar.has(self, day: Int) -> Bool { @first <= day < @first + @days.size }
 
+pub spec fn Calendar.is_closed(self, day: Int) -> Bool {
+  @days.get(day - @first) is some(found) and not found.is_open
+}
+
 pub fn Calendar.is_open(self, day: Day) -> Bool {
   require @has(day)
+  claim result == not @is_closed(day)
 
   @days[day - @first].is_open
 }

@@ -14,6 +14,10 @@ pub data Display { place: Place, days: Span }
 // Returns the shortest stay from `up` that's worth making: it has an open day, and it ends on a
 // closed day or on `end`. Returns none if the gallery doesn't open by then.
 pub fn Case.shortest_stay(self, up: Day, end: Day) -> Span? {
+  claim if result is some(stay) {
+    stay.first == up and stay.last <= end and (stay.last == end or @calendar.is_closed(stay.last))
+  }
+
   var has_opened = false
   for day in up..end + 1 {
     if @calendar.is_open(day) {
@@ -35,9 +39,13 @@ pub spec fn Place.light_on(self, day: Int) -> Int {
   }
 }
 
-// The lux-minutes that this display gives from `first` to `last`, added up a day at a time.
+// The lux-minutes that this place gives from `first` to `last`, added up a day at a time.
+pub spec fn Place.exposure(self, first: Int, last: Int) -> Int {
+  range_list(first, last + 1).sum(day => @light_on(day))
+}
+
 pub spec fn Display.exposure(self, first: Int, last: Int) -> Int {
-  range_list(max(first, @days.first), min(last, @days.last) + 1).sum(day => @place.light_on(day))
+  @place.exposure(max(first, @days.first), min(last, @days.last))
 }
 
 // Returns the lux-minutes that this display gives within the period.
