@@ -27,10 +27,29 @@ pub fn Rotation.add(edit self, turn: Turn) {
   @turns.push(turn)
 }
 
+pub spec fn is_filled(turns: [Turn], day: Int) -> Bool {
+  any turn in turns { turn.stay.days.first <= day <= turn.stay.days.last }
+}
+
+pub spec fn is_in(spans: [Span], day: Int) -> Bool {
+  any span in spans { span.first <= day <= span.last }
+}
+
 // Returns the runs of days in the plan on which no object is in the case.
 pub fn Rotation.gaps(self, plan: Span) -> List<Span> {
+  claim every day: Day {
+    is_in(result, day) == (plan.has(day) and not is_filled(@turns, day))
+  }
+
   var gaps = List<Span>(), next: Int = plan.first
-  for turn in @turns {
+  for at, turn in @turns {
+    invariant next >= plan.first
+    invariant every done in @turns[..at] { done.stay.days.last < next }
+    invariant next == plan.first or at > 0 and next == @turns[at - 1].stay.days.last + 1
+    invariant every day: Day {
+      is_in(gaps, day) == (plan.has(day) and day < next and not is_filled(@turns[..at], day))
+    }
+
     last = min(turn.stay.days.first - 1, plan.last)
     if next <= last { gaps.push(Span { first: next, last }) }
     next = max(next, turn.stay.days.last + 1)

@@ -11,6 +11,7 @@ const max_past_light = 1_000_000_000_000_000_000
 
 // Cases and objects are in the description's order, and an object is known by its position.
 pub data Setup { dates: Span, slots: List<Slot>, objects: List<Object> }
+  where objects.all(object => object.budget.plan == dates)
 
 // A case, and what can go in it.
 pub data Slot { case: Frozen<Case>, approved: List<Size>, showing: Occupant? }
