@@ -1,0 +1,89 @@
+#!/usr/bin/env python3
+"""Plans 20 years for a large museum, and audits every object's allowance and rest."""
+import datetime
+import itertools
+import json
+import os
+import random
+import subprocess
+import time
+
+GALLERIES, CASES, OBJECTS, YEARS = 20, 500, 5000, 20
+OPEN_DAYS = ["tue", "wed", "thu", "fri", "sat", "sun"]
+
+random.seed(1)
+start = datetime.date(2027, 3, 1)
+days = [start + datetime.timedelta(n) for n in range(365 * YEARS)]
+evenings = [set(random.sample(days, 50 * YEARS)) for _ in range(GALLERIES)]
+galleries = [
+    {
+        "name": f"gallery {g}",
+        "opening": [{"on": OPEN_DAYS, "hours": "10:00-17:00"}],
+        "cleaning": [{"on": ["mon"], "hours": "08:00-09:00", "lux": 200, "case_lights": False}],
+        "events": [
+            {"on": [str(day)], "hours": "19:00-22:00", "lux": 20, "case_lights": True}
+            for day in sorted(evenings[g])
+        ],
+    }
+    for g in range(GALLERIES)
+]
+objects = {
+    f"object {n}": {
+        "name": f"object {n}",
+        "allowance": {"lux_hours": random.randint(10_000, 150_000), "years": random.randint(1, 10)},
+        "rest_days": random.randint(0, 1000),
+    }
+    for n in range(OBJECTS)
+}
+cases = [
+    {
+        "name": f"case {n}",
+        "gallery": f"gallery {n % GALLERIES}",
+        "lux": 30 + n % 40,
+        "approved": random.sample(list(objects), 30),
+    }
+    for n in range(CASES)
+]
+museum = {
+    "dates": f"{days[0]}/{days[-1]}",
+    "galleries": galleries,
+    "cases": cases,
+    "objects": list(objects.values()),
+}
+with open("museum.json", "w") as file:
+    json.dump(museum, file)
+
+began = time.monotonic()
+output = subprocess.check_output([os.environ["PROGRAM"], "plan", "museum.json", "--json"])
+print(f"planned in {time.monotonic() - began:.1f} s")
+
+
+def day_light(case, day):
+    lux = cases[case]["lux"]
+    regular = 200 * 60 if day.weekday() == 0 else lux * 420
+    return regular + ((lux + 20) * 180 if day in evenings[case % GALLERIES] else 0)
+
+
+def number(date):
+    return (datetime.date.fromisoformat(date) - start).days
+
+
+spells = {name: [] for name in objects}
+for at, case in enumerate(json.loads(output)["cases"]):
+    assert case["displays"], case["name"]
+    for display in case["displays"]:
+        spells[display["object"]].append((number(display["up"]), number(display["down"]), at))
+
+for name, shown in spells.items():
+    shown.sort()
+    for (_, down, _), (up, _, _) in zip(shown, shown[1:]):
+        assert up - down > objects[name]["rest_days"], name
+
+    lit = [(days[n], day_light(case, days[n])) for up, down, case in shown for n in range(up, down + 1)]
+    before = [0, *itertools.accumulate(light for _, light in lit)]
+    allowance, end = objects[name]["allowance"], 0
+    for at, (first, _) in enumerate(lit):
+        anniversary = (first.year + allowance["years"], first.month, first.day)
+        while end < len(lit) and lit[end][0].timetuple()[:3] < anniversary:
+            end += 1
+        assert before[end] - before[at] <= allowance["lux_hours"] * 60, (name, first)
