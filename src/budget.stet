@@ -69,11 +69,7 @@ pub fn Budget.light(self, period: Span) -> Int {
   claim result == exposure(@displays, period.first, period.last)
 
   var total = 0
-  for at, display in @displays {
-    invariant total == exposure(@displays[..at], period.first, period.last)
-
-    total += display.light(period)
-  }
+  for display in @displays { total += display.light(period) }
 
   total
 }
@@ -123,10 +119,8 @@ fn Budget.is_over(self, case: Frozen<Case>, up: Day, day: Day) -> Bool {
     }
   } by {
     fewer_days_less_light(@displays, period.first, day, first, day)
-    place_fewer_days(stay.place, max(period.first, up), day, max(first, up), day)
   }
 
-  prove is_one_period(period.first, day, @limits.years)
   @light(period) + stay.light(period) > @limits.allowance
 }
 

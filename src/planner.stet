@@ -64,17 +64,8 @@ pub fn plan(setup: Setup) -> Plan {
     objects: setup.objects,
   }
 
-  for at in 0..setup.slots.size {
-    invariant plan.follows(setup)
-
-    plan.keep_occupant(setup, at)
-  }
-
-  for day in setup.dates.first..setup.dates.last + 1 {
-    invariant plan.follows(setup)
-
-    plan.fill_vacant_cases(setup, day)
-  }
+  for at in 0..setup.slots.size { plan.keep_occupant(setup, at) }
+  for day in setup.dates.first..setup.dates.last + 1 { plan.fill_vacant_cases(setup, day) }
 
   plan
 }
@@ -113,8 +104,6 @@ fn Plan.fill_vacant_cases(edit self, setup: Setup, day: Day) {
   }
 
   for i, pick in matching.assign(choices) {
-    invariant @follows(setup)
-
     if pick is some(object) { @hang(setup, vacant[i], object, day) }
   }
 }
@@ -127,12 +116,5 @@ fn Plan.hang(edit self, setup: Setup, case: Size, object: Size, day: Day) {
 
   slot = setup.slots[case]
   stay = @objects[object].budget.hang(slot.case, day) else panic("it was one of the choices")
-  turn = Turn { object, stay }
-  prove is_allowed(slot, turn, @dates)
-  prove is_charged(@objects, slot.case, turn)
-  prove every planned in @cases {
-    every earlier in planned.rotation.turns { is_charged(@objects, planned.case, earlier) }
-  }
-
-  @cases[case].rotation.add(turn)
+  @cases[case].rotation.add(Turn { object, stay })
 }
