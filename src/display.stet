@@ -3,7 +3,8 @@ import ./calendar { Calendar }
 import ./days { Day, Span }
 import ./gallery { DailyDose, Lux }
 
-// A display case. It shares its calendar with the other cases in its gallery.
+// A display case. It shares its calendar with the other cases in its gallery, and that calendar has
+// to cover the plan and every display in the case.
 pub data Case { name: Text, lux: Lux, calendar: Frozen<Calendar> }
 
 pub type Place = case(Frozen<Case>) | elsewhere(DailyDose)

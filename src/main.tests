@@ -73,7 +73,9 @@ test "an object that can't wait for a closed day is flagged" with scenarios {
   tuesday = example_text().replace("2027-03-01/", "2027-03-02/")
   with_tool(() => {
     short = run_command("plan -", input: tuesday.replace("50000", "19300")).stdout
-    expect short.contains("can't last until a closed day. Take it out of Watercolors on 2027-03-03")
+    expect short.contains(
+      "can't last until a closed day. Take it out of Watercolors by the end of 2027-03-03."
+    )
     expect short.contains("Watercolors stands empty from 2027-03-04 to 2027-03-07 (4 open days).")
 
     spent = run_command("plan -", input: tuesday.replace("50000", "18600")).stdout
@@ -93,5 +95,28 @@ test "one object's deadline is printed as text or as JSON" with scenarios {
         + "From 2027-08-09 until then, it gets 3,987,000 lux-minutes.\n"
     expect run_command("{question} --up 2027-08-09 --json").stdout.contains(`"down": "2028-02-28"`)
     expect run_command(question) == refusal("the object hasn't had its rest by that day")
+  })
+}
+
+test "a deadline says why the object comes down when it does" with scenarios {
+  (lux_hours, outcome) = each(
+    ("50000", "on 2027-05-31, the last closed day that it can reach."),
+    ("19300", "on 2027-03-03, since it can't last until a closed day."),
+    ("18600", "before the plan starts."),
+  )
+  room = example_text().replace("2027-03-01/", "2027-03-02/").replace("Harbor at Dawn", "Harbor")
+  with_tool(() => {
+    question = "deadline - --object Harbor --case Watercolors"
+    answer = run_command(question, input: room.replace("50000", lux_hours))
+    expect answer.stdout.starts_with("Harbor must come down {outcome}\n")
+  })
+}
+
+test "a plan with nothing to flag says so" with scenarios {
+  spring = example_text().replace("2028-02-28", "2027-07-05")
+  with_tool(() => {
+    expect run_command("plan -", input: spring).stdout.ends_with("\nNo case stands empty.\n")
+    expect run_command("plan -", input: spring.replace("2027-07-05", "2027-07-09")).stdout
+      .ends_with("Textiles stands empty from 2027-07-06 to 2027-07-09 (4 open days).\n")
   })
 }

@@ -75,6 +75,8 @@ fn Plan.keep_occupant(edit self, setup: Setup, case: Size) {
 
   slot = setup.slots[case]
   occupant = slot.showing else return
+
+  // allow(slow-guard): this reads the object's past displays once in the whole plan.
   stay = @objects[occupant.object].budget.keep_up(slot.case, occupant.since)
   @cases[case].rotation.add(Turn { object: occupant.object, stay })
 }

@@ -75,8 +75,8 @@ fn warnings(report: Report) -> Text {
 fn early_removal(case: Str, display: DisplayReport) -> Text? {
   match display.ending {
     :end_of_plan | :closed_day => none
-    :open_day =>
-      "{display.object} can't last until a closed day. Take it out of {case} on {display.down}."
+    :open_day => "{display.object} can't last until a closed day. "
+      + "Take it out of {case} by the end of {display.down}."
     :before_start =>
       "{display.object} can't take another day. Take it out of {case} before the plan starts."
   }

@@ -76,3 +76,9 @@ test "a history that's too large to add up is refused" {
   history = sample.replace(`"past_displays": [`, `"past_displays": [` + ages.repeat(50_000))
   expect set_up(history) fails Problem.too_much_past_light("Quilt")
 }
+
+test "lights that add up to more than sunlight are refused, with the day" {
+  glare = `{"on": ["2027-04-01"], "hours": "00:00-24:00", "lux": 150000, "case_lights": false}`
+  expect problem_after(`"opening"`, `"events": [` + glare + ", " + glare + `], "opening"`)
+    == `the lights in "Hall" add up to more than sunlight on 2027-04-01`
+}
