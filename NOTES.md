@@ -7,6 +7,9 @@
   charged for the whole day, and it's a day of rest for neither.
 - **What if an object that's already up can't last until a closed day?** The allowance wins. It
   comes down on an open day, or before the plan starts, and the plan flags that.
+- **Are the plan's first and last days working days?** We take them as installation and removal. A
+  case that starts empty is filled on the first, and everything comes down on the last, even if
+  they're open days. For a gallery that stays open afterward, end the plan on a closed day.
 - **Do clock changes count?** No. Every day has 1,440 minutes, so lights that are on through the
   night when the clocks go back give an hour that isn't counted. Enter it as an event.
 
@@ -19,3 +22,25 @@
    lets it reach.
 5. A case shows one object at a time, and only objects that are approved for it are put up.
 6. Every day on which a case would stand empty is reported.
+
+## Other rules
+- A closed day is one on which no opening hours start. It may still have cleaning or an event.
+- A closure cancels opening hours, but not cleaning or events.
+- Light after midnight counts on the day that it falls in.
+- The room's lights add to the case's and to each other. A case's own lights count once where
+  sessions overlap.
+- Rest is the number of whole days between the day an object comes down and the day it goes up.
+- A vacant case takes the first object on its list that's rested and can last through an open day
+  to the next closed day, or to the plan's end. It takes a later one only if that keeps another case
+  from standing empty that day. If there aren't enough, the case that's listed later goes without.
+- An object stays up as long as its allowance lets it, even if a favorite becomes available.
+- A case is reported empty only for whole days, including closed ones.
+- An object that's already showing needn't be approved for its case, but only returns if it is.
+- Past displays have to end, and a current one has to have begun, before the plan's first day.
+  Light from past displays that overlap is added together.
+- A past or current display in a case is counted by the timetable and brightness that the file
+  gives. If those were different then, give a past display's `lux` and `minutes_per_day`.
+- An object that's over its allowance from past light is flagged, and isn't shown until enough of
+  that light has left its period.
+- Unknown fields, repeated names and brightness above 200,000 lux, which is more than sunlight, are
+  refused as mistakes. So is a day whose cleaning and event light exceeds 24 hours of that.
