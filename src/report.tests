@@ -1,5 +1,5 @@
 // Audits whole plans against the spec. The audit works from the description and the report alone,
-// and adds up light half an hour at a time, with none of the library's own arithmetic.
+// and adds up light from one switch to the next, with none of the library's own arithmetic.
 import ./exhibition { CaseDetails, ObjectDetails }
 import ./gallery { Gallery }
 import ./samples { random_exhibition }
@@ -23,16 +23,30 @@ fn starts(session: Session, closures: [Span], day: Int) -> Bool {
   })
 }
 
-// Lists the half hours that a session fills, counted from the origin.
-fn half_hours(session: Session, closures: [Span]) -> List<Int> {
+// The times at which any of a gallery's lights can go on or off. They cut each day into pieces, and
+// nothing changes within a piece.
+fn switching_times(gallery: Gallery) -> List<Int> {
+  lit = gallery.cleaning + gallery.events
+  var times: List<Int> = [0, 1440]
+  for session in gallery.opening + lit.map(lighting => lighting.session.value) {
+    times.push_unique(session.hours.from)
+    times.push_unique(session.hours.to)
+  }
+
+  times.sorted()
+}
+
+// Lists the pieces that a session fills, counted from the origin.
+fn pieces(session: Session, closures: [Span], times: [Int]) -> List<Int> {
+  per_day = times.size - 1
   var filled = List<Int>()
   for day in 0..day_count {
     if not starts(session, closures, day) { continue }
-    var at = day * 48 + session.hours.from / 30
+    var at = day * per_day + (times.find(session.hours.from) else panic("no such time"))
     loop {
       filled.push(at)
+      if times[at % per_day + 1] == session.hours.to { break }
       at += 1
-      if at % 48 == session.hours.to / 30 % 48 { break }
     }
   }
 
@@ -42,20 +56,23 @@ fn half_hours(session: Session, closures: [Span]) -> List<Int> {
 data AuditedCase { details: CaseDetails, light: List<Int>, is_open: List<Bool> }
 
 fn audited_case(details: CaseDetails, gallery: Gallery) -> AuditedCase {
-  var light = List.filled(day_count + 1, 0), is_lit = List.filled((day_count + 1) * 48, false)
+  times = switching_times(gallery)
+  per_day = times.size - 1
+  minutes = List.filled_by(per_day, piece => times[piece + 1] - times[piece])
+  var light = List.filled(day_count + 1, 0), is_lit = List.filled((day_count + 1) * per_day, false)
   for session in gallery.opening {
-    for at in half_hours(session, gallery.closures) { is_lit[at] = true }
+    for at in pieces(session, gallery.closures, times) { is_lit[at] = true }
   }
 
   for lighting in gallery.cleaning + gallery.events {
-    for at in half_hours(lighting.session.value, []) {
-      light[at / 48] += lighting.lux * 30
+    for at in pieces(lighting.session.value, [], times) {
+      light[at / per_day] += lighting.lux * minutes[at % per_day]
       if lighting.case_lights { is_lit[at] = true }
     }
   }
 
   for at, is_on in is_lit {
-    if is_on { light[at / 48] += details.lux * 30 }
+    if is_on { light[at / per_day] += details.lux * minutes[at % per_day] }
   }
 
   is_open = List.filled_by(day_count, day => {
@@ -196,7 +213,7 @@ fn check_case(case: CaseReport, audited: AuditedCase, first: Int, last: Int) {
 
 test "a plan keeps every rule, and leaves no case empty that it could fill" (seed: u64) {
   set_time_limit(120s)
-  exhibition = random_exhibition(seed)
+  exhibition = random_exhibition(seed, step: each(30, 1))
   report = plan(exhibition)
   var audit = Audit.new(exhibition)
   for day in 0..=audit.last {
@@ -224,7 +241,7 @@ test "a plan keeps every rule, and leaves no case empty that it could fill" (see
 }
 
 test "a plan of one open day fills its cases" {
-  report = plan(random_exhibition(15815815334313253062))
+  report = plan(random_exhibition(15815815334313253062, step: 30))
   expect report.dates.day_count() == 1
   expect report.cases.all(case => case.displays.size == 1 and case.empty.is_empty())
 }

@@ -1,5 +1,5 @@
 // Makes small, crowded exhibitions from a seed. Their plans take in a leap day and are longer than
-// the shortest rolling period. All of their hours are multiples of half an hour.
+// the shortest rolling period.
 import format
 import random { Rng }
 import ./days { Day, Span, date_of }
@@ -8,13 +8,15 @@ import ./gallery { Gallery, Lighting }
 import ./helpers { day }
 import ./timetable { Days, Hours, Session, Weekday }
 
-pub fn random_exhibition(seed: u64) -> Exhibition {
+// All of the hours are multiples of `step` minutes. With 30, sessions often meet each other, or
+// midnight, exactly.
+pub fn random_exhibition(seed: u64, step: Int) -> Exhibition {
   var rng = random.new(seed)
   first = day("2027-01-01") + rng.below(420)
   dates = Span { first, last: first + if rng.below(4) == 0 { rng.below(20) } else { 500 } }
 
   var galleries = List<Gallery>(), cases = List<CaseDetails>(), objects = List<ObjectDetails>()
-  for name in ["north", "south"] { galleries.push(random_gallery(edit rng, name, first)) }
+  for name in ["north", "south"] { galleries.push(random_gallery(edit rng, name, first, step)) }
   for at in 0..3 { cases.push(random_case(edit rng, at, first)) }
   for at in 0..5 { objects.push(random_object(edit rng, at, first)) }
   Exhibition { dates, galleries, cases, objects }
@@ -25,27 +27,27 @@ fn random_span(edit rng: Rng, around: Day, max_days: Int) -> Span {
   Span { first, last: first + rng.below(max_days) }
 }
 
-fn random_session(edit rng: Rng, start: Day, weekdays: Int) -> Session {
+fn random_session(edit rng: Rng, start: Day, step: Int, weekdays: Int) -> Session {
   var on: List<Days> = [:dated(random_span(edit rng, start, 3))]
   for _ in 0..weekdays { on.push(:weekly(Weekday.all[rng.below(7)])) }
-  from = rng.below(48)
-  to = (from + rng.below(20)) % 48 + 1
+  from = rng.below(1440 / step) * step
+  to = (from + rng.below(600 / step) * step) % 1440 + step
   during: Span? = if rng.below(4) == 0 { random_span(edit rng, start, 300) } else { none }
-  Session { on, during, hours: Hours { from: from * 30, to: to * 30 } }
+  Session { on, during, hours: Hours { from, to } }
 }
 
-fn random_lighting(edit rng: Rng, start: Day, weekdays: Int) -> Lighting {
-  session = format.Flat(random_session(edit rng, start, weekdays))
+fn random_lighting(edit rng: Rng, start: Day, step: Int, weekdays: Int) -> Lighting {
+  session = format.Flat(random_session(edit rng, start, step, weekdays))
   Lighting { session, lux: rng.below(100), case_lights: rng.below(2) == 0 }
 }
 
-fn random_gallery(edit rng: Rng, name: Str, start: Day) -> Gallery {
+fn random_gallery(edit rng: Rng, name: Str, start: Day, step: Int) -> Gallery {
   Gallery {
     name,
-    opening: [random_session(edit rng, start, 8), random_session(edit rng, start, 3)],
+    opening: [random_session(edit rng, start, step, 8), random_session(edit rng, start, step, 3)],
     closures: [random_span(edit rng, start, 30)],
-    cleaning: [random_lighting(edit rng, start, 2)],
-    events: [random_lighting(edit rng, start, 0), random_lighting(edit rng, start, 1)],
+    cleaning: [random_lighting(edit rng, start, step, 2)],
+    events: [random_lighting(edit rng, start, step, 0), random_lighting(edit rng, start, step, 1)],
   }
 }
 
