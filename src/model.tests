@@ -1,0 +1,174 @@
+// A slow model of the spec, to audit answers with. It works from the description alone, and adds up
+// light from one switch to the next, with none of the library's own arithmetic.
+import time { Date }
+import ./days { Span }
+import ./exhibition { CaseDetails, Exhibition, ObjectDetails }
+import ./gallery { Gallery }
+import ./report { DisplayReport }
+import ./timetable { Session }
+
+// Every sample's light falls in these days, which the audit numbers from 0.
+pub const origin = 20_240  // 2025-06-01
+const day_count = 1520
+
+pub fn number(date: Date) -> Int { date.day_number() - origin }
+
+pub fn date_at(day: Int) -> Date { Date.from_day_number(origin + day) }
+
+fn starts(session: Session, closures: [Span], day: Int) -> Bool {
+  n = origin + day
+  if closures.any(span => span.first <= n <= span.last) { return false }
+  if session.during is some(span) and not (span.first <= n <= span.last) { return false }
+  session.on.any(days => match days {
+    :weekly(weekday) => Int(weekday) == (n + 3) % 7  // Day 0 was a Thursday.
+    :dated(span) => span.first <= n <= span.last
+  })
+}
+
+// The times at which any of a gallery's lights can go on or off. They cut each day into pieces, and
+// nothing changes within a piece.
+fn switching_times(gallery: Gallery) -> List<Int> {
+  lit = gallery.cleaning + gallery.events
+  var times: List<Int> = [0, 1440]
+  for session in gallery.opening + lit.map(lighting => lighting.session.value) {
+    times.push_unique(session.hours.from)
+    times.push_unique(session.hours.to)
+  }
+
+  times.sorted()
+}
+
+// Lists the pieces that a session fills, counted from the origin.
+fn pieces(session: Session, closures: [Span], times: [Int]) -> List<Int> {
+  per_day = times.size - 1
+  var filled = List<Int>()
+  for day in 0..day_count {
+    if not starts(session, closures, day) { continue }
+    var at = day * per_day + (times.find(session.hours.from) else panic("no such time"))
+    loop {
+      filled.push(at)
+      if times[at % per_day + 1] == session.hours.to { break }
+      at += 1
+    }
+  }
+
+  filled
+}
+
+pub data AuditedCase { details: CaseDetails, light: List<Int>, is_open: List<Bool> }
+
+fn audited_case(details: CaseDetails, gallery: Gallery) -> AuditedCase {
+  times = switching_times(gallery)
+  per_day = times.size - 1
+  minutes = List.filled_by(per_day, piece => times[piece + 1] - times[piece])
+  var light = List.filled(day_count + 1, 0), is_lit = List.filled((day_count + 1) * per_day, false)
+  for session in gallery.opening {
+    for at in pieces(session, gallery.closures, times) { is_lit[at] = true }
+  }
+
+  for lighting in gallery.cleaning + gallery.events {
+    for at in pieces(lighting.session.value, [], times) {
+      light[at / per_day] += lighting.lux * minutes[at % per_day]
+      if lighting.case_lights { is_lit[at] = true }
+    }
+  }
+
+  for at, is_on in is_lit {
+    if is_on { light[at / per_day] += details.lux * minutes[at % per_day] }
+  }
+
+  is_open = List.filled_by(day_count, day => {
+    gallery.opening.any(session => starts(session, gallery.closures, day))
+  })
+
+  AuditedCase { details, light, is_open }
+}
+
+// An object's light on each day, and the first and last day of each of its displays.
+pub data Diary { details: ObjectDetails, light: List<Int>, spells: List<(Int, Int)> }
+
+pub fn Diary.record(edit self, up: Int, down: Int, light: [Int]) {
+  for day in up..=down { @light[day] += light[day] }
+  @spells.push((up, down))
+}
+
+// The day after the period that starts on `first`.
+fn Diary.anniversary(self, first: Int) -> Int {
+  date = date_at(first)
+  year = date.year + @details.allowance.years
+  number(Date.of(year, date.month, date.day) else Date { year, month: 3, day: 1 })
+}
+
+// The most light in any run of days that fits in a period, and ends from `from` to `to`.
+pub fn Diary.peak(self, from: Int, to: Int) -> Int {
+  var peak = 0, before: List<Int> = [0]
+  for day, light in @light { before.push(before[day] + light) }
+  for first in 0..=to {
+    end = min(@anniversary(first), to + 1)
+    if end > from { peak = max(peak, before[end] - before[first]) }
+  }
+
+  peak
+}
+
+pub fn Diary.is_rested(self, up: Int) -> Bool {
+  @spells.all(((_, down)) => up - down > @details.rest_days)
+}
+
+pub fn Diary.can_take(self, case: AuditedCase, up: Int, down: Int, plan_start: Int) -> Bool {
+  var after = copy self
+  after.record(up, down, case.light)
+  after.peak(max(up, plan_start), down) <= @details.allowance.lux_hours * 60
+}
+
+pub data Audit { first: Int, last: Int, cases: List<AuditedCase>, diaries: Map<Text, Diary> }
+
+pub fn Audit.new(exhibition: Exhibition) -> Audit {
+  cases = exhibition.cases.map(case => {
+    gallery = exhibition.galleries.first_where(each => each.name == case.gallery)
+    audited_case(case, gallery else panic("no such gallery"))
+  })
+
+  var diaries = Map<Text, Diary>()
+  for details in exhibition.objects {
+    var diary = Diary { details, light: List.filled(day_count, 0), spells: [] }
+    for past in details.past_displays {
+      light = if cases.first_where(case => past.case == case.details.name) is some(case) {
+        case.light
+      } else {
+        List.filled(day_count, (past.lux else 0) * (past.minutes_per_day else 0))
+      }
+
+      diary.record(past.dates.first - origin, past.dates.last - origin, light)
+    }
+
+    diaries[details.name] = diary
+  }
+
+  first = exhibition.dates.first - origin
+  Audit { first, last: exhibition.dates.last - origin, cases, diaries }
+}
+
+pub fn Audit.diary(self, object: Str) -> read Diary {
+  @diaries.get(object) else panic("no such object")
+}
+
+// Checks that a display has the right light, and ends when the object's diary says that it must.
+pub fn Audit.check_ending(self, case: AuditedCase, display: DisplayReport) {
+  diary = @diary(display.object)
+  up = number(display.up)
+  down = number(display.down)
+  expect display.lux_minutes == case.light[up..down + 1].sum()
+  last_safe = display.last_safe_day.map(number) else down
+  if display.ending is not :before_start { expect diary.can_take(case, up, last_safe, @first) }
+  if display.ending is not :end_of_plan {
+    expect not diary.can_take(case, up, last_safe + 1, @first)
+  }
+
+  expect match display.ending {
+    :end_of_plan => down == @last
+    :closed_day => not case.is_open[down] and not case.is_open[down + 1..last_safe + 1].has(false)
+    :open_day => down == last_safe and not case.is_open[@first..down + 1].has(false)
+    :before_start => down == @first - 1
+  }
+}
