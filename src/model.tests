@@ -167,8 +167,12 @@ pub fn Audit.check_ending(self, case: AuditedCase, display: DisplayReport) {
 
   expect match display.ending {
     :end_of_plan => down == @last
-    :closed_day => not case.is_open[down] and not case.is_open[down + 1..last_safe + 1].has(false)
-    :open_day => down == last_safe and not case.is_open[@first..down + 1].has(false)
+    :closed_day => max(up, @first) <= down <= last_safe < @last
+      and not case.is_open[down]
+      and not case.is_open[down + 1..last_safe + 1].has(false)
+    :open_day => max(up, @first) <= down < @last
+      and down == last_safe
+      and not case.is_open[max(up, @first)..down + 1].has(false)
     :before_start => down == @first - 1
   }
 }

@@ -1,4 +1,6 @@
 import ./exhibition
+import ./model { Audit, AuditedCase, Diary, date_at, number }
+import ./samples { random_exhibition }
 
 const example: [u8] = embed "../examples/print-room.json"
 
@@ -27,4 +29,50 @@ test "an object that's up can't be asked about in another case, or from another 
 test "an object with too little allowance for one day has no deadline" {
   room = exhibition.read(example.utf8_lossy().replace("36000", "199"))
   expect deadline(room, "Silk Robe", "Textiles") fails Refusal.nothing_left
+}
+
+// Returns the day from which the model says that the object would be up, or fails as it should.
+fn first_day_by_model(audit: Audit, diary: Diary, case: AuditedCase, up: Int?) -> Int {
+  for other in audit.cases {
+    showing = other.details.showing else continue
+    if showing.object != diary.details.name { continue }
+    if other.details.name == case.details.name and up is none { return number(showing.since) }
+    fail Refusal.already_showing
+  }
+
+  day = up else audit.first
+  if day < audit.first or day > audit.last { fail Refusal.outside_plan }
+  if not diary.is_rested(day) { fail Refusal.still_resting }
+  if not diary.can_take(case, day, day, audit.first) { fail Refusal.nothing_left }
+  day
+}
+
+fn check_answer(room: Exhibition, audit: Audit, diary: Diary, case: AuditedCase, up: Int?) {
+  object = diary.details.name
+  first = first_day_by_model(audit, diary, case, up) catch refusal {
+    expect deadline(room, object, case.details.name, up.map(date_at)) fails found
+      and "{found}" == refusal.message
+    return
+  }
+
+  display = deadline(room, object, case.details.name, up.map(date_at))
+  expect display.object == object and number(display.up) == first
+  audit.check_ending(case, display)
+}
+
+test "every answer and refusal agrees with the slow model" (seed: u64, case_at: u8, offset: u16) {
+  set_time_limit(120s)
+  room = random_exhibition(seed, step: 1)
+  audit = Audit.new(room)
+  for _, diary in audit.diaries {
+    var days: List<Int?> = [none, audit.first - 1, audit.first, audit.last, audit.last + 1]
+    days.push(audit.first + Int(offset) % room.dates.day_count())
+    for (_, down) in diary.spells {
+      days.append([down + diary.details.rest_days, down + diary.details.rest_days + 1])
+    }
+
+    for up in days {
+      check_answer(room, audit, diary, audit.cases[case_at % 3], up)
+    }
+  }
 }
