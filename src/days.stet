@@ -17,6 +17,10 @@ pub fn date_of(day: Day) -> time.Date { time.Date.from_day_number(day) }
 
 pub fn Span.has(self, day: Int) -> Bool { @first <= day <= @last }
 
+pub spec fn is_in(spans: [Span], day: Int) -> Bool {
+  any span in spans { span.first <= day <= span.last }
+}
+
 pub fn Span.day_count(self) -> Int { @last - @first + 1 }
 
 pub fn Span.overlap(self, other: Span) -> Span? {

@@ -2,7 +2,7 @@
 import format
 import json { Json }
 import ./days { Day, Span }
-import ./timetable { Minute, Session, Stretch, covered_minutes, minutes_per_day }
+import ./timetable { Minute, Session, Stretch, covered_minutes, is_covered, minutes_per_day }
 
 // This is brighter than direct sunlight, so a higher figure is a mistake.
 pub const max_lux = 200_000
@@ -38,17 +38,70 @@ pub data GalleryDay {
 // The cleaning and event lights add up to more than a whole day at `max_lux`.
 pub data TooBright { gallery: Text, day: Day }
 
+// Whether any opening hours start on this day.
+pub spec fn Gallery.is_open(self, day: Int) -> Bool {
+  any session in @opening { session.is_held(@closures, day) }
+}
+
+spec fn turns_cases_on(lightings: [Lighting], day: Int, minute: Int) -> Bool {
+  any lighting in lightings {
+    lighting.case_lights and lighting.session.value.is_on([], day, minute)
+  }
+}
+
+spec fn Gallery.are_cases_lit(self, day: Int, minute: Int) -> Bool {
+  (any session in @opening { session.is_on(@closures, day, minute) })
+    or turns_cases_on(@cleaning, day, minute)
+    or turns_cases_on(@events, day, minute)
+}
+
+// The number of minutes in this day when the cases' own lights are on.
+pub spec fn Gallery.case_minutes(self, day: Int) -> Int {
+  range_list(0, minutes_per_day).count(minute => @are_cases_lit(day, minute))
+}
+
+spec fn Lighting.room_light(self, day: Int) -> Int {
+  @lux * range_list(0, minutes_per_day).count(minute => @session.value.is_on([], day, minute))
+}
+
+// The lux-minutes that cleaning and events give on this day, whether it's open or closed.
+pub spec fn Gallery.room_light(self, day: Int) -> Int {
+  @cleaning.sum(each => each.room_light(day)) + @events.sum(each => each.room_light(day))
+}
+
+pub spec fn Gallery.is_too_bright(self, day: Int) -> Bool {
+  @room_light(day) > max_lux * minutes_per_day
+}
+
+pub spec fn GalleryDay.follows(self, gallery: Gallery, day: Int) -> Bool {
+  @is_open == gallery.is_open(day)
+    and @case_minutes == gallery.case_minutes(day)
+    and @room_light == gallery.room_light(day)
+}
+
 pub fn Gallery.day(self, day: Day) -> GalleryDay {
+  claim if @is_too_bright(day) { fails } else { succeeds and result.follows(self, day) }
+
   var case_lights = List<Stretch>()
-  for session in @opening {
-    case_lights.append(session.hours.stretches_on(day, start => @opens_for(session, start)))
+  for at, session in @opening {
+    invariant every minute in 0..minutes_per_day {
+      is_covered(case_lights, minute)
+        == any done in @opening[..at] { done.is_on(@closures, day, minute) }
+    }
+
+    case_lights.append(session.stretches_on(day, @closures))
   }
 
   room_light =
     add_lighting(@cleaning, day, edit case_lights) + add_lighting(@events, day, edit case_lights)
 
+  proof count_same(
+    range_list(0, minutes_per_day),
+    minute => is_covered(case_lights, minute),
+    minute => @are_cases_lit(day, minute),
+  )
   GalleryDay {
-    is_open: @opening.any(session => @opens_for(session, day)),
+    is_open: @opening.any(session => session.takes_place(day, @closures)),
     case_minutes: covered_minutes(case_lights),
     room_light: DailyDose.of(room_light) else fail TooBright { gallery: @name, day },
   }
@@ -56,18 +109,24 @@ pub fn Gallery.day(self, day: Day) -> GalleryDay {
 
 // Adds the stretches in which these turn the cases' lights on, and returns the room's lux-minutes.
 fn add_lighting(lightings: [Lighting], day: Day, edit case_lights: List<Stretch>) -> Int {
+  claim result == lightings.sum(each => each.room_light(day))
+  claim every minute in 0..minutes_per_day {
+    is_covered(case_lights, minute)
+      == (is_covered(old case_lights, minute) or turns_cases_on(lightings, day, minute))
+  }
+
   var room_light = 0
-  for lighting in lightings {
-    session = lighting.session.value
-    for stretch in session.hours.stretches_on(day, start => session.starts_on(start)) {
-      room_light += lighting.lux * (stretch.end - stretch.start)
-      if lighting.case_lights { case_lights.push(stretch) }
+  for at, lighting in lightings {
+    invariant room_light == lightings[..at].sum(each => each.room_light(day))
+    invariant every minute in 0..minutes_per_day {
+      is_covered(case_lights, minute)
+        == (is_covered(old case_lights, minute) or turns_cases_on(lightings[..at], day, minute))
     }
+
+    stretches = lighting.session.value.stretches_on(day, closures: [])
+    room_light += lighting.lux * stretches.sum(stretch => stretch.end - stretch.start)
+    if lighting.case_lights { case_lights.append(stretches) }
   }
 
   room_light
-}
-
-fn Gallery.opens_for(self, session: Session, day: Day) -> Bool {
-  session.starts_on(day) and not @closures.any(closure => closure.has(day))
 }

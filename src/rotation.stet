@@ -1,6 +1,6 @@
 // The objects that one case shows in turn, and the stretches when it has none.
 import ./budget { Stay }
-import ./days { Day, Span }
+import ./days { Day, Span, is_in }
 
 pub data Turn { object: Size, stay: Stay }
 
@@ -29,10 +29,6 @@ pub fn Rotation.add(edit self, turn: Turn) {
 
 pub spec fn is_filled(turns: [Turn], day: Int) -> Bool {
   any turn in turns { turn.stay.days.first <= day <= turn.stay.days.last }
-}
-
-pub spec fn is_in(spans: [Span], day: Int) -> Bool {
-  any span in spans { span.first <= day <= span.last }
 }
 
 // Returns the runs of days in the plan on which no object is in the case.

@@ -1,7 +1,9 @@
 // When something happens in a gallery: on which days, and between which hours.
+part proofs/timetable
+
 import json { Json }
 import time
-import ./days { Day, Span, date_of }
+import ./days { Day, Span, date_of, is_in }
 
 pub const minutes_per_day = 1440
 
@@ -26,9 +28,67 @@ pub Session is Json
 // The minutes of one day from `start` up to, but not including, `end`.
 pub data Stretch { start: Minute, end: Minute } where start < end
 
+// Whether the session's days and season take in this day. Day 0 was a Thursday.
+pub spec fn Session.is_due(self, day: Day) -> Bool {
+  if @during is some(season) and (day < season.first or day > season.last) { return false }
+  any days in @on {
+    match days {
+      :weekly(weekday) => (day + 3).floor_mod(7) == Int(weekday)
+      :dated(span) => span.first <= day <= span.last
+    }
+  }
+}
+
+// Whether the session takes place on this day, unless one of the closures cancels it.
+pub spec fn Session.is_held(self, closures: [Span], day: Int) -> Bool {
+  Day.of(day) is some(date) and @is_due(date) and not is_in(closures, day)
+}
+
+// Whether the hours take in this minute, counted from the midnight before they start.
+pub spec fn Hours.has(self, minute: Int) -> Bool {
+  @from <= minute < @to + if @to < @from { minutes_per_day } else { 0 }
+}
+
+// Whether the session is under way in this minute, having started that day or the day before.
+pub spec fn Session.is_on(self, closures: [Span], day: Int, minute: Int) -> Bool {
+  @is_held(closures, day) and @hours.has(minute)
+    or @is_held(closures, day - 1) and @hours.has(minutes_per_day + minute)
+}
+
+pub spec fn is_covered(stretches: [Stretch], minute: Int) -> Bool {
+  any stretch in stretches { stretch.start <= minute < stretch.end }
+}
+
 pub fn Session.starts_on(self, day: Day) -> Bool {
+  claim result == @is_due(day)
+
   if @during is some(season) and not season.has(day) { return false }
   @on.any(days => days.has(day))
+}
+
+pub fn Session.takes_place(self, day: Day, closures: [Span]) -> Bool {
+  claim result == @is_held(closures, day)
+
+  @starts_on(day) and not closures.any(closure => closure.has(day))
+}
+
+// Returns the parts of this day in which the session is under way.
+pub fn Session.stretches_on(self, day: Day, closures: [Span]) -> List<Stretch> {
+  claim every minute in 0..minutes_per_day {
+    is_covered(result, minute) == @is_on(closures, day, minute)
+  }
+
+  claim result.sum(stretch => stretch.end - stretch.start)
+    == range_list(0, minutes_per_day).count(minute => @is_on(closures, day, minute))
+
+  stretches = @hours.stretches_on(day, start => @takes_place(start, closures))
+  proof lengths_add_up(stretches)
+  proof count_same(
+    range_list(0, minutes_per_day),
+    minute => is_covered(stretches, minute),
+    minute => @is_on(closures, day, minute),
+  )
+  stretches
 }
 
 // Returns the parts of this day that the hours fill, given the days on which they start.
@@ -48,13 +108,22 @@ pub fn Hours.stretches_on(self, day: Day, starts_on: fn(Day) -> Bool) -> List<St
 
 // Counts the minutes that are in at least one of the stretches.
 pub fn covered_minutes(stretches: [Stretch]) -> Minute {
+  claim result == range_list(0, minutes_per_day).count(minute => is_covered(stretches, minute))
+
+  in_order = stretches.sorted_by(each => each.start)
   var covered = 0, counted_to = 0
-  for stretch in stretches.sorted_by(each => each.start) {
+  for at, stretch in in_order {
+    invariant 0 <= counted_to <= minutes_per_day
+    invariant covered == range_list(0, counted_to).count(minute => is_covered(stretches, minute))
+    invariant every done in in_order[..at] { done.end <= counted_to }
+
     if stretch.end <= counted_to { continue }
+    proof count_run(stretches, counted_to, max(stretch.start, counted_to), stretch.end)
     covered += stretch.end - max(stretch.start, counted_to)
     counted_to = stretch.end
   }
 
+  proof count_run(stretches, counted_to, minutes_per_day, minutes_per_day)
   covered
 }
 
