@@ -1,6 +1,6 @@
 // A gallery's days, worked out in advance so that any run of them adds up in one step.
 import ./days { Day, Span }
-import ./gallery { Gallery, GalleryDay, Lux }
+import ./gallery { Gallery, GalleryDay, Lux, TooBright }
 
 data Totals { case_minutes: Int, room_light: Int }
 
@@ -15,9 +15,27 @@ pub type Calendar {
       and @before[i + 1].room_light == @before[i].room_light + @days[i].room_light
   }
 
+// Whether the calendar has the gallery's light and closed days, on each of these days.
+pub spec fn Calendar.follows(self, gallery: Gallery, span: Span) -> Bool {
+  every day in span.first..span.last + 1 {
+    @days.get(day - @first) is some(found) and found.follows(gallery, day)
+  }
+}
+
 pub fn Calendar.new(gallery: Gallery, span: Span) -> Calendar {
+  claim if succeeds { result.follows(gallery, span) }
+  claim if fails TooBright(found) {
+    found.gallery == gallery.name and span.has(found.day) and gallery.is_too_bright(found.day)
+  }
+
   var days = List<GalleryDay>()
-  for day in span.first..=span.last { days.push(gallery.day(day)) }
+  for day in span.first..span.last + 1 {
+    invariant days.size == day - span.first
+    invariant every i, found in days { found.follows(gallery, span.first + i) }
+
+    days.push(gallery.day(day))
+  }
+
   Calendar.of_days(span.first, days)
 }
 
@@ -48,6 +66,7 @@ pub fn Calendar.is_open(self, day: Day) -> Bool {
 
 pub fn Calendar.open_days(self, span: Span) -> Int {
   require @has(span.first) and @has(span.last)
+  claim result == range_list(span.first, span.last + 1).count(day => not @is_closed(day))
 
   @days[span.first - @first..span.last - @first + 1].count(day => day.is_open)
 }

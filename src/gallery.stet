@@ -69,6 +69,11 @@ pub spec fn Gallery.room_light(self, day: Int) -> Int {
   @cleaning.sum(each => each.room_light(day)) + @events.sum(each => each.room_light(day))
 }
 
+// The lux-minutes that a case of this brightness gets on this day.
+pub spec fn Gallery.light_on(self, day: Int, lux: Int) -> Int {
+  lux * @case_minutes(day) + @room_light(day)
+}
+
 pub spec fn Gallery.is_too_bright(self, day: Int) -> Bool {
   @room_light(day) > max_lux * minutes_per_day
 }
@@ -80,7 +85,11 @@ pub spec fn GalleryDay.follows(self, gallery: Gallery, day: Int) -> Bool {
 }
 
 pub fn Gallery.day(self, day: Day) -> GalleryDay {
-  claim if @is_too_bright(day) { fails } else { succeeds and result.follows(self, day) }
+  claim if @is_too_bright(day) {
+    fails TooBright(found) and found == TooBright { gallery: @name, day }
+  } else {
+    succeeds and result.follows(self, day)
+  }
 
   var case_lights = List<Stretch>()
   for at, session in @opening {
