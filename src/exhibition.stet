@@ -42,6 +42,38 @@ pub data PastDisplay { dates: Span, case: Text?, lux: Lux?, minutes_per_day: Min
   where (case is none) == (lux is not none) and (lux is none) == (minutes_per_day is none),
     "must have either a case, or lux and minutes_per_day"
 
+pub spec fn Exhibition.gallery_named(self, name: Str) -> Gallery? {
+  @galleries.first_where(gallery => gallery.name == name)
+}
+
+pub spec fn Exhibition.case_named(self, name: Str) -> CaseDetails? {
+  @cases.first_where(case => case.name == name)
+}
+
+// Whether no opening hours start on this day in the case's gallery.
+pub spec fn Exhibition.is_closed(self, case: CaseDetails, day: Int) -> Bool {
+  @gallery_named(case.gallery) is some(gallery) and not gallery.is_open(day)
+}
+
+// The lux-minutes that an object in this case gets on one day, by its gallery's timetable.
+pub spec fn Exhibition.light_on(self, case: CaseDetails, day: Int) -> Int {
+  gallery = @gallery_named(case.gallery) else return 0
+  gallery.light_on(day, case.lux)
+}
+
+// The lux-minutes that a past display gave on one of its days.
+pub spec fn Exhibition.past_light_on(self, past: PastDisplay, day: Int) -> Int {
+  name = past.case else return (past.lux else 0) * (past.minutes_per_day else 0)
+  case = @case_named(name) else return 0
+  @light_on(case, day)
+}
+
+// The lux-minutes that a past display gave from `first` to `last`.
+pub spec fn Exhibition.past_light(self, past: PastDisplay, first: Int, last: Int) -> Int {
+  range_list(max(first, past.dates.first), min(last, past.dates.last) + 1)
+    .sum(day => @past_light_on(past, day))
+}
+
 // Reads an exhibition from JSON. An unknown field is refused, because a misspelled `events` or
 // `past_displays` would leave light uncounted.
 pub fn read(text: [u8]) -> Exhibition { json.decode_strict<Exhibition>(text) }

@@ -1,4 +1,6 @@
 // Checks an exhibition's description, and turns it into cases and budgets that are ready to plan.
+part specs/setup
+
 import ./budget { Budget, Limits }
 import ./calendar { Calendar }
 import ./days { Day, Span, date_of }
@@ -45,52 +47,91 @@ pub Problem is Shown {
   }
 }
 
-type Names { kind: Kind, positions: Map<Text, Size> }
+type Names { kind: Kind, positions: Map<Text, Size>, listed: ProofOnly<List<Text>> }
+  claim every at, name in @listed { @positions.get(name) == at }
+  claim every name, at in @positions { @listed.get(at) == name }
 
 fn Names.new(kind: Kind, names: [Text]) -> Names {
+  claim if succeeds {
+    result.kind == kind and result.listed == names and are_distinct(names)
+  }
+
   var positions = Map<Text, Size>()
   for at, name in names {
+    invariant every i in 0..at { positions.get(names[i]) == i }
+    invariant every known, i in positions { i < at and names[i] == known }
+
     if positions.has(name) { fail Problem.repeated_name(kind, name) }
     positions[name] = at
   }
 
-  Names { kind, positions }
+  Names { kind, positions, listed: proof_only(names) }
 }
 
 fn Names.find(self, name: Str) -> Size {
+  claim if succeeds { @listed.get(result) == name and @listed.find(name) == result }
+
   @positions.get(name) else fail Problem.unknown_name(@kind, name)
 }
 
 pub fn Setup.new(exhibition: Exhibition) -> Setup {
+  claim if succeeds { result.follows(exhibition) }
+
   gallery_names = Names.new(:gallery, exhibition.galleries.map(gallery => gallery.name))
   case_names = Names.new(:case, exhibition.cases.map(case => case.name))
   object_names = Names.new(:object, exhibition.objects.map(object => object.name))
 
-  known_days = Span { first: earliest_day_in_a_case(exhibition), last: exhibition.dates.last }
+  known_days = days_to_know(exhibition)
   var calendars = List<Frozen<Calendar>>()
-  for gallery in exhibition.galleries {
+  for at, gallery in exhibition.galleries {
+    invariant calendars.size == at
+    invariant every i, calendar in calendars {
+      calendar.follows(exhibition.galleries[i], known_days)
+    }
+
     calendar = Calendar.new(gallery, known_days) catch e { fail Problem.too_bright(e) }
     calendars.push(Frozen.of(calendar))
   }
 
   var slots = List<Slot>(), showing = Set<Text>()
-  for details in exhibition.cases {
+  for at, details in exhibition.cases {
+    invariant slots.size == at and are_shown_once(exhibition.cases[..at])
+    invariant every case in exhibition.cases[..at] {
+      if case.showing is some(current) { showing.has(current.object) }
+    }
+
+    invariant every i, slot in slots {
+      slot.follows(exhibition, exhibition.cases[i])
+        and is_lit_as(slot.case, exhibition, exhibition.cases[i], known_days)
+    }
+
     if details.showing is some(current) {
       if showing.has(current.object) { fail Problem.in_two_cases(current.object) }
       showing.add(current.object)
     }
 
     calendar = calendars[gallery_names.find(details.gallery)]
-    slots.push(new_slot(details, calendar, object_names, exhibition.dates))
+    slots.push(new_slot(exhibition, details, calendar, object_names))
   }
 
   objects =
-    exhibition.objects.map(details => { new_object(details, slots, case_names, exhibition.dates) })
+    exhibition.objects.map(details => { new_object(exhibition, details, slots, case_names) })
   Setup { dates: exhibition.dates, slots, objects }
 }
 
 // The calendars have to reach back to every display that was in one of the cases.
-fn earliest_day_in_a_case(exhibition: Exhibition) -> Day {
+fn days_to_know(exhibition: Exhibition) -> Span {
+  claim result.first <= exhibition.dates.first and result.last == exhibition.dates.last
+  claim every case in exhibition.cases {
+    if case.showing is some(current) { result.first <= current.since.day_number() }
+  }
+
+  claim every object in exhibition.objects {
+    every past in object.past_displays {
+      if past.case is not none { result.first <= past.dates.first }
+    }
+  }
+
   var earliest = exhibition.dates.first
   for case in exhibition.cases {
     if case.showing is some(current) { earliest = min(earliest, current.since.day_number()) }
@@ -102,14 +143,27 @@ fn earliest_day_in_a_case(exhibition: Exhibition) -> Day {
     }
   }
 
-  earliest
+  Span { first: earliest, last: exhibition.dates.last }
 }
 
-fn new_slot(details: CaseDetails, calendar: Frozen<Calendar>, objects: Names, plan: Span) -> Slot {
+fn new_slot(
+  exhibition: Exhibition,
+  details: CaseDetails,
+  calendar: Frozen<Calendar>,
+  objects: Names,
+) -> Slot {
+  spec known_days = days_to_know(exhibition)
+  proved require exhibition.cases.has(details) and objects.listed == names_of(exhibition, :object)
+  proved require exhibition.gallery_named(details.gallery) is some(gallery)
+    and calendar.follows(gallery, known_days)
+  claim if succeeds {
+    result.follows(exhibition, details) and is_lit_as(result.case, exhibition, details, known_days)
+  }
+
   var showing: Occupant? = none
   if details.showing is some(current) {
     since = current.since.day_number()
-    if since >= plan.first { fail Problem.not_in_the_past(current.object) }
+    if since >= exhibition.dates.first { fail Problem.not_in_the_past(current.object) }
     showing = Occupant { object: objects.find(current.object), since }
   }
 
@@ -120,9 +174,28 @@ fn new_slot(details: CaseDetails, calendar: Frozen<Calendar>, objects: Names, pl
   }
 }
 
-fn new_object(details: ObjectDetails, slots: [Slot], cases: Names, plan: Span) -> Object {
+fn new_object(
+  exhibition: Exhibition,
+  details: ObjectDetails,
+  slots: [Slot],
+  cases: Names,
+) -> Object {
+  spec known_days = days_to_know(exhibition)
+  proved require exhibition.objects.has(details) and cases.listed == names_of(exhibition, :case)
+  proved require slots.size == exhibition.cases.size and every at, slot in slots {
+    is_lit_as(slot.case, exhibition, exhibition.cases[at], known_days)
+  }
+
+  claim if succeeds {
+    result.follows(exhibition, details) and result.budget.plan == exhibition.dates
+  }
+
+  plan = exhibition.dates
   var past = List<Display>(), total = 0
-  for entry in details.past_displays {
+  for at, entry in details.past_displays {
+    invariant past.size == at
+    invariant every i, display in past { is_past(display, exhibition, details.past_displays[i]) }
+
     if entry.dates.last >= plan.first { fail Problem.not_in_the_past(details.name) }
     display = Display { place: place_of(entry, slots, cases), days: entry.dates }
     total += display.light(display.days)

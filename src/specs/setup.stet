@@ -1,0 +1,97 @@
+// What it means for a setup to say the same as the exhibition's description.
+part of setup
+
+pub spec fn are_distinct(names: [Text]) -> Bool {
+  every later in 0..names.size {
+    every earlier in 0..later { names[earlier] != names[later] }
+  }
+}
+
+pub spec fn names_of(exhibition: Exhibition, kind: Kind) -> [Text] {
+  match kind {
+    :gallery => exhibition.galleries.map(gallery => gallery.name)
+    :case => exhibition.cases.map(case => case.name)
+    :object => exhibition.objects.map(object => object.name)
+  }
+}
+
+// Whether the case has the light and the closed days that the description gives it on these days.
+pub spec fn is_lit_as(
+  case: Frozen<Case>,
+  exhibition: Exhibition,
+  details: CaseDetails,
+  days: Span,
+) -> Bool {
+  every day in days.first..days.last + 1 {
+    case.calendar.light_on(day, case.lux) == exhibition.light_on(details, day)
+      and case.calendar.is_closed(day) == exhibition.is_closed(details, day)
+  }
+}
+
+// Whether this is the case that's described, with the same objects approved and already showing.
+pub spec fn Slot.follows(self, exhibition: Exhibition, details: CaseDetails) -> Bool {
+  objects = names_of(exhibition, :object)
+  @case.name == details.name
+    and exhibition.gallery_named(details.gallery) is not none
+    and is_lit_as(@case, exhibition, details, exhibition.dates)
+    and @approved.size == details.approved.size
+    and (every at, object in @approved { objects.get(object) == details.approved[at] })
+    and match (@showing, details.showing) {
+      (none, none) => true
+      (some(occupant), some(current)) => objects.get(occupant.object) == current.object
+        and occupant.since == current.since.day_number()
+        and occupant.since < exhibition.dates.first
+        and is_lit_as(@case, exhibition, details, Span {
+          first: occupant.since,
+          last: exhibition.dates.first,
+        })
+      else => false
+    }
+}
+
+// Whether the display has the past one's dates, all before the plan, and its light on each of them.
+pub spec fn is_past(display: Display, exhibition: Exhibition, past: PastDisplay) -> Bool {
+  display.days == past.dates
+    and past.dates.last < exhibition.dates.first
+    and (if past.case is some(name) { exhibition.case_named(name) is not none })
+    and every day in past.dates.first..past.dates.last + 1 {
+      display.place.light_on(day) == exhibition.past_light_on(past, day)
+    }
+}
+
+// Whether the budget has the allowance, rest and past displays that are described, and no others.
+pub spec fn Object.follows(self, exhibition: Exhibition, details: ObjectDetails) -> Bool {
+  @name == details.name
+    and @budget.limits.allowance == details.allowance.lux_hours * 60
+    and @budget.limits.years == details.allowance.years
+    and @budget.limits.rest_days == details.rest_days
+    and @budget.displays.size == details.past_displays.size
+    and every at, display in @budget.displays {
+      is_past(display, exhibition, details.past_displays[at])
+    }
+}
+
+spec fn is_showing(case: CaseDetails, object: Str) -> Bool {
+  case.showing is some(current) and current.object == object
+}
+
+// Whether no object is already showing in two of these cases.
+pub spec fn are_shown_once(cases: [CaseDetails]) -> Bool {
+  every later, case in cases {
+    if case.showing is some(current) {
+      every earlier in 0..later { not is_showing(cases[earlier], current.object) }
+    }
+  }
+}
+
+pub spec fn Setup.follows(self, exhibition: Exhibition) -> Bool {
+  @dates == exhibition.dates
+    and are_distinct(names_of(exhibition, :gallery))
+    and are_distinct(names_of(exhibition, :case))
+    and are_distinct(names_of(exhibition, :object))
+    and are_shown_once(exhibition.cases)
+    and @slots.size == exhibition.cases.size
+    and @objects.size == exhibition.objects.size
+    and (every at, slot in @slots { slot.follows(exhibition, exhibition.cases[at]) })
+    and every at, object in @objects { object.follows(exhibition, exhibition.objects[at]) }
+}
