@@ -63,6 +63,8 @@ pub spec fn Exhibition.light_on(self, case: CaseDetails, day: Int) -> Int {
 
 // The lux-minutes that a past display gave on one of its days.
 pub spec fn Exhibition.past_light_on(self, past: PastDisplay, day: Int) -> Int {
+  claim result >= 0
+
   name = past.case else return (past.lux else 0) * (past.minutes_per_day else 0)
   case = @case_named(name) else return 0
   @light_on(case, day)
@@ -70,6 +72,8 @@ pub spec fn Exhibition.past_light_on(self, past: PastDisplay, day: Int) -> Int {
 
 // The lux-minutes that a past display gave from `first` to `last`.
 pub spec fn Exhibition.past_light(self, past: PastDisplay, first: Int, last: Int) -> Int {
+  claim result >= 0
+
   range_list(max(first, past.dates.first), min(last, past.dates.last) + 1)
     .sum(day => @past_light_on(past, day))
 }

@@ -71,6 +71,8 @@ pub spec fn Gallery.room_light(self, day: Int) -> Int {
 
 // The lux-minutes that a case of this brightness gets on this day.
 pub spec fn Gallery.light_on(self, day: Int, lux: Int) -> Int {
+  claim if lux >= 0 { result >= 0 }
+
   lux * @case_minutes(day) + @room_light(day)
 }
 

@@ -1,5 +1,5 @@
 // Checks an exhibition's description, and turns it into cases and budgets that are ready to plan.
-part specs/setup
+part specs/setup, proofs/setup
 
 import ./budget { Budget, Limits }
 import ./calendar { Calendar }
@@ -56,6 +56,10 @@ fn Names.new(kind: Kind, names: [Text]) -> Names {
     result.kind == kind and result.listed == names and are_distinct(names)
   }
 
+  claim if fails Problem(problem) {
+    problem is :repeated_name(of, name) and of == kind and is_repeated(names, name)
+  }
+
   var positions = Map<Text, Size>()
   for at, name in names {
     invariant every i in 0..at { positions.get(names[i]) == i }
@@ -70,12 +74,16 @@ fn Names.new(kind: Kind, names: [Text]) -> Names {
 
 fn Names.find(self, name: Str) -> Size {
   claim if succeeds { @listed.get(result) == name and @listed.find(name) == result }
+  claim if fails Problem(problem) {
+    problem == :unknown_name(@kind, name) and not @listed.has(name)
+  }
 
   @positions.get(name) else fail Problem.unknown_name(@kind, name)
 }
 
 pub fn Setup.new(exhibition: Exhibition) -> Setup {
   claim if succeeds { result.follows(exhibition) }
+  claim if fails Problem(problem) { has_problem(exhibition, problem) }
 
   gallery_names = Names.new(:gallery, exhibition.galleries.map(gallery => gallery.name))
   case_names = Names.new(:case, exhibition.cases.map(case => case.name))
@@ -95,6 +103,10 @@ pub fn Setup.new(exhibition: Exhibition) -> Setup {
 
   var slots = List<Slot>(), showing = Set<Text>()
   for at, details in exhibition.cases {
+    invariant every name in showing {
+      any earlier in 0..at { is_showing(exhibition.cases[earlier], name) }
+    }
+
     invariant slots.size == at and are_shown_once(exhibition.cases[..at])
     invariant every case in exhibition.cases[..at] {
       if case.showing is some(current) { showing.has(current.object) }
@@ -153,12 +165,15 @@ fn new_slot(
   objects: Names,
 ) -> Slot {
   spec known_days = days_to_know(exhibition)
-  proved require exhibition.cases.has(details) and objects.listed == names_of(exhibition, :object)
+  proved require exhibition.cases.has(details)
+  proved require objects.kind == :object and objects.listed == names_of(exhibition, :object)
   proved require exhibition.gallery_named(details.gallery) is some(gallery)
     and calendar.follows(gallery, known_days)
   claim if succeeds {
     result.follows(exhibition, details) and is_lit_as(result.case, exhibition, details, known_days)
   }
+
+  claim if fails Problem(problem) { has_problem(exhibition, problem) }
 
   var showing: Occupant? = none
   if details.showing is some(current) {
@@ -181,7 +196,8 @@ fn new_object(
   cases: Names,
 ) -> Object {
   spec known_days = days_to_know(exhibition)
-  proved require exhibition.objects.has(details) and cases.listed == names_of(exhibition, :case)
+  proved require exhibition.objects.has(details)
+  proved require cases.kind == :case and cases.listed == names_of(exhibition, :case)
   proved require slots.size == exhibition.cases.size and every at, slot in slots {
     is_lit_as(slot.case, exhibition, exhibition.cases[at], known_days)
   }
@@ -190,15 +206,20 @@ fn new_object(
     result.follows(exhibition, details) and result.budget.plan == exhibition.dates
   }
 
+  claim if fails Problem(problem) { has_problem(exhibition, problem) }
+
   plan = exhibition.dates
   var past = List<Display>(), total = 0
   for at, entry in details.past_displays {
-    invariant past.size == at
+    invariant past.size == at and total == total_light(exhibition, details.past_displays[..at])
     invariant every i, display in past { is_past(display, exhibition, details.past_displays[i]) }
 
     if entry.dates.last >= plan.first { fail Problem.not_in_the_past(details.name) }
     display = Display { place: place_of(entry, slots, cases), days: entry.dates }
+    proof same_light(display, exhibition, entry, entry.dates.first, entry.dates.last)
     total += display.light(display.days)
+    prove total == total_light(exhibition, details.past_displays[..at + 1])
+    proof part_of_total(exhibition, details.past_displays, at + 1)
     if total > max_past_light { fail Problem.too_much_past_light(details.name) }
     past.push(display)
   }

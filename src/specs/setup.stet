@@ -95,3 +95,52 @@ pub spec fn Setup.follows(self, exhibition: Exhibition) -> Bool {
     and (every at, slot in @slots { slot.follows(exhibition, exhibition.cases[at]) })
     and every at, object in @objects { object.follows(exhibition, exhibition.objects[at]) }
 }
+
+// Whether a case or a past display refers to a gallery, a case or an object by this name.
+spec fn is_mentioned(exhibition: Exhibition, kind: Kind, name: Str) -> Bool {
+  match kind {
+    :gallery => any case in exhibition.cases { case.gallery == name }
+    :case => any object in exhibition.objects {
+      any past in object.past_displays { past.case == name }
+    }
+    :object => any case in exhibition.cases { case.approved.has(name) or is_showing(case, name) }
+  }
+}
+
+spec fn is_repeated(names: [Text], name: Str) -> Bool {
+  any later in 0..names.size { names[later] == name and names[..later].has(name) }
+}
+
+// Whether the description really has this problem.
+pub spec fn has_problem(exhibition: Exhibition, problem: Problem) -> Bool {
+  cases = exhibition.cases
+  start = exhibition.dates.first
+  match problem {
+    :repeated_name(kind, name) => is_repeated(names_of(exhibition, kind), name)
+    :unknown_name(kind, name) =>
+      is_mentioned(exhibition, kind, name) and not names_of(exhibition, kind).has(name)
+    :in_two_cases(name) => any later, case in cases {
+      is_showing(case, name) and any earlier in 0..later { is_showing(cases[earlier], name) }
+    }
+    :not_in_the_past(name) => (any case in cases {
+      case.showing is some(current)
+        and current.object == name
+        and current.since.day_number() >= start
+    })
+      or any object in exhibition.objects {
+        object.name == name and any past in object.past_displays { past.dates.last >= start }
+      }
+    :too_much_past_light(name) => any object in exhibition.objects {
+      object.name == name and total_light(exhibition, object.past_displays) > max_past_light
+    }
+    :too_bright(found) => any gallery in exhibition.galleries {
+      gallery.name == found.gallery
+        and found.day <= exhibition.dates.last
+        and gallery.is_too_bright(found.day)
+    }
+  }
+}
+
+spec fn total_light(exhibition: Exhibition, displays: [PastDisplay]) -> Int {
+  displays.sum(past => exhibition.past_light(past, past.dates.first, past.dates.last))
+}
