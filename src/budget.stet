@@ -1,5 +1,5 @@
 // One object's limits and displays, and the day on which it has to come down.
-part proofs/budget
+part specs/budget, proofs/budget
 
 import ./days { Day, Span, Years, is_one_period, period_ending }
 import ./display { Case, Display, Place }
@@ -93,21 +93,9 @@ pub fn Budget.peak_period(self) -> Span {
   peak
 }
 
-// Whether a stay in the case from `up` to `day` keeps every rolling period that ends on `day`
-// within the allowance.
-pub spec fn Budget.fits(self, case: Frozen<Case>, up: Day, day: Day) -> Bool {
-  opaque
-  every first: Day {
-    if is_one_period(first, day, @limits.years) {
-      exposure(@displays, first, day) + Place.case(case).exposure(max(first, up), day)
-        <= @limits.allowance
-    }
-  }
-}
-
 fn Budget.is_over(self, case: Frozen<Case>, up: Day, day: Day) -> Bool {
   require up <= day
-  claim result == not @fits(case, up, day)
+  claim result == not @history().fits(case, up, day)
 
   period = period_ending(day, @limits.years)
   stay = Display { place: :case(case), days: Span { first: up, last: day } }
@@ -129,9 +117,9 @@ fn Budget.first_day_over(self, case: Frozen<Case>, stay: Span) -> Day? {
   spec from = max(stay.first, @plan.first)
   claim match result {
     some(over) => from <= over <= stay.last
-      and not @fits(case, stay.first, over)
-      and every day in from..over { @fits(case, stay.first, day) }
-    none => every day in from..stay.last + 1 { @fits(case, stay.first, day) }
+      and not @history().fits(case, stay.first, over)
+      and every day in from..over { @history().fits(case, stay.first, day) }
+    none => every day in from..stay.last + 1 { @history().fits(case, stay.first, day) }
   }
 
   for day in max(stay.first, @plan.first)..stay.last + 1 {
@@ -141,38 +129,11 @@ fn Budget.first_day_over(self, case: Frozen<Case>, stay: Span) -> Day? {
   none
 }
 
-// Whether the allowance covers a stay from `up` on every day of the plan up to `last`.
-pub spec fn Budget.lasts_until(self, case: Frozen<Case>, up: Day, last: Day) -> Bool {
-  every day in max(up, @plan.first)..last + 1 { @fits(case, up, day) }
-}
-
-// Whether the allowance covers a stay from `up` to `last`, and not a day more.
-pub spec fn Budget.runs_out(self, case: Frozen<Case>, up: Day, last: Day) -> Bool {
-  max(up, @plan.first) <= last < @plan.last
-    and @lasts_until(case, up, last)
-    and not @fits(case, up, last + 1)
-}
-
-// Whether this is the right deadline for a stay from `up`.
-pub spec fn Budget.is_deadline(self, case: Frozen<Case>, up: Day, deadline: Deadline) -> Bool {
-  from = max(up, @plan.first)
-  match deadline {
-    :lasts => @lasts_until(case, up, @plan.last)
-    :swap(down, last_safe) => @runs_out(case, up, last_safe)
-      and from <= down <= last_safe
-      and case.calendar.is_closed(down)
-      and every day in down + 1..last_safe + 1 { not case.calendar.is_closed(day) }
-    :no_closed_day(last_safe) => @runs_out(case, up, last_safe)
-      and every day in from..last_safe + 1 { not case.calendar.is_closed(day) }
-    :spent => not @fits(case, up, from)
-  }
-}
-
 // Finds when the object has to come down if it's in the case from `up`, which may be before the
 // plan starts.
 pub fn Budget.deadline(self, case: Frozen<Case>, up: Day) -> Deadline {
   require up <= @plan.last
-  claim @is_deadline(case, up, result)
+  claim @history().is_deadline(case, up, result)
 
   from = max(up, @plan.first)
   over = @first_day_over(case, Span { first: up, last: @plan.last }) else return :lasts
@@ -184,23 +145,12 @@ pub fn Budget.deadline(self, case: Frozen<Case>, up: Day) -> Deadline {
   :no_closed_day(last_safe: over - 1)
 }
 
-pub spec fn Budget.is_longest_stay(self, case: Frozen<Case>, up: Day, stay: Stay) -> Bool {
-  stay.days.first == up
-    and @is_deadline(case, up, stay.deadline)
-    and stay.days.last == match stay.deadline {
-      :lasts => @plan.last
-      :swap(down, _) => down
-      :no_closed_day(last_safe) => last_safe
-      :spent => @plan.first - 1
-    }
-}
-
 // Returns the stay from `up` to the deadline, or none if it would have no days.
 pub fn Budget.longest_stay(self, case: Frozen<Case>, up: Day) -> Stay? {
   require up <= @plan.last
   claim match result {
-    some(stay) => @is_longest_stay(case, up, stay)
-    none => up >= @plan.first and not @fits(case, up, up)
+    some(stay) => @history().is_longest_stay(case, up, stay)
+    none => up >= @plan.first and not @history().fits(case, up, up)
   }
 
   deadline = @deadline(case, up)
@@ -217,6 +167,8 @@ pub fn Budget.longest_stay(self, case: Frozen<Case>, up: Day) -> Stay? {
 
 // Whether the object has had its rest since every display, by the time that it goes up on `up`.
 pub fn Budget.is_rested(self, up: Day) -> Bool {
+  claim result == @history().is_rested(up)
+
   @displays.all(display => up - display.days.last - 1 >= @limits.rest_days)
 }
 
@@ -224,6 +176,7 @@ pub fn Budget.is_rested(self, up: Day) -> Bool {
 // open day and can be taken down again.
 pub fn Budget.can_hang(self, case: Frozen<Case>, up: Day) -> Bool {
   require @plan.has(up)
+  claim result == @history().can_hang(case, up)
 
   if not @is_rested(up) { return false }
   stay = case.shortest_stay(up, @plan.last) else return false
@@ -241,9 +194,9 @@ pub spec fn Budget.is_after(self, before: Budget, case: Frozen<Case>, stay: Stay
 // and changes nothing, unless `can_hang` is true.
 pub fn Budget.hang(edit self, case: Frozen<Case>, up: Day) -> Stay? {
   require @plan.has(up)
-  claim (result is not none) == (old self).can_hang(case, up)
+  claim (result is not none) == (old self).history().can_hang(case, up)
   claim match result {
-    some(stay) => (old self).is_longest_stay(case, up, stay)
+    some(stay) => (old self).history().is_longest_stay(case, up, stay)
       and @is_after(old self, case, stay)
       and stay.deadline is :lasts | :swap(_, _)
     none => self == old self
@@ -258,7 +211,8 @@ pub fn Budget.hang(edit self, case: Frozen<Case>, up: Day) -> Stay? {
 pub fn Budget.keep_up(edit self, case: Frozen<Case>, since: Day) -> Stay {
   require since < @plan.first
   require @displays.all(display => display.days.last < @plan.first)
-  claim (old self).is_longest_stay(case, since, result) and @is_after(old self, case, result)
+  claim (old self).history().is_longest_stay(case, since, result)
+    and @is_after(old self, case, result)
 
   @show(case, since)
 }
@@ -272,7 +226,7 @@ fn Budget.show(edit self, case: Frozen<Case>, up: Day) -> Stay {
     }
   }
 
-  claim (old self).is_longest_stay(case, up, result)
+  claim (old self).history().is_longest_stay(case, up, result)
   claim @is_after(old self, case, result)
 
   stay = @longest_stay(case, up) else panic("the object is up already, or can be hung")

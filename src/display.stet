@@ -12,15 +12,30 @@ pub type Place = case(Frozen<Case>) | elsewhere(DailyDose)
 // The object gets all the light of each of these days, including the first and the last.
 pub data Display { place: Place, days: Span }
 
-// Returns the shortest stay from `up` that's worth making: it has an open day, and it ends on a
-// closed day or on `end`. Returns none if the gallery doesn't open by then.
+// A stay is worth making if it has an open day, and ends on a closed day or on `end`.
+pub spec fn Case.is_worth_hanging(self, up: Int, down: Int, end: Int) -> Bool {
+  (down == end or @calendar.is_closed(down))
+    and any day in up..down + 1 { not @calendar.is_closed(day) }
+}
+
+// Returns the shortest stay from `up` that's worth making, or none if the gallery doesn't open by
+// `end`.
 pub fn Case.shortest_stay(self, up: Day, end: Day) -> Span? {
   claim if result is some(stay) {
-    stay.first == up and stay.last <= end and (stay.last == end or @calendar.is_closed(stay.last))
+    stay.first == up and stay.last <= end and @is_worth_hanging(up, stay.last, end)
+  }
+
+  claim every down in up..end + 1 {
+    if @is_worth_hanging(up, down, end) { result is some(stay) and stay.last <= down }
   }
 
   var has_opened = false
   for day in up..end + 1 {
+    invariant has_opened == any earlier in up..day { not @calendar.is_closed(earlier) }
+    invariant every down in up..day {
+      if @is_worth_hanging(up, down, end) { down == end and not @calendar.is_closed(down) }
+    }
+
     if @calendar.is_open(day) {
       has_opened = true
     } else if has_opened {

@@ -22,7 +22,7 @@ proof fn period_stays_within(
 ) {
   spec after = budget.displays + [Display { place: :case(case), days }]
 
-  require budget.lasts_until(case, days.first, days.last)
+  require budget.history().lasts_until(case, days.first, days.last)
   require every display in budget.displays {
     display.days.last < max(days.first, budget.plan.first)
   }
@@ -35,14 +35,14 @@ proof fn period_stays_within(
   end = min(last, days.last)
   if max(max(first, budget.plan.first), days.first) <= end {
     dark_days_add_nothing(budget.displays, first, end, last)
-    prove budget.fits(case, days.first, end)
+    prove budget.history().fits(case, days.first, end)
   }
 }
 
 proof fn stays_within_allowance(budget: Budget, case: Frozen<Case>, days: Span) {
   spec after = budget.displays + [Display { place: :case(case), days }]
 
-  require budget.lasts_until(case, days.first, days.last)
+  require budget.history().lasts_until(case, days.first, days.last)
   require every display in budget.displays {
     display.days.last < max(days.first, budget.plan.first)
   }

@@ -1,0 +1,72 @@
+// When an object can go up, and when it has to come down, given the displays that it has had.
+part of budget
+
+// An object's limits, and its displays up to some point in the plan.
+pub spec data History { limits: Limits, plan: Span, displays: List<Display> }
+
+pub spec fn Budget.history(self) -> History {
+  History { limits: @limits, plan: @plan, displays: @displays }
+}
+
+// Whether a stay in the case from `up` to `day` keeps every rolling period that ends on `day`
+// within the allowance.
+pub spec fn History.fits(self, case: Frozen<Case>, up: Day, day: Day) -> Bool {
+  opaque
+  every first: Day {
+    if is_one_period(first, day, @limits.years) {
+      exposure(@displays, first, day) + Place.case(case).exposure(max(first, up), day)
+        <= @limits.allowance
+    }
+  }
+}
+
+// Whether the allowance covers a stay from `up` on every day of the plan up to `last`.
+pub spec fn History.lasts_until(self, case: Frozen<Case>, up: Day, last: Day) -> Bool {
+  every day in max(up, @plan.first)..last + 1 { @fits(case, up, day) }
+}
+
+// Whether the allowance covers a stay from `up` to `last`, and not a day more.
+pub spec fn History.runs_out(self, case: Frozen<Case>, up: Day, last: Day) -> Bool {
+  max(up, @plan.first) <= last < @plan.last
+    and @lasts_until(case, up, last)
+    and not @fits(case, up, last + 1)
+}
+
+// Whether this is the right deadline for a stay from `up`.
+pub spec fn History.is_deadline(self, case: Frozen<Case>, up: Day, deadline: Deadline) -> Bool {
+  from = max(up, @plan.first)
+  match deadline {
+    :lasts => @lasts_until(case, up, @plan.last)
+    :swap(down, last_safe) => @runs_out(case, up, last_safe)
+      and from <= down <= last_safe
+      and case.calendar.is_closed(down)
+      and every day in down + 1..last_safe + 1 { not case.calendar.is_closed(day) }
+    :no_closed_day(last_safe) => @runs_out(case, up, last_safe)
+      and every day in from..last_safe + 1 { not case.calendar.is_closed(day) }
+    :spent => not @fits(case, up, from)
+  }
+}
+
+pub spec fn History.is_longest_stay(self, case: Frozen<Case>, up: Day, stay: Stay) -> Bool {
+  stay.days.first == up
+    and @is_deadline(case, up, stay.deadline)
+    and stay.days.last == match stay.deadline {
+      :lasts => @plan.last
+      :swap(down, _) => down
+      :no_closed_day(last_safe) => last_safe
+      :spent => @plan.first - 1
+    }
+}
+
+// Whether a full rest comes between each display and this day.
+pub spec fn History.is_rested(self, up: Int) -> Bool {
+  every display in @displays { display.days.last + @limits.rest_days < up }
+}
+
+// Whether the object is rested, and its allowance covers some stay from `up` that's worth making.
+pub spec fn History.can_hang(self, case: Frozen<Case>, up: Day) -> Bool {
+  opaque
+  @is_rested(up) and any down in up..@plan.last + 1 {
+    case.is_worth_hanging(up, down, @plan.last) and @lasts_until(case, up, down)
+  }
+}
