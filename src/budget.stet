@@ -202,6 +202,11 @@ pub fn Budget.hang(edit self, case: Frozen<Case>, up: Day) -> Stay? {
     none => self == old self
   }
 
+  claim if result is not none { @before(up) == (old self).history() }
+  claim every day: Day {
+    if day <= up { @before(day) == (old self).before(day) }
+  }
+
   if not @can_hang(case, up) { return none }
   @show(case, up)
 }

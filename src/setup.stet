@@ -82,7 +82,10 @@ fn Names.find(self, name: Str) -> Size {
 }
 
 pub fn Setup.new(exhibition: Exhibition) -> Setup {
-  claim if succeeds { result.follows(exhibition) }
+  claim if succeeds {
+    result.follows(exhibition) and result.has_distinct_occupants()
+  }
+
   claim if fails Problem(problem) { has_problem(exhibition, problem) }
 
   gallery_names = Names.new(:gallery, exhibition.galleries.map(gallery => gallery.name))

@@ -8,6 +8,12 @@ pub spec fn Budget.history(self) -> History {
   History { limits: @limits, plan: @plan, displays: @displays }
 }
 
+// The object's history without the displays that begin on this day or later.
+pub spec fn Budget.before(self, day: Int) -> History {
+  opaque
+  History { ..@history(), displays: @displays.filter(display => display.days.first < day) }
+}
+
 // Whether a stay in the case from `up` to `day` keeps every rolling period that ends on `day`
 // within the allowance.
 pub spec fn History.fits(self, case: Frozen<Case>, up: Day, day: Day) -> Bool {

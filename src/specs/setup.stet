@@ -84,6 +84,14 @@ pub spec fn are_shown_once(cases: [CaseDetails]) -> Bool {
   }
 }
 
+pub spec fn Setup.has_distinct_occupants(self) -> Bool {
+  every later, slot in @slots {
+    if slot.showing is some(occupant) {
+      every earlier in 0..later { @slots[earlier].showing?.object != occupant.object }
+    }
+  }
+}
+
 pub spec fn Setup.follows(self, exhibition: Exhibition) -> Bool {
   @dates == exhibition.dates
     and are_distinct(names_of(exhibition, :gallery))

@@ -1,0 +1,74 @@
+// The rules that a plan has to keep, in terms of its setup.
+part of planner
+
+pub spec fn display_of(case: Frozen<Case>, turn: Turn) -> Display {
+  Display { place: :case(case), days: turn.stay.days }
+}
+
+// Whether the object's budget, whose own claims cover its allowance and rest, has this turn in it.
+pub spec fn is_charged(objects: [Object], case: Frozen<Case>, turn: Turn) -> Bool {
+  turn.object < objects.size and objects[turn.object].budget.displays.has(display_of(case, turn))
+}
+
+// Objects go up on closed days. A case that starts empty is also installed on the plan's first day.
+pub spec fn may_hang(slot: Slot, day: Day, dates: Span) -> Bool {
+  slot.case.calendar.is_closed(day) or day == dates.first and slot.showing is none
+}
+
+// Whether the turn is that of the object that's already showing, from the day that it went up until
+// the deadline that its past displays give it.
+pub spec fn is_kept_up(setup: Setup, slot: Slot, turn: Turn) -> Bool {
+  slot.showing is some(occupant)
+    and occupant.object == turn.object
+    and occupant.since < setup.dates.first
+    and setup.objects.get(turn.object) is some(object)
+    and object.budget.history().is_longest_stay(slot.case, occupant.since, turn.stay)
+}
+
+// Whether the turn puts up an approved and able object on a hanging day, and keeps it there until
+// the deadline that its earlier displays give it, which is a closed day or the plan's end.
+pub spec fn Plan.is_hung(self, slot: Slot, turn: Turn) -> Bool {
+  up = turn.stay.days.first
+  slot.approved.has(turn.object)
+    and @dates.has(up)
+    and may_hang(slot, up, @dates)
+    and turn.stay.deadline is :lasts | :swap(_, _)
+    and @objects.get(turn.object) is some(object)
+    and object.budget.before(up).can_hang(slot.case, up)
+    and object.budget.before(up).is_longest_stay(slot.case, up, turn.stay)
+}
+
+// Whether every turn is allowed and charged, to a budget that has the setup's limits and history.
+pub spec fn Plan.follows(self, setup: Setup) -> Bool {
+  @dates == setup.dates
+    and @cases.size == setup.slots.size
+    and @objects.size == setup.objects.size
+    and (every at, planned in @cases {
+      slot = setup.slots[at]
+      planned.case == slot.case and every i, turn in planned.rotation.turns {
+        is_charged(@objects, slot.case, turn)
+          and if i == 0 and slot.showing is not none {
+            is_kept_up(setup, slot, turn)
+          } else {
+            @is_hung(slot, turn)
+          }
+      }
+    })
+    and every at, object in @objects {
+      given = setup.objects[at].budget
+      object.name == setup.objects[at].name
+        and object.budget.limits == given.limits
+        and object.budget.plan == given.plan
+        and given.displays.is_prefix_of(object.budget.displays)
+    }
+}
+
+// Whether each case that's already showing an object has a turn, which `follows` says is that
+// one's.
+pub spec fn Plan.has_occupants(self, setup: Setup) -> Bool {
+  every at, slot in setup.slots {
+    if slot.showing is not none {
+      @cases.get(at) is some(planned) and planned.rotation.turns.size > 0
+    }
+  }
+}
