@@ -1,6 +1,7 @@
 // Plans what every case shows, by going through the days in order and filling the vacant cases.
 part specs/planner, proofs/planner
 
+import ./budget { exposure }
 import ./days { Day, Span }
 import ./display { Case, Display }
 import ./matching
@@ -15,6 +16,8 @@ pub data CasePlan { case: Frozen<Case>, rotation: Rotation }
 pub fn plan(setup: Setup) -> Plan {
   proved require setup.has_distinct_occupants()
   claim result.follows(setup) and result.has_occupants(setup)
+  claim result.charges_exactly(setup)
+  claim result.rests_objects()
 
   var plan = Plan {
     dates: setup.dates,
@@ -29,7 +32,7 @@ pub fn plan(setup: Setup) -> Plan {
   }
 
   for day in setup.dates.first..setup.dates.last + 1 {
-    invariant plan.follows(setup) and plan.has_occupants(setup)
+    invariant plan.is_sound(setup) and plan.has_occupants(setup)
 
     plan.fill_vacant_cases(setup, day)
   }
@@ -56,8 +59,8 @@ fn is_hanging_day(slot: Slot, day: Day, dates: Span) -> Bool {
 }
 
 fn Plan.fill_vacant_cases(edit self, setup: Setup, day: Day) {
-  proved require @follows(setup) and @has_occupants(setup)
-  claim @follows(setup) and @has_occupants(setup)
+  proved require @is_sound(setup) and @has_occupants(setup)
+  claim @is_sound(setup) and @has_occupants(setup)
 
   var vacant = List<Size>(), choices = List<List<Size>>()
   for at, slot in setup.slots {
@@ -79,10 +82,10 @@ fn Plan.fill_vacant_cases(edit self, setup: Setup, day: Day) {
 }
 
 fn Plan.hang(edit self, setup: Setup, case: Size, object: Size, day: Day) {
-  proved require @follows(setup) and @has_occupants(setup) and case < setup.slots.size
+  proved require @is_sound(setup) and @has_occupants(setup) and case < setup.slots.size
   proved require setup.slots[case].approved.has(object)
   proved require may_hang(setup.slots[case], day, @dates)
-  claim @follows(setup) and @has_occupants(setup)
+  claim @is_sound(setup) and @has_occupants(setup)
 
   slot = setup.slots[case]
   stay = @objects[object].budget.hang(slot.case, day) else panic("it was one of the choices")

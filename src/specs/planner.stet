@@ -72,3 +72,58 @@ pub spec fn Plan.has_occupants(self, setup: Setup) -> Bool {
     }
   }
 }
+
+// The lux-minutes that the object's turns in this case give it from `first` to `last`.
+pub spec fn CasePlan.exposure(self, object: Int, first: Int, last: Int) -> Int {
+  @rotation.turns.sum(turn => if turn.object == object {
+    display_of(@case, turn).exposure(first, last)
+  } else {
+    0
+  })
+}
+
+pub spec fn Plan.has_turn(self, object: Int, display: Display) -> Bool {
+  any planned in @cases {
+    any turn in planned.rotation.turns {
+      turn.object == object and display_of(planned.case, turn) == display
+    }
+  }
+}
+
+// Whether each budget has gained only its object's turns, and the light of each of them once. An
+// extra display would bring a deadline forward, and a missing one would leave light uncounted.
+pub spec fn Plan.charges_exactly(self, setup: Setup) -> Bool {
+  opaque
+  @objects.size == setup.objects.size and every at, object in @objects {
+    past = setup.objects[at].budget.displays
+    (every i, display in object.budget.displays { i < past.size or @has_turn(at, display) })
+      and every first: Day {
+        every last: Day {
+          exposure(object.budget.displays, first, last)
+            == exposure(past, first, last)
+              + @cases.sum(planned => planned.exposure(at, first, last))
+        }
+      }
+  }
+}
+
+pub spec fn are_apart(a: Span, b: Span, rest_days: Int) -> Bool {
+  a.last + rest_days < b.first or b.last + rest_days < a.first
+}
+
+// Whether a full rest comes between any two turns of one object, in one case or in two.
+pub spec fn Plan.rests_objects(self) -> Bool {
+  opaque
+  every a, one in @cases {
+    every i, turn in one.rotation.turns {
+      every b, other in @cases {
+        every j, other_turn in other.rotation.turns {
+          if turn.object == other_turn.object and (a != b or i != j) {
+            @objects.get(turn.object) is some(object)
+              and are_apart(turn.stay.days, other_turn.stay.days, object.budget.limits.rest_days)
+          }
+        }
+      }
+    }
+  }
+}
