@@ -14,10 +14,11 @@ pub data Plan { dates: Span, cases: List<CasePlan>, objects: List<Object> }
 pub data CasePlan { case: Frozen<Case>, rotation: Rotation }
 
 pub fn plan(setup: Setup) -> Plan {
-  proved require setup.has_distinct_occupants()
+  proved require setup.is_ready()
   claim result.follows(setup) and result.has_occupants(setup)
   claim result.charges_exactly(setup)
   claim result.rests_objects()
+  claim result.fills_until(setup, setup.dates.last + 1)
 
   var plan = Plan {
     dates: setup.dates,
@@ -33,6 +34,7 @@ pub fn plan(setup: Setup) -> Plan {
 
   for day in setup.dates.first..setup.dates.last + 1 {
     invariant plan.is_sound(setup) and plan.has_occupants(setup)
+    invariant plan.is_before(day) and plan.fills_until(setup, day)
 
     plan.fill_vacant_cases(setup, day)
   }
@@ -41,7 +43,7 @@ pub fn plan(setup: Setup) -> Plan {
 }
 
 fn Plan.keep_occupant(edit self, setup: Setup, case: Size) {
-  proved require setup.has_distinct_occupants() and @is_kept_until(setup, case)
+  proved require setup.is_ready() and @is_kept_until(setup, case)
   claim @is_kept_until(setup, case + 1)
 
   slot = setup.slots[case]
@@ -60,7 +62,9 @@ fn is_hanging_day(slot: Slot, day: Day, dates: Span) -> Bool {
 
 fn Plan.fill_vacant_cases(edit self, setup: Setup, day: Day) {
   proved require @is_sound(setup) and @has_occupants(setup)
+  proved require @is_before(day) and @fills_until(setup, day)
   claim @is_sound(setup) and @has_occupants(setup)
+  claim @is_before(day + 1) and @fills_until(setup, day + 1)
 
   var vacant = List<Size>(), choices = List<List<Size>>()
   for at, slot in setup.slots {
@@ -71,14 +75,40 @@ fn Plan.fill_vacant_cases(edit self, setup: Setup, day: Day) {
         and every object in choices[i] { setup.slots[case].approved.has(object) }
     }
 
+    invariant every i, case in vacant { @are_choices(setup.slots[case], day, choices[i]) }
+    invariant every case in 0..at {
+      if may_hang(setup.slots[case], day, @dates) and is_vacant(@cases[case].rotation.turns, day) {
+        vacant.has(case)
+      }
+    }
+
     if not is_hanging_day(slot, day, @dates) or not @cases[at].rotation.is_free(day) { continue }
     vacant.push(at)
-    choices.push(slot.approved.filter(object => @objects[object].budget.can_hang(slot.case, day)))
+    choices.push(@choices(slot, day))
   }
 
-  for i, pick in matching.assign(choices) {
+  picks = matching.assign(choices)
+  for i, pick in picks {
+    invariant @is_sound(setup) and @has_occupants(setup) and @adds_to(old self, day)
+    invariant every done in 0..i {
+      if picks[done] is some(object) { @has_hung(vacant[done], object, day) }
+    }
+
     if pick is some(object) { @hang(setup, vacant[i], object, day) }
   }
+
+  proof earlier_days_stay_filled(self, old self, setup, day)
+  prove every case in vacant { @fills(setup.slots[case], @cases[case].rotation.turns, day) }
+  prove every at, slot in setup.slots { @fills(slot, @cases[at].rotation.turns, day) }
+}
+
+// Returns the approved objects that could go up in the case on this day.
+fn Plan.choices(self, slot: Slot, day: Day) -> List<Size> {
+  proved require @is_before(day)
+  claim @are_choices(slot, day, result) and every object in result { slot.approved.has(object) }
+
+  prove every object in @objects { object.budget.before(day) == object.budget.history() }
+  slot.approved.filter(object => @objects[object].budget.can_hang(slot.case, day))
 }
 
 fn Plan.hang(edit self, setup: Setup, case: Size, object: Size, day: Day) {
@@ -86,6 +116,7 @@ fn Plan.hang(edit self, setup: Setup, case: Size, object: Size, day: Day) {
   proved require setup.slots[case].approved.has(object)
   proved require may_hang(setup.slots[case], day, @dates)
   claim @is_sound(setup) and @has_occupants(setup)
+  claim @adds_to(old self, day) and @has_hung(case, object, day)
 
   slot = setup.slots[case]
   stay = @objects[object].budget.hang(slot.case, day) else panic("it was one of the choices")

@@ -82,9 +82,7 @@ fn Names.find(self, name: Str) -> Size {
 }
 
 pub fn Setup.new(exhibition: Exhibition) -> Setup {
-  claim if succeeds {
-    result.follows(exhibition) and result.has_distinct_occupants()
-  }
+  claim if succeeds { result.follows(exhibition) and result.is_ready() }
 
   claim if fails Problem(problem) { has_problem(exhibition, problem) }
 

@@ -127,3 +127,37 @@ pub spec fn Plan.rests_objects(self) -> Bool {
     }
   }
 }
+
+// Whether every object that went up in the case before this day comes down by the end of it.
+pub spec fn is_vacant(turns: [Turn], day: Int) -> Bool {
+  every turn in turns { turn.stay.days.first >= day or turn.stay.days.last <= day }
+}
+
+pub spec fn goes_up(object: Object, day: Int) -> Bool {
+  any display in object.budget.displays { display.days.first == day }
+}
+
+// Whether the case, if it can take an object on this day, passes over none that's approved and
+// able. Each of those goes up somewhere that day, unless the case takes one that's ahead of it.
+pub spec fn Plan.fills(self, slot: Slot, turns: [Turn], day: Day) -> Bool {
+  opaque
+  if may_hang(slot, day, @dates) and is_vacant(turns, day) {
+    every approved in slot.approved {
+      if @objects.get(approved) is some(object)
+          and object.budget.before(day).can_hang(slot.case, day) {
+        goes_up(object, day) or any turn in turns {
+          turn.stay.days.first == day and matching.is_ahead(slot.approved, turn.object, approved)
+        }
+      }
+    }
+  }
+}
+
+// Whether that's so for every case, on each day of the plan before `end`.
+pub spec fn Plan.fills_until(self, setup: Setup, end: Int) -> Bool {
+  @cases.size == setup.slots.size and every day: Day {
+    if @dates.first <= day < end {
+      every at, slot in setup.slots { @fills(slot, @cases[at].rotation.turns, day) }
+    }
+  }
+}

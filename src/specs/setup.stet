@@ -84,12 +84,16 @@ pub spec fn are_shown_once(cases: [CaseDetails]) -> Bool {
   }
 }
 
-pub spec fn Setup.has_distinct_occupants(self) -> Bool {
-  every later, slot in @slots {
-    if slot.showing is some(occupant) {
-      every earlier in 0..later { @slots[earlier].showing?.object != occupant.object }
+// Whether nothing is planned yet, and no object is showing in two cases.
+pub spec fn Setup.is_ready(self) -> Bool {
+  (every object in @objects {
+    every display in object.budget.displays { display.days.last < @dates.first }
+  })
+    and every later, slot in @slots {
+      if slot.showing is some(occupant) {
+        every earlier in 0..later { @slots[earlier].showing?.object != occupant.object }
+      }
     }
-  }
 }
 
 pub spec fn Setup.follows(self, exhibition: Exhibition) -> Bool {
