@@ -77,10 +77,25 @@ pub fn Budget.light(self, period: Span) -> Int {
 // Returns the rolling period with the most light, of those that end in the plan. A total can only
 // rise on a day of display, so other days needn't be tried.
 pub fn Budget.peak_period(self) -> Span {
+  claim @history().is_peak(result)
+
   var peak = period_ending(@plan.first, @limits.years), most = @light(peak)
-  for display in @displays {
+  for at, display in @displays {
+    invariant @has_light(peak, most) and @is_at_most(@plan.first, most)
+    invariant every day: Day {
+      if @plan.has(day) and is_shown(@displays[..at], day, day) { @is_at_most(day, most) }
+    }
+
     planned = display.days.overlap(@plan) else continue
     for day in planned.first..planned.last + 1 {
+      invariant @has_light(peak, most) and @is_at_most(@plan.first, most)
+      invariant every done: Day {
+        if planned.first <= done < day
+            or @plan.has(done) and is_shown(@displays[..at], done, done) {
+          @is_at_most(done, most)
+        }
+      }
+
       period = period_ending(day, @limits.years)
       light = @light(period)
       if light > most {
@@ -88,6 +103,16 @@ pub fn Budget.peak_period(self) -> Span {
         most = light
       }
     }
+  }
+
+  prove every first: Day {
+    every last: Day {
+      if @plan.has(last) and is_one_period(first, last, @limits.years) {
+        exposure(@displays, first, last) <= most
+      }
+    }
+  } by {
+    peak_is_on_a_display(self, most, first, last)
   }
 
   peak

@@ -58,3 +58,43 @@ proof fn stays_within_allowance(budget: Budget, case: Frozen<Case>, days: Span) 
     period_stays_within(budget, case, days, first, last)
   }
 }
+
+// Whether this is a whole rolling period that ends in the plan, and has this much light.
+spec fn Budget.has_light(self, period: Span, light: Int) -> Bool {
+  @plan.has(period.last)
+    and period == period_ending(period.last, @limits.years)
+    and light == exposure(@displays, period.first, period.last)
+}
+
+// Whether the rolling period that ends on this day has no more than this much light.
+spec fn Budget.is_at_most(self, last: Day, light: Int) -> Bool {
+  exposure(@displays, period_ending(last, @limits.years).first, last) <= light
+}
+
+// A period that ends on a dark day has the same light without that day.
+proof fn peak_is_on_a_display(budget: Budget, most: Int, first: Day, last: Day) {
+  require budget.is_at_most(budget.plan.first, most)
+  require every day: Day {
+    if budget.plan.has(day) and is_shown(budget.displays, day, day) { budget.is_at_most(day, most) }
+  }
+
+  decreases last - budget.plan.first
+  claim if budget.plan.has(last) and is_one_period(first, last, budget.limits.years) {
+    exposure(budget.displays, first, last) <= most
+  }
+
+  if budget.plan.has(last) and is_one_period(first, last, budget.limits.years) {
+    if last == budget.plan.first or is_shown(budget.displays, last, last) {
+      fewer_days_less_light(
+        budget.displays,
+        period_ending(last, budget.limits.years).first,
+        last,
+        first,
+        last,
+      )
+    } else {
+      prove exposure(budget.displays, first, last) == exposure(budget.displays, first, last - 1)
+      peak_is_on_a_display(budget, most, first, last - 1)
+    }
+  }
+}

@@ -76,3 +76,18 @@ pub spec fn History.can_hang(self, case: Frozen<Case>, up: Day) -> Bool {
     case.is_worth_hanging(up, down, @plan.last) and @lasts_until(case, up, down)
   }
 }
+
+// Whether this is a whole rolling period that ends in the plan, and no other such has more light.
+pub spec fn History.is_peak(self, period: Span) -> Bool {
+  @plan.has(period.last)
+    and (every first: Day {
+      (period.first <= first) == is_one_period(first, period.last, @limits.years)
+    })
+    and every first: Day {
+      every last: Day {
+        if @plan.has(last) and is_one_period(first, last, @limits.years) {
+          exposure(@displays, first, last) <= exposure(@displays, period.first, period.last)
+        }
+      }
+    }
+}
