@@ -15,10 +15,7 @@ pub data CasePlan { case: Frozen<Case>, rotation: Rotation }
 
 pub fn plan(setup: Setup) -> Plan {
   proved require setup.is_ready()
-  claim result.follows(setup) and result.has_occupants(setup)
-  claim result.charges_exactly(setup)
-  claim result.rests_objects()
-  claim result.fills_until(setup, setup.dates.last + 1)
+  claim result.keeps_rules(setup)
 
   var plan = Plan {
     dates: setup.dates,

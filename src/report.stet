@@ -1,12 +1,15 @@
 // A plan as people read it, with names, dates and totals. Light is in lux-minutes.
+part specs/report
+
 import json { Json }
 import time { Date }
-import ./budget { Stay }
-import ./days { Span, date_of }
-import ./display { Case }
+import ./budget { Stay, exposure }
+import ./days { Day, Span, date_of }
+import ./display { Case, Place }
 import ./exhibition { Exhibition }
 import ./planner { CasePlan, Plan }
-import ./setup { Object, Setup }
+import ./rotation { is_filled }
+import ./setup { Object, Problem, Setup, has_problem }
 
 pub data Report { dates: Span, cases: List<CaseReport>, objects: List<ObjectReport> }
 
@@ -39,9 +42,26 @@ pub data ObjectReport {
 }
 
 // Plans an exhibition. Fails with a `setup.Problem` if its description doesn't hold together.
-pub fn plan(exhibition: Exhibition) -> Report { Report.new(planner.plan(Setup.new(exhibition))) }
+pub fn plan(exhibition: Exhibition) -> Report {
+  // The report tells of a plan that keeps every rule, for a setup that follows the description.
+  claim if succeeds {
+    any setup: Setup {
+      any planned: Plan {
+        setup.follows(exhibition) and planned.keeps_rules(setup) and result.tells(planned)
+      }
+    }
+  }
+
+  claim if fails Problem(problem) { has_problem(exhibition, problem) }
+
+  setup = Setup.new(exhibition)
+  planned = planner.plan(setup)
+  Report.new(planned)
+}
 
 pub fn Report.new(plan: Plan) -> Report {
+  claim result.tells(plan)
+
   Report {
     dates: plan.dates,
     cases: plan.cases.map(case => case_report(case, plan)),
@@ -50,18 +70,22 @@ pub fn Report.new(plan: Plan) -> Report {
 }
 
 fn case_report(planned: CasePlan, plan: Plan) -> CaseReport {
+  claim result.tells(planned, plan)
+
   case = planned.case
   CaseReport {
     name: case.name,
     displays: planned.rotation.turns.map(turn => {
-      display_report(plan.objects[turn.object].name, case.value, turn.stay)
+      display_report(plan.objects[turn.object].name, case, turn.stay)
     }),
     empty: planned.rotation.gaps(plan.dates)
       .map(dates => { Gap { dates, open_days: case.calendar.open_days(dates) } }),
   }
 }
 
-internal fn display_report(object: Str, case: Case, stay: Stay) -> DisplayReport {
+internal fn display_report(object: Str, case: Frozen<Case>, stay: Stay) -> DisplayReport {
+  claim result.tells(object, case, stay)
+
   (ending, last_safe_day): (Ending, Date?) = match stay.deadline {
     :lasts => (:end_of_plan, none)
     :swap(_, last_safe) => (:closed_day, date_of(last_safe))
@@ -80,6 +104,8 @@ internal fn display_report(object: Str, case: Case, stay: Stay) -> DisplayReport
 }
 
 fn object_report(object: Object) -> ObjectReport {
+  claim result.tells(object)
+
   budget = object.budget
   peak_period = budget.peak_period()
   ObjectReport {

@@ -28,7 +28,7 @@ pub fn deadline(exhibition: Exhibition, object: Str, case: Str, up: Date? = none
   first = first_day_up(setup, object_at, case_at, up)
   place = setup.slots[case_at].case
   stay = setup.objects[object_at].budget.longest_stay(place, first) else fail Refusal.nothing_left
-  display_report(object, place.value, stay)
+  display_report(object, place, stay)
 }
 
 fn first_day_up(setup: Setup, object: Size, case: Size, up: Date?) -> Day {

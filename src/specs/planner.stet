@@ -1,6 +1,14 @@
 // The rules that a plan has to keep, in terms of its setup.
 part of planner
 
+pub spec fn Plan.keeps_rules(self, setup: Setup) -> Bool {
+  @follows(setup)
+    and @has_occupants(setup)
+    and @charges_exactly(setup)
+    and @rests_objects()
+    and @fills_until(setup, @dates.last + 1)
+}
+
 pub spec fn display_of(case: Frozen<Case>, turn: Turn) -> Display {
   Display { place: :case(case), days: turn.stay.days }
 }

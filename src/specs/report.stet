@@ -1,0 +1,56 @@
+// What it means for a report to say the same as a plan.
+part of report
+
+// Whether the report has the stay's dates and light, and says why it ends.
+pub spec fn DisplayReport.tells(self, object: Str, case: Frozen<Case>, stay: Stay) -> Bool {
+  last_safe_day = @last_safe_day?.day_number()
+  @object == object
+    and @up.day_number() == stay.days.first
+    and @down.day_number() == stay.days.last
+    and @lux_minutes == Place.case(case).exposure(stay.days.first, stay.days.last)
+    and match stay.deadline {
+      :lasts => @ending is :end_of_plan and last_safe_day is none
+      :swap(_, last_safe) => @ending is :closed_day and last_safe_day == last_safe
+      :no_closed_day(last_safe) => @ending is :open_day and last_safe_day == last_safe
+      :spent => @ending is :before_start and last_safe_day is none
+    }
+}
+
+// Whether the report has each of the case's turns, and just the days on which it has no object.
+pub spec fn CaseReport.tells(self, planned: CasePlan, plan: Plan) -> Bool {
+  turns = planned.rotation.turns
+  @name == planned.case.name
+    and @displays.size == turns.size
+    and (every at, turn in turns {
+      plan.objects.get(turn.object) is some(object)
+        and @displays[at].tells(object.name, planned.case, turn.stay)
+    })
+    and (every day: Day {
+      @is_empty_on(day) == (plan.dates.has(day) and not is_filled(turns, day))
+    })
+    and every gap in @empty {
+      gap.open_days == range_list(gap.dates.first, gap.dates.last + 1)
+        .count(day => not planned.case.calendar.is_closed(day))
+    }
+}
+
+pub spec fn CaseReport.is_empty_on(self, day: Int) -> Bool {
+  any gap in @empty { gap.dates.first <= day <= gap.dates.last }
+}
+
+pub spec fn ObjectReport.tells(self, object: Object) -> Bool {
+  budget = object.budget
+  @name == object.name
+    and @allowance == budget.limits.allowance
+    and @planned == exposure(budget.displays, budget.plan.first, budget.plan.last)
+    and @peak == exposure(budget.displays, @peak_period.first, @peak_period.last)
+    and budget.history().is_peak(@peak_period)
+}
+
+pub spec fn Report.tells(self, plan: Plan) -> Bool {
+  @dates == plan.dates
+    and @cases.size == plan.cases.size
+    and @objects.size == plan.objects.size
+    and (every at, case in @cases { case.tells(plan.cases[at], plan) })
+    and every at, object in @objects { object.tells(plan.objects[at]) }
+}
