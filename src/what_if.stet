@@ -1,9 +1,12 @@
 // Answers how long one object could stay in one case, apart from any plan.
+part specs/what_if
+
 import time { Date }
+import ./budget { Stay }
 import ./days { Day, Span }
 import ./exhibition { Exhibition }
 import ./report { DisplayReport, display_report }
-import ./setup { Problem, Setup }
+import ./setup { Problem, Setup, has_problem, names_of }
 
 pub table Refusal | message: Str {
   outside_plan    | "that day isn't in the plan"
@@ -19,12 +22,32 @@ pub Refusal is Shown {
 // Finds when the object must come down if it goes up in the case on `up`. With no `up`, that's the
 // day on which it did go up if it's showing, and otherwise the plan's first day.
 pub fn deadline(exhibition: Exhibition, object: Str, case: Str, up: Date? = none) -> DisplayReport {
+  spec asked = question(exhibition, object, case, up)
+  claim if succeeds {
+    asked is some(known) and any setup: Setup {
+      setup.follows(exhibition) and known.has_answer(setup, result)
+    }
+  }
+
+  claim if fails Refusal(refusal) {
+    asked is some(known) and any setup: Setup {
+      setup.follows(exhibition) and known.refusal(setup) == refusal
+    }
+  }
+
+  claim if fails Problem(problem) {
+    has_problem(exhibition, problem)
+      or problem == :unknown_name(:object, object) and not names_of(exhibition, :object).has(object)
+      or problem == :unknown_name(:case, case) and not names_of(exhibition, :case).has(case)
+  }
+
   setup = Setup.new(exhibition)
   object_at = setup.objects.find_where(each => each.name == object)
     else fail Problem.unknown_name(:object, object)
   case_at = setup.slots.find_where(slot => slot.case.name == case)
     else fail Problem.unknown_name(:case, case)
 
+  prove asked == Question { object: object_at, case: case_at, up }
   first = first_day_up(setup, object_at, case_at, up)
   place = setup.slots[case_at].case
   stay = setup.objects[object_at].budget.longest_stay(place, first) else fail Refusal.nothing_left

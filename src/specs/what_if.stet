@@ -1,0 +1,47 @@
+// The right answer to a question, and when there's none.
+part of what_if
+
+// The object and the case are given by their positions.
+pub spec data Question { object: Int, case: Int, up: Date? }
+
+pub spec fn question(exhibition: Exhibition, object: Str, case: Str, up: Date?) -> Question? {
+  object_at = names_of(exhibition, :object).find(object) else return none
+  case_at = names_of(exhibition, :case).find(case) else return none
+  Question { object: object_at, case: case_at, up }
+}
+
+pub spec fn Question.first_day(self, setup: Setup) -> Day {
+  if setup.slots.get(@case) is some(slot)
+      and slot.showing is some(occupant)
+      and occupant.object == @object {
+    return occupant.since
+  }
+
+  @up?.day_number() else setup.dates.first
+}
+
+pub spec fn Question.refusal(self, setup: Setup) -> Refusal? {
+  require 0 <= @object < setup.objects.size and 0 <= @case < setup.slots.size
+
+  own = setup.slots[@case]
+  if own.showing?.object == @object and @up is none { return none }
+  if any slot in setup.slots { slot.showing?.object == @object } { return :already_showing }
+
+  first = @first_day(setup)
+  history = setup.objects[@object].budget.history()
+  if first < setup.dates.first or first > setup.dates.last { return :outside_plan }
+  if not history.is_rested(first) { return :still_resting }
+  if not history.fits(own.case, first, first) { return :nothing_left }
+  none
+}
+
+// Whether the answer is the longest stay that the object's past displays leave it.
+pub spec fn Question.has_answer(self, setup: Setup, answer: DisplayReport) -> Bool {
+  setup.objects.get(@object) is some(object)
+    and setup.slots.get(@case) is some(slot)
+    and @refusal(setup) is none
+    and any stay: Stay {
+      object.budget.history().is_longest_stay(slot.case, @first_day(setup), stay)
+        and answer.tells(object.name, slot.case, stay)
+    }
+}
