@@ -78,6 +78,11 @@ pub spec fn Exhibition.past_light(self, past: PastDisplay, first: Int, last: Int
     .sum(day => @past_light_on(past, day))
 }
 
+// The lux-minutes that all of an object's past displays gave it from `first` to `last`.
+pub spec fn Exhibition.all_past_light(self, object: ObjectDetails, first: Int, last: Int) -> Int {
+  object.past_displays.sum(past => @past_light(past, first, last))
+}
+
 // Reads an exhibition from JSON. An unknown field is refused, because a misspelled `events` or
 // `past_displays` would leave light uncounted.
 pub fn read(text: [u8]) -> Exhibition { json.decode_strict<Exhibition>(text) }

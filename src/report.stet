@@ -1,15 +1,17 @@
 // A plan as people read it, with names, dates and totals. Light is in lux-minutes.
-part specs/report
+part specs/report, specs/harm, proofs/report
 
 import json { Json }
 import time { Date }
-import ./budget { Stay, exposure }
-import ./days { Day, Span, date_of }
-import ./display { Case, Place }
-import ./exhibition { Exhibition }
-import ./planner { CasePlan, Plan }
-import ./rotation { is_filled }
-import ./setup { Object, Problem, Setup, has_problem }
+import ./budget { Stay, exposure, is_shown }
+import ./days { Day, Span, date_of, is_one_period }
+import ./display { Case, Display, Place }
+import ./exhibition { CaseDetails, Exhibition, ObjectDetails }
+import ./planner { CasePlan, Plan, display_of }
+import ./rotation { Turn, is_filled }
+import ./setup {
+  Object, Problem, Setup, are_distinct, has_problem, is_lit_as, names_of, same_light,
+}
 
 pub data Report { dates: Span, cases: List<CaseReport>, objects: List<ObjectReport> }
 
@@ -43,6 +45,8 @@ pub data ObjectReport {
 
 // Plans an exhibition. Fails with a `setup.Problem` if its description doesn't hold together.
 pub fn plan(exhibition: Exhibition) -> Report {
+  claim if succeeds { result.keeps_allowances(exhibition) }
+
   // The report tells of a plan that keeps every rule, for a setup that follows the description.
   claim if succeeds {
     any setup: Setup {
@@ -56,7 +60,9 @@ pub fn plan(exhibition: Exhibition) -> Report {
 
   setup = Setup.new(exhibition)
   planned = planner.plan(setup)
-  Report.new(planned)
+  report = Report.new(planned)
+  proof allowances_are_kept(report, exhibition, setup, planned)
+  report
 }
 
 pub fn Report.new(plan: Plan) -> Report {

@@ -1,0 +1,246 @@
+// Why a report of a plan that keeps the rules does no harm.
+part of report
+
+spec fn is_made_by(report: Report, exhibition: Exhibition, setup: Setup, plan: Plan) -> Bool {
+  setup.follows(exhibition) and plan.keeps_rules(setup) and report.tells(plan)
+}
+
+proof fn same_sums<A: Exact, B: Exact>(xs: [A], ys: [B], f: fn(A) -> Int, g: fn(B) -> Int) {
+  require xs.size == ys.size and every i, x in xs { f(x) == g(ys[i]) }
+  claim xs.sum(f) == ys.sum(g)
+
+  if xs.size > 0 { same_sums(xs[..xs.size - 1], ys[..ys.size - 1], f, g) }
+}
+
+// Whether the display is this turn, in a case that's lit as described for all of the turn's days.
+spec fn is_told(
+  shown: DisplayReport,
+  exhibition: Exhibition,
+  details: CaseDetails,
+  case: Frozen<Case>,
+  turn: Turn,
+) -> Bool {
+  exhibition.objects.get(turn.object) is some(object)
+    and shown.tells(object.name, case, turn.stay)
+    and is_lit_as(case, exhibition, details, turn.stay.days)
+}
+
+proof fn turns_are_told(
+  report: Report,
+  exhibition: Exhibition,
+  setup: Setup,
+  plan: Plan,
+  case: Int,
+) {
+  require is_made_by(report, exhibition, setup, plan) and 0 <= case < report.cases.size
+
+  spec turns = plan.cases[case].rotation.turns
+  claim report.cases[case].displays.size == turns.size
+    and exhibition.case_named(report.cases[case].name) == exhibition.cases[case]
+  claim every i, turn in turns {
+    is_told(
+      report.cases[case].displays[i],
+      exhibition,
+      exhibition.cases[case],
+      plan.cases[case].case,
+      turn,
+    )
+  }
+
+  slot = setup.slots[case]
+  prove slot.follows(exhibition, exhibition.cases[case]) and slot.case == plan.cases[case].case
+  prove every turn in turns {
+    (slot.showing?.since else exhibition.dates.first) <= turn.stay.days.first
+      and turn.stay.days.last <= exhibition.dates.last
+  }
+}
+
+proof fn same_light_in_case(
+  report: Report,
+  exhibition: Exhibition,
+  setup: Setup,
+  plan: Plan,
+  object: Int,
+  name: Text,
+  case: Int,
+  first: Day,
+  last: Day,
+) {
+  require is_made_by(report, exhibition, setup, plan)
+  require exhibition.objects.get(object)?.name == name and 0 <= case < report.cases.size
+  claim report.cases[case].light(exhibition, name, first, last)
+    == plan.cases[case].exposure(object, first, last)
+
+  turns_are_told(report, exhibition, setup, plan, case)
+  same_light_in_turns(
+    report.cases[case].displays,
+    exhibition,
+    exhibition.cases[case],
+    plan.cases[case],
+    object,
+    name,
+    first,
+    last,
+  )
+}
+
+proof fn same_light_in_turns(
+  displays: [DisplayReport],
+  exhibition: Exhibition,
+  details: CaseDetails,
+  planned: CasePlan,
+  object: Int,
+  name: Text,
+  first: Day,
+  last: Day,
+) {
+  require are_distinct(names_of(exhibition, :object))
+    and exhibition.objects.get(object)?.name == name
+  require displays.size == planned.rotation.turns.size
+  require every i, turn in planned.rotation.turns {
+    is_told(displays[i], exhibition, details, planned.case, turn)
+  }
+
+  claim displays.sum(shown => if shown.object == name {
+    shown.light(exhibition, details, first, last)
+  } else {
+    0
+  }) == planned.exposure(object, first, last)
+
+  prove every i, turn in planned.rotation.turns {
+    (displays[i].object == name) == (turn.object == object)
+  }
+
+  prove every i, turn in planned.rotation.turns {
+    displays[i].light(exhibition, details, first, last)
+      == display_of(planned.case, turn).exposure(first, last)
+  } by {
+    same_light_in_stay(displays[i], exhibition, details, planned.case, turn.stay, first, last)
+  }
+
+  same_sums(
+    displays,
+    planned.rotation.turns,
+    shown => if shown.object == name { shown.light(exhibition, details, first, last) } else { 0 },
+    turn => if turn.object == object {
+      display_of(planned.case, turn).exposure(first, last)
+    } else {
+      0
+    },
+  )
+}
+
+internal proof fn same_light_in_stay(
+  shown: DisplayReport,
+  exhibition: Exhibition,
+  details: CaseDetails,
+  case: Frozen<Case>,
+  stay: Stay,
+  first: Day,
+  last: Day,
+) {
+  require shown.tells(shown.object, case, stay) and is_lit_as(case, exhibition, details, stay.days)
+  claim shown.light(exhibition, details, first, last)
+    == Display { place: :case(case), days: stay.days }.exposure(first, last)
+}
+
+internal proof fn same_past_light(
+  exhibition: Exhibition,
+  details: ObjectDetails,
+  object: Object,
+  first: Day,
+  last: Day,
+) {
+  require object.follows(exhibition, details)
+  claim exhibition.all_past_light(details, first, last)
+    == exposure(object.budget.displays, first, last)
+
+  prove every i, display in object.budget.displays {
+    display.exposure(first, last) == exhibition.past_light(details.past_displays[i], first, last)
+  } by {
+    same_light(display, exhibition, details.past_displays[i], first, last)
+  }
+
+  same_sums(
+    object.budget.displays,
+    details.past_displays,
+    display => display.exposure(first, last),
+    past => exhibition.past_light(past, first, last),
+  )
+}
+
+proof fn same_light_in_all(
+  report: Report,
+  exhibition: Exhibition,
+  setup: Setup,
+  plan: Plan,
+  object: Int,
+  details: ObjectDetails,
+  first: Day,
+  last: Day,
+) {
+  require is_made_by(report, exhibition, setup, plan) and exhibition.objects.get(object) == details
+  claim report.light(exhibition, details, first, last)
+    == exposure(plan.objects[object].budget.displays, first, last)
+
+  same_past_light(exhibition, details, setup.objects[object], first, last)
+  prove every at, case in report.cases {
+    case.light(exhibition, details.name, first, last)
+      == plan.cases[at].exposure(object, first, last)
+  } by {
+    same_light_in_case(report, exhibition, setup, plan, object, details.name, at, first, last)
+  }
+
+  same_sums(
+    report.cases,
+    plan.cases,
+    case => case.light(exhibition, details.name, first, last),
+    planned => planned.exposure(object, first, last),
+  )
+}
+
+proof fn shown_is_charged(
+  report: Report,
+  exhibition: Exhibition,
+  setup: Setup,
+  plan: Plan,
+  object: Int,
+  first: Int,
+  last: Int,
+) {
+  require is_made_by(report, exhibition, setup, plan) and 0 <= object < exhibition.objects.size
+
+  spec name = exhibition.objects[object].name
+  spec displays = plan.objects[object].budget.displays
+  claim if report.shows(name, first, last) { is_shown(displays, first, last) }
+
+  prove every at, case in report.cases {
+    every i, shown in case.displays {
+      if shown.object == name and shown.is_up_between(first, last) {
+        is_shown(displays, first, last)
+      }
+    }
+  } by {
+    turns_are_told(report, exhibition, setup, plan, at)
+    prove plan.cases[at].rotation.turns[i].object == object
+  }
+}
+
+proof fn allowances_are_kept(report: Report, exhibition: Exhibition, setup: Setup, plan: Plan) {
+  require is_made_by(report, exhibition, setup, plan)
+  claim report.keeps_allowances(exhibition)
+
+  prove every at, object in exhibition.objects {
+    every first: Day {
+      every last: Day {
+        if is_one_period(first, last, object.allowance.years)
+            and report.shows(object.name, max(first, exhibition.dates.first), last) {
+          report.light(exhibition, object, first, last) <= object.allowance.lux_hours * 60
+        }
+      }
+    }
+  } by {
+    same_light_in_all(report, exhibition, setup, plan, at, object, first, last)
+    shown_is_charged(report, exhibition, setup, plan, at, max(first, exhibition.dates.first), last)
+  }
+}
