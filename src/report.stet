@@ -3,7 +3,7 @@ part specs/report, specs/harm, proofs/report
 
 import json { Json }
 import time { Date }
-import ./budget { Stay, exposure, is_shown }
+import ./budget { Budget, Stay, exposure, is_shown }
 import ./days { Day, Span, date_of, is_one_period }
 import ./display { Case, Display, Place }
 import ./exhibition { CaseDetails, Exhibition, ObjectDetails }
@@ -46,6 +46,14 @@ pub data ObjectReport {
 // Plans an exhibition. Fails with a `setup.Problem` if its description doesn't hold together.
 pub fn plan(exhibition: Exhibition) -> Report {
   claim if succeeds { result.keeps_allowances(exhibition) }
+  claim if succeeds {
+    every object in exhibition.objects { result.keeps_rest(exhibition, object) }
+  }
+
+  claim if succeeds {
+    result.cases.size == exhibition.cases.size
+      and every at, case in result.cases { case.keeps_case(exhibition, exhibition.cases[at]) }
+  }
 
   // The report tells of a plan that keeps every rule, for a setup that follows the description.
   claim if succeeds {
@@ -61,7 +69,7 @@ pub fn plan(exhibition: Exhibition) -> Report {
   setup = Setup.new(exhibition)
   planned = planner.plan(setup)
   report = Report.new(planned)
-  proof allowances_are_kept(report, exhibition, setup, planned)
+  proof no_harm_is_done(report, exhibition, setup, planned)
   report
 }
 

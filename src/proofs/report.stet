@@ -244,3 +244,100 @@ proof fn allowances_are_kept(report: Report, exhibition: Exhibition, setup: Setu
     shown_is_charged(report, exhibition, setup, plan, at, max(first, exhibition.dates.first), last)
   }
 }
+
+proof fn rest_is_kept(
+  report: Report,
+  exhibition: Exhibition,
+  setup: Setup,
+  plan: Plan,
+  object: Int,
+) {
+  require is_made_by(report, exhibition, setup, plan) and 0 <= object < exhibition.objects.size
+
+  spec details = exhibition.objects[object]
+  claim report.keeps_rest(exhibition, details)
+
+  prove every at, case in report.cases {
+    turns = plan.cases[at].rotation.turns
+    case.displays.size == turns.size and every i, shown in case.displays {
+      (shown.object == details.name) == (turns[i].object == object)
+        and shown.up.day_number() == turns[i].stay.days.first
+        and shown.down.day_number() == turns[i].stay.days.last
+    }
+  } by {
+    turns_are_told(report, exhibition, setup, plan, at)
+  }
+
+  prove every at, planned in plan.cases {
+    every turn in planned.rotation.turns {
+      if turn.object == object and turn.stay.days.first >= exhibition.dates.first {
+        every past in details.past_displays {
+          past.dates.last + details.rest_days < turn.stay.days.first
+        }
+      }
+    }
+  } by {
+    prove plan.is_hung(setup.slots[at], turn)
+    rested_since_past(
+      exhibition,
+      details,
+      setup.objects[object],
+      plan.objects[object].budget,
+      turn.stay.days.first,
+    )
+  }
+}
+
+proof fn rested_since_past(
+  exhibition: Exhibition,
+  details: ObjectDetails,
+  given: Object,
+  budget: Budget,
+  up: Day,
+) {
+  require given.follows(exhibition, details) and up >= exhibition.dates.first
+  require given.budget.limits == budget.limits
+    and given.budget.displays.is_prefix_of(budget.displays)
+  require budget.before(up).is_rested(up)
+  claim every at, past in details.past_displays { past.dates.last + details.rest_days < up } by {
+    prove budget.displays[at].days == past.dates and past.dates.last < exhibition.dates.first
+    prove budget.before(up).displays.has(budget.displays[at])
+  }
+}
+
+proof fn case_is_kept(report: Report, exhibition: Exhibition, setup: Setup, plan: Plan, case: Int) {
+  require is_made_by(report, exhibition, setup, plan) and 0 <= case < report.cases.size
+  claim report.cases[case].keeps_case(exhibition, exhibition.cases[case])
+
+  details = exhibition.cases[case]
+  slot = setup.slots[case]
+  turns = plan.cases[case].rotation.turns
+  displays = report.cases[case].displays
+  turns_are_told(report, exhibition, setup, plan, case)
+  prove slot.follows(exhibition, details) and slot.case == plan.cases[case].case
+  prove report.cases[case].tells(plan.cases[case], plan)
+  prove every i, shown in displays {
+    if i > 0 or details.showing is none { shown.is_allowed(exhibition, details) }
+  } by {
+    prove plan.is_hung(slot, turns[i])
+  }
+
+  prove every day: Day {
+    is_filled(turns, day) == any shown in displays { shown.is_up_between(day, day) }
+  }
+}
+
+proof fn no_harm_is_done(report: Report, exhibition: Exhibition, setup: Setup, plan: Plan) {
+  require is_made_by(report, exhibition, setup, plan)
+  claim report.keeps_allowances(exhibition) by {
+    allowances_are_kept(report, exhibition, setup, plan)
+  }
+
+  claim every at, object in exhibition.objects { report.keeps_rest(exhibition, object) } by {
+    rest_is_kept(report, exhibition, setup, plan, at)
+  }
+
+  claim every at, case in report.cases { case.keeps_case(exhibition, exhibition.cases[at]) } by {
+    case_is_kept(report, exhibition, setup, plan, at)
+  }
+}

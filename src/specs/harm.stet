@@ -64,3 +64,60 @@ pub spec fn Report.keeps_allowances(self, exhibition: Exhibition) -> Bool {
     }
   }
 }
+
+// Whether this many whole days come between `down` and the display.
+pub spec fn DisplayReport.is_rested(self, down: Int, rest_days: Int) -> Bool {
+  @up.day_number() - down - 1 >= rest_days
+}
+
+// Whether the object has its full rest between any two of its displays in the report, and between
+// each past display and each one that the plan starts. So it's never in two cases at once.
+pub spec fn Report.keeps_rest(self, exhibition: Exhibition, object: ObjectDetails) -> Bool {
+  every a, case in @cases {
+    every i, shown in case.displays {
+      if shown.object == object.name {
+        (shown.up.day_number() < exhibition.dates.first or every past in object.past_displays {
+          shown.is_rested(past.dates.last, object.rest_days)
+        })
+          and every b, other_case in @cases {
+            every j, other in other_case.displays {
+              other.object != object.name
+                or a == b and i == j
+                or shown.is_rested(other.down.day_number(), object.rest_days)
+                or other.is_rested(shown.down.day_number(), object.rest_days)
+            }
+          }
+      }
+    }
+  }
+}
+
+// Whether an approved object goes up and comes down on closed days, or as the plan starts and ends.
+pub spec fn DisplayReport.is_allowed(self, exhibition: Exhibition, case: CaseDetails) -> Bool {
+  up = @up.day_number()
+  down = @down.day_number()
+  case.approved.has(@object)
+    and exhibition.dates.first <= up <= down <= exhibition.dates.last
+    and (exhibition.is_closed(case, up) or up == exhibition.dates.first and case.showing is none)
+    and (exhibition.is_closed(case, down) or down == exhibition.dates.last)
+}
+
+// Whether the case starts with what's already in it, goes on with allowed displays one at a time,
+// and is reported empty on just the days when it has none.
+pub spec fn CaseReport.keeps_case(self, exhibition: Exhibition, case: CaseDetails) -> Bool {
+  @name == case.name
+    and (if case.showing is some(current) {
+      @displays.first() is some(shown)
+        and shown.object == current.object
+        and shown.up == current.since
+    })
+    and (every i, shown in @displays {
+      (i == 0 and case.showing is not none or shown.is_allowed(exhibition, case))
+        and every j in 0..i { @displays[j].down.day_number() <= shown.up.day_number() }
+    })
+    and every day: Day {
+      @is_empty_on(day)
+        == (exhibition.dates.has(day)
+          and not any shown in @displays { shown.is_up_between(day, day) })
+    }
+}
