@@ -1,12 +1,12 @@
 // Answers how long one object could stay in one case, apart from any plan.
-part specs/what_if
+part specs/what_if, proofs/what_if
 
 import time { Date }
-import ./budget { Stay }
-import ./days { Day, Span }
-import ./exhibition { Exhibition }
-import ./report { DisplayReport, display_report }
-import ./setup { Problem, Setup, has_problem, names_of }
+import ./budget { Stay, period_stays_within }
+import ./days { Day, Span, is_one_period }
+import ./exhibition { CaseDetails, Exhibition, ObjectDetails }
+import ./report { DisplayReport, display_report, same_light_in_stay, same_past_light }
+import ./setup { Object, Problem, Setup, Slot, has_problem, is_lit_as, names_of }
 
 pub table Refusal | message: Str {
   outside_plan    | "that day isn't in the plan"
@@ -27,6 +27,16 @@ pub fn deadline(exhibition: Exhibition, object: Str, case: Str, up: Date? = none
     asked is some(known) and any setup: Setup {
       setup.follows(exhibition) and known.has_answer(setup, result)
     }
+  }
+
+  claim if succeeds {
+    asked is some(known)
+      and is_harmless(
+        result,
+        exhibition,
+        exhibition.objects[known.object],
+        exhibition.cases[known.case],
+      )
   }
 
   claim if fails Refusal(refusal) {
@@ -51,7 +61,17 @@ pub fn deadline(exhibition: Exhibition, object: Str, case: Str, up: Date? = none
   first = first_day_up(setup, object_at, case_at, up)
   place = setup.slots[case_at].case
   stay = setup.objects[object_at].budget.longest_stay(place, first) else fail Refusal.nothing_left
-  display_report(object, place, stay)
+  answer = display_report(object, place, stay)
+  proof stay_is_harmless(
+    answer,
+    exhibition,
+    exhibition.objects[object_at],
+    exhibition.cases[case_at],
+    setup.objects[object_at],
+    setup.slots[case_at],
+    stay,
+  )
+  answer
 }
 
 fn first_day_up(setup: Setup, object: Size, case: Size, up: Date?) -> Day {

@@ -13,7 +13,7 @@ proof fn dark_days_add_nothing(displays: [Display], first: Int, last: Int, later
 
 // A period that the stay reaches into has no more light after the stay's last day in it, and on
 // that day the stay fits.
-proof fn period_stays_within(
+internal proof fn period_stays_within(
   budget: Budget,
   case: Frozen<Case>,
   days: Span,

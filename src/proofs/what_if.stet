@@ -1,0 +1,39 @@
+// Why the longest stay does an object no harm.
+part of what_if
+
+proof fn stay_is_harmless(
+  answer: DisplayReport,
+  exhibition: Exhibition,
+  details: ObjectDetails,
+  case: CaseDetails,
+  object: Object,
+  slot: Slot,
+  stay: Stay,
+) {
+  spec up = stay.days.first
+
+  require object.follows(exhibition, details) and object.budget.plan == exhibition.dates
+  require slot.follows(exhibition, case) and answer.tells(answer.object, slot.case, stay)
+  require object.budget.history().is_longest_stay(slot.case, up, stay)
+  require slot.showing?.since == up
+    or exhibition.dates.has(up) and object.budget.history().is_rested(up)
+
+  claim is_harmless(answer, exhibition, details, case)
+
+  prove is_lit_as(slot.case, exhibition, case, stay.days)
+  prove every at, past in details.past_displays { object.budget.displays[at].days == past.dates }
+  prove every first: Day {
+    every last: Day {
+      if is_one_period(first, last, details.allowance.years)
+          and answer.is_up_between(max(first, exhibition.dates.first), last) {
+        exhibition.all_past_light(details, first, last)
+            + answer.light(exhibition, case, first, last)
+          <= details.allowance.lux_hours * 60
+      }
+    }
+  } by {
+    period_stays_within(object.budget, slot.case, stay.days, first, last)
+    same_past_light(exhibition, details, object, first, last)
+    same_light_in_stay(answer, exhibition, case, slot.case, stay, first, last)
+  }
+}
