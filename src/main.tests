@@ -1,5 +1,7 @@
 // These tests run the real main on a simulated machine.
 import server/scenarios { CommandResult, run_command }
+import ./report { Report }
+import ./samples { random_exhibition }
 
 const example: [u8] = embed "../examples/print-room.json"
 
@@ -118,5 +120,74 @@ test "a plan with nothing to flag says so" with scenarios {
     expect run_command("plan -", input: spring).stdout.ends_with("\nNo case stands empty.\n")
     expect run_command("plan -", input: spring.replace("2027-07-05", "2027-07-09")).stdout
       .ends_with("Textiles stands empty from 2027-07-06 to 2027-07-09 (4 open days).\n")
+  })
+}
+
+test "the JSON that's printed is the library's report of the description" (seed: u64)
+    with scenarios {
+  room = random_exhibition(seed, step: 1)
+  with_tool(() => {
+    printed = run_command("plan - --json", input: json.encode(room)).stdout
+    expect json.decode_strict<Report>(printed) == report.plan(room)
+  })
+}
+
+// The lines that a report should print, without their indents and with one space between columns.
+fn expected_lines(plan: Report) -> List<Text> {
+  var lines: List<Text> = ["Plan for {plan.dates}. Light is in lux-minutes.", ""]
+  for case in plan.cases {
+    lines.push("{case.name} Up Down Last safe day Light")
+    for shown in case.displays {
+      last_safe = shown.last_safe_day.map(day => "{day}") else "-"
+      lines.push("{shown.object} {shown.up} {shown.down} {last_safe} {shown.lux_minutes}")
+    }
+
+    lines.push("")
+  }
+
+  lines.push("Objects Planned Peak Allowance Peak period")
+  for row in plan.objects {
+    lines.push("{row.name} {row.planned} {row.peak} {row.allowance} {row.peak_period}")
+  }
+
+  flags = expected_flags(plan)
+  lines + ["", if flags.is_empty() { "No case stands empty." } else { "Needs attention" }] + flags
+}
+
+fn expected_flags(plan: Report) -> List<Text> {
+  var flags = plan.objects.filter(row => row.peak > row.allowance).map(row => {
+    "{row.name} is over its allowance from light that it had before the plan."
+  })
+
+  for case in plan.cases {
+    for shown in case.displays {
+      take_out = "Take it out of {case.name}"
+      if shown.ending is :open_day {
+        flags.push(
+          "{shown.object} can't last until a closed day. {take_out} by the end of {shown.down}."
+        )
+      } else if shown.ending is :before_start {
+        flags.push("{shown.object} can't take another day. {take_out} before the plan starts.")
+      }
+    }
+
+    for gap in case.empty {
+      dates = "{gap.dates}"
+      days = if dates.has('/') { "from " + dates.replace("/", " to ") } else { "on {dates}" }
+      plural = if gap.open_days == 1 { "" } else { "s" }
+      flags.push("{case.name} stands empty {days} ({gap.open_days} open day{plural}).")
+    }
+  }
+
+  flags
+}
+
+test "the text that's printed has every display, total and empty stretch" (seed: u64)
+    with scenarios {
+  room = random_exhibition(seed, step: 1)
+  with_tool(() => {
+    printed = run_command("plan -", input: json.encode(room)).stdout.replace(",", "")
+    expect printed.lines().map(line => line.words().list().join(" "))
+      == expected_lines(report.plan(room))
   })
 }
