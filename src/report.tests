@@ -1,4 +1,5 @@
 // Audits whole plans against the slow model, from the description and the report alone.
+import ./exhibition
 import ./model { Audit, AuditedCase, number, origin }
 import ./samples { random_exhibition }
 
@@ -82,4 +83,40 @@ test "a plan of one open day fills its cases" {
   report = plan(random_exhibition(15815815334313253062, step: 30))
   expect report.dates.day_count() == 1
   expect report.cases.all(case => case.displays.size == 1 and case.empty.is_empty())
+}
+
+// Plans a case at the brightest allowed, which is lit for all but a minute of every day and never
+// closes. The claims say nothing of a call that panics, so these try the ends of each range.
+fn extreme_plan(dates: Str, lux_hours: Int, years: Int, rest_days: Int) -> Report {
+  plan(exhibition.read("""
+    \{
+      "dates": "{dates}",
+      "galleries": [\{"name": "G", "opening": [\{"on": ["0000-01-01/9999-12-31"], "hours": "00:02-00:01"}]}],
+      "cases": [\{"name": "C", "gallery": "G", "lux": 200000, "approved": ["O", "O"]}],
+      "objects": [
+        \{"name": "O", "allowance": \{"lux_hours": {lux_hours}, "years": {years}}, "rest_days": {rest_days}}
+      ]
+    }
+    """))
+}
+
+test "the first and last dates can be planned, with the least and the most of each limit" {
+  // Nothing runs on into the first day of all, so it has a minute less.
+  (dates, minutes) =
+    each(("0000-01-01/0000-01-03", 3 * 1439 - 1), ("9999-12-29/9999-12-31", 3 * 1439))
+  years = each(1, Int.max_value())
+  rest_days = each(0, Int.max_value())
+
+  ample = extreme_plan(dates, Int.max_value() / 60, years, rest_days)
+  expect ample.cases[0].displays.map(shown => "{shown.up}/{shown.down}") == [dates]
+  expect ample.objects[0].peak == 200_000 * minutes
+
+  spent = extreme_plan(dates, 0, years, rest_days)
+  expect spent.cases[0].empty.map(gap => "{gap.dates} {gap.open_days}") == ["{dates} 3"]
+}
+
+test "an exhibition with nothing in it has an empty plan" {
+  report =
+    plan(exhibition.read(`{"dates": "2027-03-01", "galleries": [], "cases": [], "objects": []}`))
+  expect report.cases.is_empty() and report.objects.is_empty()
 }

@@ -24,6 +24,21 @@ test "a session starts on its weekdays and dates, within its season" {
   expect not summer.starts_on(day(each("2027-06-25", "2027-07-12", "2027-09-03")))
 }
 
+// The claims take a weekday's number from its place in the type, so they can't check its name.
+test "each weekday's name means that day of the week" {
+  (name, date) =
+    each(("mon", 1), ("tue", 2), ("wed", 3), ("thu", 4), ("fri", 5), ("sat", 6), ("sun", 7))
+  weekly = session(`{"hours": "10:00-17:00", "on": ["` + name + `"]}`)
+  for other in 1..=7 {
+    expect weekly.starts_on(day("2027-03-0{other}")) == (other == date)
+  }
+}
+
+test "hours are read to the minute" {
+  expect Hours.read("09:07-16:59") == Hours { from: 547, to: 1019 }
+  expect Hours.read("23:59-00:01") == Hours { from: 1439, to: 1 }
+}
+
 test "a session has to name a day" {
   expect session(`{"on": [], "hours": "17:00-21:00"}`) fails json.Error { path: "on", .. }
 }
