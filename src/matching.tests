@@ -34,5 +34,9 @@ test "as many cases as possible get one of their choices, and none share" (cases
   }
 
   expect Set.of(picks.filter_map(pick => pick)).size == picks.count(pick => pick is not none)
-  expect picks.count(pick => pick is not none) == most_filled(choices, [])
+
+  // This holds for the first few cases as well as for all, so none goes without for a later one.
+  for count in 0..=choices.size {
+    expect picks[..count].count(pick => pick is not none) == most_filled(choices[..count], [])
+  }
 }
