@@ -82,13 +82,9 @@ pub fn Budget.peak_period(self) -> Span {
   var peak = period_ending(@plan.first, @limits.years), most = @light(peak)
   for at, display in @displays {
     invariant @has_light(peak, most) and @is_at_most(@plan.first, most)
-    invariant every day: Day {
-      if @plan.has(day) and is_shown(@displays[..at], day, day) { @is_at_most(day, most) }
-    }
 
     planned = display.days.overlap(@plan) else continue
     for day in planned.first..planned.last + 1 {
-      invariant @has_light(peak, most) and @is_at_most(@plan.first, most)
       invariant every done: Day {
         if planned.first <= done < day
             or @plan.has(done) and is_shown(@displays[..at], done, done) {

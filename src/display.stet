@@ -32,9 +32,6 @@ pub fn Case.shortest_stay(self, up: Day, end: Day) -> Span? {
   var has_opened = false
   for day in up..end + 1 {
     invariant has_opened == any earlier in up..day { not @calendar.is_closed(earlier) }
-    invariant every down in up..day {
-      if @is_worth_hanging(up, down, end) { down == end and not @calendar.is_closed(down) }
-    }
 
     if @calendar.is_open(day) {
       has_opened = true

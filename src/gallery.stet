@@ -129,10 +129,6 @@ fn add_lighting(lightings: [Lighting], day: Day, edit case_lights: List<Stretch>
   var room_light = 0
   for at, lighting in lightings {
     invariant room_light == lightings[..at].sum(each => each.room_light(day))
-    invariant every minute in 0..minutes_per_day {
-      is_covered(case_lights, minute)
-        == (is_covered(old case_lights, minute) or turns_cases_on(lightings[..at], day, minute))
-    }
 
     stretches = lighting.session.value.stretches_on(day, closures: [])
     room_light += lighting.lux * stretches.sum(stretch => stretch.end - stretch.start)

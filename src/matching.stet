@@ -14,10 +14,8 @@ pub fn assign(choices: [List<Size>]) -> List<Size?> {
 
   var picks = List<Size?>(), holders = Map<Size, Size>(), wanted_by = Map<Size, Size>()
   for case in 0..choices.size {
-    invariant picks.size == case and are_chosen(picks, choices) and are_wanted(wanted_by, choices)
     invariant are_held(holders, picks, none) and are_dead_ends(wanted_by, holders)
     invariant every i, pick in picks { is_best(choices[i], pick, holders) }
-    invariant every object, asker in wanted_by { is_best(choices[asker], object, holders) }
 
     picks.push(none)
 
@@ -28,7 +26,6 @@ pub fn assign(choices: [List<Size>]) -> List<Size?> {
 
     // Each case in the chain takes the object that it wants, and frees its own for the one before.
     while freed is some(object) {
-      invariant picks.size == case + 1 and are_chosen(picks, choices)
       invariant are_held(holders, picks, freed)
       invariant every i, pick in picks {
         is_best(choices[i], pick, holders) or i == case and freed is not none
@@ -77,7 +74,6 @@ fn find_free_object(
     invariant are_wanted(wanted_by, choices)
       and are_dead_ends(wanted_by, holders)
       and lead_back(wanted_by, dead_ends, case, holders)
-    invariant every object, wanter in wanted_by { is_best(choices[wanter], object, holders) }
     invariant every object, _ in dead_ends { wanted_by.has(object) }
     invariant every queued in askers { is_reached(queued, case, dead_ends, holders) }
     invariant askers.items().has(case) or is_best(choices[case], none, holders)
@@ -88,7 +84,6 @@ fn find_free_object(
         and are_dead_ends(wanted_by, holders)
         and lead_back(wanted_by, dead_ends, case, holders)
       invariant every wanted, wanter in wanted_by { is_best(choices[wanter], wanted, holders) }
-      invariant every wanted, _ in dead_ends { wanted_by.has(wanted) }
       invariant every queued in askers { is_reached(queued, case, dead_ends, holders) }
       invariant asker == case or askers.items().has(case) or is_best(choices[case], none, holders)
 

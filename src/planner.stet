@@ -30,7 +30,7 @@ pub fn plan(setup: Setup) -> Plan {
   }
 
   for day in setup.dates.first..setup.dates.last + 1 {
-    invariant plan.is_sound(setup) and plan.has_occupants(setup)
+    // Nothing begins on this day or later yet, and each earlier day is filled as far as it can be.
     invariant plan.is_before(day) and plan.fills_until(setup, day)
 
     plan.fill_vacant_cases(setup, day)
@@ -86,7 +86,6 @@ fn Plan.fill_vacant_cases(edit self, setup: Setup, day: Day) {
 
   picks = matching.assign(choices)
   for i, pick in picks {
-    invariant @is_sound(setup) and @has_occupants(setup) and @adds_to(old self, day)
     invariant every done in 0..i {
       if picks[done] is some(object) { @has_hung(vacant[done], object, day) }
     }
@@ -96,7 +95,6 @@ fn Plan.fill_vacant_cases(edit self, setup: Setup, day: Day) {
 
   proof earlier_days_stay_filled(self, old self, setup, day)
   prove every case in vacant { @fills(setup.slots[case], @cases[case].rotation.turns, day) }
-  prove every at, slot in setup.slots { @fills(slot, @cases[at].rotation.turns, day) }
 }
 
 // Returns the approved objects that could go up in the case on this day.

@@ -3,15 +3,13 @@ part specs/report, specs/harm, proofs/report
 
 import json { Json }
 import time { Date }
-import ./budget { Budget, Stay, exposure, is_shown }
+import ./budget { Stay, exposure, is_shown }
 import ./days { Day, Span, date_of, is_one_period }
 import ./display { Case, Display, Place }
 import ./exhibition { CaseDetails, Exhibition, ObjectDetails }
 import ./planner { CasePlan, Plan, display_of }
 import ./rotation { Turn, is_filled }
-import ./setup {
-  Object, Problem, Setup, are_distinct, has_problem, is_lit_as, names_of, same_light,
-}
+import ./setup { Object, Problem, Setup, are_distinct, has_problem, is_lit_as, names_of }
 
 pub data Report { dates: Span, cases: List<CaseReport>, objects: List<ObjectReport> }
 

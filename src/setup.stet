@@ -219,7 +219,6 @@ fn new_object(
     display = Display { place: place_of(entry, slots, cases), days: entry.dates }
     proof same_light(display, exhibition, entry, entry.dates.first, entry.dates.last)
     total += display.light(display.days)
-    prove total == total_light(exhibition, details.past_displays[..at + 1])
     proof part_of_total(exhibition, details.past_displays, at + 1)
     if total > max_past_light { fail Problem.too_much_past_light(details.name) }
     past.push(display)

@@ -83,11 +83,6 @@ pub fn Session.stretches_on(self, day: Day, closures: [Span]) -> List<Stretch> {
 
   stretches = @hours.stretches_on(day, start => @takes_place(start, closures))
   proof lengths_add_up(stretches)
-  proof count_same(
-    range_list(0, minutes_per_day),
-    minute => is_covered(stretches, minute),
-    minute => @is_on(closures, day, minute),
-  )
   stretches
 }
 
@@ -113,7 +108,6 @@ pub fn covered_minutes(stretches: [Stretch]) -> Minute {
   in_order = stretches.sorted_by(each => each.start)
   var covered = 0, counted_to = 0
   for at, stretch in in_order {
-    invariant 0 <= counted_to <= minutes_per_day
     invariant covered == range_list(0, counted_to).count(minute => is_covered(stretches, minute))
     invariant every done in in_order[..at] { done.end <= counted_to }
 

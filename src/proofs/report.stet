@@ -117,17 +117,6 @@ proof fn same_light_in_turns(
   } by {
     same_light_in_stay(displays[i], exhibition, details, planned.case, turn.stay, first, last)
   }
-
-  same_sums(
-    displays,
-    planned.rotation.turns,
-    shown => if shown.object == name { shown.light(exhibition, details, first, last) } else { 0 },
-    turn => if turn.object == object {
-      display_of(planned.case, turn).exposure(first, last)
-    } else {
-      0
-    },
-  )
 }
 
 internal proof fn same_light_in_stay(
@@ -154,19 +143,6 @@ internal proof fn same_past_light(
   require object.follows(exhibition, details)
   claim exhibition.all_past_light(details, first, last)
     == exposure(object.budget.displays, first, last)
-
-  prove every i, display in object.budget.displays {
-    display.exposure(first, last) == exhibition.past_light(details.past_displays[i], first, last)
-  } by {
-    same_light(display, exhibition, details.past_displays[i], first, last)
-  }
-
-  same_sums(
-    object.budget.displays,
-    details.past_displays,
-    display => display.exposure(first, last),
-    past => exhibition.past_light(past, first, last),
-  )
 }
 
 proof fn same_light_in_all(
@@ -278,30 +254,6 @@ proof fn rest_is_kept(
     }
   } by {
     prove plan.is_hung(setup.slots[at], turn)
-    rested_since_past(
-      exhibition,
-      details,
-      setup.objects[object],
-      plan.objects[object].budget,
-      turn.stay.days.first,
-    )
-  }
-}
-
-proof fn rested_since_past(
-  exhibition: Exhibition,
-  details: ObjectDetails,
-  given: Object,
-  budget: Budget,
-  up: Day,
-) {
-  require given.follows(exhibition, details) and up >= exhibition.dates.first
-  require given.budget.limits == budget.limits
-    and given.budget.displays.is_prefix_of(budget.displays)
-  require budget.before(up).is_rested(up)
-  claim every at, past in details.past_displays { past.dates.last + details.rest_days < up } by {
-    prove budget.displays[at].days == past.dates and past.dates.last < exhibition.dates.first
-    prove budget.before(up).displays.has(budget.displays[at])
   }
 }
 
@@ -315,7 +267,6 @@ proof fn case_is_kept(report: Report, exhibition: Exhibition, setup: Setup, plan
   displays = report.cases[case].displays
   turns_are_told(report, exhibition, setup, plan, case)
   prove slot.follows(exhibition, details) and slot.case == plan.cases[case].case
-  prove report.cases[case].tells(plan.cases[case], plan)
   prove every i, shown in displays {
     if i > 0 or details.showing is none { shown.is_allowed(exhibition, details) }
   } by {

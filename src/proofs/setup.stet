@@ -1,7 +1,7 @@
 // Why the same light on each day comes to the same totals.
 part of setup
 
-internal proof fn same_light(
+proof fn same_light(
   display: Display,
   exhibition: Exhibition,
   past: PastDisplay,
@@ -15,6 +15,4 @@ internal proof fn same_light(
 proof fn part_of_total(exhibition: Exhibition, displays: [PastDisplay], count: Int) {
   require 0 <= count <= displays.size
   claim total_light(exhibition, displays[..count]) <= total_light(exhibition, displays)
-
-  prove displays == displays[..count] + displays[count..]
 }

@@ -20,8 +20,6 @@ proof fn stay_is_harmless(
 
   claim is_harmless(answer, exhibition, details, case)
 
-  prove is_lit_as(slot.case, exhibition, case, stay.days)
-  prove every at, past in details.past_displays { object.budget.displays[at].days == past.dates }
   prove every first: Day {
     every last: Day {
       if is_one_period(first, last, details.allowance.years)
