@@ -62,7 +62,7 @@ pub fn plan(exhibition: Exhibition) -> Report {
     }
   }
 
-  claim if fails Problem(problem) { has_problem(exhibition, problem) }
+  claim succeeds or fails Problem(problem) and has_problem(exhibition, problem)
 
   setup = Setup.new(exhibition)
   planned = planner.plan(setup)

@@ -61,6 +61,13 @@ test "past and current displays have to come before the plan" {
   expect set_up(sample.replace("2025-01-19", "2027-03-01")) fails Problem.not_in_the_past("Quilt")
 }
 
+test "a problem with an object says which object, and what's wrong" {
+  expect "{Problem.in_two_cases("Map")}" == `"Map" is showing in two cases`
+  expect "{Problem.not_in_the_past("Map")}"
+    == `a past or current display of "Map" has a date that isn't before the plan starts`
+  expect "{Problem.too_much_past_light("Map")}" == `"Map" has had more light than can be counted`
+}
+
 test "a misspelled field, or a past display with unclear light, is refused" {
   (before, after) = each(
     ("past_displays", "past_display"),

@@ -39,6 +39,7 @@ pub fn deadline(exhibition: Exhibition, object: Str, case: Str, up: Date? = none
       )
   }
 
+  claim succeeds or fails Refusal(_) or fails Problem(_)
   claim if fails Refusal(refusal) {
     asked is some(known) and any setup: Setup {
       setup.follows(exhibition) and known.refusal(setup) == refusal
