@@ -43,11 +43,13 @@ pub data ObjectReport {
 
 // Plans an exhibition. Fails with a `setup.Problem` if its description doesn't hold together.
 pub fn plan(exhibition: Exhibition) -> Report {
+  // No object goes over its allowance, or has its rest cut short.
   claim if succeeds { result.keeps_allowances(exhibition) }
   claim if succeeds {
     every object in exhibition.objects { result.keeps_rest(exhibition, object) }
   }
 
+  // Cases keep what's in them, swap approved objects on closed days, and report their empty days.
   claim if succeeds {
     result.cases.size == exhibition.cases.size
       and every at, case in result.cases { case.keeps_case(exhibition, exhibition.cases[at]) }
@@ -62,6 +64,7 @@ pub fn plan(exhibition: Exhibition) -> Report {
     }
   }
 
+  // A description is only refused for a problem that it has.
   claim succeeds or fails Problem(problem) and has_problem(exhibition, problem)
 
   setup = Setup.new(exhibition)

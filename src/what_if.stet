@@ -23,12 +23,15 @@ pub Refusal is Shown {
 // day on which it did go up if it's showing, and otherwise the plan's first day.
 pub fn deadline(exhibition: Exhibition, object: Str, case: Str, up: Date? = none) -> DisplayReport {
   spec asked = question(exhibition, object, case, up)
+
+  // The answer is the object's deadline, and there's no reason to refuse the question.
   claim if succeeds {
     asked is some(known) and any setup: Setup {
       setup.follows(exhibition) and known.has_answer(setup, result)
     }
   }
 
+  // Following it keeps the object's allowance and rest.
   claim if succeeds {
     asked is some(known)
       and is_harmless(
@@ -39,17 +42,17 @@ pub fn deadline(exhibition: Exhibition, object: Str, case: Str, up: Date? = none
       )
   }
 
-  claim succeeds or fails Refusal(_) or fails Problem(_)
+  // It only refuses for a reason that's true, of the question or of the description.
   claim if fails Refusal(refusal) {
     asked is some(known) and any setup: Setup {
       setup.follows(exhibition) and known.refusal(setup) == refusal
     }
-  }
-
-  claim if fails Problem(problem) {
-    has_problem(exhibition, problem)
-      or problem == :unknown_name(:object, object) and not names_of(exhibition, :object).has(object)
-      or problem == :unknown_name(:case, case) and not names_of(exhibition, :case).has(case)
+  } else if fails {
+    fails Problem(problem)
+      and (has_problem(exhibition, problem)
+        or problem == :unknown_name(:object, object)
+          and not names_of(exhibition, :object).has(object)
+        or problem == :unknown_name(:case, case) and not names_of(exhibition, :case).has(case))
   }
 
   setup = Setup.new(exhibition)
