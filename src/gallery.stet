@@ -131,6 +131,7 @@ fn add_lighting(lightings: [Lighting], day: Day, edit case_lights: List<Stretch>
     invariant room_light == lightings[..at].sum(each => each.room_light(day))
 
     stretches = lighting.session.value.stretches_on(day, closures: [])
+    if stretches.is_empty() { continue }  // Most events are on other days.
     room_light += lighting.lux * stretches.sum(stretch => stretch.end - stretch.start)
     if lighting.case_lights { case_lights.append(stretches) }
   }

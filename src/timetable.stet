@@ -66,7 +66,7 @@ pub fn Session.starts_on(self, day: Day) -> Bool {
   @on.any(days => days.has(day))
 }
 
-pub fn Session.takes_place(self, day: Day, closures: [Span]) -> Bool {
+pub inline fn Session.takes_place(self, day: Day, closures: [Span]) -> Bool {
   claim result == @is_held(closures, day)
 
   @starts_on(day) and not closures.any(closure => closure.has(day))
