@@ -237,6 +237,7 @@ pub fn Budget.hang(edit self, case: Frozen<Case>, up: Day) -> Stay? {
 pub fn Budget.keep_up(edit self, case: Frozen<Case>, since: Day) -> Stay {
   require since < @plan.first
   require @displays.all(display => display.days.last < @plan.first)
+  proved require every display in @displays { display.days.last < @plan.first }
   claim (old self).history().is_longest_stay(case, since, result)
     and @is_after(old self, case, result)
 

@@ -7,6 +7,11 @@ part proofs/matching
 pub fn assign(choices: [List<Size>]) -> List<Size?> {
   claim result.size == choices.size and are_chosen(result, choices)
 
+  // No two cases get the same object.
+  claim every case, pick in result {
+    pick is none or every earlier in 0..case { result[earlier] != pick }
+  }
+
   // A case only passes over an object, for a later choice or for none, if another case gets it.
   claim every case, pick in result {
     every object in choices[case] { result.has(object) or is_ahead(choices[case], pick, object) }
@@ -64,7 +69,7 @@ fn find_free_object(
   claim are_wanted(wanted_by, choices) and lead_back(wanted_by, dead_ends, case, holders)
   claim every object, asker in wanted_by { is_best(choices[asker], object, holders) }
   claim match result {
-    some(free) => not dead_ends.has(free)
+    some(free) => not dead_ends.has(free) and not holders.has(free)
     none => are_dead_ends(wanted_by, holders) and is_best(choices[case], none, holders)
   }
 

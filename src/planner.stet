@@ -72,6 +72,13 @@ fn Plan.fill_vacant_cases(edit self, setup: Setup, day: Day) {
         and every object in choices[i] { setup.slots[case].approved.has(object) }
     }
 
+    invariant every i, case in vacant {
+      case < at
+        and (every j in 0..i { vacant[j] < case })
+        and @cases[case].rotation.is_free(day)
+        and every object in choices[i] { @can_hang(setup.slots[case], object, day) }
+    }
+
     invariant every i, case in vacant { @are_choices(setup.slots[case], day, choices[i]) }
     invariant every case in 0..at {
       if may_hang(setup.slots[case], day, @dates) and is_vacant(@cases[case].rotation.turns, day) {
@@ -86,6 +93,11 @@ fn Plan.fill_vacant_cases(edit self, setup: Setup, day: Day) {
 
   picks = matching.assign(choices)
   for i, pick in picks {
+    invariant every later in i..picks.size {
+      @cases[vacant[later]].rotation.is_free(day)
+        and if picks[later] is some(object) { @can_hang(setup.slots[vacant[later]], object, day) }
+    }
+
     invariant every done in 0..i {
       if picks[done] is some(object) { @has_hung(vacant[done], object, day) }
     }
@@ -100,7 +112,8 @@ fn Plan.fill_vacant_cases(edit self, setup: Setup, day: Day) {
 // Returns the approved objects that could go up in the case on this day.
 fn Plan.choices(self, slot: Slot, day: Day) -> List<Size> {
   proved require @is_before(day)
-  claim @are_choices(slot, day, result) and every object in result { slot.approved.has(object) }
+  claim @are_choices(slot, day, result)
+    and every object in result { slot.approved.has(object) and @can_hang(slot, object, day) }
 
   prove every object in @objects { object.budget.before(day) == object.budget.history() }
   slot.approved.filter(object => @objects[object].budget.can_hang(slot.case, day))
@@ -110,8 +123,11 @@ fn Plan.hang(edit self, setup: Setup, case: Size, object: Size, day: Day) {
   proved require @is_sound(setup) and @has_occupants(setup) and case < setup.slots.size
   proved require setup.slots[case].approved.has(object)
   proved require may_hang(setup.slots[case], day, @dates)
+  proved require @cases[case].rotation.is_free(day) and @can_hang(setup.slots[case], object, day)
   claim @is_sound(setup) and @has_occupants(setup)
   claim @adds_to(old self, day) and @has_hung(case, object, day)
+  claim every at, planned in @cases { at == case or planned == (old @cases)[at] }
+  claim every at, other in @objects { at == object or other == (old @objects)[at] }
 
   slot = setup.slots[case]
   stay = @objects[object].budget.hang(slot.case, day) else panic("it was one of the choices")

@@ -22,6 +22,7 @@ pub fn Rotation.is_free(self, day: Day) -> Bool {
 
 pub fn Rotation.add(edit self, turn: Turn) {
   require @is_free(turn.stay.days.first)
+  proved require @is_free(turn.stay.days.first)
   claim @turns == old @turns + [turn]
 
   @turns.push(turn)

@@ -5,11 +5,14 @@ spec fn are_wanted(wanted_by: Map<Size, Size>, choices: [List<Size>]) -> Bool {
   every object, case in wanted_by { case < choices.size and choices[case].has(object) }
 }
 
-// Whether each object is its holder's pick, apart from one that has just been given up.
+// Whether the holders and the picks agree, apart from an object that has just been given up.
 spec fn are_held(holders: Map<Size, Size>, picks: [Size?], freed: Size?) -> Bool {
-  every object, holder in holders {
+  (every object, holder in holders {
     freed == object or holder < picks.size and picks[holder] == object
-  }
+  })
+    and every case, pick in picks {
+      if pick is some(object) { holders.get(object) == case and freed != object }
+    }
 }
 
 spec fn are_dead_ends(wanted_by: Map<Size, Size>, holders: Map<Size, Size>) -> Bool {

@@ -44,6 +44,10 @@ spec fn Plan.adds_to(self, earlier: Plan, day: Day) -> Bool {
     }
 }
 
+spec fn Plan.can_hang(self, slot: Slot, object: Int, day: Day) -> Bool {
+  @objects.get(object) is some(found) and found.budget.history().can_hang(slot.case, day)
+}
+
 spec fn Plan.has_hung(self, case: Int, object: Int, day: Day) -> Bool {
   @objects.get(object) is some(hung)
     and goes_up(hung, day)
