@@ -22,6 +22,8 @@
    lets it reach.
 5. A case shows one object at a time, and only objects that are approved for it are put up.
 6. Every day on which a case would stand empty is reported.
+7. An object that's already showing is in the plan, and is charged from the day that it went up.
+8. An answer from `deadline` keeps the object's allowance and rest too.
 
 ## Other rules
 - A closed day is one on which no opening hours start. It may still have cleaning or an event.
@@ -42,5 +44,9 @@
   gives. If those were different then, give a past display's `lux` and `minutes_per_day`.
 - An object that's over its allowance from past light is flagged, and isn't shown until enough of
   that light has left its period.
+- `deadline` refuses a day that's outside the plan, an object that hasn't had its rest by then, and
+  one whose allowance doesn't cover that day. An object that's already showing can only be asked
+  about in its own case, with no day.
+- `deadline` doesn't ask whether the object is approved, the case is free or the day is closed.
 - Unknown fields, repeated names and brightness above 200,000 lux, which is more than sunlight, are
   refused as mistakes. So is a day whose cleaning and event light exceeds 24 hours of that.

@@ -53,34 +53,64 @@ pub fn take_down_dates(description: Str) -> List<Text> {
 }
 ```
 
-The rules are in src/budget.stet (allowance, rest and deadlines), src/rotation.stet (one case) and
-src/planner.stet (the whole plan).
+The rules are applied in src/budget.stet (allowance, rest and deadlines), src/rotation.stet (one
+case) and src/planner.stet (the whole plan). Most of what the claims mean is in src/specs/, and
+src/specs/harm.stet is the place to start.
 
 ## What's proved
 
-These hold for every plan, given each day's light and which days are closed:
+The proofs run from an exhibition's description, once it has been read, to the answer that
+`report.plan` or `what_if.deadline` returns.
+
+**Light**
+
+- A day's light in a case is that of every minute of its opening hours, cleaning and events,
+  including those after midnight. A day is closed exactly when no opening hours start on it.
+- Each object is planned with the allowance, rest and past displays that its description gives.
+
+**Every plan**
 
 - No rolling period in which the plan shows an object takes it over its allowance, counting its past
-  displays and leap days.
+  displays, its displays in every case, and leap days.
 - No object is put up before it has had its full rest, or while it's in another case.
-- An object's deadline is the last closed day that its allowance lets it reach, or the plan's end if
-  it lasts that long. If it can reach neither, the deadline is its last safe day.
-- Only approved objects are put up. They go up on closed days, or on the plan's first day in a case
-  that starts empty, and come down on closed days or the plan's last day.
-- The stretches that are found to be empty are exactly the days on which a case has no object.
+- An object that's already showing is its case's first display, and is charged from the day that it
+  went up. The two rules above count that display too.
+- Each display runs to its deadline. That's the last closed day that the object's allowance lets it
+  reach, or the plan's end if it lasts that long. An object that's already showing may reach
+  neither, and then comes down on its last safe day, or before the plan starts.
+- A case holds one object at a time, and only approved objects are put up. They go up on closed
+  days, or on the plan's first day in a case that starts empty.
+- On such a day, a vacant case takes the first object on its list that's rested and can last through
+  an open day to a closed one or the plan's end. It only passes one over, for a later one or for
+  none, if that one goes up in another case that day.
+- The report has every display, with its dates, light and last safe day, and each object's planned
+  light and peak. Its empty stretches are exactly the days on which a case has no object.
+- A description is only refused for a problem that it has.
 
-That a case holds one object at a time is checked as each display is added.
+**Every answer to `deadline`**
+
+- The answer is the deadline that the object's past displays leave it, and following it keeps the
+  object's allowance and rest.
+- With a description that's accepted, a question is refused exactly when a name is unknown or one of
+  the reasons in NOTES.md applies.
+
+## What's checked as it runs
+
+The proofs are about calls that return. The program stops, and gives no answer, if a sum overflows,
+or if it looks up a day or an item that isn't there. That neither happens is only tested.
 
 ## What's only tested
 
-- Reading the description, working out each day's light and closed days from the timetable, and
-  copying the plan into the report, with its totals and peaks.
-- That each display in a plan runs to its object's deadline.
-- That a vacant case is filled whenever an approved object is free and able, and that as many of a
-  day's vacant cases are filled as can be.
+- Reading the JSON, with its dates, hours and weekday names, and the command line.
+- Printing an answer as text or JSON, including the list of what needs attention.
+- That as many of a day's vacant cases are filled as can be, and that the later case goes without.
+- That lights which add up to more than sunlight, and past light that's too much to count, are
+  refused.
+- That the report lists each empty day only once.
 
-Generated plans are audited against a slow model of the rules, and a script checks a 20-year plan
-for 500 cases and 5,000 objects, which takes a few seconds to make.
+Generated plans and deadlines are audited against a slow model of the rules, with hours that start
+and end on any minute, and printed plans are compared with the library's. A script checks a 20-year
+plan for 500 cases and 5,000 objects, which takes a few seconds to make.
 
 The planner doesn't look ahead. It may use a shared object now that another case will lack later, so
 a different order of `approved` objects can give fewer empty days.
