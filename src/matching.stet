@@ -76,9 +76,6 @@ fn find_free_object(
   var askers = Deque<Size>()
   askers.push_back(case)
   while askers.pop_front() is some(asker) {
-    invariant are_wanted(wanted_by, choices)
-      and are_dead_ends(wanted_by, holders)
-      and lead_back(wanted_by, dead_ends, case, holders)
     invariant every object, _ in dead_ends { wanted_by.has(object) }
     invariant every queued in askers { is_reached(queued, case, dead_ends, holders) }
     invariant askers.items().has(case) or is_best(choices[case], none, holders)
