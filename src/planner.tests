@@ -67,3 +67,15 @@ test "a case takes its second choice, to leave another case its only one" {
     [object("a", 9), object("b", 9)],
   ) == ["b 2027-03-01/2027-03-31", "a 2027-03-01/2027-03-31"]
 }
+
+test "two cases don't get each other's favorites" {
+  objects = [object("a", 9), object("b", 9), object("c", 9)]
+  expect planned("2027-03-01/2027-03-31", [slot([1, 2]), slot([1, 0]), slot([0, 1])], objects)
+    == ["c 2027-03-01/2027-03-31", "b 2027-03-01/2027-03-31", "a 2027-03-01/2027-03-31"]
+}
+
+test "a case that gives up its favorite takes its second choice, if a later case can spare that" {
+  objects = [object("a", 9), object("b", 9), object("c", 9), object("d", 9)]
+  expect planned("2027-03-01/2027-03-31", [slot([0, 1, 2]), slot([1, 3]), slot([0])], objects)
+    == ["b 2027-03-01/2027-03-31", "d 2027-03-01/2027-03-31", "a 2027-03-01/2027-03-31"]
+}
