@@ -33,8 +33,9 @@
   sessions overlap.
 - Rest is the number of whole days between the day an object comes down and the day it goes up.
 - A vacant case takes the first object on its list that's rested and can last through an open day
-  to the next closed day, or to the plan's end. It takes a later one only if that keeps another case
-  from standing empty that day. If there aren't enough, the case that's listed later goes without.
+  to the next closed day, or to the plan's end. Cases choose in the order that they're listed, and
+  one passes over an object that's left only if that keeps another case from standing empty that
+  day. If there aren't enough, the case that's listed later goes without.
 - An object stays up as long as its allowance lets it, even if a favorite becomes available.
 - A case is reported empty only for whole days, including closed ones.
 - An object that's already showing needn't be approved for its case, but only returns if it is.

@@ -103,7 +103,8 @@ or if it looks up a day or an item that isn't there. That neither happens is onl
 
 - Reading the JSON, with its dates, hours and weekday names, and the command line.
 - Printing an answer as text or JSON, including the list of what needs attention.
-- That as many of a day's vacant cases are filled as can be, and that the later case goes without.
+- How cases share objects that several want on one day: that as many as possible are filled, that
+  the later case goes without, and that each in turn gets its best choice.
 - That lights which add up to more than sunlight, and past light that's too much to count, are
   refused.
 - That the report lists each empty day only once.
