@@ -1,4 +1,5 @@
 // Audits whole plans against the slow model, from the description and the report alone.
+import json
 import ./exhibition
 import ./model { Audit, AuditedCase, number, origin }
 import ./samples { random_exhibition }
@@ -119,4 +120,31 @@ test "an exhibition with nothing in it has an empty plan" {
   report =
     plan(exhibition.read(`{"dates": "2027-03-01", "galleries": [], "cases": [], "objects": []}`))
   expect report.cases.is_empty() and report.objects.is_empty()
+}
+
+// Plans 20 years for a case with 400 approved objects. Each can last for 200 open days.
+fn long_plan(open_dates: [Text]) -> Report {
+  names = List.filled_by(400, at => "object {at}")
+  objects = names.map(name => """
+    \{"name": "{name}", "allowance": \{"lux_hours": 70000, "years": 5}, "rest_days": 0}
+    """)
+  plan(exhibition.read("""
+    \{
+      "dates": "2027-01-01/2046-12-31",
+      "galleries": [\{"name": "G", "opening": [\{"on": {json.encode(open_dates)}, "hours": "10:00-17:00"}]}],
+      "cases": [\{"name": "C", "gallery": "G", "lux": 50, "approved": {json.encode(names)}}],
+      "objects": [{objects.join(", ")}]
+    }
+    """))
+}
+
+test "a gallery that has closed for good is planned in good time" {
+  set_time_limit(10s)
+  expect long_plan(["2026-04-01/2026-10-31"]).cases[0].displays.is_empty()
+}
+
+test "a gallery whose summer is too long for its objects is planned in good time" {
+  set_time_limit(10s)
+  summers = List.filled_by(20, at => "{2027 + at}-04-01/{2027 + at}-10-31")
+  expect long_plan(summers).cases[0].displays.is_empty()
 }
