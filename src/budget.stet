@@ -114,40 +114,39 @@ pub fn Budget.peak_period(self) -> Span {
   peak
 }
 
-fn Budget.is_over(self, case: Frozen<Case>, up: Day, day: Day) -> Bool {
-  require up <= day
-  claim result == not @history().fits(case, up, day)
-
-  period = period_ending(day, @limits.years)
-  stay = Display { place: :case(case), days: Span { first: up, last: day } }
-  prove every first: Day {
-    if period.first <= first {
-      exposure(@displays, first, day) <= exposure(@displays, period.first, day)
-        and stay.place.exposure(max(first, up), day)
-          <= stay.place.exposure(max(period.first, up), day)
-    }
-  } by {
-    fewer_days_less_light(@displays, period.first, day, first, day)
+// Whether a stay from `up` is sure to fit on each of these days: the rolling periods that end on
+// them are within the allowance even when they're taken as one. For a single day, that's exact.
+fn Budget.surely_fits(self, case: Frozen<Case>, up: Day, days: Span) -> Bool {
+  require up <= days.first
+  claim if result {
+    every day in days.first..days.last + 1 { @history().fits(case, up, day) }
+  } else {
+    days.first < days.last or not @history().fits(case, up, days.last)
   }
 
-  @light(period) + stay.light(period) > @limits.allowance
+  periods = Span { first: period_ending(days.first, @limits.years).first, last: days.last }
+  stay = Display { place: :case(case), days: Span { first: up, last: days.last } }
+  proof periods_have_less_light(self, stay, days, periods.first)
+  @light(periods) + stay.light(periods) <= @limits.allowance
 }
 
-// Returns the first day of the plan on which this stay would be over the allowance.
-fn Budget.first_day_over(self, case: Frozen<Case>, stay: Span) -> Day? {
-  spec from = max(stay.first, @plan.first)
+// Returns the first of these days on which a stay from `up` would be over the allowance. It halves
+// the days, and skips each part that surely fits, since a stay can be months or years long.
+fn Budget.first_day_over(self, case: Frozen<Case>, up: Day, days: Span) -> Day? {
+  require up <= days.first
+  decreases days.last - days.first
   claim match result {
-    some(over) => from <= over <= stay.last
-      and not @history().fits(case, stay.first, over)
-      and every day in from..over { @history().fits(case, stay.first, day) }
-    none => every day in from..stay.last + 1 { @history().fits(case, stay.first, day) }
+    some(over) => days.has(over)
+      and not @history().fits(case, up, over)
+      and every day in days.first..over { @history().fits(case, up, day) }
+    none => every day in days.first..days.last + 1 { @history().fits(case, up, day) }
   }
 
-  for day in max(stay.first, @plan.first)..stay.last + 1 {
-    if @is_over(case, stay.first, day) { return day }
-  }
-
-  none
+  if @surely_fits(case, up, days) { return none }
+  if days.first == days.last { return days.first }
+  middle = days.first + (days.last - days.first) / 2
+  @first_day_over(case, up, Span { ..days, last: middle })
+    else @first_day_over(case, up, Span { ..days, first: middle + 1 })
 }
 
 // Finds when the object has to come down if it's in the case from `up`, which may be before the
@@ -157,7 +156,7 @@ pub fn Budget.deadline(self, case: Frozen<Case>, up: Day) -> Deadline {
   claim @history().is_deadline(case, up, result)
 
   from = max(up, @plan.first)
-  over = @first_day_over(case, Span { first: up, last: @plan.last }) else return :lasts
+  over = @first_day_over(case, up, Span { first: from, last: @plan.last }) else return :lasts
   if over == from { return :spent }
   for day in reverse from..over {
     if not case.calendar.is_open(day) { return :swap(down: day, last_safe: over - 1) }
@@ -201,7 +200,10 @@ pub fn Budget.can_hang(self, case: Frozen<Case>, up: Day) -> Bool {
 
   if not @is_rested(up) { return false }
   stay = case.shortest_stay(up, @plan.last) else return false
-  @first_day_over(case, stay) is none
+
+  // Most objects that can't last are over on the stay's last day, so that's tried before a search.
+  @surely_fits(case, up, Span { ..stay, first: stay.last })
+    and @first_day_over(case, up, stay) is none
 }
 
 // Whether this is the other budget with one stay added, and nothing else changed.

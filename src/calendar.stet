@@ -8,12 +8,21 @@ pub type Calendar {
   first: Day,
   days: List<GalleryDay>,
   before: List<Totals>,  // for each day and for the end, the totals of all earlier days
+  run_ends: List<Size>,  // for each day, where its run of open days or of closed days ends
 }
   claim @before.size == @days.size + 1
   claim every i in 0..@days.size {
     @before[i + 1].case_minutes == @before[i].case_minutes + @days[i].case_minutes
       and @before[i + 1].room_light == @before[i].room_light + @days[i].room_light
   }
+  claim @run_ends.size == @days.size and every i, end in @run_ends { is_run(@days, i, end) }
+
+// Whether the days from `start` up to `end` are all open or all closed, and the next one isn't.
+spec fn is_run(days: [GalleryDay], start: Int, end: Int) -> Bool {
+  0 <= start < end <= days.size
+    and (every i in start..end { days[i].is_open == days[start].is_open })
+    and (end == days.size or days[end].is_open != days[start].is_open)
+}
 
 // Whether the calendar has the gallery's light and closed days, on each of these days.
 pub spec fn Calendar.follows(self, gallery: Gallery, span: Span) -> Bool {
@@ -48,7 +57,16 @@ pub fn Calendar.of_days(first: Day, take days: List<GalleryDay>) -> Calendar {
     })
   }
 
-  Calendar { first, days, before }
+  var run_ends: List<Size> = List.filled(days.size, days.size)
+  for i in reverse 0..days.size {
+    invariant run_ends.size == days.size
+    invariant every done in i..days.size { is_run(days, done, run_ends[done]) }
+
+    is_continued = days.get(i + 1)?.is_open == days[i].is_open
+    run_ends[i] = if is_continued { run_ends[i + 1] } else { i + 1 }
+  }
+
+  Calendar { first, days, before, run_ends }
 }
 
 pub fn Calendar.has(self, day: Int) -> Bool { @first <= day < @first + @days.size }
@@ -62,6 +80,17 @@ pub fn Calendar.is_open(self, day: Day) -> Bool {
   claim result == not @is_closed(day)
 
   @days[day - @first].is_open
+}
+
+// Returns the next open day after a closed one, or the next closed day after an open one. If
+// there's none, that's the day after the calendar's last.
+pub fn Calendar.next_change(self, day: Day) -> Int {
+  require @has(day)
+  claim day < result and @has(result - 1)
+  claim every same in day..result { @is_closed(same) == @is_closed(day) }
+  claim not @has(result) or @is_closed(result) != @is_closed(day)
+
+  @first + @run_ends[day - @first]
 }
 
 pub fn Calendar.open_days(self, span: Span) -> Int {

@@ -21,6 +21,7 @@ pub spec fn Case.is_worth_hanging(self, up: Int, down: Int, end: Int) -> Bool {
 // Returns the shortest stay from `up` that's worth making, or none if the gallery doesn't open by
 // `end`.
 pub fn Case.shortest_stay(self, up: Day, end: Day) -> Span? {
+  require @calendar.has(end)
   claim if result is some(stay) {
     stay.first == up and stay.last <= end and @is_worth_hanging(up, stay.last, end)
   }
@@ -29,18 +30,9 @@ pub fn Case.shortest_stay(self, up: Day, end: Day) -> Span? {
     if @is_worth_hanging(up, down, end) { result is some(stay) and stay.last <= down }
   }
 
-  var has_opened = false
-  for day in up..end + 1 {
-    invariant has_opened == any earlier in up..day { not @calendar.is_closed(earlier) }
-
-    if @calendar.is_open(day) {
-      has_opened = true
-    } else if has_opened {
-      return Span { first: up, last: day }
-    }
-  }
-
-  if has_opened { Span { first: up, last: end } } else { none }
+  opening = if @calendar.is_open(up) { up } else { @calendar.next_change(up) }
+  if opening > end { return none }
+  Span { first: up, last: min(@calendar.next_change(opening), end) }
 }
 
 pub spec fn Place.light_on(self, day: Int) -> Int {

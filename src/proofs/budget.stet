@@ -6,6 +6,27 @@ proof fn fewer_days_less_light(displays: [Display], first: Int, last: Int, from:
   claim exposure(displays, from, to) <= exposure(displays, first, last)
 }
 
+// Each rolling period that ends on one of these days lies between `start` and the last of them.
+proof fn periods_have_less_light(budget: Budget, stay: Display, days: Span, start: Day) {
+  require every first: Day {
+    (start <= first) == is_one_period(first, days.first, budget.limits.years)
+  }
+
+  require stay.days.last == days.last
+  claim every day in days.first..days.last + 1 {
+    every first: Day {
+      if is_one_period(first, day, budget.limits.years) {
+        exposure(budget.displays, first, day) <= exposure(budget.displays, start, days.last)
+          and stay.exposure(first, day) <= stay.exposure(start, days.last)
+      }
+    }
+  } by {
+    prove is_one_period(first, days.first, budget.limits.years)
+    fewer_days_less_light(budget.displays, start, days.last, first, day)
+    fewer_days_less_light([stay], start, days.last, first, day)
+  }
+}
+
 proof fn dark_days_add_nothing(displays: [Display], first: Int, last: Int, later: Int) {
   require last <= later and every display in displays { display.days.last <= last }
   claim exposure(displays, first, later) == exposure(displays, first, last)
