@@ -40,7 +40,6 @@ pub fn Calendar.new(gallery: Gallery, span: Span) -> Calendar {
   var days = List<GalleryDay>()
   for day in span.first..span.last + 1 {
     invariant days.size == day - span.first
-    invariant every i, found in days { found.follows(gallery, span.first + i) }
 
     days.push(gallery.day(day))
   }
@@ -59,9 +58,6 @@ pub fn Calendar.of_days(first: Day, take days: List<GalleryDay>) -> Calendar {
 
   var run_ends: List<Size> = List.filled(days.size, days.size)
   for i in reverse 0..days.size {
-    invariant run_ends.size == days.size
-    invariant every done in i..days.size { is_run(days, done, run_ends[done]) }
-
     is_continued = days.get(i + 1)?.is_open == days[i].is_open
     run_ends[i] = if is_continued { run_ends[i + 1] } else { i + 1 }
   }

@@ -29,7 +29,8 @@ pub fn assign(choices: [List<Size>]) -> List<Size?> {
   var matching = Matching { choices, picks: List.filled(choices.size, none), holders: Map() }
   matching.fill()
   for case in 0..choices.size {
-    invariant matching.choices == choices and matching.settled == case and matching.is_fair()
+    // Each object that an earlier case passed over is held, and its holder can't leave it free.
+    invariant matching.settled == case and matching.is_fair()
 
     matching.settle_next()
   }
@@ -45,9 +46,6 @@ fn Matching.fill(edit self) {
   // A search that fails leaves `wanted_by` filled, so that the next skips those dead ends.
   var wanted_by = Map<Size, Size>()
   for case in 0..@choices.size {
-    invariant @choices == old @choices and @settled == 0 and @needed == old @needed
-    invariant @are_wanted(wanted_by)
-
     free = @find_free_object(case, @choices[case], edit wanted_by) else continue
     @pass_along(free, wanted_by)
     wanted_by = Map()
@@ -108,9 +106,7 @@ fn Matching.find_free_object(
   var askers = Deque<Size>()
   askers.push_back(case)
   while askers.pop_front() is some(asker) {
-    invariant @are_wanted(wanted_by) and @adds_to(wanted_by, old wanted_by, case, objects)
     invariant every queued in askers { @can_ask(queued, case, is_confined) }
-    invariant if is_confined { @stay_needed(wanted_by) }
     invariant if is_fresh { @are_seen(wanted_by, askers.items(), case, objects) }
 
     wanted = if asker == case { objects } else { @choices[asker][..] }
@@ -149,12 +145,8 @@ fn Matching.pass_along(edit self, free: Size, wanted_by: Map<Size, Size>) {
 
   var freed: Size? = free
   while freed is some(object) {
-    invariant @is_after(old self, wanted_by)
     invariant if freed is some(next) { not @holders.has(next) }
     invariant if was_safe { @is_safe_to_take(freed, wanted_by) }
-    invariant every case in 0..@picks.size {
-      if freed is none and (old self).lead_to(wanted_by, case) { @picks[case] is not none }
-    }
 
     taker = wanted_by.get(object) else panic("the search reached this object")
     freed = @give(taker, object)

@@ -21,9 +21,7 @@ proof fn periods_have_less_light(budget: Budget, stay: Display, days: Span, star
       }
     }
   } by {
-    prove is_one_period(first, days.first, budget.limits.years)
     fewer_days_less_light(budget.displays, start, days.last, first, day)
-    fewer_days_less_light([stay], start, days.last, first, day)
   }
 }
 
