@@ -2,7 +2,8 @@
 
 ## Open questions about the spec
 - **Does a rolling period start at midnight?** We take it to be whole days: any run of days whose
-  last is before the first one's Nth anniversary. One that starts at noon isn't considered.
+  last is before the first one's Nth anniversary. One that starts at noon isn't considered, and
+  could be over the allowance by part of a day's light.
 - **Who gets the light on a swap day?** The hour of the swap isn't known, so both objects are
   charged for the whole day, and it's a day of rest for neither.
 - **What if an object that's already up can't last until a closed day?** The allowance wins. It
@@ -12,6 +13,20 @@
   they're open days. For a gallery that stays open afterward, end the plan on a closed day.
 - **Do clock changes count?** No. Every day has 1,440 minutes, so lights that are on through the
   night when the clocks go back give an hour that isn't counted. Enter it as an event.
+- **Should a display from before the timetable's dates be refused?** We count it by the timetable as
+  it's given. If `during` limits the hours to the planned season, an object that has been up for a
+  year before that is charged nothing for it, with no warning, and may really go over its allowance.
+  We could refuse or flag a past or current display that has no open day.
+- **Should an object that's already showing be checked against its past displays?** It isn't. One
+  that went up without its full rest stays up, and isn't flagged. If its current display is also
+  listed as a past one, that light counts twice. We could flag the first and refuse the second.
+- **Should a case be filled at the start of a long closure?** It is, so it can hold a shared object
+  unseen for months, while a case in an open gallery stands empty. It could wait for
+  the last closed day before its gallery opens.
+- **Does a case start empty if its object has to come down before the plan?** We say no, so its
+  substitute waits for a closed day. It could be installed on the plan's first day.
+- **Who calls the library?** Today only modules in src/ can. Another Stet project can't `stet add`
+  it, and nothing is exported to other languages.
 
 ## Rules that must always hold
 1. No plan takes an object over its allowance in any rolling period, counting its past displays.
