@@ -60,7 +60,8 @@ src/specs/harm.stet is the place to start.
 ## What's proved
 
 The proofs run from an exhibition's description, once it has been read, to the answer that
-`report.plan` or `what_if.deadline` returns.
+`report.plan` or `what_if.deadline` returns. They count the light that's described, so the timetable
+has to reach back to every past or current display in a case. Rolling periods are whole days.
 
 **Light**
 
@@ -74,7 +75,8 @@ The proofs run from an exhibition's description, once it has been read, to the a
   displays, its displays in every case, and leap days.
 - No object is put up before it has had its full rest, or while it's in another case.
 - An object that's already showing is its case's first display, and is charged from the day that it
-  went up. The two rules above count that display too.
+  went up. Its allowance and its next rest count that display. Whether it had its rest before it
+  went up isn't checked.
 - Each display runs to its deadline. That's the last closed day that the object's allowance lets it
   reach, or the plan's end if it lasts that long. An object that's already showing may reach
   neither, and then comes down on its last safe day, or before the plan starts.
@@ -111,7 +113,8 @@ or if it looks up a day or an item that isn't there. That neither happens is onl
 
 Generated plans and deadlines are audited against a slow model of the rules, with hours that start
 and end on any minute, and printed plans are compared with the library's. A script checks a 20-year
-plan for 500 cases and 5,000 objects, which takes a few seconds to make.
+plan for 500 cases and 5,000 objects, which takes a few seconds to make. Another checks that long
+closures and seasons don't slow the planner down.
 
 The planner doesn't look ahead. It may use a shared object now that another case will lack later, so
 a different order of `approved` objects can give fewer empty days.
