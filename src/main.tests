@@ -191,3 +191,48 @@ test "the text that's printed has every display, total and empty stretch" (seed:
       == expected_lines(report.plan(room))
   })
 }
+
+const daily_hours = `"on": ["tue", "wed", "thu", "fri", "sat", "sun"], "hours": "10:00-17:00"`
+
+// A spring plan for a wall that approves Iris and Marsh. Each argument is more JSON fields, for the
+// hall's opening session, the wall or one of the objects.
+fn hall(session: Str = "", wall: Str = "", iris: Str = "", marsh: Str = "") -> Text {
+  limits = `"allowance": {"lux_hours": 50000, "years": 5}, "rest_days": 365`
+  """
+    \{
+      "dates": "2027-03-02/2027-06-28",
+      "galleries": [\{"name": "Hall", "opening": [\{{daily_hours}{session}}]}],
+      "cases": [\{"name": "Wall", "gallery": "Hall", "lux": 50, "approved": ["Iris", "Marsh"]{wall}}],
+      "objects": [\{"name": "Iris", {limits}{iris}}, \{"name": "Marsh", {limits}{marsh}}]
+    }
+    """
+}
+
+fn season_from(first: Str) -> Text { `, "during": "` + first + `/2027-06-28"` }
+
+fn iris_since(date: Str) -> Text { `, "showing": {"object": "Iris", "since": "` + date + `"}` }
+
+fn on_the_wall(dates: Str) -> Text {
+  `, "past_displays": [{"dates": "` + dates + `", "case": "Wall"}]`
+}
+
+const plan_command = "plan -"
+const deadline_command = "deadline - --object Iris --case Wall"
+
+test "a current display from before its gallery's timetable is refused" with scenarios {
+  room = hall(season_from("2027-03-02"), wall: iris_since("2026-03-02"))
+  command = each(plan_command, deadline_command)
+  with_tool(() => {
+    expect run_command(command, input: room)
+      == refusal(`"Iris" was on display in "Hall" before its timetable begins on 2027-03-02`)
+  })
+}
+
+test "a past display from the day before its gallery's timetable is refused" with scenarios {
+  room = hall(season_from("2026-03-02"), marsh: on_the_wall("2026-03-01/2026-03-30"))
+  command = each(plan_command, deadline_command)
+  with_tool(() => {
+    expect run_command(command, input: room)
+      == refusal(`"Marsh" was on display in "Hall" before its timetable begins on 2026-03-02`)
+  })
+}
