@@ -55,6 +55,25 @@ pub spec fn Exhibition.is_closed(self, case: CaseDetails, day: Int) -> Bool {
   @gallery_named(case.gallery) is some(gallery) and not gallery.is_open(day)
 }
 
+// Whether the timetable of the case's gallery reaches back to this day.
+pub spec fn Exhibition.has_begun(self, case: CaseDetails, day: Int) -> Bool {
+  @gallery_named(case.gallery) is some(gallery) and gallery.has_begun(day)
+}
+
+// Whether every past or current display in a case has a timetable to count its light by.
+pub spec fn Exhibition.times_every_display(self) -> Bool {
+  (every case in @cases {
+    if case.showing is some(current) { @has_begun(case, current.since.day_number()) }
+  })
+    and every object in @objects {
+      every past in object.past_displays {
+        if past.case is some(name) {
+          @case_named(name) is some(case) and @has_begun(case, past.dates.first)
+        }
+      }
+    }
+}
+
 // The lux-minutes that an object in this case gets on one day, by its gallery's timetable.
 pub spec fn Exhibition.light_on(self, case: CaseDetails, day: Int) -> Int {
   gallery = @gallery_named(case.gallery) else return 0

@@ -43,6 +43,11 @@ pub spec fn Gallery.is_open(self, day: Int) -> Bool {
   any session in @opening { session.is_held(@closures, day) }
 }
 
+// Whether the timetable reaches back to this day. With no opening hours, it has no beginning.
+pub spec fn Gallery.has_begun(self, day: Int) -> Bool {
+  @opening.is_empty() or any session in @opening { session.has_begun(day) }
+}
+
 spec fn turns_cases_on(lightings: [Lighting], day: Int, minute: Int) -> Bool {
   any lighting in lightings {
     lighting.case_lights and lighting.session.value.is_on([], day, minute)

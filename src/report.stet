@@ -49,6 +49,9 @@ pub fn plan(exhibition: Exhibition) -> Report {
     every object in exhibition.objects { result.keeps_rest(exhibition, object) }
   }
 
+  // No past or current display is counted from before its gallery's timetable begins.
+  claim if succeeds { exhibition.times_every_display() }
+
   // Cases keep what's in them, swap approved objects on closed days, and report their empty days.
   claim if succeeds {
     result.cases.size == exhibition.cases.size

@@ -83,7 +83,7 @@ fn Names.find(self, name: Str) -> Size {
 
 pub fn Setup.new(exhibition: Exhibition) -> Setup {
   claim if succeeds { result.follows(exhibition) and result.is_ready() }
-
+  claim if succeeds { exhibition.times_every_display() }
   claim if fails Problem(problem) { has_problem(exhibition, problem) }
 
   gallery_names = Names.new(:gallery, exhibition.galleries.map(gallery => gallery.name))

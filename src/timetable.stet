@@ -39,6 +39,18 @@ pub spec fn Session.is_due(self, day: Day) -> Bool {
   }
 }
 
+// Whether this day is no earlier than the session's season or, if it has none, than one of its
+// dates. A weekday has no beginning.
+pub spec fn Session.has_begun(self, day: Int) -> Bool {
+  if @during is some(season) { return season.first <= day }
+  any days in @on {
+    match days {
+      :weekly(_) => true
+      :dated(span) => span.first <= day
+    }
+  }
+}
+
 // Whether the session takes place on this day, unless one of the closures cancels it.
 pub spec fn Session.is_held(self, closures: [Span], day: Int) -> Bool {
   Day.of(day) is some(date) and @is_due(date) and not is_in(closures, day)
