@@ -13,10 +13,6 @@
   they're open days. For a gallery that stays open afterward, end the plan on a closed day.
 - **Do clock changes count?** No. Every day has 1,440 minutes, so lights that are on through the
   night when the clocks go back give an hour that isn't counted. Enter it as an event.
-- **Should a display from before the timetable's dates be refused?** We count it by the timetable as
-  it's given. If `during` limits the hours to the planned season, an object that has been up for a
-  year before that is charged nothing for it, with no warning, and may really go over its allowance.
-  We could refuse or flag a past or current display that has no open day.
 - **Should an object that's already showing be checked against its past displays?** It isn't. One
   that went up without its full rest stays up, and isn't flagged. If its current display is also
   listed as a past one, that light counts twice. We could flag the first and refuse the second.
@@ -39,6 +35,7 @@
 6. Every day on which a case would stand empty is reported.
 7. An object that's already showing is in the plan, and is charged from the day that it went up.
 8. An answer from `deadline` keeps the object's allowance and rest too.
+9. No answer counts a past or current display from before its gallery's timetable begins.
 
 ## Other rules
 - A closed day is one on which no opening hours start. It may still have cleaning or an event.

@@ -38,6 +38,17 @@ a run that includes both ends, `2027-03-01/2027-05-31`. Fields in brackets may b
 | object | `name`, `allowance` (`lux_hours` in any `years`), `rest_days` and [`past_displays`] |
 | past display | `dates`, and either the `case` that it was in, or its `lux` and `minutes_per_day` |
 
+A display in a case is counted by its gallery's timetable, so both commands refuse a past or current
+one that starts before the timetable begins. That's when its earliest opening session begins: on the
+first day of its `during`, or else on the earliest date in `on`. A session with a weekday and no
+`during` has no beginning, and nor has a gallery with no opening sessions. Closures, cleaning and
+events don't affect it.
+
+To put the file right, extend `during` back to the day that the display went up, or add a session
+with the hours that the gallery kept then. A past display can give its `lux` and `minutes_per_day`
+in place of its `case`. A gap between seasons still counts as closed, with no warning, so list every
+season in which an object was up.
+
 ## Using the library
 
 `report.plan` and `what_if.deadline` do what the two commands do, and read and print nothing. From a
@@ -60,14 +71,15 @@ src/specs/harm.stet is the place to start.
 ## What's proved
 
 The proofs run from an exhibition's description, once it has been read, to the answer that
-`report.plan` or `what_if.deadline` returns. They count the light that's described, so the timetable
-has to reach back to every past or current display in a case. Rolling periods are whole days.
+`report.plan` or `what_if.deadline` returns. They count the light that's described. Rolling periods
+are whole days.
 
 **Light**
 
 - A day's light in a case is that of every minute of its opening hours, cleaning and events,
   including those after midnight. A day is closed exactly when no opening hours start on it.
 - Each object is planned with the allowance, rest and past displays that its description gives.
+- No answer counts a past or current display from before its gallery's timetable begins.
 
 **Every plan**
 

@@ -7,7 +7,7 @@ pub type Day = time.DayNumber
 // The length of a rolling period.
 pub type Years = Int where it >= 1
 
-const earliest_day: Day = -719_528  // 0000-01-01
+pub const earliest_day: Day = -719_528  // 0000-01-01
 
 // A run of days that includes both of its ends. It's written as 2027-03-01/2027-05-31, or as one
 // date if it has one day.

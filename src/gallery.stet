@@ -1,7 +1,7 @@
 // A gallery's opening hours and lighting, and the light that they come to on one day.
 import format
 import json { Json }
-import ./days { Day, Span }
+import ./days { Day, Span, earliest_day }
 import ./timetable { Minute, Session, Stretch, covered_minutes, is_covered, minutes_per_day }
 
 // This is brighter than direct sunlight, so a higher figure is a mistake.
@@ -89,6 +89,13 @@ pub spec fn GalleryDay.follows(self, gallery: Gallery, day: Int) -> Bool {
   @is_open == gallery.is_open(day)
     and @case_minutes == gallery.case_minutes(day)
     and @room_light == gallery.room_light(day)
+}
+
+// Returns the day on which the timetable begins, or the earliest of all if it has no beginning.
+pub fn Gallery.beginning(self) -> Day {
+  claim every day: Day { @has_begun(day) == (result <= day) }
+
+  @opening.map(session => session.beginning()).min() else earliest_day
 }
 
 pub fn Gallery.day(self, day: Day) -> GalleryDay {

@@ -1,10 +1,11 @@
 // A slow model of the spec, to audit answers with. It works from the description alone, and adds up
 // light from one switch to the next, with none of the library's own arithmetic.
 import time { Date }
-import ./days { Span }
+import ./days { Day, Span }
 import ./exhibition { CaseDetails, Exhibition, ObjectDetails }
 import ./gallery { Gallery }
 import ./report { DisplayReport }
+import ./setup { Problem }
 import ./timetable { Session }
 
 // Every sample's light falls in these days, which the audit numbers from 0.
@@ -23,6 +24,47 @@ fn starts(session: Session, closures: [Span], day: Int) -> Bool {
     :weekly(weekday) => Int(weekday) == (n + 3) % 7  // Day 0 was a Thursday.
     :dated(span) => span.first <= n <= span.last
   })
+}
+
+// The day on which the gallery's timetable begins, if it has one.
+fn beginning(gallery: Gallery) -> Day? {
+  var firsts = List<Day>()
+  for session in gallery.opening {
+    if session.during is some(season) {
+      firsts.push(season.first)
+      continue
+    }
+
+    for days in session.on {
+      :dated(span) = days else return none
+      firsts.push(span.first)
+    }
+  }
+
+  firsts.min()
+}
+
+// Everything that's wrong with a sample's past and current displays.
+pub fn problems(exhibition: Exhibition) -> List<Problem> {
+  var found = List<Problem>()
+  for gallery in exhibition.galleries {
+    first = beginning(gallery) else continue
+    for case in exhibition.cases.filter(each => each.gallery == gallery.name) {
+      for object in exhibition.objects {
+        var ups =
+          object.past_displays.filter(past => past.case == case.name).map(past => past.dates.first)
+        if case.showing is some(current) and current.object == object.name {
+          ups.push(current.since.day_number())
+        }
+
+        if ups.any(up => up < first) {
+          found.push(:before_timetable(object.name, gallery.name, first))
+        }
+      }
+    }
+  }
+
+  found
 }
 
 // The times at which any of a gallery's lights can go on or off. They cut each day into pieces, and

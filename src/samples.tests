@@ -6,12 +6,21 @@ import ./days { Day, Span, date_of }
 import ./exhibition { Allowance, CaseDetails, Exhibition, ObjectDetails, PastDisplay, Showing }
 import ./gallery { Gallery, Lighting }
 import ./helpers { day }
+import ./model
 import ./timetable { Days, Hours, Session, Weekday }
 
 // All of the hours are multiples of `step` minutes. With 30, sessions often meet each other, or
 // midnight, exactly.
 pub fn random_exhibition(seed: u64, step: Int) -> Exhibition {
   var rng = random.new(seed)
+  loop {
+    draft = random_draft(edit rng, step)
+    if model.problems(draft).is_empty() { return draft }
+  }
+}
+
+// A draft may have displays that have to be refused.
+pub fn random_draft(edit rng: Rng, step: Int) -> Exhibition {
   first = day("2027-01-01") + rng.below(420)
   dates = Span { first, last: first + if rng.below(4) == 0 { rng.below(20) } else { 500 } }
 

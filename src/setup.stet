@@ -29,6 +29,7 @@ pub type Problem =
   | unknown_name(Kind, name: Text)
   | in_two_cases(object: Text)
   | not_in_the_past(object: Text)
+  | before_timetable(object: Text, gallery: Text, beginning: Day)
   | too_much_past_light(object: Text)
   | too_bright(TooBright)
 
@@ -40,6 +41,9 @@ pub Problem is Shown {
       :in_two_cases(object) => "\"{object}\" is showing in two cases"
       :not_in_the_past(object) =>
         "a past or current display of \"{object}\" has a date that isn't before the plan starts"
+      :before_timetable(object, gallery, beginning) =>
+        "\"{object}\" was on display in \"{gallery}\" "
+          + "before its timetable begins on {date_of(beginning)}"
       :too_much_past_light(object) => "\"{object}\" has had more light than can be counted"
       :too_bright(found) =>
         "the lights in \"{found.gallery}\" add up to more than sunlight on {date_of(found.day)}"
@@ -89,6 +93,7 @@ pub fn Setup.new(exhibition: Exhibition) -> Setup {
   gallery_names = Names.new(:gallery, exhibition.galleries.map(gallery => gallery.name))
   case_names = Names.new(:case, exhibition.cases.map(case => case.name))
   object_names = Names.new(:object, exhibition.objects.map(object => object.name))
+  check_displays(exhibition, gallery_names, case_names)
 
   known_days = days_to_know(exhibition)
   var calendars = List<Frozen<Calendar>>()
@@ -130,6 +135,34 @@ pub fn Setup.new(exhibition: Exhibition) -> Setup {
   objects =
     exhibition.objects.map(details => { new_object(exhibition, details, slots, case_names) })
   Setup { dates: exhibition.dates, slots, objects }
+}
+
+// Refuses a past or current display whose light would be counted wrongly. The days before a
+// timetable begins would pass for closed ones.
+fn check_displays(exhibition: Exhibition, galleries: Names, cases: Names) {
+  proved require galleries.kind == :gallery and galleries.listed == names_of(exhibition, :gallery)
+  proved require cases.kind == :case and cases.listed == names_of(exhibition, :case)
+  claim if succeeds { exhibition.times_every_display() }
+  claim if fails Problem(problem) { has_problem(exhibition, problem) }
+
+  beginnings = exhibition.galleries.map(gallery => gallery.beginning())
+  for case in exhibition.cases {
+    current = case.showing else continue
+    beginning = beginnings[galleries.find(case.gallery)]
+    if current.since.day_number() < beginning {
+      fail Problem.before_timetable(current.object, case.gallery, beginning)
+    }
+  }
+
+  for object in exhibition.objects {
+    for past in object.past_displays {
+      case = exhibition.cases[cases.find(past.case else continue)]
+      beginning = beginnings[galleries.find(case.gallery)]
+      if past.dates.first < beginning {
+        fail Problem.before_timetable(object.name, case.gallery, beginning)
+      }
+    }
+  }
 }
 
 // The calendars have to reach back to every display that was in one of the cases.

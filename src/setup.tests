@@ -1,6 +1,9 @@
 import json
+import random
 import ./exhibition
 import ./helpers { day, span }
+import ./model
+import ./samples { random_draft }
 
 const sample = """
   \{
@@ -59,6 +62,52 @@ test "an object can't be showing in two cases" {
 test "past and current displays have to come before the plan" {
   expect set_up(sample.replace("2027-02-01", "2027-03-01")) fails Problem.not_in_the_past("Map")
   expect set_up(sample.replace("2025-01-19", "2027-03-01")) fails Problem.not_in_the_past("Quilt")
+}
+
+// Gives the hall these days for its opening hours, and returns the day on which its timetable
+// begins if that's too late for the quilt, which went up on 2025-01-06.
+fn late_beginning(days: [Text]) -> Text {
+  sessions = days.map(each => `{"hours": "10:00-12:00", ` + each + "}").join(", ")
+  problem_after(`{"on": ["sat", "sun"], "hours": "10:00-12:00"}`, sessions)
+    .trim_prefix(`"Quilt" was on display in "Hall" before its timetable begins on `)
+}
+
+test late_beginning {
+  [`"on": ["sat"], "during": "2025-01-06/2027-06-30"`] => "accepted"
+  [`"on": ["sat"], "during": "2025-01-07/2027-06-30"`] => "2025-01-07"
+  [`"on": ["2020-01-01"], "during": "2025-01-07/2027-06-30"`] => "2025-01-07"
+  [`"on": ["2027-03-01"], "during": "2025-01-06/2027-06-30"`] => "accepted"
+  [`"on": ["2027-03-01", "2026-01-01/2026-02-01"]`] => "2026-01-01"
+  [`"on": ["2027-03-01", "sat"]`]           => "accepted"
+  [`"on": ["2027-03-01"]`, `"on": ["2026-01-01"]`] => "2026-01-01"
+  [`"on": ["2027-03-01"]`, `"on": ["sat"]`] => "accepted"
+  [`"on": ["2027-03-01"]`, `"on": ["2020-01-01"]`] => "accepted"
+  []                                        => "accepted"
+}
+
+test "closures, cleaning and events don't move a timetable's beginning" {
+  lights = `[{"on": ["mon"], "hours": "08:00-09:00", "lux": 1, "case_lights": true}]`
+  extra =
+    each(`"closures": ["2020-01-01/2026-01-01"]`, `"cleaning": ` + lights, `"events": ` + lights)
+  late = sample.replace(`["sat", "sun"]`, `["2025-01-07/2027-06-30"]`)
+  expect set_up(late.replace(`"opening"`, extra + `, "opening"`)) fails Problem.before_timetable(
+    "Quilt",
+    "Hall",
+    day("2025-01-07"),
+  )
+}
+
+test "displays are refused just when the slow model finds a problem with them" (seed: u64) {
+  var rng = random.new(seed)
+  for _ in 0..5 {
+    draft = random_draft(edit rng, step: 30)
+    problems = model.problems(draft)
+    if problems.is_empty() {
+      _ = Setup.new(draft)
+    } else {
+      expect Setup.new(draft) fails Problem(problem) and problems.has(problem)
+    }
+  }
 }
 
 test "a problem with an object says which object, and what's wrong" {

@@ -3,7 +3,7 @@ part proofs/timetable
 
 import json { Json }
 import time
-import ./days { Day, Span, date_of, is_in }
+import ./days { Day, Span, date_of, earliest_day, is_in }
 
 pub const minutes_per_day = 1440
 
@@ -69,6 +69,14 @@ pub spec fn Session.is_on(self, closures: [Span], day: Int, minute: Int) -> Bool
 
 pub spec fn is_covered(stretches: [Stretch], minute: Int) -> Bool {
   any stretch in stretches { stretch.start <= minute < stretch.end }
+}
+
+// Returns the day on which the session begins, or the earliest of all if it has no beginning.
+pub fn Session.beginning(self) -> Day {
+  claim every day: Day { @has_begun(day) == (result <= day) }
+
+  if @during is some(season) { return season.first }
+  @on.map(days => days.beginning()).min() else panic("a session names a weekday or a date")
 }
 
 pub fn Session.starts_on(self, day: Day) -> Bool {
@@ -137,6 +145,13 @@ fn Days.has(self, day: Day) -> Bool {
   match self {
     :weekly(weekday) => date_of(day).weekday() == Int(weekday) + 1
     :dated(span) => span.has(day)
+  }
+}
+
+fn Days.beginning(self) -> Day {
+  match self {
+    :weekly(_) => earliest_day
+    :dated(span) => span.first
   }
 }
 

@@ -123,6 +123,15 @@ spec fn is_repeated(names: [Text], name: Str) -> Bool {
   any later in 0..names.size { names[later] == name and names[..later].has(name) }
 }
 
+// Whether a past or current display of this object, in this case, starts before the day.
+spec fn went_up_before(exhibition: Exhibition, name: Str, case: CaseDetails, day: Int) -> Bool {
+  case.showing is some(current) and current.object == name and current.since.day_number() < day
+    or any object in exhibition.objects {
+      object.name == name
+        and any past in object.past_displays { past.case == case.name and past.dates.first < day }
+    }
+}
+
 // Whether the description really has this problem.
 pub spec fn has_problem(exhibition: Exhibition, problem: Problem) -> Bool {
   cases = exhibition.cases
@@ -142,6 +151,12 @@ pub spec fn has_problem(exhibition: Exhibition, problem: Problem) -> Bool {
       or any object in exhibition.objects {
         object.name == name and any past in object.past_displays { past.dates.last >= start }
       }
+    :before_timetable(name, gallery, beginning) => any case in cases {
+      case.gallery == gallery
+        and exhibition.has_begun(case, beginning)
+        and not exhibition.has_begun(case, beginning - 1)
+        and went_up_before(exhibition, name, case, beginning)
+    }
     :too_much_past_light(name) => any object in exhibition.objects {
       object.name == name and total_light(exhibition, object.past_displays) > max_past_light
     }
