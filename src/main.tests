@@ -236,3 +236,50 @@ test "a past display from the day before its gallery's timetable is refused" wit
       == refusal(`"Marsh" was on display in "Hall" before its timetable begins on 2026-03-02`)
   })
 }
+
+test "an object that went up without its rest stays up, and is flagged" with scenarios {
+  loan = `{"dates": "2026-12-01/2027-01-10", "lux": 50, "minutes_per_day": 420}`
+  room = hall(wall: iris_since("2027-02-01"), iris: `, "past_displays": [` + loan + "]")
+  expected = """
+    Plan for 2027-03-02/2027-06-28. Light is in lux-minutes.
+
+    Wall     Up          Down        Last safe day      Light
+      Iris   2027-02-01  2027-05-24  2027-05-29     2,016,000
+      Marsh  2027-05-24  2027-06-28  -                630,000
+
+    Objects    Planned       Peak  Allowance  Peak period
+      Iris   1,512,000  2,877,000  3,000,000  2022-05-24/2027-05-23
+      Marsh    630,000    630,000  3,000,000  2022-06-28/2027-06-27
+
+    Needs attention
+      Iris went up 344 days before its rest was over.
+
+    """
+  with_tool(() => {
+    expect run_command(plan_command, input: room) == CommandResult { stdout: expected }
+    expect run_command(deadline_command, input: room).stdout
+      .ends_with("lux-minutes.\nIris went up 344 days before its rest was over.\n")
+  })
+}
+
+test "a display's JSON ends with the days of rest that it missed" with scenarios {
+  room = hall(wall: iris_since("2027-02-01"), iris: on_the_wall("2027-01-25/2027-02-01"))
+    .replace("365", "30")
+  expected = """
+    \{
+      "object": "Iris",
+      "up": "2027-02-01",
+      "down": "2027-06-28",
+      "ending": "end_of_plan",
+      "lux_minutes": 2646000,
+      "rest_days_short": 30
+    }
+
+    """
+  with_tool(() => {
+    expect run_command("{deadline_command} --json", input: room)
+      == CommandResult { stdout: expected }
+    expect run_command("{plan_command} --json", input: room).stdout
+      .contains("\"rest_days_short\": 30\n")
+  })
+}
