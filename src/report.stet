@@ -22,8 +22,9 @@ pub data DisplayReport {
   up: Date,
   down: Date,
   ending: Ending,
-  last_safe_day: Date?,  // the last day that its allowance covers, if that runs out in the plan
-  lux_minutes: Int,      // from `up` to `down`, including any days before the plan
+  last_safe_day: Date?,   // the last day that its allowance covers, if that runs out in the plan
+  lux_minutes: Int,       // from `up` to `down`, including any days before the plan
+  rest_days_short: Int?,  // the days of rest that it missed, if it went up too soon before the plan
 }
 
 pub DisplayReport is Json
@@ -47,6 +48,11 @@ pub fn plan(exhibition: Exhibition) -> Report {
   claim if succeeds { result.keeps_allowances(exhibition) }
   claim if succeeds {
     every object in exhibition.objects { result.keeps_rest(exhibition, object) }
+  }
+
+  // An object that's already showing is flagged exactly when its rest was short, and no other is.
+  claim if succeeds {
+    every object in exhibition.objects { result.flags_short_rests(object) }
   }
 
   // No past or current display is counted from before its gallery's timetable begins.
@@ -118,6 +124,7 @@ internal fn display_report(object: Str, case: Frozen<Case>, stay: Stay) -> Displ
     ending,
     last_safe_day,
     lux_minutes: case.calendar.light(stay.days, case.lux),
+    rest_days_short: none,
   }
 }
 

@@ -42,6 +42,11 @@ pub fn deadline(exhibition: Exhibition, object: Str, case: Str, up: Date? = none
       )
   }
 
+  // The object is flagged exactly when its rest was short.
+  claim if succeeds {
+    asked is some(known) and result.flags_short_rest(exhibition.objects[known.object])
+  }
+
   // No past or current display is counted from before its gallery's timetable begins.
   claim if succeeds { exhibition.times_every_display() }
 

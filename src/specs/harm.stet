@@ -92,6 +92,33 @@ pub spec fn Report.keeps_rest(self, exhibition: Exhibition, object: ObjectDetail
   }
 }
 
+// The whole days between `down` and the display, or 0 if they overlap.
+pub spec fn DisplayReport.rest_after(self, down: Int) -> Int { max(@up.day_number() - down - 1, 0) }
+
+// Whether the display is flagged just if a past one that began before it left the object too little
+// rest, and then with the most days that any of them left it short.
+pub spec fn DisplayReport.flags_short_rest(self, object: ObjectDetails) -> Bool {
+  up = @up.day_number()
+  (every past in object.past_displays {
+    if past.dates.first < up {
+      @rest_after(past.dates.last) + (@rest_days_short else 0) >= object.rest_days
+    }
+  })
+    and if @rest_days_short is some(days) {
+      days > 0 and any past in object.past_displays {
+        past.dates.first < up and @rest_after(past.dates.last) + days == object.rest_days
+      }
+    }
+}
+
+pub spec fn Report.flags_short_rests(self, object: ObjectDetails) -> Bool {
+  every case in @cases {
+    every shown in case.displays {
+      if shown.object == object.name { shown.flags_short_rest(object) }
+    }
+  }
+}
+
 // Whether an approved object goes up and comes down on closed days, or as the plan starts and ends.
 pub spec fn DisplayReport.is_allowed(self, exhibition: Exhibition, case: CaseDetails) -> Bool {
   up = @up.day_number()
