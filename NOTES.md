@@ -13,9 +13,7 @@
   they're open days. For a gallery that stays open afterward, end the plan on a closed day.
 - **Do clock changes count?** No. Every day has 1,440 minutes, so lights that are on through the
   night when the clocks go back give an hour that isn't counted. Enter it as an event.
-- **Should an object that's already showing be checked against its past displays?** It isn't. One
-  that went up without its full rest stays up, and isn't flagged. If its current display is also
-  listed as a past one, that light counts twice. We could flag the first and refuse the second.
+- **Should a current display that's also listed as a past one be refused?** Its light counts twice.
 - **Should a case be filled at the start of a long closure?** It is, so it can hold a shared object
   unseen for months, while a case in an open gallery stands empty. It could wait for
   the last closed day before its gallery opens.
@@ -36,6 +34,7 @@
 7. An object that's already showing is in the plan, and is charged from the day that it went up.
 8. An answer from `deadline` keeps the object's allowance and rest too.
 9. No answer counts a past or current display from before its gallery's timetable begins.
+10. An object that's already showing is flagged exactly when its rest was short.
 
 ## Other rules
 - A closed day is one on which no opening hours start. It may still have cleaning or an event.
@@ -44,6 +43,8 @@
 - The room's lights add to the case's and to each other. A case's own lights count once where
   sessions overlap.
 - Rest is the number of whole days between the day an object comes down and the day it goes up.
+- An object that's already showing stays up even if its rest was short. That rest runs from the past
+  display that ended last, of those that began before its `since`, and is 0 if the two overlap.
 - A vacant case takes the first object on its list that's rested and can last through an open day
   to the next closed day, or to the plan's end. Cases choose in the order that they're listed, and
   one passes over an object that's left only if that keeps another case from standing empty that

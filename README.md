@@ -23,6 +23,10 @@ swaps among approved substitutes on closed days, and reports when a case would s
 `--json`, and `-` for standard input. All light that's printed is in lux-minutes. The exit code is 0
 for an answer, even one that needs attention, 2 for input that's refused, and 3 if output was lost.
 
+If an object that's already showing didn't have its full rest, both say so, as in "Iris went up 344
+days before its rest was over." That's its case's first line under "Needs attention", and the last
+line from `deadline`. In JSON, that display ends with `"rest_days_short": 344`.
+
 ## Describing an exhibition
 
 Start from [examples/print-room.json](examples/print-room.json). Dates are one day, `2027-03-01`, or
@@ -87,8 +91,9 @@ are whole days.
   displays, its displays in every case, and leap days.
 - No object is put up before it has had its full rest, or while it's in another case.
 - An object that's already showing is its case's first display, and is charged from the day that it
-  went up. Its allowance and its next rest count that display. Whether it had its rest before it
-  went up isn't checked.
+  went up. Its allowance and its next rest count that display.
+- It's flagged exactly when its rest before it went up was short, with the days that it missed. No
+  other display is flagged.
 - Each display runs to its deadline. That's the last closed day that the object's allowance lets it
   reach, or the plan's end if it lasts that long. An object that's already showing may reach
   neither, and then comes down on its last safe day, or before the plan starts.
@@ -104,7 +109,7 @@ are whole days.
 **Every answer to `deadline`**
 
 - The answer is the deadline that the object's past displays leave it, and following it keeps the
-  object's allowance and rest.
+  object's allowance and rest. One that's already showing is flagged exactly when its rest was short.
 - With a description that's accepted, a question is refused exactly when a name is unknown or one of
   the reasons in NOTES.md applies.
 

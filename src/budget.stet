@@ -192,6 +192,16 @@ pub fn Budget.is_rested(self, up: Day) -> Bool {
   @displays.all(display => up - display.days.last - 1 >= @limits.rest_days)
 }
 
+// Returns the days of rest that the object still needed when it went up on `up`, if it needed any.
+pub fn Budget.rest_days_short(self, up: Day) -> Int? {
+  claim @history().is_short_of_rest(up, result)
+
+  earlier = @displays.filter(display => display.days.first < up)
+  latest = try earlier.max_by(display => display.days.last)
+  rest = max(up - latest.days.last - 1, 0)
+  if rest < @limits.rest_days { @limits.rest_days - rest } else { none }
+}
+
 // Whether the object is rested, and can stay in the case from `up` until it has been seen on an
 // open day and can be taken down again.
 pub fn Budget.can_hang(self, case: Frozen<Case>, up: Day) -> Bool {

@@ -71,6 +71,23 @@ test "rest runs from the latest display, in whatever order they're listed" {
   expect not budget(50 * week, past, rest_days: 30).is_rested(day("2027-03-01"))
 }
 
+// For an object that went up on 2027-02-01, after these other displays.
+fn days_short(rest_days: Count, past: [Text]) -> Int? {
+  budget(week, past.map(dates => loan(dates, 1)), rest_days).rest_days_short(day("2027-02-01"))
+}
+
+test days_short {
+  30, []                                      => none
+  30, ["2027-01-01"]                          => none
+  30, ["2027-01-02"]                          => 1
+  30, ["2027-01-31"]                          => 30
+  30, ["2027-01-31/2027-02-10"]               => 30
+  0, ["2027-01-31/2027-02-10"]                => none
+  30, ["2027-02-01/2027-02-10"]               => none
+  30, ["2027-02-01/2027-02-10", "2027-01-02"] => 1
+  30, ["2026-01-01/2027-01-21", "2027-01-02"] => 20
+}
+
 test "an object that needs no rest still isn't in two cases on one day" {
   var object = budget(50 * week)
   expect object.hang_on("2027-03-01") == span("2027-03-01/2027-12-31")

@@ -161,6 +161,11 @@ fn expected_flags(plan: Report) -> List<Text> {
 
   for case in plan.cases {
     for shown in case.displays {
+      if shown.rest_days_short is some(days) {
+        plural = if days == 1 { "" } else { "s" }
+        flags.push("{shown.object} went up {days} day{plural} before its rest was over.")
+      }
+
       take_out = "Take it out of {case.name}"
       if shown.ending is :open_day {
         flags.push(
@@ -281,5 +286,15 @@ test "a display's JSON ends with the days of rest that it missed" with scenarios
       == CommandResult { stdout: expected }
     expect run_command("{plan_command} --json", input: room).stdout
       .contains("\"rest_days_short\": 30\n")
+  })
+}
+
+test "a rest that's one day short is its case's first line, ahead of an early removal"
+    with scenarios {
+  room = hall(wall: iris_since("2026-03-02"), iris: on_the_wall("2025-03-02"))
+  with_tool(() => {
+    expect run_command(plan_command, input: room).stdout.contains(
+      "before the plan.\n  Iris went up 1 day before its rest was over.\n  Iris can't take another day."
+    )
   })
 }

@@ -157,6 +157,17 @@ pub fn Diary.is_rested(self, up: Int) -> Bool {
   @spells.all(((_, down)) => up - down > @details.rest_days)
 }
 
+// The days of rest that the object missed, counting dark days back from `up` to an earlier spell.
+fn Diary.rest_days_short(self, up: Int) -> Int? {
+  for rest in 0..@details.rest_days {
+    if @spells.any(((first, last)) => first <= up - 1 - rest <= last) {
+      return @details.rest_days - rest
+    }
+  }
+
+  none
+}
+
 pub fn Diary.can_take(self, case: AuditedCase, up: Int, down: Int, plan_start: Int) -> Bool {
   var after = copy self
   after.record(up, down, case.light)
@@ -195,12 +206,14 @@ pub fn Audit.diary(self, object: Str) -> read Diary {
   @diaries.get(object) else panic("no such object")
 }
 
-// Checks that a display has the right light, and ends when the object's diary says that it must.
+// Checks that a display has the right light and missed rest, and ends when the object's diary says
+// that it must.
 pub fn Audit.check_ending(self, case: AuditedCase, display: DisplayReport) {
   diary = @diary(display.object)
   up = number(display.up)
   down = number(display.down)
   expect display.lux_minutes == case.light[up..down + 1].sum()
+  expect display.rest_days_short == diary.rest_days_short(up)
   last_safe = display.last_safe_day.map(number) else down
   if display.ending is not :before_start { expect diary.can_take(case, up, last_safe, @first) }
   if display.ending is not :end_of_plan {

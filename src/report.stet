@@ -100,15 +100,15 @@ fn case_report(planned: CasePlan, plan: Plan) -> CaseReport {
   CaseReport {
     name: case.name,
     displays: planned.rotation.turns.map(turn => {
-      display_report(plan.objects[turn.object].name, case, turn.stay)
+      display_report(plan.objects[turn.object], case, turn.stay)
     }),
     empty: planned.rotation.gaps(plan.dates)
       .map(dates => { Gap { dates, open_days: case.calendar.open_days(dates) } }),
   }
 }
 
-internal fn display_report(object: Str, case: Frozen<Case>, stay: Stay) -> DisplayReport {
-  claim result.tells(object, case, stay)
+internal fn display_report(object: Object, case: Frozen<Case>, stay: Stay) -> DisplayReport {
+  claim result.tells(object.name, case, stay) and result.tells_rest(object)
 
   (ending, last_safe_day): (Ending, Date?) = match stay.deadline {
     :lasts => (:end_of_plan, none)
@@ -118,13 +118,13 @@ internal fn display_report(object: Str, case: Frozen<Case>, stay: Stay) -> Displ
   }
 
   DisplayReport {
-    object,
+    object: object.name,
     up: date_of(stay.days.first),
     down: date_of(stay.days.last),
     ending,
     last_safe_day,
     lux_minutes: case.calendar.light(stay.days, case.lux),
-    rest_days_short: none,
+    rest_days_short: object.budget.rest_days_short(stay.days.first),
   }
 }
 

@@ -22,7 +22,9 @@ pub fn deadline_text(display: DisplayReport) -> Text {
 
   object = printf.replace_control_chars(display.object)
   light = display.lux_minutes.with_commas()
-  "{object} {outcome}\nFrom {display.up} until then, it gets {light} lux-minutes.\n"
+  answer = "{object} {outcome}\nFrom {display.up} until then, it gets {light} lux-minutes.\n"
+  warning = short_rest(display) else return answer
+  "{answer}{printf.replace_control_chars(warning)}\n"
 }
 
 fn case_table(case: CaseReport) -> Text {
@@ -64,12 +66,18 @@ fn warnings(report: Report) -> Text {
   }
 
   for case in report.cases {
+    lines.append(case.displays.filter_map(short_rest))
     lines.append(case.displays.filter_map(display => early_removal(case.name, display)))
     lines.append(case.empty.map(gap => empty_stretch(case.name, gap)))
   }
 
   if lines.is_empty() { return "No case stands empty.\n" }
   "Needs attention\n" + lines.map(line => "  {printf.replace_control_chars(line)}\n").join("")
+}
+
+fn short_rest(display: DisplayReport) -> Text? {
+  days = try display.rest_days_short
+  "{display.object} went up {days.with_noun("day")} before its rest was over."
 }
 
 fn early_removal(case: Str, display: DisplayReport) -> Text? {

@@ -5,7 +5,9 @@ import time { Date }
 import ./budget { Stay, period_stays_within }
 import ./days { Day, Span, is_one_period }
 import ./exhibition { CaseDetails, Exhibition, ObjectDetails }
-import ./report { DisplayReport, display_report, same_light_in_stay, same_past_light }
+import ./report {
+  DisplayReport, display_report, same_light_in_stay, same_past_light, same_short_rest,
+}
 import ./setup { Object, Problem, Setup, Slot, has_problem, is_lit_as, names_of }
 
 pub table Refusal | message: Str {
@@ -73,7 +75,8 @@ pub fn deadline(exhibition: Exhibition, object: Str, case: Str, up: Date? = none
   first = first_day_up(setup, object_at, case_at, up)
   place = setup.slots[case_at].case
   stay = setup.objects[object_at].budget.longest_stay(place, first) else fail Refusal.nothing_left
-  answer = display_report(object, place, stay)
+  answer = display_report(setup.objects[object_at], place, stay)
+  proof same_short_rest(answer, exhibition, exhibition.objects[object_at], setup.objects[object_at])
   proof stay_is_harmless(
     answer,
     exhibition,

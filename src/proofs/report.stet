@@ -257,6 +257,54 @@ proof fn rest_is_kept(
   }
 }
 
+proof fn short_rests_are_flagged(
+  report: Report,
+  exhibition: Exhibition,
+  setup: Setup,
+  plan: Plan,
+  object: Int,
+) {
+  require is_made_by(report, exhibition, setup, plan) and 0 <= object < exhibition.objects.size
+
+  spec details = exhibition.objects[object]
+  claim report.flags_short_rests(details)
+
+  prove every at, case in report.cases {
+    every i, shown in case.displays {
+      if shown.object == details.name { shown.flags_short_rest(details) }
+    }
+  } by {
+    turns_are_told(report, exhibition, setup, plan, at)
+    prove plan.cases[at].rotation.turns[i].object == object
+    prove shown.tells_rest(plan.objects[object])
+    only_the_past_is_short(plan, setup, at, i, shown.rest_days_short)
+    same_short_rest(shown, exhibition, details, setup.objects[object])
+  }
+}
+
+// The plan's own displays begin after one that's already showing, and a full rest before any other.
+proof fn only_the_past_is_short(plan: Plan, setup: Setup, case: Int, i: Int, short: Int?) {
+  require plan.keeps_rules(setup) and 0 <= case < plan.cases.size
+  require 0 <= i < plan.cases[case].rotation.turns.size
+
+  spec turn = plan.cases[case].rotation.turns[i]
+  spec up = turn.stay.days.first
+
+  require plan.objects[turn.object].budget.history().is_short_of_rest(up, short)
+
+  claim setup.objects[turn.object].budget.history().is_short_of_rest(up, short)
+}
+
+internal proof fn same_short_rest(
+  shown: DisplayReport,
+  exhibition: Exhibition,
+  details: ObjectDetails,
+  object: Object,
+) {
+  require object.follows(exhibition, details) and shown.tells_rest(object)
+  claim shown.flags_short_rest(details)
+}
+
 proof fn case_is_kept(report: Report, exhibition: Exhibition, setup: Setup, plan: Plan, case: Int) {
   require is_made_by(report, exhibition, setup, plan) and 0 <= case < report.cases.size
   claim report.cases[case].keeps_case(exhibition, exhibition.cases[case])
@@ -286,6 +334,10 @@ proof fn no_harm_is_done(report: Report, exhibition: Exhibition, setup: Setup, p
 
   claim every at, object in exhibition.objects { report.keeps_rest(exhibition, object) } by {
     rest_is_kept(report, exhibition, setup, plan, at)
+  }
+
+  claim every at, object in exhibition.objects { report.flags_short_rests(object) } by {
+    short_rests_are_flagged(report, exhibition, setup, plan, at)
   }
 
   claim every at, case in report.cases { case.keeps_case(exhibition, exhibition.cases[at]) } by {

@@ -69,6 +69,21 @@ pub spec fn History.is_rested(self, up: Int) -> Bool {
   every display in @displays { display.days.last + @limits.rest_days < up }
 }
 
+// Whether `short` is the most days of rest that any display from before `up` left it needing then.
+pub spec fn History.is_short_of_rest(self, up: Int, short: Int?) -> Bool {
+  opaque
+  (every display in @displays {
+    if display.days.first < up {
+      max(up - display.days.last - 1, 0) + (short else 0) >= @limits.rest_days
+    }
+  })
+    and if short is some(days) {
+      days > 0 and any display in @displays {
+        display.days.first < up and max(up - display.days.last - 1, 0) + days == @limits.rest_days
+      }
+    }
+}
+
 // Whether the object is rested, and its allowance covers some stay from `up` that's worth making.
 pub spec fn History.can_hang(self, case: Frozen<Case>, up: Day) -> Bool {
   opaque

@@ -16,6 +16,10 @@ pub spec fn DisplayReport.tells(self, object: Str, case: Frozen<Case>, stay: Sta
     }
 }
 
+pub spec fn DisplayReport.tells_rest(self, object: Object) -> Bool {
+  object.budget.history().is_short_of_rest(@up.day_number(), @rest_days_short)
+}
+
 // Whether the report has each of the case's turns, and just the days on which it has no object.
 pub spec fn CaseReport.tells(self, planned: CasePlan, plan: Plan) -> Bool {
   turns = planned.rotation.turns
@@ -24,6 +28,7 @@ pub spec fn CaseReport.tells(self, planned: CasePlan, plan: Plan) -> Bool {
     and (every at, turn in turns {
       plan.objects.get(turn.object) is some(object)
         and @displays[at].tells(object.name, planned.case, turn.stay)
+        and @displays[at].tells_rest(object)
     })
     and (every day: Day {
       @is_empty_on(day) == (plan.dates.has(day) and not is_filled(turns, day))
