@@ -298,3 +298,12 @@ test "a rest that's one day short is its case's first line, ahead of an early re
     )
   })
 }
+
+test "a current display that's also listed as a past one is refused" with scenarios {
+  room = hall(wall: iris_since("2027-02-01"), iris: on_the_wall("2027-02-01/2027-03-01"))
+  command = each(plan_command, deadline_command)
+  with_tool(() => {
+    expect run_command(command, input: room)
+      == refusal(`"Iris" would be counted twice: a past display in its case ends after "since"`)
+  })
+}
