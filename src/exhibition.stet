@@ -74,6 +74,22 @@ pub spec fn Exhibition.times_every_display(self) -> Bool {
     }
 }
 
+// Whether the object is showing in a case where one of its past displays runs on into the current
+// one. The two may share the day on which it was put back up.
+pub spec fn Exhibition.counts_twice(self, object: ObjectDetails) -> Bool {
+  any case in @cases {
+    case.showing is some(current)
+      and current.object == object.name
+      and any past in object.past_displays {
+        past.case == case.name and past.dates.last > current.since.day_number()
+      }
+  }
+}
+
+pub spec fn Exhibition.counts_displays_once(self) -> Bool {
+  every object in @objects { not @counts_twice(object) }
+}
+
 // The lux-minutes that an object in this case gets on one day, by its gallery's timetable.
 pub spec fn Exhibition.light_on(self, case: CaseDetails, day: Int) -> Int {
   gallery = @gallery_named(case.gallery) else return 0

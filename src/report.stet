@@ -58,6 +58,9 @@ pub fn plan(exhibition: Exhibition) -> Report {
   // No past or current display is counted from before its gallery's timetable begins.
   claim if succeeds { exhibition.times_every_display() }
 
+  // No current display is counted again as a past one.
+  claim if succeeds { exhibition.counts_displays_once() }
+
   // Cases keep what's in them, swap approved objects on closed days, and report their empty days.
   claim if succeeds {
     result.cases.size == exhibition.cases.size

@@ -88,6 +88,7 @@ fn Names.find(self, name: Str) -> Size {
 pub fn Setup.new(exhibition: Exhibition) -> Setup {
   claim if succeeds { result.follows(exhibition) and result.is_ready() }
   claim if succeeds { exhibition.times_every_display() }
+  claim if succeeds { exhibition.counts_displays_once() }
   claim if fails Problem(problem) { has_problem(exhibition, problem) }
 
   gallery_names = Names.new(:gallery, exhibition.galleries.map(gallery => gallery.name))
@@ -143,6 +144,7 @@ fn check_displays(exhibition: Exhibition, galleries: Names, cases: Names) {
   proved require galleries.kind == :gallery and galleries.listed == names_of(exhibition, :gallery)
   proved require cases.kind == :case and cases.listed == names_of(exhibition, :case)
   claim if succeeds { exhibition.times_every_display() }
+  claim if succeeds { exhibition.counts_displays_once() }
   claim if fails Problem(problem) { has_problem(exhibition, problem) }
 
   beginnings = exhibition.galleries.map(gallery => gallery.beginning())

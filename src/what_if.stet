@@ -52,6 +52,9 @@ pub fn deadline(exhibition: Exhibition, object: Str, case: Str, up: Date? = none
   // No past or current display is counted from before its gallery's timetable begins.
   claim if succeeds { exhibition.times_every_display() }
 
+  // No current display is counted again as a past one.
+  claim if succeeds { exhibition.counts_displays_once() }
+
   // It only refuses for a reason that's true, of the question or of the description.
   claim if fails Refusal(refusal) {
     asked is some(known) and any setup: Setup {
