@@ -13,7 +13,6 @@
   they're open days. For a gallery that stays open afterward, end the plan on a closed day.
 - **Do clock changes count?** No. Every day has 1,440 minutes, so lights that are on through the
   night when the clocks go back give an hour that isn't counted. Enter it as an event.
-- **Should a current display that's also listed as a past one be refused?** Its light counts twice.
 - **Should a case be filled at the start of a long closure?** It is, so it can hold a shared object
   unseen for months, while a case in an open gallery stands empty. It could wait for
   the last closed day before its gallery opens.
@@ -53,7 +52,8 @@
 - A case is reported empty only for whole days, including closed ones.
 - An object that's already showing needn't be approved for its case, but only returns if it is.
 - Past displays have to end, and a current one has to have begun, before the plan's first day.
-  Light from past displays that overlap is added together.
+- A past display of a showing object is refused if it's in the same case and ends after `since`, as
+  it would count twice. Other light that overlaps is added together.
 - A past or current display in a case is counted by the timetable and brightness that the file
   gives. If those were different then, give a past display's `lux` and `minutes_per_day`.
 - An object that's over its allowance from past light is flagged, and isn't shown until enough of

@@ -84,6 +84,8 @@ are whole days.
   including those after midnight. A day is closed exactly when no opening hours start on it.
 - Each object is planned with the allowance, rest and past displays that its description gives.
 - No answer counts a past or current display from before its gallery's timetable begins.
+- No answer is given if a showing object has a past display, in the same case, that ends after it
+  went up.
 
 **Every plan**
 

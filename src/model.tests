@@ -64,6 +64,15 @@ pub fn problems(exhibition: Exhibition) -> List<Problem> {
     }
   }
 
+  for case in exhibition.cases {
+    current = case.showing else continue
+    object = exhibition.objects.first_where(each => each.name == current.object) else continue
+    in_case = object.past_displays.filter(past => past.case == case.name)
+    if in_case.any(past => past.dates.last > current.since.day_number()) {
+      found.push(:counted_twice(object.name))
+    }
+  }
+
   found
 }
 

@@ -30,6 +30,7 @@ pub type Problem =
   | in_two_cases(object: Text)
   | not_in_the_past(object: Text)
   | before_timetable(object: Text, gallery: Text, beginning: Day)
+  | counted_twice(object: Text)
   | too_much_past_light(object: Text)
   | too_bright(TooBright)
 
@@ -44,6 +45,8 @@ pub Problem is Shown {
       :before_timetable(object, gallery, beginning) =>
         "\"{object}\" was on display in \"{gallery}\" "
           + "before its timetable begins on {date_of(beginning)}"
+      :counted_twice(object) =>
+        "\"{object}\" would be counted twice: a past display in its case ends after \"since\""
       :too_much_past_light(object) => "\"{object}\" has had more light than can be counted"
       :too_bright(found) =>
         "the lights in \"{found.gallery}\" add up to more than sunlight on {date_of(found.day)}"
@@ -138,8 +141,8 @@ pub fn Setup.new(exhibition: Exhibition) -> Setup {
   Setup { dates: exhibition.dates, slots, objects }
 }
 
-// Refuses a past or current display whose light would be counted wrongly. The days before a
-// timetable begins would pass for closed ones.
+// Refuses a past or current display whose light would be counted wrongly: as dark, because the
+// days before a timetable begins pass for closed ones, or twice.
 fn check_displays(exhibition: Exhibition, galleries: Names, cases: Names) {
   proved require galleries.kind == :gallery and galleries.listed == names_of(exhibition, :gallery)
   proved require cases.kind == :case and cases.listed == names_of(exhibition, :case)
@@ -162,6 +165,12 @@ fn check_displays(exhibition: Exhibition, galleries: Names, cases: Names) {
       beginning = beginnings[galleries.find(case.gallery)]
       if past.dates.first < beginning {
         fail Problem.before_timetable(object.name, case.gallery, beginning)
+      }
+
+      if case.showing is some(current)
+          and current.object == object.name
+          and past.dates.last > current.since.day_number() {
+        fail Problem.counted_twice(object.name)
       }
     }
   }

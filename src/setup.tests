@@ -97,6 +97,24 @@ test "closures, cleaning and events don't move a timetable's beginning" {
   )
 }
 
+// Gives the map, which has been in case B since 2027-02-01, one past display.
+fn with_past_map(dates: Str, place: Str) -> Text {
+  past = `"past_displays": [{"dates": "` + dates + `", ` + place + "}]"
+  problem_after(`"rest_days": 90`, `"rest_days": 90, ` + past)
+}
+
+test "a past display in an object's own case can't end after it went up" {
+  dates = each("2027-01-01/2027-02-02", "2027-02-10", "2027-02-01/2027-06-30")
+  expect with_past_map(dates, `"case": "B"`) == "{Problem.counted_twice("Map")}"
+  expect with_past_map(each("2027-01-01/2027-02-01", "2027-02-01"), `"case": "B"`) == "accepted"
+}
+
+test "other light may overlap a current display" {
+  place = each(`"case": "A"`, `"lux": 40, "minutes_per_day": 480`)
+  expect with_past_map("2027-02-01/2027-02-28", place) == "accepted"
+  expect problem_after(`2025-01-19", "case": "A"`, `2027-02-28", "case": "B"`) == "accepted"
+}
+
 test "displays are refused just when the slow model finds a problem with them" (seed: u64) {
   var rng = random.new(seed)
   for _ in 0..5 {

@@ -157,6 +157,9 @@ pub spec fn has_problem(exhibition: Exhibition, problem: Problem) -> Bool {
         and not exhibition.has_begun(case, beginning - 1)
         and went_up_before(exhibition, name, case, beginning)
     }
+    :counted_twice(name) => any object in exhibition.objects {
+      object.name == name and exhibition.counts_twice(object)
+    }
     :too_much_past_light(name) => any object in exhibition.objects {
       object.name == name and total_light(exhibition, object.past_displays) > max_past_light
     }
