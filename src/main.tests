@@ -307,3 +307,27 @@ test "a current display that's also listed as a past one is refused" with scenar
       == refusal(`"Iris" would be counted twice: a past display in its case ends after "since"`)
   })
 }
+
+test "a case whose object comes down before the plan is filled on the first day" with scenarios {
+  // Iris went up on the very day that the timetable begins.
+  room = hall(season_from("2026-03-02"), wall: iris_since("2026-03-02"))
+  expected = """
+    Plan for 2027-03-02/2027-06-28. Light is in lux-minutes.
+
+    Wall     Up          Down        Last safe day      Light
+      Iris   2026-03-02  2027-03-01  -              6,552,000
+      Marsh  2027-03-02  2027-06-28  -              2,142,000
+
+    Objects    Planned       Peak  Allowance  Peak period
+      Iris           0  6,552,000  3,000,000  2022-03-03/2027-03-02
+      Marsh  2,142,000  2,142,000  3,000,000  2022-06-28/2027-06-27
+
+    Needs attention
+      Iris is over its allowance from light that it had before the plan.
+      Iris can't take another day. Take it out of Wall before the plan starts.
+
+    """
+  with_tool(
+    () => expect run_command(plan_command, input: room) == CommandResult { stdout: expected }
+  )
+}
