@@ -4,6 +4,13 @@ import ./exhibition
 import ./model { Audit, AuditedCase, number, origin }
 import ./samples { random_exhibition }
 
+// Whether objects can go up in the case on this day: it's closed, or it's the plan's first and the
+// case has nothing left in it from before.
+fn is_hanging_day(audit: Audit, case: AuditedCase, displays: [DisplayReport], day: Int) -> Bool {
+  is_occupied = displays.any(display => number(display.up) < day <= number(display.down))
+  not case.is_open[day] or day == audit.first and not is_occupied
+}
+
 // Checks a display against what the object has had before it, and then records it.
 fn check_display(edit audit: Audit, at: Int, display: DisplayReport) {
   case = audit.cases[at]
@@ -12,7 +19,6 @@ fn check_display(edit audit: Audit, at: Int, display: DisplayReport) {
   down = number(display.down)
   if up >= audit.first {
     expect case.details.approved.has(display.object) and diary.is_rested(up)
-    expect not case.is_open[up] or up == audit.first and case.details.showing is none
     expect case.is_open[up..down + 1].has(true)
     expect display.ending is :closed_day | :end_of_plan
   }
@@ -24,7 +30,6 @@ fn check_display(edit audit: Audit, at: Int, display: DisplayReport) {
 
 // Checks that no approved object could have gone up in a case that was left vacant on this day.
 fn check_vacancy(audit: Audit, case: AuditedCase, day: Int) {
-  if case.is_open[day] and (day > audit.first or case.details.showing is not none) { return }
   opening = day + (case.is_open[day..audit.last + 1].find(true) else return)
   down = opening + (case.is_open[opening..audit.last + 1].find(false) else (audit.last - opening))
   for object in case.details.approved {
@@ -51,15 +56,15 @@ fn check_case(case: CaseReport, audited: AuditedCase, first: Int, last: Int) {
   }
 }
 
-test "a plan keeps every rule, and leaves no case empty that it could fill" (seed: u64) {
-  set_time_limit(120s)
-  exhibition = random_exhibition(seed, step: each(30, 1))
+fn check_plan(exhibition: Exhibition) {
   report = plan(exhibition)
   var audit = Audit.new(exhibition)
   for day in 0..=audit.last {
     for at, case in report.cases {
       for display in case.displays {
-        if number(display.up) == day { check_display(edit audit, at, display) }
+        if number(display.up) != day { continue }
+        expect day < audit.first or is_hanging_day(audit, audit.cases[at], case.displays, day)
+        check_display(edit audit, at, display)
       }
     }
 
@@ -68,7 +73,10 @@ test "a plan keeps every rule, and leaves no case empty that it could fill" (see
         number(display.up) <= day and (day < number(display.down) or display.ending is :end_of_plan)
       })
 
-      if day >= audit.first and not is_filled { check_vacancy(audit, audit.cases[at], day) }
+      if day < audit.first or is_filled { continue }
+      if is_hanging_day(audit, audit.cases[at], case.displays, day) {
+        check_vacancy(audit, audit.cases[at], day)
+      }
     }
   }
 
@@ -78,6 +86,31 @@ test "a plan keeps every rule, and leaves no case empty that it could fill" (see
     expect object.planned == diary.light[audit.first..].sum()
     expect object.peak == diary.peak(audit.first, audit.last)
   }
+}
+
+test "a plan keeps every rule, and leaves no case empty that it could fill" (seed: u64) {
+  set_time_limit(120s)
+  check_plan(random_exhibition(seed, step: each(30, 1)))
+}
+
+test "a case is refilled on the right day when its object runs out as the plan starts" (seed: u64) {
+  set_time_limit(120s)
+  var room = random_exhibition(seed, step: 30)
+  room.dates = Span { ..room.dates, last: min(room.dates.last, room.dates.first + 20) }
+
+  // Each object that's up has about enough to reach the plan's first day, or the one before or
+  // after.
+  audit = Audit.new(room)
+  last_day = audit.first + each(-1, 0, 1)
+  for case in audit.cases {
+    current = case.details.showing else continue
+    var diary = copy audit.diary(current.object)
+    diary.record(number(current.since), last_day, case.light)
+    edit object = room.objects.first_where(each => each.name == current.object) else continue
+    object.allowance.lux_hours = diary.peak(last_day, last_day).ceil_div(60)
+  }
+
+  check_plan(room)
 }
 
 test "a plan of one open day fills its cases" {
