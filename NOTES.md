@@ -16,8 +16,6 @@
 - **Should a case be filled at the start of a long closure?** It is, so it can hold a shared object
   unseen for months, while a case in an open gallery stands empty. It could wait for
   the last closed day before its gallery opens.
-- **Does a case start empty if its object has to come down before the plan?** We say no, so its
-  substitute waits for a closed day. It could be installed on the plan's first day.
 - **Who calls the library?** Today only modules in src/ can. Another Stet project can't `stet add`
   it, and nothing is exported to other languages.
 
@@ -44,6 +42,8 @@
 - Rest is the number of whole days between the day an object comes down and the day it goes up.
 - An object that's already showing stays up even if its rest was short. That rest runs from the past
   display that ended last, of those that began before its `since`, and is 0 if the two overlap.
+- A case whose object has to come down before the plan is empty when the plan starts, so it may be
+  filled on the first day.
 - A vacant case takes the first object on its list that's rested and can last through an open day
   to the next closed day, or to the plan's end. Cases choose in the order that they're listed, and
   one passes over an object that's left only if that keeps another case from standing empty that

@@ -100,7 +100,8 @@ are whole days.
   reach, or the plan's end if it lasts that long. An object that's already showing may reach
   neither, and then comes down on its last safe day, or before the plan starts.
 - A case holds one object at a time, and only approved objects are put up. They go up on closed
-  days, or on the plan's first day in a case that starts empty.
+  days, or on the plan's first day in a case that starts empty. That includes one whose object has
+  to come down before the plan.
 - On such a day, a vacant case takes the first object on its list that's rested and can last through
   an open day to a closed one or the plan's end. It only passes one over, for a later one or for
   none, if that one goes up in another case that day.

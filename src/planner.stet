@@ -51,10 +51,11 @@ fn Plan.keep_occupant(edit self, setup: Setup, case: Size) {
   @cases[case].rotation.add(Turn { object: occupant.object, stay })
 }
 
-fn is_hanging_day(slot: Slot, day: Day, dates: Span) -> Bool {
-  claim result == may_hang(slot, day, dates)
+fn is_hanging_day(slot: Slot, rotation: Rotation, day: Day, dates: Span) -> Bool {
+  proved require every turn in rotation.turns { turn.stay.days.first < day }
+  claim result == may_hang(slot, rotation.turns, day, dates)
 
-  not slot.case.calendar.is_open(day) or day == dates.first and slot.showing is none
+  not slot.case.calendar.is_open(day) or day == dates.first and rotation.is_free(day - 1)
 }
 
 fn Plan.fill_vacant_cases(edit self, setup: Setup, day: Day) {
@@ -68,7 +69,7 @@ fn Plan.fill_vacant_cases(edit self, setup: Setup, day: Day) {
     invariant vacant.size == choices.size
     invariant every i, case in vacant {
       case < setup.slots.size
-        and may_hang(setup.slots[case], day, setup.dates)
+        and may_hang(setup.slots[case], @cases[case].rotation.turns, day, setup.dates)
         and every object in choices[i] { setup.slots[case].approved.has(object) }
     }
 
@@ -81,12 +82,14 @@ fn Plan.fill_vacant_cases(edit self, setup: Setup, day: Day) {
 
     invariant every i, case in vacant { @are_choices(setup.slots[case], day, choices[i]) }
     invariant every case in 0..at {
-      if may_hang(setup.slots[case], day, @dates) and is_vacant(@cases[case].rotation.turns, day) {
+      if may_hang(setup.slots[case], @cases[case].rotation.turns, day, @dates)
+          and is_vacant(@cases[case].rotation.turns, day) {
         vacant.has(case)
       }
     }
 
-    if not is_hanging_day(slot, day, @dates) or not @cases[at].rotation.is_free(day) { continue }
+    rotation = @cases[at].rotation
+    if not is_hanging_day(slot, rotation, day, @dates) or not rotation.is_free(day) { continue }
     vacant.push(at)
     choices.push(@choices(slot, day))
   }
@@ -122,7 +125,7 @@ fn Plan.choices(self, slot: Slot, day: Day) -> List<Size> {
 fn Plan.hang(edit self, setup: Setup, case: Size, object: Size, day: Day) {
   proved require @is_sound(setup) and @has_occupants(setup) and case < setup.slots.size
   proved require setup.slots[case].approved.has(object)
-  proved require may_hang(setup.slots[case], day, @dates)
+  proved require may_hang(setup.slots[case], @cases[case].rotation.turns, day, @dates)
   proved require @cases[case].rotation.is_free(day) and @can_hang(setup.slots[case], object, day)
   claim @is_sound(setup) and @has_occupants(setup)
   claim @adds_to(old self, day) and @has_hung(case, object, day)

@@ -54,6 +54,16 @@ test "an object that's up comes down on an open day if it must, and its substitu
     == ["a 2027-02-19/2027-03-04, b 2027-03-08/2027-03-31, empty 2027-03-05/2027-03-07"]
 }
 
+test "a substitute goes up on the plan's first day only if the case is empty by then" {
+  // The object's allowance runs out on the day before the plan, or on its first day.
+  (since, expected) = each(
+    ("2027-02-17", "a 2027-02-17/2027-03-02, b 2027-03-03/2027-03-31"),
+    ("2027-02-18", "a 2027-02-18/2027-03-03, b 2027-03-08/2027-03-31, empty 2027-03-04/2027-03-07"),
+  )
+  slots = [slot([1], Occupant { object: 0, since: day(since) })]
+  expect planned("2027-03-03/2027-03-31", slots, [object("a", 2), object("b", 9)]) == [expected]
+}
+
 test "nothing is hung for closed days alone" {
   expect planned("2027-03-01/2027-03-08", [slot([0, 1])], [object("a", 1), object("b", 1)])
     == ["a 2027-03-01/2027-03-08"]

@@ -13,7 +13,7 @@ pub type Rotation { pub readonly turns: List<Turn> = [] }
 pub fn Rotation.new() -> Rotation { Rotation {} }
 
 // Whether every object so far has come down by the end of this day.
-pub fn Rotation.is_free(self, day: Day) -> Bool {
+pub fn Rotation.is_free(self, day: Int) -> Bool {
   claim result == every turn in @turns { turn.stay.days.last <= day }
 
   latest = @turns.last() else return true

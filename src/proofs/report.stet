@@ -253,7 +253,7 @@ proof fn rest_is_kept(
       }
     }
   } by {
-    prove plan.is_hung(setup.slots[at], turn)
+    prove plan.is_hung(setup.slots[at], planned.rotation.turns, turn)
   }
 }
 
@@ -316,9 +316,9 @@ proof fn case_is_kept(report: Report, exhibition: Exhibition, setup: Setup, plan
   turns_are_told(report, exhibition, setup, plan, case)
   prove slot.follows(exhibition, details) and slot.case == plan.cases[case].case
   prove every i, shown in displays {
-    if i > 0 or details.showing is none { shown.is_allowed(exhibition, details) }
+    if i > 0 or details.showing is none { shown.is_allowed(exhibition, details, displays[0]) }
   } by {
-    prove plan.is_hung(slot, turns[i])
+    prove plan.is_hung(slot, turns, turns[i])
   }
 
   prove every day: Day {

@@ -119,13 +119,20 @@ pub spec fn Report.flags_short_rests(self, object: ObjectDetails) -> Bool {
   }
 }
 
-// Whether an approved object goes up and comes down on closed days, or as the plan starts and ends.
-pub spec fn DisplayReport.is_allowed(self, exhibition: Exhibition, case: CaseDetails) -> Bool {
+// Whether an approved object goes up and comes down on closed days, or as the plan ends, or as it
+// starts in an empty case. `earliest` is the case's first display.
+pub spec fn DisplayReport.is_allowed(
+  self,
+  exhibition: Exhibition,
+  case: CaseDetails,
+  earliest: DisplayReport,
+) -> Bool {
+  starts_empty = case.showing is none or earliest.down.day_number() < exhibition.dates.first
   up = @up.day_number()
   down = @down.day_number()
   case.approved.has(@object)
     and exhibition.dates.first <= up <= down <= exhibition.dates.last
-    and (exhibition.is_closed(case, up) or up == exhibition.dates.first and case.showing is none)
+    and (exhibition.is_closed(case, up) or up == exhibition.dates.first and starts_empty)
     and (exhibition.is_closed(case, down) or down == exhibition.dates.last)
 }
 
@@ -139,7 +146,7 @@ pub spec fn CaseReport.keeps_case(self, exhibition: Exhibition, case: CaseDetail
         and shown.up == current.since
     })
     and (every i, shown in @displays {
-      (i == 0 and case.showing is not none or shown.is_allowed(exhibition, case))
+      (i == 0 and case.showing is not none or shown.is_allowed(exhibition, case, @displays[0]))
         and every j in 0..i { @displays[j].down.day_number() <= shown.up.day_number() }
     })
     and every day: Day {

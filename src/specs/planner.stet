@@ -18,9 +18,16 @@ pub spec fn is_charged(objects: [Object], case: Frozen<Case>, turn: Turn) -> Boo
   turn.object < objects.size and objects[turn.object].budget.displays.has(display_of(case, turn))
 }
 
+// Whether anything that was in the case before the plan comes down before the plan starts.
+pub spec fn starts_empty(turns: [Turn], dates: Span) -> Bool {
+  every turn in turns {
+    turn.stay.days.first >= dates.first or turn.stay.days.last < dates.first
+  }
+}
+
 // Objects go up on closed days. A case that starts empty is also installed on the plan's first day.
-pub spec fn may_hang(slot: Slot, day: Day, dates: Span) -> Bool {
-  slot.case.calendar.is_closed(day) or day == dates.first and slot.showing is none
+pub spec fn may_hang(slot: Slot, turns: [Turn], day: Day, dates: Span) -> Bool {
+  slot.case.calendar.is_closed(day) or day == dates.first and starts_empty(turns, dates)
 }
 
 // Whether the turn is that of the object that's already showing, from the day that it went up until
@@ -35,11 +42,11 @@ pub spec fn is_kept_up(setup: Setup, slot: Slot, turn: Turn) -> Bool {
 
 // Whether the turn puts up an approved and able object on a hanging day, and keeps it there until
 // the deadline that its earlier displays give it, which is a closed day or the plan's end.
-pub spec fn Plan.is_hung(self, slot: Slot, turn: Turn) -> Bool {
+pub spec fn Plan.is_hung(self, slot: Slot, turns: [Turn], turn: Turn) -> Bool {
   up = turn.stay.days.first
   slot.approved.has(turn.object)
     and @dates.has(up)
-    and may_hang(slot, up, @dates)
+    and may_hang(slot, turns, up, @dates)
     and turn.stay.deadline is :lasts | :swap(_, _)
     and @objects.get(turn.object) is some(object)
     and object.budget.before(up).can_hang(slot.case, up)
@@ -58,7 +65,7 @@ pub spec fn Plan.follows(self, setup: Setup) -> Bool {
           and if i == 0 and slot.showing is not none {
             is_kept_up(setup, slot, turn)
           } else {
-            @is_hung(slot, turn)
+            @is_hung(slot, planned.rotation.turns, turn)
           }
       }
     })
@@ -149,7 +156,7 @@ pub spec fn goes_up(object: Object, day: Int) -> Bool {
 // able. Each of those goes up somewhere that day, unless the case takes one that's ahead of it.
 pub spec fn Plan.fills(self, slot: Slot, turns: [Turn], day: Day) -> Bool {
   opaque
-  if may_hang(slot, day, @dates) and is_vacant(turns, day) {
+  if may_hang(slot, turns, day, @dates) and is_vacant(turns, day) {
     every approved in slot.approved {
       if @objects.get(approved) is some(object)
           and object.budget.before(day).can_hang(slot.case, day) {
