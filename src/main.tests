@@ -331,3 +331,71 @@ test "a case whose object comes down before the plan is filled on the first day"
     () => expect run_command(plan_command, input: room) == CommandResult { stdout: expected }
   )
 }
+
+// The hall's wall approves only Iris. It's listed after an alcove, whose gallery is shut until
+// June.
+fn hall_and_annex(alcove_approves: [Text]) -> Text {
+  objects = alcove_approves.map(name => """
+    \{"name": "{name}", "allowance": \{"lux_hours": 50000, "years": 5}, "rest_days": 365}
+    """)
+  """
+    \{
+      "dates": "2027-03-02/2027-06-28",
+      "galleries": [
+        \{"name": "Annex", "opening": [\{{daily_hours}}], "closures": ["2027-03-01/2027-05-31"]},
+        \{"name": "Hall", "opening": [\{{daily_hours}}]}
+      ],
+      "cases": [
+        \{"name": "Alcove", "gallery": "Annex", "lux": 50, "approved": {json.encode(alcove_approves)}},
+        \{"name": "Wall", "gallery": "Hall", "lux": 50, "approved": ["Iris"]}
+      ],
+      "objects": [{objects.join(", ")}]
+    }
+    """
+}
+
+test "a case in a shut gallery waits until a week before it reopens" with scenarios {
+  expected = """
+    Plan for 2027-03-02/2027-06-28. Light is in lux-minutes.
+
+    Alcove   Up          Down        Last safe day    Light
+      Marsh  2027-05-25  2027-06-28  -              504,000
+
+    Wall    Up          Down        Last safe day      Light
+      Iris  2027-03-02  2027-06-28  -              2,142,000
+
+    Objects    Planned       Peak  Allowance  Peak period
+      Iris   2,142,000  2,142,000  3,000,000  2022-06-28/2027-06-27
+      Marsh    504,000    504,000  3,000,000  2022-06-28/2027-06-27
+
+    Needs attention
+      Alcove stands empty from 2027-03-02 to 2027-05-24 (0 open days).
+
+    """
+  room = hall_and_annex(["Iris", "Marsh"])
+  with_tool(
+    () => expect run_command(plan_command, input: room) == CommandResult { stdout: expected }
+  )
+}
+
+test "a shut gallery doesn't take an object that an open one needs" with scenarios {
+  expected = """
+    Plan for 2027-03-02/2027-06-28. Light is in lux-minutes.
+
+    Alcove  Up  Down  Last safe day  Light
+
+    Wall    Up          Down        Last safe day      Light
+      Iris  2027-03-02  2027-06-28  -              2,142,000
+
+    Objects    Planned       Peak  Allowance  Peak period
+      Iris   2,142,000  2,142,000  3,000,000  2022-06-28/2027-06-27
+
+    Needs attention
+      Alcove stands empty from 2027-03-02 to 2027-06-28 (24 open days).
+
+    """
+  room = hall_and_annex(["Iris"])
+  with_tool(
+    () => expect run_command(plan_command, input: room) == CommandResult { stdout: expected }
+  )
+}
