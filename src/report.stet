@@ -61,7 +61,8 @@ pub fn plan(exhibition: Exhibition) -> Report {
   // No current display is counted again as a past one.
   claim if succeeds { exhibition.counts_displays_once() }
 
-  // Cases keep what's in them, swap approved objects on closed days, and report their empty days.
+  // Cases keep what's in them, swap approved objects on closed days, take none that visitors won't
+  // see within a week, and report their empty days.
   claim if succeeds {
     result.cases.size == exhibition.cases.size
       and every at, case in result.cases { case.keeps_case(exhibition, exhibition.cases[at]) }

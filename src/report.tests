@@ -5,10 +5,11 @@ import ./model { Audit, AuditedCase, number, origin }
 import ./samples { random_exhibition }
 
 // Whether objects can go up in the case on this day: it's closed, or it's the plan's first and the
-// case has nothing left in it from before.
+// case has nothing left in it from before. Either way, the gallery has to open within a week.
 fn is_hanging_day(audit: Audit, case: AuditedCase, displays: [DisplayReport], day: Int) -> Bool {
   is_occupied = displays.any(display => number(display.up) < day <= number(display.down))
-  not case.is_open[day] or day == audit.first and not is_occupied
+  case.is_open[day..day + 8].has(true)
+    and (not case.is_open[day] or day == audit.first and not is_occupied)
 }
 
 // Checks a display against what the object has had before it, and then records it.
@@ -110,6 +111,15 @@ test "a case is refilled on the right day when its object runs out as the plan s
     object.allowance.lux_hours = diary.peak(last_day, last_day).ceil_div(60)
   }
 
+  check_plan(room)
+}
+
+test "a case is filled on the right day when its gallery shuts for about a week" (seed: u64) {
+  set_time_limit(120s)
+  var room = random_exhibition(seed, step: 30)
+  room.dates = Span { ..room.dates, last: min(room.dates.last, room.dates.first + 40) }
+  first = room.dates.first + each(0, 3)
+  room.galleries[0].closures.push(Span { first, last: first + each(5, 7, 14) })
   check_plan(room)
 }
 

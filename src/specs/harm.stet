@@ -136,6 +136,14 @@ pub spec fn DisplayReport.is_allowed(
     and (exhibition.is_closed(case, down) or down == exhibition.dates.last)
 }
 
+// Whether visitors can see the display on the day that it goes up, or on one of the next seven.
+pub spec fn DisplayReport.is_seen_soon(self, exhibition: Exhibition, case: CaseDetails) -> Bool {
+  up = @up.day_number()
+  any day in up..up + 8 {
+    @is_up_between(day, day) and not exhibition.is_closed(case, day)
+  }
+}
+
 // Whether the case starts with what's already in it, goes on with allowed displays one at a time,
 // and is reported empty on just the days when it has none.
 pub spec fn CaseReport.keeps_case(self, exhibition: Exhibition, case: CaseDetails) -> Bool {
@@ -146,7 +154,9 @@ pub spec fn CaseReport.keeps_case(self, exhibition: Exhibition, case: CaseDetail
         and shown.up == current.since
     })
     and (every i, shown in @displays {
-      (i == 0 and case.showing is not none or shown.is_allowed(exhibition, case, @displays[0]))
+      (i == 0 and case.showing is not none
+          or shown.is_allowed(exhibition, case, @displays[0])
+            and shown.is_seen_soon(exhibition, case))
         and every j in 0..i { @displays[j].down.day_number() <= shown.up.day_number() }
     })
     and every day: Day {
