@@ -13,9 +13,6 @@
   they're open days. For a gallery that stays open afterward, end the plan on a closed day.
 - **Do clock changes count?** No. Every day has 1,440 minutes, so lights that are on through the
   night when the clocks go back give an hour that isn't counted. Enter it as an event.
-- **Should a case be filled at the start of a long closure?** It is, so it can hold a shared object
-  unseen for months, while a case in an open gallery stands empty. It could wait for
-  the last closed day before its gallery opens.
 - **Who calls the library?** Today only modules in src/ can. Another Stet project can't `stet add`
   it, and nothing is exported to other languages.
 
@@ -44,6 +41,9 @@
   display that ended last, of those that began before its `since`, and is 0 if the two overlap.
 - A case whose object has to come down before the plan is empty when the plan starts, so it may be
   filled on the first day.
+- A vacant case isn't filled on a day, even the plan's first, unless its gallery is open on that day
+  or one of the next seven. The days that it waits are reported as empty. An object that's already
+  in a case stays through a closure, and `deadline` doesn't apply this rule.
 - A vacant case takes the first object on its list that's rested and can last through an open day
   to the next closed day, or to the plan's end. Cases choose in the order that they're listed, and
   one passes over an object that's left only if that keeps another case from standing empty that

@@ -101,7 +101,7 @@ are whole days.
   neither, and then comes down on its last safe day, or before the plan starts.
 - A case holds one object at a time, and only approved objects are put up. They go up on closed
   days, or on the plan's first day in a case that starts empty. That includes one whose object has
-  to come down before the plan.
+  to come down before the plan. The gallery is open on that day or one of the next seven.
 - On such a day, a vacant case takes the first object on its list that's rested and can last through
   an open day to a closed one or the plan's end. It only passes one over, for a later one or for
   none, if that one goes up in another case that day.

@@ -8,6 +8,10 @@ import ./matching
 import ./rotation { Rotation, Turn }
 import ./setup { Object, Setup, Slot }
 
+// An object goes up at most this many days before its gallery opens. Any sooner, and it would be
+// kept unseen from cases that are open.
+const max_days_unseen = 7
+
 // Cases and objects are in the setup's order. Each object's budget includes its planned displays.
 pub data Plan { dates: Span, cases: List<CasePlan>, objects: List<Object> }
 
@@ -52,15 +56,18 @@ fn Plan.keep_occupant(edit self, setup: Setup, case: Size) {
 }
 
 fn is_hanging_day(slot: Slot, rotation: Rotation, day: Day, dates: Span) -> Bool {
+  proved require day <= dates.last
   proved require every turn in rotation.turns { turn.stay.days.first < day }
   claim result == may_hang(slot, rotation.turns, day, dates)
 
-  not slot.case.calendar.is_open(day) or day == dates.first and rotation.is_free(day - 1)
+  calendar = slot.case.calendar
+  if calendar.is_open(day) { return day == dates.first and rotation.is_free(day - 1) }
+  calendar.next_change(day) <= min(day + max_days_unseen, dates.last)
 }
 
 fn Plan.fill_vacant_cases(edit self, setup: Setup, day: Day) {
   proved require @is_sound(setup) and @has_occupants(setup)
-  proved require @is_before(day) and @fills_until(setup, day)
+  proved require day <= @dates.last and @is_before(day) and @fills_until(setup, day)
   claim @is_sound(setup) and @has_occupants(setup)
   claim @is_before(day + 1) and @fills_until(setup, day + 1)
 

@@ -9,7 +9,7 @@ import ./display { Case, Display, Place }
 import ./exhibition { CaseDetails, Exhibition, ObjectDetails }
 import ./planner { CasePlan, Plan, display_of }
 import ./rotation { Turn, is_filled }
-import ./setup { Object, Problem, Setup, are_distinct, has_problem, is_lit_as, names_of }
+import ./setup { Object, Problem, Setup, Slot, are_distinct, has_problem, is_lit_as, names_of }
 
 pub data Report { dates: Span, cases: List<CaseReport>, objects: List<ObjectReport> }
 

@@ -1,9 +1,10 @@
 #!/usr/bin/env python3
 """Checks that long runs of closed or open days don't make a plan slow.
 
-A vacant case asks about each of its objects on each closed day. The yardstick is a museum that's
-closed six days in seven and can show nothing, so it asks nearly that often, about short stays. No
-other timetable should take much longer, whether its objects are spent, nearly last, or last.
+A vacant case asks about each of its objects on each closed day that's within a week of an open one.
+The yardstick is a museum that's closed six days in seven and can show nothing, so it asks nearly
+every day, about short stays. No other timetable should take much longer, whether its objects are
+spent, nearly last, or last.
 """
 import datetime
 import itertools

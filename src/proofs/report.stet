@@ -305,6 +305,19 @@ internal proof fn same_short_rest(
   claim shown.flags_short_rest(details)
 }
 
+// The gallery opens within a week, and the object lasts through an open day, so through that one.
+proof fn opens_during_stay(plan: Plan, slot: Slot, turns: [Turn], turn: Turn) {
+  require plan.is_hung(slot, turns, turn)
+  require plan.objects[turn.object].budget.plan == plan.dates
+
+  spec days = turn.stay.days
+  claim any day in days.first..days.first + 8 {
+    day <= days.last and not slot.case.calendar.is_closed(day)
+  }
+
+  prove any day in days.first..days.last + 1 { not slot.case.calendar.is_closed(day) }
+}
+
 proof fn case_is_kept(report: Report, exhibition: Exhibition, setup: Setup, plan: Plan, case: Int) {
   require is_made_by(report, exhibition, setup, plan) and 0 <= case < report.cases.size
   claim report.cases[case].keeps_case(exhibition, exhibition.cases[case])
@@ -316,9 +329,12 @@ proof fn case_is_kept(report: Report, exhibition: Exhibition, setup: Setup, plan
   turns_are_told(report, exhibition, setup, plan, case)
   prove slot.follows(exhibition, details) and slot.case == plan.cases[case].case
   prove every i, shown in displays {
-    if i > 0 or details.showing is none { shown.is_allowed(exhibition, details, displays[0]) }
+    if i > 0 or details.showing is none {
+      shown.is_allowed(exhibition, details, displays[0]) and shown.is_seen_soon(exhibition, details)
+    }
   } by {
     prove plan.is_hung(slot, turns, turns[i])
+    opens_during_stay(plan, slot, turns, turns[i])
   }
 
   prove every day: Day {
