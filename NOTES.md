@@ -1,20 +1,10 @@
 # Notes
 
 ## Open questions about the spec
-- **Does a rolling period start at midnight?** We take it to be whole days: any run of days whose
-  last is before the first one's Nth anniversary. One that starts at noon isn't considered, and
-  could be over the allowance by part of a day's light.
-- **Who gets the light on a swap day?** The hour of the swap isn't known, so both objects are
-  charged for the whole day, and it's a day of rest for neither.
-- **What if an object that's already up can't last until a closed day?** The allowance wins. It
-  comes down on an open day, or before the plan starts, and the plan flags that.
-- **Are the plan's first and last days working days?** We take them as installation and removal. A
-  case that starts empty is filled on the first, and everything comes down on the last, even if
-  they're open days. For a gallery that stays open afterward, end the plan on a closed day.
-- **Do clock changes count?** No. Every day has 1,440 minutes, so lights that are on through the
-  night when the clocks go back give an hour that isn't counted. Enter it as an event.
-- **Who calls the library?** Today only modules in src/ can. Another Stet project can't `stet add`
-  it, and nothing is exported to other languages.
+- **May a plan put an object up before its gallery's timetable begins?** We take the rule to be about
+  past and current displays. Days of the plan before then count as closed, so an object can go up in
+  the week before the first opening, or on any day that `deadline` is asked about. To list that
+  display in a later file, `during` has to reach back to it, with a closure for the days between.
 
 ## Rules that must always hold
 1. No plan takes an object over its allowance in any rolling period, counting its past displays.
@@ -31,6 +21,17 @@
 10. An object that's already showing is flagged exactly when its rest was short.
 
 ## Other rules
+- A rolling period is whole days: any run of days whose last is before the first one's Nth
+  anniversary. One that starts at noon isn't considered.
+- On a swap day, both objects are charged for the whole day, and it's a day of rest for neither.
+- If an object that's already up can't last until a closed day, the allowance wins. It comes down on
+  an open day, or before the plan starts, and the plan flags that.
+- The plan's first and last days are working days. A case that starts empty may be filled on the
+  first, and everything comes down on the last, even if they're open days. For a gallery that stays
+  open afterward, end the plan on a closed day.
+- A case starts empty if nothing is showing in it, or if its object has to come down before the plan.
+- Clock changes don't count, so every day has 1,440 minutes. If lights are on through the night when
+  the clocks go back, enter that hour as an event.
 - A closed day is one on which no opening hours start. It may still have cleaning or an event.
 - A closure cancels opening hours, but not cleaning or events.
 - Light after midnight counts on the day that it falls in.
@@ -39,8 +40,6 @@
 - Rest is the number of whole days between the day an object comes down and the day it goes up.
 - An object that's already showing stays up even if its rest was short. That rest runs from the past
   display that ended last, of those that began before its `since`, and is 0 if the two overlap.
-- A case whose object has to come down before the plan is empty when the plan starts, so it may be
-  filled on the first day.
 - A vacant case isn't filled on a day, even the plan's first, unless its gallery is open on that day
   or one of the next seven. The days that it waits are reported as empty. An object that's already
   in a case stays through a closure, and `deadline` doesn't apply this rule.
@@ -64,3 +63,5 @@
 - `deadline` doesn't ask whether the object is approved, the case is free or the day is closed.
 - Unknown fields, repeated names and brightness above 200,000 lux, which is more than sunlight, are
   refused as mistakes. So is a day whose cleaning and event light exceeds 24 hours of that.
+- The library is called from modules in src/. Another Stet project can't `stet add` it, and nothing
+  is exported to other languages.
