@@ -274,9 +274,6 @@ proof fn short_rests_are_flagged(
       if shown.object == details.name { shown.flags_short_rest(details) }
     }
   } by {
-    turns_are_told(report, exhibition, setup, plan, at)
-    prove plan.cases[at].rotation.turns[i].object == object
-    prove shown.tells_rest(plan.objects[object])
     only_the_past_is_short(plan, setup, at, i, shown.rest_days_short)
     same_short_rest(shown, exhibition, details, setup.objects[object])
   }
@@ -314,8 +311,6 @@ proof fn opens_during_stay(plan: Plan, slot: Slot, turns: [Turn], turn: Turn) {
   claim any day in days.first..days.first + 8 {
     day <= days.last and not slot.case.calendar.is_closed(day)
   }
-
-  prove any day in days.first..days.last + 1 { not slot.case.calendar.is_closed(day) }
 }
 
 proof fn case_is_kept(report: Report, exhibition: Exhibition, setup: Setup, plan: Plan, case: Int) {
@@ -333,7 +328,6 @@ proof fn case_is_kept(report: Report, exhibition: Exhibition, setup: Setup, plan
       shown.is_allowed(exhibition, details, displays[0]) and shown.is_seen_soon(exhibition, details)
     }
   } by {
-    prove plan.is_hung(slot, turns, turns[i])
     opens_during_stay(plan, slot, turns, turns[i])
   }
 
