@@ -1,10 +1,11 @@
 # Notes
 
 ## Open questions about the spec
-- **May a plan put an object up before its gallery's timetable begins?** We take the rule to be about
-  past and current displays. Days of the plan before then count as closed, so an object can go up in
-  the week before the first opening, or on any day that `deadline` is asked about. To list that
-  display in a later file, `during` has to reach back to it, with a closure for the days between.
+- **May a plan put an object up before its gallery's timetable begins?** It may, since we take the
+  rule to be about past and current displays. Days of the plan before then count as closed, so an
+  object can go up in the week before the first opening, or on any day that `deadline` is asked
+  about. A later file that lists that display needs a `during` that reaches back to it, and a
+  closure for the days between.
 
 ## Rules that must always hold
 1. No plan takes an object over its allowance in any rolling period, counting its past displays.
@@ -29,7 +30,7 @@
 - The plan's first and last days are working days. A case that starts empty may be filled on the
   first, and everything comes down on the last, even if they're open days. For a gallery that stays
   open afterward, end the plan on a closed day.
-- A case starts empty if nothing is showing in it, or if its object has to come down before the plan.
+- A case starts empty if nothing is showing in it, or its object has to come down before the plan.
 - Clock changes don't count, so every day has 1,440 minutes. If lights are on through the night when
   the clocks go back, enter that hour as an event.
 - A closed day is one on which no opening hours start. It may still have cleaning or an event.

@@ -94,14 +94,14 @@ are whole days.
 - No object is put up before it has had its full rest, or while it's in another case.
 - An object that's already showing is its case's first display, and is charged from the day that it
   went up. Its allowance and its next rest count that display.
-- It's flagged exactly when its rest before it went up was short, with the days that it missed. No
-  other display is flagged.
+- That display is flagged exactly when the rest before it was short, with the days that it missed.
+  No other display is.
 - Each display runs to its deadline. That's the last closed day that the object's allowance lets it
   reach, or the plan's end if it lasts that long. An object that's already showing may reach
   neither, and then comes down on its last safe day, or before the plan starts.
 - A case holds one object at a time, and only approved objects are put up. They go up on closed
-  days, or on the plan's first day in a case that starts empty. That includes one whose object has
-  to come down before the plan. The gallery is open on that day or one of the next seven.
+  days, or on the plan's first day in a case that starts empty, and only if the gallery is open that
+  day or one of the next seven. A case also starts empty if its object must come down beforehand.
 - On such a day, a vacant case takes the first object on its list that's rested and can last through
   an open day to a closed one or the plan's end. It only passes one over, for a later one or for
   none, if that one goes up in another case that day.
@@ -112,7 +112,8 @@ are whole days.
 **Every answer to `deadline`**
 
 - The answer is the deadline that the object's past displays leave it, and following it keeps the
-  object's allowance and rest. One that's already showing is flagged exactly when its rest was short.
+  object's allowance and rest.
+- An object that's already showing is flagged exactly when its rest was short.
 - With a description that's accepted, a question is refused exactly when a name is unknown or one of
   the reasons in NOTES.md applies.
 
