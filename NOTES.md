@@ -1,25 +1,25 @@
 # Notes
 
 ## Open questions about the spec
-- **May a plan put an object up before its gallery's timetable begins?** It may, since we take the
-  rule to be about past and current displays. Days of the plan before then count as closed, so an
-  object can go up in the week before the first opening, or on any day that `deadline` is asked
-  about. A later file that lists that display needs a `during` that reaches back to it, and a
-  closure for the days between.
+None.
 
 ## Rules that must always hold
-1. No plan takes an object over its allowance in any rolling period, counting its past displays.
+1. No plan takes an object over its allowance in any rolling period, counting its past displays
+   and all of its loans, even if the period ends after the plan.
 2. No plan puts an object up before it has had its full rest in the dark, or in two cases at once.
 3. All the light that reaches a case is counted, in whole lux-minutes: opening hours, cleaning and
    events, on open and closed days alike.
 4. Swaps are made on closed days, and an object comes down on the last one that its allowance
-   lets it reach.
+   and its loans let it reach.
 5. A case shows one object at a time, and only objects that are approved for it are put up.
 6. Every day on which a case would stand empty is reported.
 7. An object that's already showing is in the plan, and is charged from the day that it went up.
-8. An answer from `deadline` keeps the object's allowance and rest too.
+8. An answer from `deadline` keeps the object's allowance and rest too, counting its loans.
 9. No answer counts a past or current display from before its gallery's timetable begins.
 10. An object that's already showing is flagged exactly when its rest was short.
+11. No plan or deadline shows an object while it's on loan, or shortens its rest before or after one.
+    A loan is never moved or shortened.
+12. Every loan is reported, and is flagged exactly when its rest is short or it's over the allowance.
 
 ## Other rules
 - A rolling period is whole days: any run of days whose last is before the first one's Nth
@@ -48,7 +48,7 @@
   to the next closed day, or to the plan's end. Cases choose in the order that they're listed, and
   one passes over an object that's left only if that keeps another case from standing empty that
   day. If there aren't enough, the case that's listed later goes without.
-- An object stays up as long as its allowance lets it, even if a favorite becomes available.
+- An object stays up as long as its allowance and its loans let it, even if a favorite becomes available.
 - A case is reported empty only for whole days, including closed ones.
 - An object that's already showing needn't be approved for its case, but only returns if it is.
 - Past displays have to end, and a current one has to have begun, before the plan's first day.
@@ -56,11 +56,28 @@
   it would count twice. Other light that overlaps is added together.
 - A past or current display in a case is counted by the timetable and brightness that the file
   gives. If those were different then, give a past display's `lux` and `minutes_per_day`.
+- A plan can put an object up before its gallery's timetable begins, since those days count as
+  closed: in the week before the first opening, or on any day that `deadline` is asked about. A
+  later file that lists that display needs a `during` that reaches back to it, and a closure for the
+  days between.
 - An object that's over its allowance from past light is flagged, and isn't shown until enough of
-  that light has left its period.
-- `deadline` refuses a day that's outside the plan, an object that hasn't had its rest by then, and
-  one whose allowance doesn't cover that day. An object that's already showing can only be asked
-  about in its own case, with no day.
+  that light has left its period. If it's over at a loan too, only the loan is flagged.
+- A loan can't end before the plan or share a day with another of its object's, and a showing
+  object's can't begin before the plan. One that's under way may overlap a past display.
+- A display's last safe day is the last to which it could run, and keep both the object's rest
+  before its next loan and its allowance in every rolling period that includes a day of the plan on
+  which it's shown.
+- A showing object that's already too late for its rest before a loan comes down before the plan,
+  and the loan is flagged.
+- A display comes down early for a loan if it would come down later without the loans that begin
+  after it goes up. The first of those is named, even if a later one is what needs the light.
+- A loan's rest is measured as a showing object's is, from the displays and loans that began before
+  it. Its peak is the most light in any rolling period that ends on one of its days.
+- If several periods tie for an object's peak, the earliest is reported.
+- `deadline` refuses a day that's outside the plan, or in a loan or the rest on either side of one.
+  It refuses an object that hasn't had its rest by then, and one whose allowance doesn't cover that
+  day, and blames its loans if the allowance would cover it without them. An object that's already
+  showing can only be asked about in its own case, with no day.
 - `deadline` doesn't ask whether the object is approved, the case is free or the day is closed.
 - Unknown fields, repeated names and brightness above 200,000 lux, which is more than sunlight, are
   refused as mistakes. So is a day whose cleaning and event light exceeds 24 hours of that.
