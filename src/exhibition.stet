@@ -4,6 +4,7 @@ import time
 import ./budget { Count }
 import ./days { Span, Years }
 import ./gallery { Gallery, Lux }
+import ./loan { Loan }
 import ./timetable { Minute }
 
 pub data Exhibition {
@@ -30,6 +31,7 @@ pub data ObjectDetails {
   allowance: Allowance,
   rest_days: Count,
   past_displays: List<PastDisplay> = [],
+  loans: List<Loan> = [],  // in any order
 }
 
 // The limit is the most that an Int can hold in lux-minutes.
@@ -88,6 +90,32 @@ pub spec fn Exhibition.counts_twice(self, object: ObjectDetails) -> Bool {
 
 pub spec fn Exhibition.counts_displays_once(self) -> Bool {
   every object in @objects { not @counts_twice(object) }
+}
+
+// Whether the object is said to be in a case and away on loan, on the day before the plan.
+pub spec fn Exhibition.is_lent_while_showing(self, object: ObjectDetails) -> Bool {
+  (any case in @cases {
+    case.showing is some(current) and current.object == object.name
+  }) and any loan in object.loans { loan.dates.first < @dates.first }
+}
+
+// Whether two of the object's loans share a day.
+pub spec fn ObjectDetails.is_lent_twice(self) -> Bool {
+  any later, loan in @loans {
+    any earlier in 0..later {
+      other = @loans[earlier].dates
+      max(loan.dates.first, other.first) <= min(loan.dates.last, other.last)
+    }
+  }
+}
+
+// Whether no loan is over before the plan starts, and no object is promised to two places at once.
+pub spec fn Exhibition.has_possible_loans(self) -> Bool {
+  every object in @objects {
+    (every loan in object.loans { loan.dates.last >= @dates.first })
+      and not object.is_lent_twice()
+      and not @is_lent_while_showing(object)
+  }
 }
 
 // The lux-minutes that an object in this case gets on one day, by its gallery's timetable.

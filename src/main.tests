@@ -399,3 +399,46 @@ test "a shut gallery doesn't take an object that an open one needs" with scenari
     () => expect run_command(plan_command, input: room) == CommandResult { stdout: expected }
   )
 }
+
+// A plan from 2027-03-01, a Monday, for a wall that approves each of the objects. `wall` is more
+// JSON fields for it.
+fn lending(until: Str, objects: [Text], wall: Str = "") -> Text {
+  approved = json.encode(["Iris", "Marsh"][..objects.size])
+  """
+    \{
+      "dates": "2027-03-01/{until}",
+      "galleries": [\{"name": "Hall", "opening": [\{{daily_hours}}]}],
+      "cases": [\{"name": "Wall", "gallery": "Hall", "lux": 50, "approved": {approved}{wall}}],
+      "objects": [{objects.join(", ")}]
+    }
+    """
+}
+
+fn lent_iris(lux_hours: Int, years: Int, rest_days: Int, loans: [Text], more: Str = "") -> Text {
+  """
+    \{
+      "name": "Iris",
+      "allowance": \{"lux_hours": {lux_hours}, "years": {years}},
+      "rest_days": {rest_days},
+      "loans": [{loans.join(", ")}]{more}
+    }
+    """
+}
+
+fn loan_to(borrower: Str, dates: Str, lux: Int = 50, minutes: Int = 480) -> Text {
+  """
+    \{"to": "{borrower}", "dates": "{dates}", "lux": {lux}, "minutes_per_day": {minutes}}
+    """
+}
+
+test "two loans that share a day are refused" with scenarios {
+  loans = [
+    loan_to("Riverside", "2027-04-01/2027-04-30"),
+    loan_to("Castle", "2027-04-30/2027-05-31"),
+  ]
+  room = lending("2027-06-28", [lent_iris(90_000, years: 3, rest_days: 0, loans)])
+  command = each(plan_command, deadline_command)
+  with_tool(() => {
+    expect run_command(command, input: room) == refusal(`two loans of "Iris" share a day`)
+  })
+}

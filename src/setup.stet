@@ -33,6 +33,9 @@ pub type Problem =
   | counted_twice(object: Text)
   | too_much_past_light(object: Text)
   | too_bright(TooBright)
+  | loan_is_over(object: Text)
+  | lent_twice(object: Text)
+  | lent_while_showing(object: Text)
 
 pub Problem is Shown {
   fn text(self) -> Text {
@@ -50,6 +53,11 @@ pub Problem is Shown {
       :too_much_past_light(object) => "\"{object}\" has had more light than can be counted"
       :too_bright(found) =>
         "the lights in \"{found.gallery}\" add up to more than sunlight on {date_of(found.day)}"
+      :loan_is_over(object) =>
+        "a loan of \"{object}\" ends before the plan starts, so list it as a past display"
+      :lent_twice(object) => "two loans of \"{object}\" share a day"
+      :lent_while_showing(object) =>
+        "\"{object}\" is showing, but has a loan that begins before the plan starts"
     }
   }
 }
@@ -92,6 +100,7 @@ pub fn Setup.new(exhibition: Exhibition) -> Setup {
   claim if succeeds { result.follows(exhibition) and result.is_ready() }
   claim if succeeds { exhibition.times_every_display() }
   claim if succeeds { exhibition.counts_displays_once() }
+  claim if succeeds { exhibition.has_possible_loans() }
   claim if fails Problem(problem) { has_problem(exhibition, problem) }
 
   gallery_names = Names.new(:gallery, exhibition.galleries.map(gallery => gallery.name))
@@ -138,6 +147,7 @@ pub fn Setup.new(exhibition: Exhibition) -> Setup {
 
   objects =
     exhibition.objects.map(details => { new_object(exhibition, details, slots, case_names) })
+  check_loans(exhibition)
   Setup { dates: exhibition.dates, slots, objects }
 }
 
@@ -171,6 +181,28 @@ fn check_displays(exhibition: Exhibition, galleries: Names, cases: Names) {
           and current.object == object.name
           and past.dates.last > current.since.day_number() {
         fail Problem.counted_twice(object.name)
+      }
+    }
+  }
+}
+
+// Refuses a loan that belongs to the past, or that would have its object in two places at once.
+fn check_loans(exhibition: Exhibition) {
+  claim succeeds == exhibition.has_possible_loans()
+  claim if fails Problem(problem) { has_problem(exhibition, problem) }
+
+  start = exhibition.dates.first
+  for object in exhibition.objects {
+    for at, loan in object.loans {
+      if loan.dates.last < start { fail Problem.loan_is_over(object.name) }
+      if object.loans[..at].any(other => other.dates.overlap(loan.dates) is not none) {
+        fail Problem.lent_twice(object.name)
+      }
+
+      if loan.dates.first < start and exhibition.cases.any(case => {
+        case.showing is some(current) and current.object == object.name
+      }) {
+        fail Problem.lent_while_showing(object.name)
       }
     }
   }

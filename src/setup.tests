@@ -115,6 +115,36 @@ test "other light may overlap a current display" {
   expect problem_after(`2025-01-19", "case": "A"`, `2027-02-28", "case": "B"`) == "accepted"
 }
 
+// Lends the map, which is showing, or the quilt, which isn't. The plan starts on 2027-03-01.
+fn with_loans(object: Str, dates: [Text]) -> Text {
+  loans = dates.map(each => {
+    `{"to": "Castle", "dates": "` + each + `", "lux": 50, "minutes_per_day": 480}`
+  })
+
+  name = `"name": "` + object + `"`
+  problem_after(name, name + `, "loans": [` + loans.join(", ") + "]")
+}
+
+test "a loan can't end before the plan starts" {
+  expect with_loans("Quilt", ["2030-01-01", "2027-02-01/2027-02-28"])
+    == `a loan of "Quilt" ends before the plan starts, so list it as a past display`
+  expect with_loans("Quilt", [each("2027-02-01/2027-03-01", "9999-12-31")]) == "accepted"
+}
+
+test "two loans of one object can't share a day, in whatever order they're listed" {
+  other =
+    each("2027-03-01/2027-04-01", "2027-04-30/2027-05-05", "2027-04-10", "2027-03-01/2028-01-01")
+  expect with_loans("Quilt", ["2027-04-01/2027-04-30", "2030-01-01", other])
+    == `two loans of "Quilt" share a day`
+  expect with_loans("Quilt", ["2027-04-01/2027-04-30", "2027-05-01", "2027-03-31"]) == "accepted"
+}
+
+test "a showing object's loan can't begin before the plan starts" {
+  expect with_loans("Map", ["2027-02-28/2027-03-31"])
+    == `"Map" is showing, but has a loan that begins before the plan starts`
+  expect with_loans("Map", ["2027-03-01/2027-03-31"]) == "accepted"
+}
+
 test "displays are refused just when the slow model finds a problem with them" (seed: u64) {
   var rng = random.new(seed)
   for _ in 0..5 {

@@ -168,6 +168,15 @@ pub spec fn has_problem(exhibition: Exhibition, problem: Problem) -> Bool {
         and found.day <= exhibition.dates.last
         and gallery.is_too_bright(found.day)
     }
+    :loan_is_over(name) => any object in exhibition.objects {
+      object.name == name and any loan in object.loans { loan.dates.last < start }
+    }
+    :lent_twice(name) => any object in exhibition.objects {
+      object.name == name and object.is_lent_twice()
+    }
+    :lent_while_showing(name) => any object in exhibition.objects {
+      object.name == name and exhibition.is_lent_while_showing(object)
+    }
   }
 }
 
