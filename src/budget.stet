@@ -1,21 +1,23 @@
-// One object's limits and displays, and the day on which it has to come down.
+// One object's limits, displays and loans, and the day on which it has to come down.
 part specs/budget, proofs/budget
 
 import ./days { Day, Span, Years, is_one_period, period_ending }
 import ./display { Case, Display, Place }
+import ./loan { Loan }
 
 pub type Count = Int where it >= 0
 
 pub data Limits {
   allowance: Count,  // lux-minutes in any rolling period
   years: Years,
-  rest_days: Count,  // whole days in the dark between two displays
+  rest_days: Count,  // whole days in the dark between two displays, or a display and a loan
 }
 
 pub type Budget {
   pub readonly limits: Limits,
   pub readonly plan: Span,
   pub readonly displays: List<Display>,
+  pub readonly loans: List<Loan>,
 }
   // No rolling period in which the plan shows the object takes it over its allowance. Only light
   // from before the plan can do that.
@@ -34,22 +36,36 @@ pub type Budget {
       if up >= @plan.first { @displays[earlier].days.last + @limits.rest_days < up }
     }
   }
+  // A full rest comes between each loan and each display that has a day in the plan.
+  claim every display in @displays {
+    if display.days.last >= @plan.first {
+      every loan in @loans {
+        loan.is_apart(display.days.first, display.days.last, @limits.rest_days)
+      }
+    }
+  }
 
 // How long an object can stay in a case.
 pub type Deadline =
   | lasts                            // to the plan's last day
   | swap(down: Day, last_safe: Day)  // `down` is the last closed day that it can reach
   | no_closed_day(last_safe: Day)    // it runs out before it reaches one
-  | spent                            // it can't take even the first day's light
+  | spent                            // it can't stay for even the first day
 
 // A planned display: the days whose light the object gets, and why it ends when it does.
 pub data Stay { days: Span, deadline: Deadline }
 
-pub fn Budget.new(limits: Limits, plan: Span, take past: List<Display>) -> Budget {
+pub fn Budget.new(
+  limits: Limits,
+  plan: Span,
+  take past: List<Display>,
+  take loans: List<Loan> = [],
+) -> Budget {
   require past.all(display => display.days.last < plan.first)
   claim result.limits == limits and result.plan == plan and result.displays == old past
+  claim result.loans == old loans
 
-  Budget { limits, plan, displays: past }
+  Budget { limits, plan, displays: past, loans }
 }
 
 // The lux-minutes that the object gets from `first` to `last`, in all of its displays.
@@ -115,7 +131,8 @@ pub fn Budget.peak_period(self) -> Span {
 }
 
 // Whether a stay from `up` is sure to fit on each of these days: the rolling periods that end on
-// them are within the allowance even when they're taken as one. For a single day, that's exact.
+// them are within the allowance even when they're taken as one, and it leaves the loans alone.
+// For a single day, that's exact.
 fn Budget.surely_fits(self, case: Frozen<Case>, up: Day, days: Span) -> Bool {
   require up <= days.first
   claim if result {
@@ -127,10 +144,10 @@ fn Budget.surely_fits(self, case: Frozen<Case>, up: Day, days: Span) -> Bool {
   periods = Span { first: period_ending(days.first, @limits.years).first, last: days.last }
   stay = Display { place: :case(case), days: Span { first: up, last: days.last } }
   proof periods_have_less_light(self, stay, days, periods.first)
-  @light(periods) + stay.light(periods) <= @limits.allowance
+  @light(periods) + stay.light(periods) <= @limits.allowance and @is_clear_of_loans(stay.days)
 }
 
-// Returns the first of these days on which a stay from `up` would be over the allowance. It halves
+// Returns the first of these days on which a stay from `up` wouldn't fit. It halves
 // the days, and skips each part that surely fits, since a stay can be months or years long.
 fn Budget.first_day_over(self, case: Frozen<Case>, up: Day, days: Span) -> Day? {
   require up <= days.first
@@ -192,6 +209,13 @@ pub fn Budget.is_rested(self, up: Day) -> Bool {
   @displays.all(display => up - display.days.last - 1 >= @limits.rest_days)
 }
 
+// Whether a full rest comes between these days and each loan.
+pub fn Budget.is_clear_of_loans(self, days: Span) -> Bool {
+  claim result == @history().is_clear_of_loans(days.first, days.last)
+
+  @loans.all(loan => loan.is_clear_of(days, @limits.rest_days))
+}
+
 // Returns the days of rest that the object still needed when it went up on `up`, if it needed any.
 pub fn Budget.rest_days_short(self, up: Day) -> Int? {
   claim @history().is_short_of_rest(up, result)
@@ -220,11 +244,12 @@ pub fn Budget.can_hang(self, case: Frozen<Case>, up: Day) -> Bool {
 pub spec fn Budget.is_after(self, before: Budget, case: Frozen<Case>, stay: Stay) -> Bool {
   @limits == before.limits
     and @plan == before.plan
+    and @loans == before.loans
     and @displays == before.displays + [Display { place: :case(case), days: stay.days }]
 }
 
-// Puts the object in the case on `up`, for as long as its allowance lets it stay. Returns none,
-// and changes nothing, unless `can_hang` is true.
+// Puts the object in the case on `up`, for as long as its allowance and its loans let it stay.
+// Returns none, and changes nothing, unless `can_hang` is true.
 pub fn Budget.hang(edit self, case: Frozen<Case>, up: Day) -> Stay? {
   require @plan.has(up)
   claim (result is not none) == (old self).history().can_hang(case, up)

@@ -6,7 +6,9 @@ fn budget(allowance: Count, past: List<Display> = [], rest_days: Count = 0) -> B
   Budget.new(Limits { allowance, years: 1, rest_days }, span("2027-03-01/2027-12-31"), past)
 }
 
-fn loan(dates: Str, dose: Int) -> Display { Display { place: :elsewhere(dose), days: span(dates) } }
+fn elsewhere(dates: Str, dose: Int) -> Display {
+  Display { place: :elsewhere(dose), days: span(dates) }
+}
 
 fn Budget.deadline_from(self, date: Str) -> Deadline { @deadline(print_case(), day(date)) }
 
@@ -27,18 +29,18 @@ test "an ample allowance lasts to the end of the plan" {
 }
 
 test "a past display counts while it's in the period" {
-  expect budget(3 * week, [loan("2026-12-01", week)]).deadline_from("2027-03-01")
+  expect budget(3 * week, [elsewhere("2026-12-01", week)]).deadline_from("2027-03-01")
     == swap_on("2027-03-08", "2027-03-14")
 }
 
 test "a past display stops counting on its anniversary" {
-  expect budget(week, [loan("2026-03-01", week)]).deadline_from("2027-03-01")
+  expect budget(week, [elsewhere("2026-03-01", week)]).deadline_from("2027-03-01")
     == swap_on("2027-03-01", "2027-03-07")
-  expect budget(week, [loan("2026-03-02", week)]).deadline_from("2027-03-01") == :spent
+  expect budget(week, [elsewhere("2026-03-02", week)]).deadline_from("2027-03-01") == :spent
 }
 
 test "an overrun ends the stay, even if old light would drop out before the next closed day" {
-  expect budget(3 * week, [loan("2026-03-12", 2 * week)]).deadline_from("2027-03-01")
+  expect budget(3 * week, [elsewhere("2026-03-12", 2 * week)]).deadline_from("2027-03-01")
     == swap_on("2027-03-01", "2027-03-07")
 }
 
@@ -61,19 +63,19 @@ test "an object that's hung stays until its swap, and that light is spent" {
 }
 
 test "rest is counted in whole days between one display and the next" {
-  past = [loan("2027-02-01/2027-02-18", 1)]
+  past = [elsewhere("2027-02-01/2027-02-18", 1)]
   expect budget(50 * week, past, rest_days: 10).can_hang(print_case(), day("2027-03-01"))
   expect not budget(50 * week, past, rest_days: 11).can_hang(print_case(), day("2027-03-01"))
 }
 
 test "rest runs from the latest display, in whatever order they're listed" {
-  past = [loan("2027-02-20", 1), loan("2026-01-01", 1)]
+  past = [elsewhere("2027-02-20", 1), elsewhere("2026-01-01", 1)]
   expect not budget(50 * week, past, rest_days: 30).is_rested(day("2027-03-01"))
 }
 
 // For an object that went up on 2027-02-01, after these other displays.
 fn days_short(rest_days: Count, past: [Text]) -> Int? {
-  budget(week, past.map(dates => loan(dates, 1)), rest_days).rest_days_short(day("2027-02-01"))
+  budget(week, past.map(dates => elsewhere(dates, 1)), rest_days).rest_days_short(day("2027-02-01"))
 }
 
 test days_short {
@@ -103,4 +105,37 @@ test "an object that's up and has nothing left gets no light from the plan" {
   var object = budget(week)
   expect object.keep_up(print_case(), day("2027-02-01"))
     == Stay { days: span("2027-02-01/2027-02-28"), deadline: :spent }
+}
+
+// A loan that gives this many lux-minutes a day.
+fn loan(dates: Str, lux: Int = 0, to: Str = "Castle") -> Loan {
+  Loan { to, dates: span(dates), lux, minutes_per_day: 1 }
+}
+
+fn lent(allowance: Count, loans: List<Loan>, rest_days: Count = 0) -> Budget {
+  Budget.new(Limits { allowance, years: 1, rest_days }, span("2027-03-01/2027-12-31"), [], loans)
+}
+
+// For an object with light to spare that goes up on 2027-03-01.
+fn deadline_before(loan_dates: Str, rest_days: Count) -> Deadline {
+  lent(99 * week, [loan(loan_dates)], rest_days).deadline_from("2027-03-01")
+}
+
+test deadline_before {
+  "2027-03-16", 0               => swap_on("2027-03-15", "2027-03-15")
+  "2027-03-15", 0               => swap_on("2027-03-08", "2027-03-14")
+  "2027-03-26/2027-04-30", 10   => swap_on("2027-03-15", "2027-03-15")
+  "2027-03-26/2027-04-30", 11   => swap_on("2027-03-08", "2027-03-14")
+  "2028-01-11", 10              => :lasts
+  "2028-01-10", 10              => swap_on("2027-12-27", "2027-12-30")
+  "2027-03-01", 0               => :spent
+  "9999-12-31", Int.max_value() => :spent
+}
+
+test "an object has its rest after a loan, and is never hung on its last day" {
+  (last, rest_days) = each(("2027-03-14", 0), ("2027-03-04", 10))
+  loans = [loan("2027-02-01/{last}")]
+  expect lent(99 * week, loans, rest_days).can_hang(print_case(), day("2027-03-15"))
+  expect not lent(99 * week, loans, rest_days + 1).can_hang(print_case(), day("2027-03-15"))
+  expect not lent(99 * week, loans).can_hang(print_case(), day(last))
 }

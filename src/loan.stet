@@ -12,3 +12,15 @@ pub data Loan {
 }
 
 pub Loan is Json
+
+// Whether the object is off display for the whole loan, and has its rest before or after it, if
+// it's shown on these days.
+pub fn Loan.is_clear_of(self, shown: Span, rest_days: Int) -> Bool {
+  claim result == @is_apart(shown.first, shown.last, rest_days)
+
+  max(shown.first - @dates.last, @dates.first - shown.last) - 1 >= rest_days
+}
+
+pub spec fn Loan.is_apart(self, up: Int, down: Int, rest_days: Int) -> Bool {
+  @dates.last + rest_days < up or down + rest_days < @dates.first
+}

@@ -442,3 +442,16 @@ test "two loans that share a day are refused" with scenarios {
     expect run_command(command, input: room) == refusal(`two loans of "Iris" share a day`)
   })
 }
+
+fn summer_loan() -> Text {
+  loans = [loan_to("Riverside", "2027-06-03/2027-07-30")]
+  lending("2027-10-25", [lent_iris(200_000, years: 3, rest_days: 30, loans)])
+}
+
+test "a deadline is refused for a day in a loan, or in the rest around it" with scenarios {
+  up = each("2027-05-10", "2027-06-07", "2027-08-29")
+  with_tool(() => {
+    expect run_command("{deadline_command} --up {up}", input: summer_loan())
+      == refusal("that day is in a loan of the object, or in its rest before or after one")
+  })
+}

@@ -177,7 +177,15 @@ fn Diary.rest_days_short(self, up: Int) -> Int? {
   none
 }
 
+// Whether a loan has one of these days, or one of the days of rest on either side of them.
+pub fn Diary.is_near_loan(self, up: Int, down: Int) -> Bool {
+  first = origin + up - @details.rest_days
+  last = origin + down + @details.rest_days
+  @details.loans.any(loan => loan.dates.first <= last and first <= loan.dates.last)
+}
+
 pub fn Diary.can_take(self, case: AuditedCase, up: Int, down: Int, plan_start: Int) -> Bool {
+  if @is_near_loan(up, down) { return false }
   var after = copy self
   after.record(up, down, case.light)
   after.peak(max(up, plan_start), down) <= @details.allowance.lux_hours * 60

@@ -2,7 +2,7 @@
 import json
 import ./exhibition
 import ./model { Audit, AuditedCase, number, origin }
-import ./samples { random_exhibition }
+import ./samples { lending_exhibition, random_exhibition }
 
 // Whether objects can go up in the case on this day: it's closed, or it's the plan's first and the
 // case has nothing left in it from before. Either way, the gallery has to open within a week.
@@ -92,6 +92,11 @@ fn check_plan(exhibition: Exhibition) {
 test "a plan keeps every rule, and leaves no case empty that it could fill" (seed: u64) {
   set_time_limit(120s)
   check_plan(random_exhibition(seed, step: each(30, 1)))
+}
+
+test "a plan gives way to its loans, and no further than it must" (seed: u64) {
+  set_time_limit(120s)
+  check_plan(lending_exhibition(seed, step: 30))
 }
 
 test "a case is refilled on the right day when its object runs out as the plan starts" (seed: u64) {

@@ -6,6 +6,7 @@ import ./days { Day, Span, date_of }
 import ./exhibition { Allowance, CaseDetails, Exhibition, ObjectDetails, PastDisplay, Showing }
 import ./gallery { Gallery, Lighting }
 import ./helpers { day }
+import ./loan { Loan }
 import ./model
 import ./timetable { Days, Hours, Session, Weekday }
 
@@ -17,6 +18,34 @@ pub fn random_exhibition(seed: u64, step: Int) -> Exhibition {
     draft = random_draft(edit rng, step)
     if model.problems(draft).is_empty() { return draft }
   }
+}
+
+// Gives most of an exhibition's objects loans, which may be under way as the plan starts, follow
+// each other closely, or come up to two years after it.
+pub fn lending_exhibition(seed: u64, step: Int) -> Exhibition {
+  var room = random_exhibition(seed, step), rng = random.new(seed +% 1)
+  plan = room.dates
+  showing = room.cases.filter_map(case => case.showing?.object)
+  for edit object in room.objects {
+    var free: Int = plan.first - if showing.has(object.name) { 0 } else { 60 }
+    for at in 0..rng.below(4) {
+      first = free + rng.below([3, 100, 600][rng.below(3)])
+      last = max(first + rng.below(90), plan.first)
+      if last > plan.last + 740 { break }
+      object.loans.push(Loan {
+        to: "borrower {at}",
+        dates: Span { first, last },
+        lux: rng.below(50),
+        minutes_per_day: rng.below(500),
+      })
+
+      free = last + 1
+    }
+
+    rng.shuffle(edit object.loans)
+  }
+
+  room
 }
 
 // A draft may have displays that have to be refused.

@@ -306,7 +306,7 @@ fn new_object(
     rest_days: details.rest_days,
   }
 
-  Object { name: details.name, budget: Budget.new(limits, plan, past) }
+  Object { name: details.name, budget: Budget.new(limits, plan, past, details.loans) }
 }
 
 fn place_of(past: PastDisplay, slots: [Slot], cases: Names) -> Place {

@@ -13,6 +13,7 @@ import ./setup { Object, Problem, Setup, Slot, has_problem, is_lit_as, names_of 
 pub table Refusal | message: Str {
   outside_plan    | "that day isn't in the plan"
   already_showing | "the object is already up, so ask about its own case and leave out the day"
+  lent            | "that day is in a loan of the object, or in its rest before or after one"
   still_resting   | "the object hasn't had its rest by that day"
   nothing_left    | "the object's allowance doesn't cover even that one day"
 }
@@ -102,6 +103,8 @@ fn first_day_up(setup: Setup, object: Size, case: Size, up: Date?) -> Day {
 
   first = up?.day_number() else setup.dates.first
   if not setup.dates.has(first) { fail Refusal.outside_plan }
-  if not setup.objects[object].budget.is_rested(first) { fail Refusal.still_resting }
+  budget = setup.objects[object].budget
+  if not budget.is_clear_of_loans(Span { first, last: first }) { fail Refusal.lent }
+  if not budget.is_rested(first) { fail Refusal.still_resting }
   first
 }

@@ -1,6 +1,6 @@
 import ./exhibition
-import ./model { Audit, AuditedCase, Diary, date_at, number }
-import ./samples { random_exhibition }
+import ./model { Audit, AuditedCase, Diary, date_at, number, origin }
+import ./samples { lending_exhibition, random_exhibition }
 
 const example: [u8] = embed "../examples/print-room.json"
 
@@ -42,6 +42,7 @@ fn first_day_by_model(audit: Audit, diary: Diary, case: AuditedCase, up: Int?) -
 
   day = up else audit.first
   if day < audit.first or day > audit.last { fail Refusal.outside_plan }
+  if diary.is_near_loan(day, day) { fail Refusal.lent }
   if not diary.is_rested(day) { fail Refusal.still_resting }
   if not diary.can_take(case, day, day, audit.first) { fail Refusal.nothing_left }
   day
@@ -60,9 +61,8 @@ fn check_answer(room: Exhibition, audit: Audit, diary: Diary, case: AuditedCase,
   audit.check_ending(case, display)
 }
 
-test "every answer and refusal agrees with the slow model" (seed: u64, case_at: u8, offset: u16) {
-  set_time_limit(120s)
-  room = random_exhibition(seed, step: 1)
+// Asks about each object on the days around which its answer changes, and on one other.
+fn check_answers(room: Exhibition, case_at: u8, offset: u16) {
   audit = Audit.new(room)
   for _, diary in audit.diaries {
     var days: List<Int?> = [none, audit.first - 1, audit.first, audit.last, audit.last + 1]
@@ -71,8 +71,28 @@ test "every answer and refusal agrees with the slow model" (seed: u64, case_at: 
       days.append([down + diary.details.rest_days, down + diary.details.rest_days + 1])
     }
 
+    for loan in diary.details.loans {
+      before = loan.dates.first - origin - diary.details.rest_days
+      after = loan.dates.last - origin + diary.details.rest_days
+      days.append([before - 1, before, after, after + 1])
+    }
+
     for up in days {
       check_answer(room, audit, diary, audit.cases[case_at % 3], up)
     }
   }
+}
+
+test "every answer and refusal agrees with the slow model" (seed: u64, case_at: u8, offset: u16) {
+  set_time_limit(120s)
+  check_answers(random_exhibition(seed, step: 1), case_at, offset)
+}
+
+test "answers and refusals count loans as the slow model does" (
+  seed: u64,
+  case_at: u8,
+  offset: u16,
+) {
+  set_time_limit(120s)
+  check_answers(lending_exhibition(seed, step: 30), case_at, offset)
 }

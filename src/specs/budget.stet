@@ -1,11 +1,11 @@
-// When an object can go up, and when it has to come down, given the displays that it has had.
+// When an object can go up, and when it has to come down, given its loans and its displays so far.
 part of budget
 
-// An object's limits, and its displays up to some point in the plan.
-pub spec data History { limits: Limits, plan: Span, displays: List<Display> }
+// An object's limits and loans, and its displays up to some point in the plan.
+pub spec data History { limits: Limits, plan: Span, displays: List<Display>, loans: List<Loan> }
 
 pub spec fn Budget.history(self) -> History {
-  History { limits: @limits, plan: @plan, displays: @displays }
+  History { limits: @limits, plan: @plan, displays: @displays, loans: @loans }
 }
 
 // The object's history without the displays that begin on this day or later.
@@ -14,11 +14,16 @@ pub spec fn Budget.before(self, day: Int) -> History {
   History { ..@history(), displays: @displays.filter(display => display.days.first < day) }
 }
 
-// Whether a stay in the case from `up` to `day` keeps every rolling period that ends on `day`
-// within the allowance.
+// Whether a stay from `up` to `down` leaves the object its rest before and after each loan.
+pub spec fn History.is_clear_of_loans(self, up: Int, down: Int) -> Bool {
+  every loan in @loans { loan.is_apart(up, down, @limits.rest_days) }
+}
+
+// Whether a stay in the case from `up` to `day` is clear of the loans, and keeps every rolling
+// period that ends on `day` within the allowance.
 pub spec fn History.fits(self, case: Frozen<Case>, up: Day, day: Day) -> Bool {
   opaque
-  every first: Day {
+  @is_clear_of_loans(up, day) and every first: Day {
     if is_one_period(first, day, @limits.years) {
       exposure(@displays, first, day) + Place.case(case).exposure(max(first, up), day)
         <= @limits.allowance
@@ -26,12 +31,12 @@ pub spec fn History.fits(self, case: Frozen<Case>, up: Day, day: Day) -> Bool {
   }
 }
 
-// Whether the allowance covers a stay from `up` on every day of the plan up to `last`.
+// Whether a stay from `up` fits on every day of the plan up to `last`.
 pub spec fn History.lasts_until(self, case: Frozen<Case>, up: Day, last: Day) -> Bool {
   every day in max(up, @plan.first)..last + 1 { @fits(case, up, day) }
 }
 
-// Whether the allowance covers a stay from `up` to `last`, and not a day more.
+// Whether a stay from `up` fits until `last`, and not a day more.
 pub spec fn History.runs_out(self, case: Frozen<Case>, up: Day, last: Day) -> Bool {
   max(up, @plan.first) <= last < @plan.last
     and @lasts_until(case, up, last)
@@ -84,7 +89,7 @@ pub spec fn History.is_short_of_rest(self, up: Int, short: Int?) -> Bool {
     }
 }
 
-// Whether the object is rested, and its allowance covers some stay from `up` that's worth making.
+// Whether the object is rested, and some stay from `up` that's worth making fits.
 pub spec fn History.can_hang(self, case: Frozen<Case>, up: Day) -> Bool {
   opaque
   @is_rested(up) and any down in up..@plan.last + 1 {

@@ -77,6 +77,7 @@ pub spec fn Plan.follows(self, setup: Setup) -> Bool {
       object.name == setup.objects[at].name
         and object.budget.limits == given.limits
         and object.budget.plan == given.plan
+        and object.budget.loans == given.loans
         and given.displays.is_prefix_of(object.budget.displays)
     }
 }

@@ -59,12 +59,13 @@ pub spec fn is_past(display: Display, exhibition: Exhibition, past: PastDisplay)
     }
 }
 
-// Whether the budget has the allowance, rest and past displays that are described, and no others.
+// Whether the budget has the allowance, rest, loans and past displays that are described.
 pub spec fn Object.follows(self, exhibition: Exhibition, details: ObjectDetails) -> Bool {
   @name == details.name
     and @budget.limits.allowance == details.allowance.lux_hours * 60
     and @budget.limits.years == details.allowance.years
     and @budget.limits.rest_days == details.rest_days
+    and @budget.loans == details.loans
     and @budget.displays.size == details.past_displays.size
     and every at, display in @budget.displays {
       is_past(display, exhibition, details.past_displays[at])

@@ -30,12 +30,13 @@ pub spec fn Question.refusal(self, setup: Setup) -> Refusal? {
   first = @first_day(setup)
   history = setup.objects[@object].budget.history()
   if first < setup.dates.first or first > setup.dates.last { return :outside_plan }
+  if not history.is_clear_of_loans(first, first) { return :lent }
   if not history.is_rested(first) { return :still_resting }
   if not history.fits(own.case, first, first) { return :nothing_left }
   none
 }
 
-// Whether the answer is the longest stay that the object's past displays leave it.
+// Whether the answer is the longest stay that the object's past displays and loans leave it.
 pub spec fn Question.has_answer(self, setup: Setup, answer: DisplayReport) -> Bool {
   setup.objects.get(@object) is some(object)
     and setup.slots.get(@case) is some(slot)
