@@ -1,9 +1,9 @@
 // One object's limits, displays and loans, and the day on which it has to come down.
 part specs/budget, proofs/budget
 
-import ./days { Day, Span, Years, is_one_period, period_ending }
+import ./days { Day, Span, Years, is_in, is_one_period, period_ending }
 import ./display { Case, Display, Place }
-import ./loan { Loan }
+import ./loan { Loan, loan_exposure }
 
 pub type Count = Int where it >= 0
 
@@ -19,13 +19,13 @@ pub type Budget {
   pub readonly displays: List<Display>,
   pub readonly loans: List<Loan>,
 }
-  // No rolling period in which the plan shows the object takes it over its allowance. Only light
-  // from before the plan can do that.
+  // No rolling period in which the plan shows the object takes it over its allowance. Only loans,
+  // and light from before the plan, can do that.
   claim every first: Day {
     every last: Day {
       if is_one_period(first, last, @limits.years)
           and is_shown(@displays, max(first, @plan.first), last) {
-        exposure(@displays, first, last) <= @limits.allowance
+        exposure(@displays, first, last) + loan_exposure(@loans, first, last) <= @limits.allowance
       }
     }
   }
@@ -80,8 +80,14 @@ pub spec fn is_shown(displays: [Display], first: Int, last: Int) -> Bool {
   }
 }
 
-// Returns the lux-minutes that the object gets within the period.
+// Returns the lux-minutes that the object gets within the period, on display and on loan.
 pub fn Budget.light(self, period: Span) -> Int {
+  claim result == @history().light(period.first, period.last)
+
+  @light_on_display(period) + @light_on_loan(period)
+}
+
+fn Budget.light_on_display(self, period: Span) -> Int {
   claim result == exposure(@displays, period.first, period.last)
 
   var total = 0
@@ -90,27 +96,41 @@ pub fn Budget.light(self, period: Span) -> Int {
   total
 }
 
-// Returns the rolling period with the most light, of those that end in the plan. A total can only
-// rise on a day of display, so other days needn't be tried.
-pub fn Budget.peak_period(self) -> Span {
-  claim @history().is_peak(result)
+fn Budget.light_on_loan(self, period: Span) -> Int {
+  claim result == loan_exposure(@loans, period.first, period.last)
 
-  var peak = period_ending(@plan.first, @limits.years), most = @light(peak)
-  for at, display in @displays {
-    invariant @has_light(peak, most) and @is_at_most(@plan.first, most)
+  var total = 0
+  for loan in @loans { total += loan.light(period) }
 
-    planned = display.days.overlap(@plan) else continue
-    for day in planned.first..planned.last + 1 {
+  total
+}
+
+// Returns the days of each display and each loan.
+fn Budget.spells(self) -> List<Span> {
+  @displays.map(display => display.days) + @loans.map(loan => loan.dates)
+}
+
+// Returns the earliest rolling period with the most light, of those that end on these days. A total
+// can only rise on a day of display or of a loan, so other days needn't be tried.
+pub fn Budget.peak_period(self, days: Span) -> Span {
+  claim @history().is_peak(days, result)
+
+  var peak = period_ending(days.first, @limits.years), most = @light(peak)
+  spells = @spells()
+  for at, spell in spells {
+    invariant @has_light(days, peak, most) and @is_at_most(days.first, most)
+
+    lit = spell.overlap(days) else continue
+    for day in lit.first..lit.last + 1 {
       invariant every done: Day {
-        if planned.first <= done < day
-            or @plan.has(done) and is_shown(@displays[..at], done, done) {
+        if lit.first <= done < day or days.has(done) and is_in(spells[..at], done) {
           @is_at_most(done, most)
         }
       }
 
       period = period_ending(day, @limits.years)
       light = @light(period)
-      if light > most {
+      if light > most or light == most and day < peak.last {
         peak = period
         most = light
       }
@@ -119,15 +139,37 @@ pub fn Budget.peak_period(self) -> Span {
 
   prove every first: Day {
     every last: Day {
-      if @plan.has(last) and is_one_period(first, last, @limits.years) {
-        exposure(@displays, first, last) <= most
+      if days.has(last) and is_one_period(first, last, @limits.years) {
+        @history().light(first, last) <= most
       }
     }
   } by {
-    peak_is_on_a_display(self, most, first, last)
+    peak_is_on_a_lit_day(self, days, most, first, last)
   }
 
   peak
+}
+
+// Whether the stay leaves room for the loans, in each rolling period that reaches back to it from
+// one of these later days. It takes the periods as one, and halves the days if that's too much
+// light.
+fn Budget.leaves_room(self, case: Frozen<Case>, stay: Span, ends: Span) -> Bool {
+  decreases ends.last - ends.first
+  claim result == every last in ends.first..ends.last + 1 {
+    @history().has_room(case, stay.first, stay.last, last)
+  }
+
+  first = period_ending(ends.first, @limits.years).first
+  if first > stay.last { return true }
+  so_far = Span { first, last: stay.last }
+  shown = @light_on_display(so_far) + Display { place: :case(case), days: stay }.light(so_far)
+  if shown + @light_on_loan(Span { first, last: ends.last }) <= @limits.allowance { return true }
+  if ends.first == ends.last { return false }
+
+  // Light builds up through a loan, so the later half is the likelier to be over.
+  middle = ends.first + (ends.last - ends.first) / 2
+  @leaves_room(case, stay, Span { ..ends, first: middle + 1 })
+    and @leaves_room(case, stay, Span { ..ends, last: middle })
 }
 
 // Whether a stay from `up` is sure to fit on each of these days: the rolling periods that end on
@@ -144,7 +186,9 @@ fn Budget.surely_fits(self, case: Frozen<Case>, up: Day, days: Span) -> Bool {
   periods = Span { first: period_ending(days.first, @limits.years).first, last: days.last }
   stay = Display { place: :case(case), days: Span { first: up, last: days.last } }
   proof periods_have_less_light(self, stay, days, periods.first)
-  @light(periods) + stay.light(periods) <= @limits.allowance and @is_clear_of_loans(stay.days)
+  @light(periods) + stay.light(periods) <= @limits.allowance
+    and @is_clear_of_loans(stay.days)
+    and @loans.all(loan => loan.dates.last < up or @leaves_room(case, stay.days, loan.dates))
 }
 
 // Returns the first of these days on which a stay from `up` wouldn't fit. It halves

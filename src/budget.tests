@@ -139,3 +139,38 @@ test "an object has its rest after a loan, and is never hung on its last day" {
   expect not lent(99 * week, loans, rest_days + 1).can_hang(print_case(), day("2027-03-15"))
   expect not lent(99 * week, loans).can_hang(print_case(), day(last))
 }
+
+test "a loan after the plan keeps its light, to the last lux-minute" {
+  loans = [loan("2028-02-01/2028-02-10", 100)]
+  expect lent(2 * week + 13_000, loans).deadline_from("2027-03-01")
+    == swap_on("2027-03-15", "2027-03-15")
+  expect lent(2 * week + 12_999, loans).deadline_from("2027-03-01")
+    == swap_on("2027-03-08", "2027-03-14")
+}
+
+test "a loan only needs light from the days that share a period with it" {
+  // A period that ends on 2028-03-07 begins on 2027-03-08.
+  expect lent(2 * week, [loan("2028-03-07", 200_000)]).deadline_from("2027-03-01")
+    == swap_on("2027-03-08", "2027-03-11")
+}
+
+test "a period that ends in the middle of a loan can be the one that's over" {
+  // The stay's days leave the period twice as fast as the loan's come in.
+  loans = [loan("2028-02-27/2028-06-30", 10_000)]
+  expect lent(99 * week, loans).deadline_from("2027-03-01") == :lasts
+  expect lent(20 * week + 42_000, loans).deadline_from("2027-03-01")
+    == swap_on("2027-07-19", "2027-07-19")
+  expect lent(20 * week + 41_999, loans).deadline_from("2027-03-01")
+    == swap_on("2027-07-12", "2027-07-18")
+}
+
+test "a peak counts loans, and is the earliest of the periods that tie" {
+  object = Budget.new(
+    Limits { allowance: 99 * week, years: 1, rest_days: 0 },
+    span("2027-03-01/2028-12-31"),
+    [],
+    [loan("2028-10-01", 5), loan("2027-04-01", 5)],
+  )
+  expect object.peak_period(object.plan) == span("2026-04-02/2027-04-01")
+  expect object.light(object.plan) == 10
+}

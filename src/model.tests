@@ -4,11 +4,12 @@ import time { Date }
 import ./days { Day, Span }
 import ./exhibition { CaseDetails, Exhibition, ObjectDetails }
 import ./gallery { Gallery }
+import ./loan { Loan }
 import ./report { DisplayReport }
 import ./setup { Problem }
 import ./timetable { Session }
 
-// Every sample's light falls in these days, which the audit numbers from 0.
+// Every sample's displays fall in these days, which the audit numbers from 0. Loans may come later.
 pub const origin = 20_240  // 2025-06-01
 const day_count = 1520
 
@@ -138,9 +139,32 @@ fn audited_case(details: CaseDetails, gallery: Gallery) -> AuditedCase {
 // An object's light on each day, and the first and last day of each of its displays.
 pub data Diary { details: ObjectDetails, light: List<Int>, spells: List<(Int, Int)> }
 
+pub fn Diary.new(details: ObjectDetails, cases: [AuditedCase]) -> Diary {
+  var diary = Diary { details, light: List.filled(day_count, 0), spells: [] }
+  for past in details.past_displays {
+    light = if cases.first_where(case => past.case == case.details.name) is some(case) {
+      case.light
+    } else {
+      List.filled(day_count, (past.lux else 0) * (past.minutes_per_day else 0))
+    }
+
+    diary.record(past.dates.first - origin, past.dates.last - origin, light)
+  }
+
+  for loan in details.loans { diary.lend(loan) }
+  diary
+}
+
 pub fn Diary.record(edit self, up: Int, down: Int, light: [Int]) {
   for day in up..=down { @light[day] += light[day] }
   @spells.push((up, down))
+}
+
+fn Diary.lend(edit self, loan: Loan) {
+  @light.grow_to(loan.dates.last - origin + 1, 0)
+  for day in loan.dates.first..=loan.dates.last {
+    @light[day - origin] += loan.lux * loan.minutes_per_day
+  }
 }
 
 // The day after the period that starts on `first`.
@@ -151,11 +175,15 @@ fn Diary.anniversary(self, first: Int) -> Int {
 }
 
 // The most light in any run of days that fits in a period, and ends from `from` to `to`.
-pub fn Diary.peak(self, from: Int, to: Int) -> Int {
+pub fn Diary.peak(self, from: Int, to: Int) -> Int { @most_light(from, to, until: to) }
+
+// The most light in any run of days that fits in a period, includes a day from `from` to `to`, and
+// ends by `until`.
+fn Diary.most_light(self, from: Int, to: Int, until: Int) -> Int {
   var peak = 0, before: List<Int> = [0]
   for day, light in @light { before.push(before[day] + light) }
   for first in 0..=to {
-    end = min(@anniversary(first), to + 1)
+    end = min(@anniversary(first), until + 1)
     if end > from { peak = max(peak, before[end] - before[first]) }
   }
 
@@ -188,7 +216,8 @@ pub fn Diary.can_take(self, case: AuditedCase, up: Int, down: Int, plan_start: I
   if @is_near_loan(up, down) { return false }
   var after = copy self
   after.record(up, down, case.light)
-  after.peak(max(up, plan_start), down) <= @details.allowance.lux_hours * 60
+  after.most_light(max(up, plan_start), down, until: @light.size - 1)
+    <= @details.allowance.lux_hours * 60
 }
 
 pub data Audit { first: Int, last: Int, cases: List<AuditedCase>, diaries: Map<Text, Diary> }
@@ -199,22 +228,7 @@ pub fn Audit.new(exhibition: Exhibition) -> Audit {
     audited_case(case, gallery else panic("no such gallery"))
   })
 
-  var diaries = Map<Text, Diary>()
-  for details in exhibition.objects {
-    var diary = Diary { details, light: List.filled(day_count, 0), spells: [] }
-    for past in details.past_displays {
-      light = if cases.first_where(case => past.case == case.details.name) is some(case) {
-        case.light
-      } else {
-        List.filled(day_count, (past.lux else 0) * (past.minutes_per_day else 0))
-      }
-
-      diary.record(past.dates.first - origin, past.dates.last - origin, light)
-    }
-
-    diaries[details.name] = diary
-  }
-
+  diaries = Map.of(exhibition.objects, details => (details.name, Diary.new(details, cases)))
   first = exhibition.dates.first - origin
   Audit { first, last: exhibition.dates.last - origin, cases, diaries }
 }

@@ -22,7 +22,8 @@ pub data DisplayReport {
   up: Date,
   down: Date,
   ending: Ending,
-  last_safe_day: Date?,   // the last day that its allowance covers, if that runs out in the plan
+  // the last day that its allowance and loans let it stay, if that's in the plan
+  last_safe_day: Date?,
   lux_minutes: Int,       // from `up` to `down`, including any days before the plan
   rest_days_short: Int?,  // the days of rest that it missed, if it went up too soon before the plan
 }
@@ -136,7 +137,7 @@ fn object_report(object: Object) -> ObjectReport {
   claim result.tells(object)
 
   budget = object.budget
-  peak_period = budget.peak_period()
+  peak_period = budget.peak_period(budget.plan)
   ObjectReport {
     name: object.name,
     allowance: budget.limits.allowance,

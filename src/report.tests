@@ -84,7 +84,7 @@ fn check_plan(exhibition: Exhibition) {
   for at, case in report.cases { check_case(case, audit.cases[at], audit.first, audit.last) }
   for object in report.objects {
     diary = audit.diary(object.name)
-    expect object.planned == diary.light[audit.first..].sum()
+    expect object.planned == diary.light[audit.first..audit.last + 1].sum()
     expect object.peak == diary.peak(audit.first, audit.last)
   }
 }

@@ -2,8 +2,9 @@
 part specs/what_if, proofs/what_if
 
 import time { Date }
-import ./budget { Stay, period_stays_within }
+import ./budget { Budget, History, Stay, period_stays_within }
 import ./days { Day, Span, is_one_period }
+import ./display { Case }
 import ./exhibition { CaseDetails, Exhibition, ObjectDetails }
 import ./report {
   DisplayReport, display_report, same_light_in_stay, same_past_light, same_short_rest,
@@ -16,6 +17,7 @@ pub table Refusal | message: Str {
   lent            | "that day is in a loan of the object, or in its rest before or after one"
   still_resting   | "the object hasn't had its rest by that day"
   nothing_left    | "the object's allowance doesn't cover even that one day"
+  owed_to_loans   | "the object's allowance doesn't cover that one day as well as its loans"
 }
 
 pub Refusal is Shown {
@@ -78,7 +80,8 @@ pub fn deadline(exhibition: Exhibition, object: Str, case: Str, up: Date? = none
   prove asked == Question { object: object_at, case: case_at, up }
   first = first_day_up(setup, object_at, case_at, up)
   place = setup.slots[case_at].case
-  stay = setup.objects[object_at].budget.longest_stay(place, first) else fail Refusal.nothing_left
+  stay = setup.objects[object_at].budget.longest_stay(place, first)
+    else fail shortfall(setup.objects[object_at].budget, place, first)
   answer = display_report(setup.objects[object_at], place, stay)
   proof same_short_rest(answer, exhibition, exhibition.objects[object_at], setup.objects[object_at])
   proof stay_is_harmless(
@@ -107,4 +110,10 @@ fn first_day_up(setup: Setup, object: Size, case: Size, up: Date?) -> Day {
   if not budget.is_clear_of_loans(Span { first, last: first }) { fail Refusal.lent }
   if not budget.is_rested(first) { fail Refusal.still_resting }
   first
+}
+
+// Says why the object's allowance doesn't cover the day.
+fn shortfall(budget: Budget, case: Frozen<Case>, day: Day) -> Refusal {
+  unlent = Budget.new(budget.limits, budget.plan, budget.displays)
+  if unlent.longest_stay(case, day) is none { :nothing_left } else { :owed_to_loans }
 }

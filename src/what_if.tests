@@ -31,6 +31,15 @@ test "an object with too little allowance for one day has no deadline" {
   expect deadline(room, "Silk Robe", "Textiles") fails Refusal.nothing_left
 }
 
+test "a refusal blames a loan only if the allowance would cover the day without it" {
+  loan = `"loans": [{"to": "Castle", "dates": "2030-02-28", "lux": 1, "minutes_per_day": 1}]`
+  (lux_hours, refusal) = each(("199", Refusal.nothing_left), ("200", Refusal.owed_to_loans))
+  text = example.utf8_lossy().replace("36000", lux_hours).replace("730", "730, {loan}")
+  expect deadline(exhibition.read(text), "Silk Robe", "Textiles") fails Refusal(found)
+    and found == refusal
+  expect refusal.message.contains("loan") == (refusal is :owed_to_loans)
+}
+
 // Returns the day from which the model says that the object would be up, or fails as it should.
 fn first_day_by_model(audit: Audit, diary: Diary, case: AuditedCase, up: Int?) -> Int {
   for other in audit.cases {
@@ -44,7 +53,9 @@ fn first_day_by_model(audit: Audit, diary: Diary, case: AuditedCase, up: Int?) -
   if day < audit.first or day > audit.last { fail Refusal.outside_plan }
   if diary.is_near_loan(day, day) { fail Refusal.lent }
   if not diary.is_rested(day) { fail Refusal.still_resting }
-  if not diary.can_take(case, day, day, audit.first) { fail Refusal.nothing_left }
+  unlent = Diary.new(ObjectDetails { ..diary.details, loans: [] }, audit.cases)
+  if not unlent.can_take(case, day, day, audit.first) { fail Refusal.nothing_left }
+  if not diary.can_take(case, day, day, audit.first) { fail Refusal.owed_to_loans }
   day
 }
 

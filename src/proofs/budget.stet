@@ -6,6 +6,11 @@ proof fn fewer_days_less_light(displays: [Display], first: Int, last: Int, from:
   claim exposure(displays, from, to) <= exposure(displays, first, last)
 }
 
+proof fn fewer_days_less_lent(loans: [Loan], first: Int, last: Int, from: Int, to: Int) {
+  require first <= from and to <= last
+  claim loan_exposure(loans, from, to) <= loan_exposure(loans, first, last)
+}
+
 // Each rolling period that ends on one of these days lies between `start` and the last of them.
 proof fn periods_have_less_light(budget: Budget, stay: Display, days: Span, start: Day) {
   require every first: Day {
@@ -78,42 +83,43 @@ proof fn stays_within_allowance(budget: Budget, case: Frozen<Case>, days: Span) 
   }
 }
 
-// Whether this is a whole rolling period that ends in the plan, and has this much light.
-spec fn Budget.has_light(self, period: Span, light: Int) -> Bool {
-  @plan.has(period.last)
+// Whether this is a whole rolling period that ends on one of the days, and has this much light.
+spec fn Budget.has_light(self, days: Span, period: Span, light: Int) -> Bool {
+  days.has(period.last)
     and period == period_ending(period.last, @limits.years)
-    and light == exposure(@displays, period.first, period.last)
+    and light == @history().light(period.first, period.last)
 }
 
 // Whether the rolling period that ends on this day has no more than this much light.
 spec fn Budget.is_at_most(self, last: Day, light: Int) -> Bool {
-  exposure(@displays, period_ending(last, @limits.years).first, last) <= light
+  @history().light(period_ending(last, @limits.years).first, last) <= light
+}
+
+spec fn Budget.is_lit(self, day: Int) -> Bool {
+  is_shown(@displays, day, day) or any loan in @loans { loan.dates.has(day) }
 }
 
 // A period that ends on a dark day has the same light without that day.
-proof fn peak_is_on_a_display(budget: Budget, most: Int, first: Day, last: Day) {
-  require budget.is_at_most(budget.plan.first, most)
+proof fn peak_is_on_a_lit_day(budget: Budget, days: Span, most: Int, first: Day, last: Day) {
+  require budget.is_at_most(days.first, most)
   require every day: Day {
-    if budget.plan.has(day) and is_shown(budget.displays, day, day) { budget.is_at_most(day, most) }
+    if days.has(day) and budget.is_lit(day) { budget.is_at_most(day, most) }
   }
 
-  decreases last - budget.plan.first
-  claim if budget.plan.has(last) and is_one_period(first, last, budget.limits.years) {
-    exposure(budget.displays, first, last) <= most
+  decreases last - days.first
+  claim if days.has(last) and is_one_period(first, last, budget.limits.years) {
+    budget.history().light(first, last) <= most
   }
 
-  if budget.plan.has(last) and is_one_period(first, last, budget.limits.years) {
-    if last == budget.plan.first or is_shown(budget.displays, last, last) {
-      fewer_days_less_light(
-        budget.displays,
-        period_ending(last, budget.limits.years).first,
-        last,
-        first,
-        last,
-      )
+  if days.has(last) and is_one_period(first, last, budget.limits.years) {
+    if last == days.first or budget.is_lit(last) {
+      start = period_ending(last, budget.limits.years).first
+      fewer_days_less_light(budget.displays, start, last, first, last)
+      fewer_days_less_lent(budget.loans, start, last, first, last)
     } else {
       prove exposure(budget.displays, first, last) == exposure(budget.displays, first, last - 1)
-      peak_is_on_a_display(budget, most, first, last - 1)
+      prove loan_exposure(budget.loans, first, last) == loan_exposure(budget.loans, first, last - 1)
+      peak_is_on_a_lit_day(budget, days, most, first, last - 1)
     }
   }
 }

@@ -19,15 +19,31 @@ pub spec fn History.is_clear_of_loans(self, up: Int, down: Int) -> Bool {
   every loan in @loans { loan.is_apart(up, down, @limits.rest_days) }
 }
 
-// Whether a stay in the case from `up` to `day` is clear of the loans, and keeps every rolling
-// period that ends on `day` within the allowance.
-pub spec fn History.fits(self, case: Frozen<Case>, up: Day, day: Day) -> Bool {
+// The lux-minutes that the object gets from `first` to `last`, on display and on loan.
+pub spec fn History.light(self, first: Int, last: Int) -> Int {
+  exposure(@displays, first, last) + loan_exposure(@loans, first, last)
+}
+
+// Whether each rolling period that includes `day` and ends on `last` is within the allowance, if
+// the object is in the case from `up`, and after `day` it gets only the light of its loans.
+pub spec fn History.has_room(self, case: Frozen<Case>, up: Day, day: Day, last: Day) -> Bool {
   opaque
-  @is_clear_of_loans(up, day) and every first: Day {
-    if is_one_period(first, day, @limits.years) {
-      exposure(@displays, first, day) + Place.case(case).exposure(max(first, up), day)
+  every first: Day {
+    if first <= day and is_one_period(first, last, @limits.years) {
+      exposure(@displays, first, day)
+          + Place.case(case).exposure(max(first, up), day)
+          + loan_exposure(@loans, first, last)
         <= @limits.allowance
     }
+  }
+}
+
+// Whether a stay in the case from `up` to `day` is clear of the loans, and keeps every rolling
+// period that includes `day` within the allowance.
+pub spec fn History.fits(self, case: Frozen<Case>, up: Day, day: Day) -> Bool {
+  opaque
+  @is_clear_of_loans(up, day) and every last: Day {
+    if day <= last { @has_room(case, up, day, last) }
   }
 }
 
@@ -97,16 +113,17 @@ pub spec fn History.can_hang(self, case: Frozen<Case>, up: Day) -> Bool {
   }
 }
 
-// Whether this is a whole rolling period that ends in the plan, and no other such has more light.
-pub spec fn History.is_peak(self, period: Span) -> Bool {
-  @plan.has(period.last)
+// Whether this is a whole rolling period that ends on one of the days, and no other such has more
+// light.
+pub spec fn History.is_peak(self, days: Span, period: Span) -> Bool {
+  days.has(period.last)
     and (every first: Day {
       (period.first <= first) == is_one_period(first, period.last, @limits.years)
     })
     and every first: Day {
       every last: Day {
-        if @plan.has(last) and is_one_period(first, last, @limits.years) {
-          exposure(@displays, first, last) <= exposure(@displays, period.first, period.last)
+        if days.has(last) and is_one_period(first, last, @limits.years) {
+          @light(first, last) <= @light(period.first, period.last)
         }
       }
     }

@@ -47,9 +47,9 @@ pub spec fn ObjectReport.tells(self, object: Object) -> Bool {
   budget = object.budget
   @name == object.name
     and @allowance == budget.limits.allowance
-    and @planned == exposure(budget.displays, budget.plan.first, budget.plan.last)
-    and @peak == exposure(budget.displays, @peak_period.first, @peak_period.last)
-    and budget.history().is_peak(@peak_period)
+    and @planned == budget.history().light(budget.plan.first, budget.plan.last)
+    and @peak == budget.history().light(@peak_period.first, @peak_period.last)
+    and budget.history().is_peak(budget.plan, @peak_period)
 }
 
 pub spec fn Report.tells(self, plan: Plan) -> Bool {
