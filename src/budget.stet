@@ -53,7 +53,11 @@ pub type Deadline =
   | spent                            // it can't stay for even the first day
 
 // A planned display: the days whose light the object gets, and why it ends when it does.
-pub data Stay { days: Span, deadline: Deadline }
+pub data Stay {
+  days: Span,
+  deadline: Deadline,
+  early_for: Text? = none,  // its next borrower, if it would end later without the loans to come
+}
 
 pub fn Budget.new(
   limits: Limits,
@@ -235,15 +239,32 @@ pub fn Budget.longest_stay(self, case: Frozen<Case>, up: Day) -> Stay? {
   }
 
   deadline = @deadline(case, up)
-  down: Int = match deadline {
+  down = @down_day(up, deadline)
+  if down < up { return none }
+  days = Span { first: up, last: down }
+  Stay { days, deadline, early_for: @early_for(case, days) }
+}
+
+fn Budget.down_day(self, up: Day, deadline: Deadline) -> Int {
+  match deadline {
     :lasts => @plan.last
     :swap(closed_day, _) => closed_day
     :no_closed_day(last_safe) => last_safe
     :spent => max(up, @plan.first) - 1
   }
+}
 
-  if down < up { return none }
-  Stay { days: Span { first: up, last: down }, deadline }
+// Returns the next borrower, if the stay would end later without the loans that begin after it
+// does.
+fn Budget.early_for(self, case: Frozen<Case>, stay: Span) -> Text? {
+  require stay.first <= @plan.last
+  claim @history().is_early_for(case, stay, result)
+
+  up = stay.first
+  to_come = @loans.filter(loan => loan.dates.first > up)
+  next = try to_come.min_by(loan => loan.dates.first)
+  unpromised = Budget { ..self, loans: @loans.filter(loan => loan.dates.first <= up) }
+  if @down_day(up, unpromised.deadline(case, up)) > stay.last { next.to } else { none }
 }
 
 // Whether the object has had its rest since every display, by the time that it goes up on `up`.

@@ -174,3 +174,20 @@ test "a peak counts loans, and is the earliest of the periods that tie" {
   expect object.peak_period(object.plan) == span("2026-04-02/2027-04-01")
   expect object.light(object.plan) == 10
 }
+
+// For an object with ten weeks of light that goes up on 2027-03-01, and so could stay until
+// 2027-05-03, with 2027-05-09 as its last safe day.
+fn early_for(loans: List<Loan>) -> Text? {
+  lent(10 * week, loans).longest_stay(print_case(), day("2027-03-01"))?.early_for
+}
+
+test "a stay is early for a loan only if the day that it comes down is earlier" {
+  expect early_for([]) is none
+  expect early_for([loan("2027-05-04")]) is none
+  expect early_for([loan("2027-05-03")]) == "Castle"
+}
+
+test "a stay is early for the first loan after it goes up, whichever one needs the light" {
+  expect early_for([loan("2027-12-01", week), loan("2027-11-01", to: "Mill")]) == "Mill"
+  expect early_for([loan("2027-02-01", week), loan("2027-11-01")]) is none
+}

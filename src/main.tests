@@ -455,3 +455,32 @@ test "a deadline is refused for a day in a loan, or in the rest around it" with 
       == refusal("that day is in a loan of the object, or in its rest before or after one")
   })
 }
+
+test "a deadline's third line says that it's early for a loan" with scenarios {
+  loans = [loan_to("Riverside", "2028-04-01/2028-04-30", lux: 100, minutes: 560)]
+  room = lending("2027-12-27", [lent_iris(35_000, years: 1, rest_days: 30, loans)])
+  expected = """
+    Iris must come down on 2027-05-24, the last closed day that it can reach.
+    From 2027-03-01 until then, it gets 1,512,000 lux-minutes.
+    Iris comes down early, on 2027-05-24, for its loan to Riverside.
+
+    """
+  with_tool(() => {
+    expect run_command(deadline_command, input: room) == CommandResult { stdout: expected }
+  })
+}
+
+test "a short rest is still last, after the loan that an object comes down for" with scenarios {
+  loans = [loan_to("Riverside", "2027-04-04")]
+  iris = lent_iris(90_000, years: 3, rest_days: 30, loans, on_the_wall("2027-01-02"))
+  room = lending("2027-06-28", [iris], iris_since("2027-02-01")).replace("03-01/", "03-02/")
+  early = "Iris comes down early, on 2027-03-04, for its loan to Riverside.\n"
+  with_tool(() => {
+    expect run_command(deadline_command, input: room).stdout
+      .ends_with("lux-minutes.\n{early}Iris went up 1 day before its rest was over.\n")
+    expect run_command("{deadline_command} --json", input: room).stdout
+      .ends_with("\"early_for\": \"Riverside\",\n  \"rest_days_short\": 1\n}\n")
+    expect run_command(plan_command, input: room).stdout
+      .contains("by the end of 2027-03-04.\n  {early}  Wall stands empty from 2027-03-05")
+  })
+}

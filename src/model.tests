@@ -237,14 +237,41 @@ pub fn Audit.diary(self, object: Str) -> read Diary {
   @diaries.get(object) else panic("no such object")
 }
 
-// Checks that a display has the right light and missed rest, and ends when the object's diary says
-// that it must.
+// The next borrower, if the object could stay to a later day on which to come down, but for the
+// loans that begin after it goes up.
+fn Audit.early_for(self, diary: Diary, case: AuditedCase, up: Int, down: Int) -> Text? {
+  to_come = diary.details.loans
+    .filter(loan => loan.dates.first - origin > up)
+    .sorted_by(loan => loan.dates.first)
+  next = try to_come.first()
+  var unpromised = copy diary
+  unpromised.details.loans.retain(loan => not to_come.has(loan))
+  for loan in to_come {
+    for day in loan.dates.first..=loan.dates.last {
+      unpromised.light[day - origin] -= loan.lux * loan.minutes_per_day
+    }
+  }
+
+  // An object that has passed no closed day may come down on any day.
+  if down == @last { return none }
+  later = if case.is_open[max(up, @first)..down + 1].has(false) {
+    down + 1 + (case.is_open[down + 1..@last].find(false) else (@last - down - 1))
+  } else {
+    down + 1
+  }
+
+  if unpromised.can_take(case, up, later, @first) { next.to } else { none }
+}
+
+// Checks that a display has the right light, missed rest and borrower, and ends when the object's
+// diary says that it must.
 pub fn Audit.check_ending(self, case: AuditedCase, display: DisplayReport) {
   diary = @diary(display.object)
   up = number(display.up)
   down = number(display.down)
   expect display.lux_minutes == case.light[up..down + 1].sum()
   expect display.rest_days_short == diary.rest_days_short(up)
+  expect display.early_for == @early_for(diary, case, up, down)
   last_safe = display.last_safe_day.map(number) else down
   if display.ending is not :before_start { expect diary.can_take(case, up, last_safe, @first) }
   if display.ending is not :end_of_plan {

@@ -22,9 +22,9 @@ pub data DisplayReport {
   up: Date,
   down: Date,
   ending: Ending,
-  // the last day that its allowance and loans let it stay, if that's in the plan
-  last_safe_day: Date?,
+  last_safe_day: Date?,   // the last day that its allowance and loans allow, if it's in the plan
   lux_minutes: Int,       // from `up` to `down`, including any days before the plan
+  early_for: Text?,       // its next borrower, if it would come down later but for its loans
   rest_days_short: Int?,  // the days of rest that it missed, if it went up too soon before the plan
 }
 
@@ -129,6 +129,7 @@ internal fn display_report(object: Object, case: Frozen<Case>, stay: Stay) -> Di
     ending,
     last_safe_day,
     lux_minutes: case.calendar.light(stay.days, case.lux),
+    early_for: stay.early_for,
     rest_days_short: object.budget.rest_days_short(stay.days.first),
   }
 }

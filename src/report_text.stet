@@ -22,9 +22,12 @@ pub fn deadline_text(display: DisplayReport) -> Text {
 
   object = printf.replace_control_chars(display.object)
   light = display.lux_minutes.with_commas()
-  answer = "{object} {outcome}\nFrom {display.up} until then, it gets {light} lux-minutes.\n"
-  warning = short_rest(display) else return answer
-  "{answer}{printf.replace_control_chars(warning)}\n"
+  var answer = "{object} {outcome}\nFrom {display.up} until then, it gets {light} lux-minutes.\n"
+  for warning in [early_for_loan(display), short_rest(display)] {
+    if warning is some(line) { answer.add("{printf.replace_control_chars(line)}\n") }
+  }
+
+  answer
 }
 
 fn case_table(case: CaseReport) -> Text {
@@ -68,6 +71,7 @@ fn warnings(report: Report) -> Text {
   for case in report.cases {
     lines.append(case.displays.filter_map(short_rest))
     lines.append(case.displays.filter_map(display => early_removal(case.name, display)))
+    lines.append(case.displays.filter_map(early_for_loan))
     lines.append(case.empty.map(gap => empty_stretch(case.name, gap)))
   }
 
@@ -88,6 +92,11 @@ fn early_removal(case: Str, display: DisplayReport) -> Text? {
     :before_start =>
       "{display.object} can't take another day. Take it out of {case} before the plan starts."
   }
+}
+
+fn early_for_loan(display: DisplayReport) -> Text? {
+  borrower = try display.early_for
+  "{display.object} comes down early, on {display.down}, for its loan to {borrower}."
 }
 
 fn empty_stretch(case: Str, gap: Gap) -> Text {

@@ -74,15 +74,41 @@ pub spec fn History.is_deadline(self, case: Frozen<Case>, up: Day, deadline: Dea
   }
 }
 
+// The day on which a stay with this deadline ends.
+pub spec fn History.last_day(self, deadline: Deadline) -> Int {
+  match deadline {
+    :lasts => @plan.last
+    :swap(down, _) => down
+    :no_closed_day(last_safe) => last_safe
+    :spent => @plan.first - 1
+  }
+}
+
+// Whether a borrower is named just if the stay would end later without the loans that begin after
+// it goes up, and is then that of the first of those.
+pub spec fn History.is_early_for(self, case: Frozen<Case>, stay: Span, borrower: Text?) -> Bool {
+  opaque
+  up = stay.first
+  if every loan in @loans { loan.dates.first <= up } { return borrower is none }
+  unpromised = History { ..self, loans: @loans.filter(loan => loan.dates.first <= up) }
+  (any deadline: Deadline {
+    unpromised.is_deadline(case, up, deadline)
+      and (@last_day(deadline) > stay.last) == (borrower is not none)
+  })
+    and if borrower is some(name) {
+      any next in @loans {
+        next.to == name and next.dates.first > up and every loan in @loans {
+          loan.dates.first <= up or loan.dates.first >= next.dates.first
+        }
+      }
+    }
+}
+
 pub spec fn History.is_longest_stay(self, case: Frozen<Case>, up: Day, stay: Stay) -> Bool {
   stay.days.first == up
     and @is_deadline(case, up, stay.deadline)
-    and stay.days.last == match stay.deadline {
-      :lasts => @plan.last
-      :swap(down, _) => down
-      :no_closed_day(last_safe) => last_safe
-      :spent => @plan.first - 1
-    }
+    and stay.days.last == @last_day(stay.deadline)
+    and @is_early_for(case, stay.days, stay.early_for)
 }
 
 // Whether a full rest comes between each display and this day.

@@ -8,6 +8,7 @@ pub spec fn DisplayReport.tells(self, object: Str, case: Frozen<Case>, stay: Sta
     and @up.day_number() == stay.days.first
     and @down.day_number() == stay.days.last
     and @lux_minutes == Place.case(case).exposure(stay.days.first, stay.days.last)
+    and @early_for == stay.early_for
     and match stay.deadline {
       :lasts => @ending is :end_of_plan and last_safe_day is none
       :swap(_, last_safe) => @ending is :closed_day and last_safe_day == last_safe
