@@ -1,7 +1,7 @@
 // These tests run the real main on a simulated machine.
 import server/scenarios { CommandResult, run_command }
 import ./report { Report }
-import ./samples { random_exhibition }
+import ./samples { lending_exhibition, random_exhibition }
 
 const example: [u8] = embed "../examples/print-room.json"
 
@@ -125,7 +125,12 @@ test "a plan with nothing to flag says so" with scenarios {
 
 test "the JSON that's printed is the library's report of the description" (seed: u64)
     with scenarios {
-  room = random_exhibition(seed, step: 1)
+  room = if each(false, true) {
+    lending_exhibition(seed, step: 30)
+  } else {
+    random_exhibition(seed, step: 1)
+  }
+
   with_tool(() => {
     printed = run_command("plan - --json", input: json.encode(room)).stdout
     expect json.decode_strict<Report>(printed) == report.plan(room)
@@ -149,6 +154,12 @@ fn expected_lines(plan: Report) -> List<Text> {
   for row in plan.objects {
     lines.push("{row.name} {row.planned} {row.peak} {row.allowance} {row.peak_period}")
   }
+
+  loans = plan.objects.flat_map(row => row.loans.map(loan => {
+    "{row.name} {loan.to} {loan.dates} {loan.lux_minutes} {loan.peak}"
+  }))
+
+  if not loans.is_empty() { lines.append(["", "Loans To Dates Light Peak"] + loans) }
 
   flags = expected_flags(plan)
   lines + ["", if flags.is_empty() { "No case stands empty." } else { "Needs attention" }] + flags
@@ -176,6 +187,12 @@ fn expected_flags(plan: Report) -> List<Text> {
       }
     }
 
+    for shown in case.displays {
+      if shown.early_for is some(to) {
+        flags.push("{shown.object} comes down early on {shown.down} for its loan to {to}.")
+      }
+    }
+
     for gap in case.empty {
       dates = "{gap.dates}"
       days = if dates.has('/') { "from " + dates.replace("/", " to ") } else { "on {dates}" }
@@ -189,7 +206,12 @@ fn expected_flags(plan: Report) -> List<Text> {
 
 test "the text that's printed has every display, total and empty stretch" (seed: u64)
     with scenarios {
-  room = random_exhibition(seed, step: 1)
+  room = if each(false, true) {
+    lending_exhibition(seed, step: 30)
+  } else {
+    random_exhibition(seed, step: 1)
+  }
+
   with_tool(() => {
     printed = run_command("plan -", input: json.encode(room)).stdout.replace(",", "")
     expect printed.lines().map(line => line.words().list().join(" "))
@@ -482,5 +504,134 @@ test "a short rest is still last, after the loan that an object comes down for" 
       .ends_with("\"early_for\": \"Riverside\",\n  \"rest_days_short\": 1\n}\n")
     expect run_command(plan_command, input: room).stdout
       .contains("by the end of 2027-03-04.\n  {early}  Wall stands empty from 2027-03-05")
+  })
+}
+
+const spare_marsh =
+  `{"name": "Marsh", "allowance": {"lux_hours": 90000, "years": 3}, "rest_days": 180}`
+
+test "a loan after the plan keeps its light, and is listed after the objects" with scenarios {
+  loans = [loan_to("Riverside", "2028-04-01/2028-06-29")]
+  room = lending("2027-08-30", [lent_iris(60_000, years: 3, rest_days: 180, loans), spare_marsh])
+  expected = """
+    Plan for 2027-03-01/2027-08-30. Light is in lux-minutes.
+
+    Wall     Up          Down        Last safe day      Light
+      Iris   2027-03-01  2027-05-17  2027-05-19     1,386,000
+      Marsh  2027-05-17  2027-08-30  -              1,890,000
+
+    Objects    Planned       Peak  Allowance  Peak period
+      Iris   1,386,000  1,386,000  3,600,000  2024-05-17/2027-05-16
+      Marsh  1,890,000  1,890,000  5,400,000  2024-08-30/2027-08-29
+
+    Loans   To         Dates                      Light       Peak
+      Iris  Riverside  2028-04-01/2028-06-29  2,160,000  3,546,000
+
+    Needs attention
+      Iris comes down early, on 2027-05-17, for its loan to Riverside.
+
+    """
+  with_tool(() => {
+    expect run_command(plan_command, input: room) == CommandResult { stdout: expected }
+  })
+}
+
+test "an object rests before and after a loan, and its JSON ends with its loans" with scenarios {
+  room = summer_loan()
+  expected = """
+    \{
+      "dates": "2027-03-01/2027-10-25",
+      "cases": [
+        \{
+          "name": "Wall",
+          "displays": [
+            \{
+              "object": "Iris",
+              "up": "2027-03-01",
+              "down": "2027-05-03",
+              "ending": "closed_day",
+              "last_safe_day": "2027-05-03",
+              "lux_minutes": 1134000,
+              "early_for": "Riverside"
+            },
+            \{
+              "object": "Iris",
+              "up": "2027-08-30",
+              "down": "2027-10-25",
+              "ending": "end_of_plan",
+              "lux_minutes": 1008000
+            }
+          ],
+          "empty": [
+            \{
+              "dates": "2027-05-04/2027-08-29",
+              "open_days": 102
+            }
+          ]
+        }
+      ],
+      "objects": [
+        \{
+          "name": "Iris",
+          "allowance": 12000000,
+          "planned": 3534000,
+          "peak": 3534000,
+          "peak_period": "2024-10-25/2027-10-24",
+          "loans": [
+            \{
+              "to": "Riverside",
+              "dates": "2027-06-03/2027-07-30",
+              "lux_minutes": 1392000,
+              "peak": 2526000
+            }
+          ]
+        }
+      ]
+    }
+
+    """
+  with_tool(() => {
+    expect run_command("{plan_command} --json", input: room) == CommandResult { stdout: expected }
+  })
+}
+
+test "an object that needs no rest still isn't shown on a day of a loan" with scenarios {
+  loans = [
+    loan_to("Riverside", "2027-02-01/2027-03-15"),
+    loan_to("Castle", "2027-05-17/2027-06-06"),
+  ]
+  room = lending("2027-06-28", [lent_iris(90_000, years: 3, rest_days: 0, loans)])
+  expected = """
+    Plan for 2027-03-01/2027-06-28. Light is in lux-minutes.
+
+    Wall    Up          Down        Last safe day    Light
+      Iris  2027-03-22  2027-05-10  2027-05-16     882,000
+      Iris  2027-06-07  2027-06-28  -              378,000
+
+    Objects    Planned       Peak  Allowance  Peak period
+      Iris   2,124,000  2,796,000  5,400,000  2024-06-28/2027-06-27
+
+    Loans   To         Dates                      Light       Peak
+      Iris  Riverside  2027-02-01/2027-03-15  1,032,000  1,032,000
+      Iris  Castle     2027-05-17/2027-06-06    504,000  2,418,000
+
+    Needs attention
+      Iris comes down early, on 2027-05-10, for its loan to Castle.
+      Wall stands empty from 2027-03-01 to 2027-03-21 (18 open days).
+      Wall stands empty from 2027-05-11 to 2027-06-06 (24 open days).
+
+    """
+  with_tool(() => {
+    expect run_command(plan_command, input: room) == CommandResult { stdout: expected }
+  })
+}
+
+test "an object with no loans has none in its JSON, and a total of 0 is still given"
+    with scenarios {
+  room = lending("2027-03-01", [lent_iris(0, years: 3, rest_days: 0, [])])
+  with_tool(() => {
+    printed = json.parse(run_command("{plan_command} --json", input: room).stdout)
+    expect printed.at("objects").item(0).json()
+      == `{"name":"Iris","allowance":0,"planned":0,"peak":0,"peak_period":"2024-03-02/2027-03-01"}`
   })
 }

@@ -3,10 +3,11 @@ part specs/report, specs/harm, proofs/report
 
 import json { Json }
 import time { Date }
-import ./budget { Stay, exposure, is_shown }
+import ./budget { Budget, Stay, exposure, is_shown }
 import ./days { Day, Span, date_of, is_one_period }
 import ./display { Case, Display, Place }
 import ./exhibition { CaseDetails, Exhibition, ObjectDetails }
+import ./loan { Loan }
 import ./planner { CasePlan, Plan, display_of }
 import ./rotation { Turn, is_filled }
 import ./setup { Object, Problem, Setup, Slot, are_distinct, has_problem, is_lit_as, names_of }
@@ -38,9 +39,19 @@ pub data Gap { dates: Span, open_days: Int }
 pub data ObjectReport {
   name: Text,
   allowance: Int,
-  planned: Int,       // on the days of the plan
-  peak: Int,          // in `peak_period`
+  planned: Int,  // on the days of the plan
+  peak: Int,  // in `peak_period`
   peak_period: Span,  // the rolling period with the most light, of those that end in the plan
+  loans: List<LoanReport> = [],  // by date
+}
+
+pub ObjectReport is Json { omits_defaults = true }
+
+pub data LoanReport {
+  to: Text,
+  dates: Span,
+  lux_minutes: Int,  // on all of its days
+  peak: Int,         // the most in any rolling period that ends on one of its days
 }
 
 // Plans an exhibition. Fails with a `setup.Problem` if its description doesn't hold together.
@@ -145,5 +156,17 @@ fn object_report(object: Object) -> ObjectReport {
     planned: budget.light(budget.plan),
     peak: budget.light(peak_period),
     peak_period,
+    loans: budget.loans.sorted_by(loan => loan.dates.first).map(loan => loan_report(budget, loan)),
+  }
+}
+
+fn loan_report(budget: Budget, loan: Loan) -> LoanReport {
+  claim result.tells(budget, loan)
+
+  LoanReport {
+    to: loan.to,
+    dates: loan.dates,
+    lux_minutes: loan.light(loan.dates),
+    peak: budget.light(budget.peak_period(loan.dates)),
   }
 }

@@ -1,7 +1,7 @@
 // Audits whole plans against the slow model, from the description and the report alone.
 import json
 import ./exhibition
-import ./model { Audit, AuditedCase, number, origin }
+import ./model { Audit, AuditedCase, Diary, number, origin }
 import ./samples { lending_exhibition, random_exhibition }
 
 // Whether objects can go up in the case on this day: it's closed, or it's the plan's first and the
@@ -57,6 +57,19 @@ fn check_case(case: CaseReport, audited: AuditedCase, first: Int, last: Int) {
   }
 }
 
+fn check_loans(object: ObjectReport, diary: Diary) {
+  expect object.loans == diary.details.loans.sorted_by(loan => loan.dates.last).map(loan => {
+    first = loan.dates.first - origin
+    last = loan.dates.last - origin
+    LoanReport {
+      to: loan.to,
+      dates: loan.dates,
+      lux_minutes: (last - first + 1) * loan.lux * loan.minutes_per_day,
+      peak: diary.peak(first, last),
+    }
+  })
+}
+
 fn check_plan(exhibition: Exhibition) {
   report = plan(exhibition)
   var audit = Audit.new(exhibition)
@@ -86,6 +99,7 @@ fn check_plan(exhibition: Exhibition) {
     diary = audit.diary(object.name)
     expect object.planned == diary.light[audit.first..audit.last + 1].sum()
     expect object.peak == diary.peak(audit.first, audit.last)
+    check_loans(object, diary)
   }
 }
 

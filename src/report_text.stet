@@ -8,6 +8,10 @@ pub fn plan_text(report: Report) -> Text {
   var sections: List<Text> = ["Plan for {report.dates}. Light is in lux-minutes.\n"]
   for case in report.cases { sections.push(case_table(case)) }
   sections.push(object_table(report.objects))
+  if report.objects.any(object => not object.loans.is_empty()) {
+    sections.push(loan_table(report.objects))
+  }
+
   sections.push(warnings(report))
   sections.join("\n")
 }
@@ -58,6 +62,23 @@ fn object_table(objects: [ObjectReport]) -> Text {
   }
 
   unicode.format_table(rows, [:left, :right, :right, :right])
+}
+
+fn loan_table(objects: [ObjectReport]) -> Text {
+  var rows: List<List<Text>> = [["Loans", "To", "Dates", "Light", "Peak"]]
+  for object in objects {
+    for loan in object.loans {
+      rows.push([
+        "  {object.name}",
+        loan.to,
+        "{loan.dates}",
+        loan.lux_minutes.with_commas(),
+        loan.peak.with_commas(),
+      ])
+    }
+  }
+
+  unicode.format_table(rows, [:left, :left, :left, :right, :right])
 }
 
 fn warnings(report: Report) -> Text {

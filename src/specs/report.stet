@@ -51,6 +51,21 @@ pub spec fn ObjectReport.tells(self, object: Object) -> Bool {
     and @planned == budget.history().light(budget.plan.first, budget.plan.last)
     and @peak == budget.history().light(@peak_period.first, @peak_period.last)
     and budget.history().is_peak(budget.plan, @peak_period)
+    and @loans.size == budget.loans.size
+    and (every loan in budget.loans {
+      any row in @loans { row.tells(budget, loan) }
+    })
+    and every at in 1..@loans.size { @loans[at - 1].dates.first <= @loans[at].dates.first }
+}
+
+pub spec fn LoanReport.tells(self, budget: Budget, loan: Loan) -> Bool {
+  @to == loan.to
+    and @dates == loan.dates
+    and @lux_minutes == loan.exposure(loan.dates.first, loan.dates.last)
+    and any period: Span {
+      budget.history().is_peak(loan.dates, period)
+        and @peak == budget.history().light(period.first, period.last)
+    }
 }
 
 pub spec fn Report.tells(self, plan: Plan) -> Bool {
