@@ -281,13 +281,14 @@ pub fn Budget.is_clear_of_loans(self, days: Span) -> Bool {
   @loans.all(loan => loan.is_clear_of(days, @limits.rest_days))
 }
 
-// Returns the days of rest that the object still needed when it went up on `up`, if it needed any.
+// Returns the days of rest that the object still needs when it goes up or on loan on `up`, if it
+// needs any.
 pub fn Budget.rest_days_short(self, up: Day) -> Int? {
   claim @history().is_short_of_rest(up, result)
 
-  earlier = @displays.filter(display => display.days.first < up)
-  latest = try earlier.max_by(display => display.days.last)
-  rest = max(up - latest.days.last - 1, 0)
+  earlier = @spells().filter(spell => spell.first < up)
+  latest = try earlier.max_by(spell => spell.last)
+  rest = max(up - latest.last - 1, 0)
   if rest < @limits.rest_days { @limits.rest_days - rest } else { none }
 }
 

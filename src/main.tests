@@ -1,6 +1,6 @@
 // These tests run the real main on a simulated machine.
 import server/scenarios { CommandResult, run_command }
-import ./report { Report }
+import ./report { ObjectReport, Report }
 import ./samples { lending_exhibition, random_exhibition }
 
 const example: [u8] = embed "../examples/print-room.json"
@@ -166,7 +166,8 @@ fn expected_lines(plan: Report) -> List<Text> {
 }
 
 fn expected_flags(plan: Report) -> List<Text> {
-  var flags = plan.objects.filter(row => row.peak > row.allowance).map(row => {
+  over = plan.objects.filter(row => row.peak > row.allowance)
+  var flags = over.filter(row => not row.loans.any(loan => loan.peak > row.allowance)).map(row => {
     "{row.name} is over its allowance from light that it had before the plan."
   })
 
@@ -198,6 +199,24 @@ fn expected_flags(plan: Report) -> List<Text> {
       days = if dates.has('/') { "from " + dates.replace("/", " to ") } else { "on {dates}" }
       plural = if gap.open_days == 1 { "" } else { "s" }
       flags.push("{case.name} stands empty {days} ({gap.open_days} open day{plural}).")
+    }
+  }
+
+  flags + plan.objects.flat_map(expected_loan_flags)
+}
+
+fn expected_loan_flags(row: ObjectReport) -> List<Text> {
+  var flags = List<Text>()
+  for loan in row.loans {
+    if loan.rest_days_short is some(days) {
+      plural = if days == 1 { "" } else { "s" }
+      flags.push("{row.name} goes to {loan.to} {days} day{plural} before its rest is over.")
+    }
+
+    excess = loan.peak - row.allowance
+    if excess > 0 {
+      plural = if excess == 1 { "" } else { "s" }
+      flags.push("{row.name} goes {excess} lux-minute{plural} over its allowance at {loan.to}.")
     }
   }
 
@@ -633,5 +652,95 @@ test "an object with no loans has none in its JSON, and a total of 0 is still gi
     printed = json.parse(run_command("{plan_command} --json", input: room).stdout)
     expect printed.at("objects").item(0).json()
       == `{"name":"Iris","allowance":0,"planned":0,"peak":0,"peak_period":"2024-03-02/2027-03-01"}`
+  })
+}
+
+test "an object that's up too close to its loan comes down, and the loan is flagged"
+    with scenarios {
+  iris =
+    lent_iris(90_000, years: 3, rest_days: 180, [loan_to("Riverside", "2027-08-01/2027-08-31")])
+  room = lending("2027-06-28", [iris, spare_marsh], iris_since("2027-01-04"))
+  expected = """
+    Plan for 2027-03-01/2027-06-28. Light is in lux-minutes.
+
+    Wall     Up          Down        Last safe day      Light
+      Iris   2027-01-04  2027-02-28  -              1,008,000
+      Marsh  2027-03-01  2027-06-28  -              2,142,000
+
+    Objects    Planned       Peak  Allowance  Peak period
+      Iris           0  1,008,000  5,400,000  2024-03-02/2027-03-01
+      Marsh  2,142,000  2,142,000  5,400,000  2024-06-28/2027-06-27
+
+    Loans   To         Dates                    Light       Peak
+      Iris  Riverside  2027-08-01/2027-08-31  744,000  1,752,000
+
+    Needs attention
+      Iris can't take another day. Take it out of Wall before the plan starts.
+      Iris comes down early, on 2027-02-28, for its loan to Riverside.
+      Iris goes to Riverside 27 days before its rest is over.
+
+    """
+  with_tool(() => {
+    expect run_command(plan_command, input: room) == CommandResult { stdout: expected }
+  })
+}
+
+test "a loan that's unsafe after another is flagged, and the plan is still given" with scenarios {
+  past =
+    `, "past_displays": [{"dates": "2026-06-01/2026-06-30", "lux": 50, "minutes_per_day": 480}]`
+  loans = [
+    loan_to("Castle", "2027-05-30/2027-06-28"),
+    loan_to("Riverside", "2027-04-01/2027-04-30"),
+  ]
+  iris = lent_iris(30_000, years: 3, rest_days: 60, loans, past)
+  room = lending("2027-06-28", [iris, spare_marsh])
+  expected = """
+    Plan for 2027-03-01/2027-06-28. Light is in lux-minutes.
+
+    Wall     Up          Down        Last safe day      Light
+      Marsh  2027-03-01  2027-06-28  -              2,142,000
+
+    Objects    Planned       Peak  Allowance  Peak period
+      Iris   1,440,000  2,160,000  1,800,000  2024-06-29/2027-06-28
+      Marsh  2,142,000  2,142,000  5,400,000  2024-06-28/2027-06-27
+
+    Loans   To         Dates                    Light       Peak
+      Iris  Riverside  2027-04-01/2027-04-30  720,000  1,440,000
+      Iris  Castle     2027-05-30/2027-06-28  720,000  2,160,000
+
+    Needs attention
+      Iris goes to Castle 31 days before its rest is over.
+      Iris goes 360,000 lux-minutes over its allowance at Castle.
+
+    """
+  with_tool(() => {
+    expect run_command(plan_command, input: room) == CommandResult { stdout: expected }
+  })
+}
+
+test "a loan is flagged from one day short or one lux-minute over, and not before" with scenarios {
+  (dates, minutes, ending) = each(
+    ("2030-01-03", 59, "\nNo case stands empty.\n"),
+    ("2030-01-02", 59, "attention\n  Iris goes to Castle 1 day before its rest is over.\n"),
+    ("2030-01-03", 60, "attention\n  Iris goes 1 lux-minute over its allowance at Castle.\n"),
+  )
+  loans = [loan_to("Riverside", "2030-01-01", 1, 1), loan_to("Castle", dates, 1, minutes)]
+  room = lending("2027-06-28", [lent_iris(1, years: 1, rest_days: 1, loans), spare_marsh])
+  with_tool(() => {
+    expect run_command(plan_command, input: room).stdout.ends_with(ending)
+    expect run_command("{plan_command} --json", input: room).stdout
+        .contains("\"peak\": 60,\n          \"rest_days_short\": 1\n")
+      == (dates == "2030-01-02")
+  })
+}
+
+test "an object that's over from past light is still flagged if its loan is safe" with scenarios {
+  loans = [loan_to("Castle", "2030-01-01", 1, 1)]
+  iris = lent_iris(1, years: 1, rest_days: 0, loans, on_the_wall("2027-01-02"))
+  with_tool(() => {
+    expect run_command(plan_command, input: lending("2027-06-28", [iris, spare_marsh])).stdout
+      .ends_with(
+        "attention\n  Iris is over its allowance from light that it had before the plan.\n"
+      )
   })
 }

@@ -194,10 +194,13 @@ pub fn Diary.is_rested(self, up: Int) -> Bool {
   @spells.all(((_, down)) => up - down > @details.rest_days)
 }
 
-// The days of rest that the object missed, counting dark days back from `up` to an earlier spell.
-fn Diary.rest_days_short(self, up: Int) -> Int? {
+// The days of rest that the object missed, counting dark days back from `up` to an earlier spell or
+// loan.
+pub fn Diary.rest_days_short(self, up: Int) -> Int? {
   for rest in 0..@details.rest_days {
-    if @spells.any(((first, last)) => first <= up - 1 - rest <= last) {
+    day = up - 1 - rest
+    if @spells.any(((first, last)) => first <= day <= last)
+        or @details.loans.any(loan => loan.dates.first <= origin + day <= loan.dates.last) {
       return @details.rest_days - rest
     }
   }

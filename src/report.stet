@@ -50,8 +50,9 @@ pub ObjectReport is Json { omits_defaults = true }
 pub data LoanReport {
   to: Text,
   dates: Span,
-  lux_minutes: Int,  // on all of its days
-  peak: Int,         // the most in any rolling period that ends on one of its days
+  lux_minutes: Int,       // on all of its days
+  peak: Int,              // the most in any rolling period that ends on one of its days
+  rest_days_short: Int?,  // the days of rest that it misses, after an earlier display or loan
 }
 
 // Plans an exhibition. Fails with a `setup.Problem` if its description doesn't hold together.
@@ -168,5 +169,6 @@ fn loan_report(budget: Budget, loan: Loan) -> LoanReport {
     dates: loan.dates,
     lux_minutes: loan.light(loan.dates),
     peak: budget.light(budget.peak_period(loan.dates)),
+    rest_days_short: budget.rest_days_short(loan.dates.first),
   }
 }

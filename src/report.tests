@@ -1,6 +1,7 @@
 // Audits whole plans against the slow model, from the description and the report alone.
 import json
 import ./exhibition
+import ./helpers { span }
 import ./model { Audit, AuditedCase, Diary, number, origin }
 import ./samples { lending_exhibition, random_exhibition }
 
@@ -66,6 +67,7 @@ fn check_loans(object: ObjectReport, diary: Diary) {
       dates: loan.dates,
       lux_minutes: (last - first + 1) * loan.lux * loan.minutes_per_day,
       peak: diary.peak(first, last),
+      rest_days_short: diary.rest_days_short(first),
     }
   })
 }
@@ -148,10 +150,10 @@ test "a plan of one open day fills its cases" {
   expect report.cases.all(case => case.displays.size == 1 and case.empty.is_empty())
 }
 
-// Plans a case at the brightest allowed, which is lit for all but a minute of every day and never
+// Has a case at the brightest allowed, which is lit for all but a minute of every day and never
 // closes. The claims say nothing of a call that panics, so these try the ends of each range.
-fn extreme_plan(dates: Str, lux_hours: Int, years: Int, rest_days: Int) -> Report {
-  plan(exhibition.read("""
+fn extreme_room(dates: Str, lux_hours: Int, years: Int, rest_days: Int) -> Exhibition {
+  exhibition.read("""
     \{
       "dates": "{dates}",
       "galleries": [\{"name": "G", "opening": [\{"on": ["0000-01-01/9999-12-31"], "hours": "00:02-00:01"}]}],
@@ -160,7 +162,7 @@ fn extreme_plan(dates: Str, lux_hours: Int, years: Int, rest_days: Int) -> Repor
         \{"name": "O", "allowance": \{"lux_hours": {lux_hours}, "years": {years}}, "rest_days": {rest_days}}
       ]
     }
-    """))
+    """)
 }
 
 test "the first and last dates can be planned, with the least and the most of each limit" {
@@ -170,12 +172,27 @@ test "the first and last dates can be planned, with the least and the most of ea
   years = each(1, Int.max_value())
   rest_days = each(0, Int.max_value())
 
-  ample = extreme_plan(dates, Int.max_value() / 60, years, rest_days)
+  ample = plan(extreme_room(dates, Int.max_value() / 60, years, rest_days))
   expect ample.cases[0].displays.map(shown => "{shown.up}/{shown.down}") == [dates]
   expect ample.objects[0].peak == 200_000 * minutes
 
-  spent = extreme_plan(dates, 0, years, rest_days)
+  spent = plan(extreme_room(dates, 0, years, rest_days))
   expect spent.cases[0].empty.map(gap => "{gap.dates} {gap.open_days}") == ["{dates} 3"]
+}
+
+test "loans can fill the first and last dates, with the least and the most of each limit" {
+  years = each(1, Int.max_value())
+  (rest_days, short) = each((0, none), (Int.max_value(), some(Int.max_value())))
+  var room = extreme_room("0000-01-04/0000-01-06", Int.max_value() / 60, years, rest_days)
+  room.objects[0].loans = ["9999-12-31", "9999-01-01/9999-12-30", "0000-01-01/0000-01-04"].map(
+    dates => Loan { to: "L", dates: span(dates), lux: 200_000, minutes_per_day: 1440 }
+  )
+
+  report = plan(room)
+  last = report.objects[0].loans[2]
+  expect last.peak == (if years == 1 { 365 } else { 369 }) * 200_000 * 1440
+    and last.rest_days_short == short
+  expect report.cases[0].displays.is_empty()
 }
 
 test "an exhibition with nothing in it has an empty plan" {

@@ -2,7 +2,7 @@
 import printf
 import unicode
 import ./days { date_of }
-import ./report { CaseReport, DisplayReport, Gap, ObjectReport, Report }
+import ./report { CaseReport, DisplayReport, Gap, LoanReport, ObjectReport, Report }
 
 pub fn plan_text(report: Report) -> Text {
   var sections: List<Text> = ["Plan for {report.dates}. Light is in lux-minutes.\n"]
@@ -84,7 +84,7 @@ fn loan_table(objects: [ObjectReport]) -> Text {
 fn warnings(report: Report) -> Text {
   var lines = List<Text>()
   for object in report.objects {
-    if object.peak > object.allowance {
+    if object.peak > object.allowance and object.loans.all(loan => loan.peak <= object.allowance) {
       lines.push("{object.name} is over its allowance from light that it had before the plan.")
     }
   }
@@ -94,6 +94,10 @@ fn warnings(report: Report) -> Text {
     lines.append(case.displays.filter_map(display => early_removal(case.name, display)))
     lines.append(case.displays.filter_map(early_for_loan))
     lines.append(case.empty.map(gap => empty_stretch(case.name, gap)))
+  }
+
+  for object in report.objects {
+    for loan in object.loans { lines.append(loan_warnings(object, loan)) }
   }
 
   if lines.is_empty() { return "No case stands empty.\n" }
@@ -129,4 +133,18 @@ fn empty_stretch(case: Str, gap: Gap) -> Text {
   }
 
   "{case} stands empty {dates} ({open_days})."
+}
+
+fn loan_warnings(object: ObjectReport, loan: LoanReport) -> List<Text> {
+  var lines = List<Text>()
+  if loan.rest_days_short is some(days) {
+    lines.push("{object.name} goes to {loan.to} {days.with_noun("day")} before its rest is over.")
+  }
+
+  if loan.peak > object.allowance {
+    excess = (loan.peak - object.allowance).with_noun("lux-minute")
+    lines.push("{object.name} goes {excess} over its allowance at {loan.to}.")
+  }
+
+  lines
 }

@@ -116,19 +116,27 @@ pub spec fn History.is_rested(self, up: Int) -> Bool {
   every display in @displays { display.days.last + @limits.rest_days < up }
 }
 
-// Whether `short` is the most days of rest that any display from before `up` left it needing then.
+// Whether `short` is the most days of rest that any display or loan from before `up` left it
+// needing then.
 pub spec fn History.is_short_of_rest(self, up: Int, short: Int?) -> Bool {
   opaque
-  (every display in @displays {
-    if display.days.first < up {
-      max(up - display.days.last - 1, 0) + (short else 0) >= @limits.rest_days
-    }
-  })
+  rest = @limits.rest_days - (short else 0)
+  (every display in @displays { rests_at_least(display.days, up, rest) })
+    and (every loan in @loans { rests_at_least(loan.dates, up, rest) })
     and if short is some(days) {
-      days > 0 and any display in @displays {
-        display.days.first < up and max(up - display.days.last - 1, 0) + days == @limits.rest_days
-      }
+      days > 0
+        and ((any display in @displays { rests_exactly(display.days, up, rest) })
+          or any loan in @loans { rests_exactly(loan.dates, up, rest) })
     }
+}
+
+// Whether these days, if they began before `up`, leave at least this much rest before it.
+pub spec fn rests_at_least(days: Span, up: Int, rest: Int) -> Bool {
+  if days.first < up { max(up - days.last - 1, 0) >= rest }
+}
+
+pub spec fn rests_exactly(days: Span, up: Int, rest: Int) -> Bool {
+  days.first < up and max(up - days.last - 1, 0) == rest
 }
 
 // Whether the object is rested, and some stay from `up` that's worth making fits.

@@ -62,6 +62,7 @@ pub spec fn LoanReport.tells(self, budget: Budget, loan: Loan) -> Bool {
   @to == loan.to
     and @dates == loan.dates
     and @lux_minutes == loan.exposure(loan.dates.first, loan.dates.last)
+    and budget.history().is_short_of_rest(loan.dates.first, @rest_days_short)
     and any period: Span {
       budget.history().is_peak(loan.dates, period)
         and @peak == budget.history().light(period.first, period.last)
