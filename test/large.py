@@ -1,5 +1,6 @@
 #!/usr/bin/env python3
-"""Plans 20 years for a large museum, and audits every object's allowance and rest."""
+"""Plans 20 years for a large museum, and audits every object's allowance and rest. It does so again
+with a loan for every object."""
 import datetime
 import itertools
 import json
@@ -50,12 +51,6 @@ museum = {
     "cases": cases,
     "objects": list(objects.values()),
 }
-with open("museum.json", "w") as file:
-    json.dump(museum, file)
-
-began = time.monotonic()
-output = subprocess.check_output([os.environ["PROGRAM"], "plan", "museum.json", "--json"])
-print(f"planned in {time.monotonic() - began:.1f} s")
 
 
 def day_light(case, day):
@@ -68,22 +63,58 @@ def number(date):
     return (datetime.date.fromisoformat(date) - start).days
 
 
-spells = {name: [] for name in objects}
-for at, case in enumerate(json.loads(output)["cases"]):
-    assert case["displays"], case["name"]
-    for display in case["displays"]:
-        spells[display["object"]].append((number(display["up"]), number(display["down"]), at))
+def plan():
+    with open("museum.json", "w") as file:
+        json.dump(museum, file)
 
-for name, shown in spells.items():
-    shown.sort()
-    for (_, down, _), (up, _, _) in zip(shown, shown[1:]):
-        assert up - down > objects[name]["rest_days"], name
+    began = time.monotonic()
+    output = subprocess.check_output([os.environ["PROGRAM"], "plan", "museum.json", "--json"])
+    print(f"planned in {time.monotonic() - began:.1f} s")
+    return json.loads(output)
 
-    lit = [(days[n], day_light(case, days[n])) for up, down, case in shown for n in range(up, down + 1)]
-    before = [0, *itertools.accumulate(light for _, light in lit)]
-    allowance, end = objects[name]["allowance"], 0
-    for at, (first, _) in enumerate(lit):
-        anniversary = (first.year + allowance["years"], first.month, first.day)
-        while end < len(lit) and lit[end][0].timetuple()[:3] < anniversary:
-            end += 1
-        assert before[end] - before[at] <= allowance["lux_hours"] * 60, (name, first)
+
+def audit(report):
+    spells = {name: [] for name in objects}
+    for at, case in enumerate(report["cases"]):
+        assert case["displays"], case["name"]
+        for display in case["displays"]:
+            spells[display["object"]].append((number(display["up"]), number(display["down"]), at))
+
+    for row in report["objects"]:
+        name, shown = row["name"], spells[row["name"]]
+        loans = objects[name].get("loans", [])
+        assert [loan["dates"] for loan in row.get("loans", [])] == [loan["dates"] for loan in loans]
+
+        # Each lit day has its date, its light, and whether it's one of our own.
+        lit = [(days[n], day_light(case, days[n]), 1) for up, down, case in shown for n in range(up, down + 1)]
+        away = [(up, down) for up, down, _ in shown]
+        for loan in loans:
+            first, last = map(number, loan["dates"].split("/"))
+            dose = loan["lux"] * loan["minutes_per_day"]
+            lit += [(start + datetime.timedelta(n), dose, 0) for n in range(first, last + 1)]
+            away.append((first, last))
+
+        away.sort()
+        for (_, down), (up, _) in zip(away, away[1:]):
+            assert up - down > objects[name]["rest_days"], name
+
+        lit.sort()
+        before = [0, *itertools.accumulate(light for _, light, _ in lit)]
+        ours = [0, *itertools.accumulate(is_ours for _, _, is_ours in lit)]
+        allowance, end = objects[name]["allowance"], 0
+        for at, (first, _, _) in enumerate(lit):
+            anniversary = (first.year + allowance["years"], first.month, first.day)
+            while end < len(lit) and lit[end][0].timetuple()[:3] < anniversary:
+                end += 1
+            if ours[end] > ours[at]:
+                assert before[end] - before[at] <= allowance["lux_hours"] * 60, (name, first)
+
+
+audit(plan())
+
+for details in objects.values():
+    first = start + datetime.timedelta(random.randint(-30, 365 * (YEARS + 5)))
+    last = first + datetime.timedelta(random.randint(30, 180))
+    details["loans"] = [{"to": "Riverside", "dates": f"{first}/{last}", "lux": 50, "minutes_per_day": 480}]
+
+audit(plan())
