@@ -167,7 +167,17 @@ fn Budget.leaves_room(self, case: Frozen<Case>, stay: Span, ends: Span) -> Bool 
   if first > stay.last { return true }
   so_far = Span { first, last: stay.last }
   shown = @light_on_display(so_far) + Display { place: :case(case), days: stay }.light(so_far)
-  if shown + @light_on_loan(Span { first, last: ends.last }) <= @limits.allowance { return true }
+  periods = Span { first, last: ends.last }
+  if shown + @light_on_loan(periods) <= @limits.allowance {
+    prove every last in ends.first..ends.last + 1 {
+      @history().has_room(case, stay.first, stay.last, last)
+    } by {
+      has_room_within(@history(), case, stay, periods, stay.last, last)
+    }
+
+    return true
+  }
+
   if ends.first == ends.last { return false }
 
   // Light builds up through a loan, so the later half is the likelier to be over.
@@ -189,10 +199,18 @@ fn Budget.surely_fits(self, case: Frozen<Case>, up: Day, days: Span) -> Bool {
 
   periods = Span { first: period_ending(days.first, @limits.years).first, last: days.last }
   stay = Display { place: :case(case), days: Span { first: up, last: days.last } }
-  proof periods_have_less_light(self, stay, days, periods.first)
-  @light(periods) + stay.light(periods) <= @limits.allowance
-    and @is_clear_of_loans(stay.days)
-    and @loans.all(loan => loan.dates.last < up or @leaves_room(case, stay.days, loan.dates))
+  if @light(periods) + stay.light(periods) > @limits.allowance { return false }
+  if not @is_clear_of_loans(stay.days) { return false }
+  if not @loans.all(loan => loan.dates.last < up or @leaves_room(case, stay.days, loan.dates)) {
+    return false
+  }
+
+  prove every day in days.first..days.last + 1 { @history().fits(case, up, day) } by {
+    has_room_within(@history(), case, stay.days, periods, day, day)
+    fits_if_loans_have_room(@history(), case, stay.days, day)
+  }
+
+  true
 }
 
 // Returns the first of these days on which a stay from `up` wouldn't fit. It halves
@@ -263,6 +281,15 @@ fn Budget.early_for(self, case: Frozen<Case>, stay: Span) -> Text? {
   up = stay.first
   to_come = @loans.filter(loan => loan.dates.first > up)
   next = try to_come.min_by(loan => loan.dates.first)
+  prove every first: Day {
+    every last: Day {
+      loan_exposure(@loans.filter(loan => loan.dates.first <= up), first, last)
+        <= loan_exposure(@loans, first, last)
+    }
+  } by {
+    fewer_loans_less_light(@loans, up, first, last)
+  }
+
   unpromised = Budget { ..self, loans: @loans.filter(loan => loan.dates.first <= up) }
   if @down_day(up, unpromised.deadline(case, up)) > stay.last { next.to } else { none }
 }

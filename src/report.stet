@@ -7,7 +7,7 @@ import ./budget { Budget, Stay, exposure, is_shown }
 import ./days { Day, Span, date_of, is_one_period }
 import ./display { Case, Display, Place }
 import ./exhibition { CaseDetails, Exhibition, ObjectDetails }
-import ./loan { Loan }
+import ./loan { Loan, loan_exposure }
 import ./planner { CasePlan, Plan, display_of }
 import ./rotation { Turn, is_filled }
 import ./setup { Object, Problem, Setup, Slot, are_distinct, has_problem, is_lit_as, names_of }
@@ -63,6 +63,18 @@ pub fn plan(exhibition: Exhibition) -> Report {
     every object in exhibition.objects { result.keeps_rest(exhibition, object) }
   }
 
+  // No object is shown while it's on loan, or has its rest cut short before or after one.
+  claim if succeeds {
+    every object in exhibition.objects { result.spares_loans(exhibition, object) }
+  }
+
+  // Every loan is reported, with its peak and any days of rest that it misses.
+  claim if succeeds {
+    result.objects.size == exhibition.objects.size and every at, object in exhibition.objects {
+      result.lists_loans(exhibition, object, result.objects[at])
+    }
+  }
+
   // An object that's already showing is flagged exactly when its rest was short, and no other is.
   claim if succeeds {
     every object in exhibition.objects { result.flags_short_rests(object) }
@@ -73,6 +85,9 @@ pub fn plan(exhibition: Exhibition) -> Report {
 
   // No current display is counted again as a past one.
   claim if succeeds { exhibition.counts_displays_once() }
+
+  // No loan is over before the plan, or has its object in two places at once.
+  claim if succeeds { exhibition.has_possible_loans() }
 
   // Cases keep what's in them, swap approved objects on closed days, take none that visitors won't
   // see within a week, and report their empty days.

@@ -6,6 +6,7 @@ import ./budget { Budget, History, Stay, period_stays_within }
 import ./days { Day, Span, is_one_period }
 import ./display { Case }
 import ./exhibition { CaseDetails, Exhibition, ObjectDetails }
+import ./loan { loan_exposure }
 import ./report {
   DisplayReport, display_report, same_light_in_stay, same_past_light, same_short_rest,
 }
@@ -36,7 +37,7 @@ pub fn deadline(exhibition: Exhibition, object: Str, case: Str, up: Date? = none
     }
   }
 
-  // Following it keeps the object's allowance and rest.
+  // Following it keeps the object's allowance and rest, counting its loans.
   claim if succeeds {
     asked is some(known)
       and is_harmless(
@@ -57,6 +58,9 @@ pub fn deadline(exhibition: Exhibition, object: Str, case: Str, up: Date? = none
 
   // No current display is counted again as a past one.
   claim if succeeds { exhibition.counts_displays_once() }
+
+  // No loan is over before the plan, or has its object in two places at once.
+  claim if succeeds { exhibition.has_possible_loans() }
 
   // It only refuses for a reason that's true, of the question or of the description.
   claim if fails Refusal(refusal) {
@@ -83,7 +87,6 @@ pub fn deadline(exhibition: Exhibition, object: Str, case: Str, up: Date? = none
   stay = setup.objects[object_at].budget.longest_stay(place, first)
     else fail shortfall(setup.objects[object_at].budget, place, first)
   answer = display_report(setup.objects[object_at], place, stay)
-  proof same_short_rest(answer, exhibition, exhibition.objects[object_at], setup.objects[object_at])
   proof stay_is_harmless(
     answer,
     exhibition,
@@ -93,6 +96,7 @@ pub fn deadline(exhibition: Exhibition, object: Str, case: Str, up: Date? = none
     setup.slots[case_at],
     stay,
   )
+  proof same_short_rest(answer, exhibition, exhibition.objects[object_at], setup.objects[object_at])
   answer
 }
 
@@ -114,6 +118,14 @@ fn first_day_up(setup: Setup, object: Size, case: Size, up: Date?) -> Day {
 
 // Says why the object's allowance doesn't cover the day.
 fn shortfall(budget: Budget, case: Frozen<Case>, day: Day) -> Refusal {
+  require budget.plan.has(day)
+  claim result
+    == if (History { ..budget.history(), loans: [] }).fits(case, day, day) {
+      Refusal.owed_to_loans
+    } else {
+      Refusal.nothing_left
+    }
+
   unlent = Budget.new(budget.limits, budget.plan, budget.displays)
   if unlent.longest_stay(case, day) is none { :nothing_left } else { :owed_to_loans }
 }

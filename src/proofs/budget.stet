@@ -11,23 +11,110 @@ proof fn fewer_days_less_lent(loans: [Loan], first: Int, last: Int, from: Int, t
   claim loan_exposure(loans, from, to) <= loan_exposure(loans, first, last)
 }
 
-// Each rolling period that ends on one of these days lies between `start` and the last of them.
-proof fn periods_have_less_light(budget: Budget, stay: Display, days: Span, start: Day) {
+// A period has less light if it starts later or ends sooner, or if the stay ends sooner.
+proof fn has_room_within(
+  history: History,
+  case: Frozen<Case>,
+  stay: Span,
+  periods: Span,
+  day: Day,
+  last: Day,
+) {
+  require day <= stay.last and last <= periods.last
   require every first: Day {
-    (start <= first) == is_one_period(first, days.first, budget.limits.years)
+    if is_one_period(first, last, history.limits.years) { periods.first <= first }
   }
 
-  require stay.days.last == days.last
-  claim every day in days.first..days.last + 1 {
-    every first: Day {
-      if is_one_period(first, day, budget.limits.years) {
-        exposure(budget.displays, first, day) <= exposure(budget.displays, start, days.last)
-          and stay.exposure(first, day) <= stay.exposure(start, days.last)
-      }
+  require exposure(history.displays, periods.first, stay.last)
+      + Display { place: :case(case), days: stay }.exposure(periods.first, stay.last)
+      + loan_exposure(history.loans, periods.first, periods.last)
+    <= history.limits.allowance
+
+  claim history.has_room(case, stay.first, day, last)
+
+  prove every first: Day {
+    if first <= day and is_one_period(first, last, history.limits.years) {
+      exposure(history.displays, first, day)
+          + Place.case(case).exposure(max(first, stay.first), day)
+          + loan_exposure(history.loans, first, last)
+        <= history.limits.allowance
     }
   } by {
-    fewer_days_less_light(budget.displays, start, days.last, first, day)
+    fewer_days_less_light(history.displays, periods.first, stay.last, first, day)
+    fewer_days_less_lent(history.loans, periods.first, periods.last, first, last)
+    prove Place.case(case).exposure(max(first, stay.first), day)
+      <= Place.case(case).exposure(max(periods.first, stay.first), stay.last)
   }
+}
+
+// Whether the stay has room in the periods that end on `day`, and in those that end on a later
+// loan.
+spec fn History.has_room_for_loans(self, case: Frozen<Case>, stay: Span) -> Bool {
+  every loan in @loans {
+    loan.dates.last < stay.first or every last in loan.dates.first..loan.dates.last + 1 {
+      @has_room(case, stay.first, stay.last, last)
+    }
+  }
+}
+
+// After a stay, a period can only gain light on the days of a loan.
+proof fn only_loans_add_light(
+  history: History,
+  case: Frozen<Case>,
+  stay: Span,
+  day: Day,
+  first: Day,
+  last: Day,
+) {
+  require stay.has(day) and history.has_room(case, stay.first, day, day)
+  require history.has_room_for_loans(case, stay)
+  decreases last - day
+  claim if first <= day <= last and is_one_period(first, last, history.limits.years) {
+    exposure(history.displays, first, day)
+        + Place.case(case).exposure(max(first, stay.first), day)
+        + loan_exposure(history.loans, first, last)
+      <= history.limits.allowance
+  }
+
+  if first <= day < last and is_one_period(first, last, history.limits.years) {
+    if any loan in history.loans { loan.dates.has(last) } {
+      prove history.has_room(case, stay.first, stay.last, last)
+      fewer_days_less_light(history.displays, first, stay.last, first, day)
+      prove Place.case(case).exposure(max(first, stay.first), day)
+        <= Place.case(case).exposure(max(first, stay.first), stay.last)
+    } else {
+      prove loan_exposure(history.loans, first, last)
+        == loan_exposure(history.loans, first, last - 1)
+      only_loans_add_light(history, case, stay, day, first, last - 1)
+    }
+  }
+}
+
+proof fn fits_if_loans_have_room(history: History, case: Frozen<Case>, stay: Span, day: Day) {
+  require stay.has(day) and history.has_room(case, stay.first, day, day)
+  require history.is_clear_of_loans(stay.first, stay.last)
+    and history.has_room_for_loans(case, stay)
+  claim history.fits(case, stay.first, day)
+
+  prove every last: Day {
+    if day <= last { history.has_room(case, stay.first, day, last) }
+  } by {
+    prove every first: Day {
+      if first <= day and is_one_period(first, last, history.limits.years) {
+        exposure(history.displays, first, day)
+            + Place.case(case).exposure(max(first, stay.first), day)
+            + loan_exposure(history.loans, first, last)
+          <= history.limits.allowance
+      }
+    } by {
+      only_loans_add_light(history, case, stay, day, first, last)
+    }
+  }
+}
+
+proof fn fewer_loans_less_light(loans: [Loan], up: Day, first: Day, last: Day) {
+  claim loan_exposure(loans.filter(loan => loan.dates.first <= up), first, last)
+    <= loan_exposure(loans, first, last)
 }
 
 proof fn dark_days_add_nothing(displays: [Display], first: Int, last: Int, later: Int) {
@@ -54,12 +141,14 @@ internal proof fn period_stays_within(
   require is_one_period(first, last, budget.limits.years)
   require is_shown(after, max(first, budget.plan.first), last)
 
-  claim exposure(after, first, last) <= budget.limits.allowance
+  claim exposure(after, first, last) + loan_exposure(budget.loans, first, last)
+    <= budget.limits.allowance
 
   end = min(last, days.last)
   if max(max(first, budget.plan.first), days.first) <= end {
     dark_days_add_nothing(budget.displays, first, end, last)
     prove budget.history().fits(case, days.first, end)
+    prove budget.history().has_room(case, days.first, end, last)
   }
 }
 
@@ -75,7 +164,8 @@ proof fn stays_within_allowance(budget: Budget, case: Frozen<Case>, days: Span) 
     every last: Day {
       if is_one_period(first, last, budget.limits.years)
           and is_shown(after, max(first, budget.plan.first), last) {
-        exposure(after, first, last) <= budget.limits.allowance
+        exposure(after, first, last) + loan_exposure(budget.loans, first, last)
+          <= budget.limits.allowance
       }
     }
   } by {

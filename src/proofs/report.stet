@@ -157,7 +157,7 @@ proof fn same_light_in_all(
 ) {
   require is_made_by(report, exhibition, setup, plan) and exhibition.objects.get(object) == details
   claim report.light(exhibition, details, first, last)
-    == exposure(plan.objects[object].budget.displays, first, last)
+    == plan.objects[object].budget.history().light(first, last)
 
   same_past_light(exhibition, details, setup.objects[object], first, last)
   prove every at, case in report.cases {
@@ -257,6 +257,218 @@ proof fn rest_is_kept(
   }
 }
 
+// Whether the turn is a full rest away from the loan, or ends before both the plan and the loan.
+spec fn gives_way(turn: Turn, loan: Loan, rest_days: Int, start: Int) -> Bool {
+  loan.is_apart(turn.stay.days.first, turn.stay.days.last, rest_days)
+    or turn.stay.days.last < start <= loan.dates.first
+}
+
+// A turn that ends before the plan is a showing object's, whose loans are all still to come.
+proof fn turn_gives_way(exhibition: Exhibition, setup: Setup, plan: Plan, case: Int, i: Int) {
+  require setup.follows(exhibition) and plan.follows(setup) and exhibition.has_possible_loans()
+  require 0 <= case < plan.cases.size and 0 <= i < plan.cases[case].rotation.turns.size
+
+  spec turn = plan.cases[case].rotation.turns[i]
+  claim exhibition.objects.get(turn.object) is some(object) and every loan in object.loans {
+    gives_way(turn, loan, object.rest_days, exhibition.dates.first)
+  }
+
+  details = exhibition.objects[turn.object]
+  budget = plan.objects[turn.object].budget
+  prove setup.objects[turn.object].follows(exhibition, details)
+  prove budget.loans == details.loans and budget.limits.rest_days == details.rest_days
+  prove budget.plan == exhibition.dates
+  prove budget.displays.has(display_of(setup.slots[case].case, turn))
+  if turn.stay.days.last < exhibition.dates.first {
+    prove setup.slots[case].showing?.object == turn.object
+    prove setup.slots[case].follows(exhibition, exhibition.cases[case])
+    prove exhibition.cases[case].showing is some(current) and current.object == details.name
+    prove not exhibition.is_lent_while_showing(details)
+  }
+}
+
+proof fn loans_are_spared(
+  report: Report,
+  exhibition: Exhibition,
+  setup: Setup,
+  plan: Plan,
+  object: Int,
+) {
+  require is_made_by(report, exhibition, setup, plan) and 0 <= object < exhibition.objects.size
+  require exhibition.has_possible_loans()
+
+  spec details = exhibition.objects[object]
+  claim report.spares_loans(exhibition, details)
+
+  prove every at, case in report.cases {
+    every i, shown in case.displays {
+      if shown.object == details.name {
+        every loan in details.loans {
+          shown.spares(loan, details.rest_days, exhibition.dates.first)
+        }
+      }
+    }
+  } by {
+    turns_are_told(report, exhibition, setup, plan, at)
+    prove plan.cases[at].rotation.turns[i].object == object
+    turn_gives_way(exhibition, setup, plan, at, i)
+  }
+}
+
+spec fn has_days(plan: Plan, object: Int, days: Span) -> Bool {
+  any planned in plan.cases {
+    any turn in planned.rotation.turns { turn.object == object and turn.stay.days == days }
+  }
+}
+
+spec fn Report.has_days(self, object: Str, days: Span) -> Bool {
+  any case in @cases {
+    any shown in case.displays {
+      shown.object == object
+        and shown.up.day_number() == days.first
+        and shown.down.day_number() == days.last
+    }
+  }
+}
+
+proof fn same_days_shown(
+  report: Report,
+  exhibition: Exhibition,
+  setup: Setup,
+  plan: Plan,
+  object: Int,
+  days: Span,
+) {
+  require is_made_by(report, exhibition, setup, plan) and 0 <= object < exhibition.objects.size
+
+  spec name = exhibition.objects[object].name
+  claim report.has_days(name, days) == has_days(plan, object, days)
+
+  prove every at, case in report.cases {
+    turns = plan.cases[at].rotation.turns
+    case.displays.size == turns.size and every i, shown in case.displays {
+      (shown.object == name) == (turns[i].object == object)
+        and shown.up.day_number() == turns[i].stay.days.first
+        and shown.down.day_number() == turns[i].stay.days.last
+    }
+  } by {
+    turns_are_told(report, exhibition, setup, plan, at)
+  }
+}
+
+proof fn same_days_charged(setup: Setup, plan: Plan, object: Int, days: Span) {
+  require plan.follows(setup) and plan.charges_exactly(setup) and 0 <= object < plan.objects.size
+  claim (any display in plan.objects[object].budget.displays { display.days == days })
+    == ((any display in setup.objects[object].budget.displays { display.days == days })
+      or has_days(plan, object, days))
+}
+
+// Whether these are the days of just the budget's displays and loans.
+spec fn has_spells(report: Report, details: ObjectDetails, budget: Budget) -> Bool {
+  every days: Span {
+    report.has_spell(details, days)
+      == ((any display in budget.displays { display.days == days })
+        or any loan in budget.loans { loan.dates == days })
+  }
+}
+
+proof fn same_spells(
+  report: Report,
+  exhibition: Exhibition,
+  setup: Setup,
+  plan: Plan,
+  object: Int,
+) {
+  require is_made_by(report, exhibition, setup, plan) and 0 <= object < exhibition.objects.size
+
+  spec details = exhibition.objects[object]
+  spec budget = plan.objects[object].budget
+  claim has_spells(report, details, budget)
+
+  prove setup.objects[object].follows(exhibition, details) and budget.loans == details.loans
+  prove every days: Span {
+    report.has_spell(details, days)
+      == ((any display in budget.displays { display.days == days })
+        or any loan in budget.loans { loan.dates == days })
+  } by {
+    same_days_shown(report, exhibition, setup, plan, object, days)
+    same_days_charged(setup, plan, object, days)
+    prove (any past in details.past_displays { past.dates == days })
+      == any display in setup.objects[object].budget.displays { display.days == days }
+  }
+}
+
+proof fn same_rest_before(report: Report, details: ObjectDetails, budget: Budget, row: LoanReport) {
+  require has_spells(report, details, budget) and budget.limits.rest_days == details.rest_days
+  require budget.history().is_short_of_rest(row.dates.first, row.rest_days_short)
+  claim report.flags_rest_before(details, row)
+
+  prove every display in budget.displays { report.has_spell(details, display.days) }
+  prove every loan in budget.loans { report.has_spell(details, loan.dates) }
+}
+
+spec fn has_light(
+  report: Report,
+  exhibition: Exhibition,
+  details: ObjectDetails,
+  budget: Budget,
+) -> Bool {
+  every first: Day {
+    every last: Day {
+      report.light(exhibition, details, first, last) == budget.history().light(first, last)
+    }
+  }
+}
+
+proof fn same_peak(
+  report: Report,
+  exhibition: Exhibition,
+  details: ObjectDetails,
+  budget: Budget,
+  loan: Loan,
+  row: LoanReport,
+) {
+  require has_light(report, exhibition, details, budget)
+  require budget.limits.years == details.allowance.years and row.tells(budget, loan)
+  claim report.gives_peak(exhibition, details, row)
+}
+
+proof fn loans_are_listed(
+  report: Report,
+  exhibition: Exhibition,
+  setup: Setup,
+  plan: Plan,
+  object: Int,
+) {
+  require is_made_by(report, exhibition, setup, plan) and 0 <= object < exhibition.objects.size
+
+  spec details = exhibition.objects[object]
+  claim report.lists_loans(exhibition, details, report.objects[object])
+
+  budget = plan.objects[object].budget
+  prove setup.objects[object].follows(exhibition, details) and budget.loans == details.loans
+  prove report.objects[object].tells(plan.objects[object])
+  same_spells(report, exhibition, setup, plan, object)
+  prove every first: Day {
+    every last: Day {
+      report.light(exhibition, details, first, last) == budget.history().light(first, last)
+    }
+  } by {
+    same_light_in_all(report, exhibition, setup, plan, object, details, first, last)
+  }
+
+  prove every loan in details.loans {
+    every row in report.objects[object].loans {
+      if row.tells(budget, loan) {
+        report.flags_rest_before(details, row) and report.gives_peak(exhibition, details, row)
+      }
+    }
+  } by {
+    same_rest_before(report, details, budget, row)
+    same_peak(report, exhibition, details, budget, loan, row)
+  }
+}
+
 proof fn short_rests_are_flagged(
   report: Report,
   exhibition: Exhibition,
@@ -265,6 +477,10 @@ proof fn short_rests_are_flagged(
   object: Int,
 ) {
   require is_made_by(report, exhibition, setup, plan) and 0 <= object < exhibition.objects.size
+  require report.spares_loans(exhibition, exhibition.objects[object])
+  require every loan in exhibition.objects[object].loans {
+    loan.dates.last >= exhibition.dates.first
+  }
 
   spec details = exhibition.objects[object]
   claim report.flags_short_rests(details)
@@ -299,6 +515,12 @@ internal proof fn same_short_rest(
   object: Object,
 ) {
   require object.follows(exhibition, details) and shown.tells_rest(object)
+  require every loan in details.loans {
+    loan.dates.last >= exhibition.dates.first
+      and shown.spares(loan, details.rest_days, exhibition.dates.first)
+  }
+
+  require shown.up.day_number() <= shown.down.day_number()
   claim shown.flags_short_rest(details)
 }
 
@@ -337,7 +559,7 @@ proof fn case_is_kept(report: Report, exhibition: Exhibition, setup: Setup, plan
 }
 
 proof fn no_harm_is_done(report: Report, exhibition: Exhibition, setup: Setup, plan: Plan) {
-  require is_made_by(report, exhibition, setup, plan)
+  require is_made_by(report, exhibition, setup, plan) and exhibition.has_possible_loans()
   claim report.keeps_allowances(exhibition) by {
     allowances_are_kept(report, exhibition, setup, plan)
   }
@@ -346,7 +568,18 @@ proof fn no_harm_is_done(report: Report, exhibition: Exhibition, setup: Setup, p
     rest_is_kept(report, exhibition, setup, plan, at)
   }
 
+  claim every at, object in exhibition.objects { report.spares_loans(exhibition, object) } by {
+    loans_are_spared(report, exhibition, setup, plan, at)
+  }
+
+  claim every at, object in exhibition.objects {
+    report.lists_loans(exhibition, object, report.objects[at])
+  } by {
+    loans_are_listed(report, exhibition, setup, plan, at)
+  }
+
   claim every at, object in exhibition.objects { report.flags_short_rests(object) } by {
+    loans_are_spared(report, exhibition, setup, plan, at)
     short_rests_are_flagged(report, exhibition, setup, plan, at)
   }
 

@@ -17,14 +17,19 @@ proof fn stay_is_harmless(
   require object.budget.history().is_longest_stay(slot.case, up, stay)
   require slot.showing?.since == up
     or exhibition.dates.has(up) and object.budget.history().is_rested(up)
+  require up >= exhibition.dates.first
+    or every loan in details.loans { loan.dates.first >= exhibition.dates.first }
 
   claim is_harmless(answer, exhibition, details, case)
 
+  prove stay.days.last < exhibition.dates.first
+    or object.budget.history().fits(slot.case, up, stay.days.last)
   prove every first: Day {
     every last: Day {
       if is_one_period(first, last, details.allowance.years)
           and answer.is_up_between(max(first, exhibition.dates.first), last) {
         exhibition.all_past_light(details, first, last)
+            + loan_exposure(details.loans, first, last)
             + answer.light(exhibition, case, first, last)
           <= details.allowance.lux_hours * 60
       }

@@ -33,7 +33,8 @@ pub spec fn CaseReport.light(
   })
 }
 
-// All the light that the object gets from `first` to `last`, in the past and in every case.
+// All the light that the object gets from `first` to `last`, in the past, on loan and in every
+// case.
 pub spec fn Report.light(
   self,
   exhibition: Exhibition,
@@ -42,6 +43,7 @@ pub spec fn Report.light(
   last: Int,
 ) -> Int {
   exhibition.all_past_light(object, first, last)
+    + loan_exposure(object.loans, first, last)
     + @cases.sum(case => case.light(exhibition, object.name, first, last))
 }
 
@@ -117,6 +119,100 @@ pub spec fn Report.flags_short_rests(self, object: ObjectDetails) -> Bool {
       if shown.object == object.name { shown.flags_short_rest(object) }
     }
   }
+}
+
+// Whether the display has none of the loan's days, and a full rest comes between them. One that has
+// to end before the plan starts can't be helped if it has already cut that rest short.
+pub spec fn DisplayReport.spares(self, loan: Loan, rest_days: Int, start: Int) -> Bool {
+  down = @down.day_number()
+  not @is_up_between(loan.dates.first, loan.dates.last)
+    and (down < start
+      or loan.dates.first - down - 1 >= rest_days
+      or @is_rested(loan.dates.last, rest_days))
+}
+
+pub spec fn Report.spares_loans(self, exhibition: Exhibition, object: ObjectDetails) -> Bool {
+  every case in @cases {
+    every shown in case.displays {
+      if shown.object == object.name {
+        every loan in object.loans { shown.spares(loan, object.rest_days, exhibition.dates.first) }
+      }
+    }
+  }
+}
+
+// Whether the object has a past display, a display in the report or a loan with just these days.
+pub spec fn Report.has_spell(self, object: ObjectDetails, days: Span) -> Bool {
+  (any past in object.past_displays { past.dates == days })
+    or (any loan in object.loans { loan.dates == days })
+    or any case in @cases {
+      any shown in case.displays {
+        shown.object == object.name
+          and shown.up.day_number() == days.first
+          and shown.down.day_number() == days.last
+      }
+    }
+}
+
+// Whether the loan is flagged just if a display or loan that began before it leaves the object too
+// little rest, and then with the most days that any of them leaves it short.
+pub spec fn Report.flags_rest_before(self, object: ObjectDetails, row: LoanReport) -> Bool {
+  start = row.dates.first
+  (every days: Span {
+    if @has_spell(object, days) and days.first < start {
+      max(start - days.last - 1, 0) + (row.rest_days_short else 0) >= object.rest_days
+    }
+  })
+    and if row.rest_days_short is some(short) {
+      short > 0 and any days: Span {
+        @has_spell(object, days)
+          and days.first < start
+          and max(start - days.last - 1, 0) + short == object.rest_days
+      }
+    }
+}
+
+// Whether the loan's peak is the most light in any rolling period that ends on one of its days.
+pub spec fn Report.gives_peak(
+  self,
+  exhibition: Exhibition,
+  object: ObjectDetails,
+  row: LoanReport,
+) -> Bool {
+  (every first: Day {
+    every last: Day {
+      if row.dates.has(last) and is_one_period(first, last, object.allowance.years) {
+        @light(exhibition, object, first, last) <= row.peak
+      }
+    }
+  })
+    and any period: Span {
+      row.dates.has(period.last)
+        and is_one_period(period.first, period.last, object.allowance.years)
+        and @light(exhibition, object, period.first, period.last) == row.peak
+    }
+}
+
+// Whether the object's row has its allowance, and each of its loans as it was promised, with the
+// figures that say whether it's safe. No two loans have the same dates, so it has no others.
+pub spec fn Report.lists_loans(
+  self,
+  exhibition: Exhibition,
+  object: ObjectDetails,
+  listed: ObjectReport,
+) -> Bool {
+  listed.name == object.name
+    and listed.allowance == object.allowance.lux_hours * 60
+    and listed.loans.size == object.loans.size
+    and every loan in object.loans {
+      any row in listed.loans {
+        row.to == loan.to
+          and row.dates == loan.dates
+          and row.lux_minutes == loan.exposure(loan.dates.first, loan.dates.last)
+          and @flags_rest_before(object, row)
+          and @gives_peak(exhibition, object, row)
+      }
+    }
 }
 
 // Whether an approved object goes up and comes down on closed days, or as the plan ends, or as it

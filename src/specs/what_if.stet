@@ -48,8 +48,8 @@ pub spec fn Question.has_answer(self, setup: Setup, answer: DisplayReport) -> Bo
     }
 }
 
-// Whether following the answer would keep the object's allowance and rest. This reads only the
-// description and the answer.
+// Whether following the answer would keep the object's allowance and rest, and spare its loans.
+// This reads only the description and the answer.
 pub spec fn is_harmless(
   answer: DisplayReport,
   exhibition: Exhibition,
@@ -59,11 +59,13 @@ pub spec fn is_harmless(
   start = exhibition.dates.first
   (answer.up.day_number() < start
       or every past in object.past_displays { answer.is_rested(past.dates.last, object.rest_days) })
+    and (every loan in object.loans { answer.spares(loan, object.rest_days, start) })
     and every first: Day {
       every last: Day {
         if is_one_period(first, last, object.allowance.years)
             and answer.is_up_between(max(first, start), last) {
           exhibition.all_past_light(object, first, last)
+              + loan_exposure(object.loans, first, last)
               + answer.light(exhibition, case, first, last)
             <= object.allowance.lux_hours * 60
         }
