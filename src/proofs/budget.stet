@@ -83,6 +83,7 @@ proof fn only_loans_add_light(
       prove Place.case(case).exposure(max(first, stay.first), day)
         <= Place.case(case).exposure(max(first, stay.first), stay.last)
     } else {
+      // A day with no loan adds nothing.
       prove loan_exposure(history.loans, first, last)
         == loan_exposure(history.loans, first, last - 1)
       only_loans_add_light(history, case, stay, day, first, last - 1)

@@ -272,19 +272,6 @@ proof fn turn_gives_way(exhibition: Exhibition, setup: Setup, plan: Plan, case: 
   claim exhibition.objects.get(turn.object) is some(object) and every loan in object.loans {
     gives_way(turn, loan, object.rest_days, exhibition.dates.first)
   }
-
-  details = exhibition.objects[turn.object]
-  budget = plan.objects[turn.object].budget
-  prove setup.objects[turn.object].follows(exhibition, details)
-  prove budget.loans == details.loans and budget.limits.rest_days == details.rest_days
-  prove budget.plan == exhibition.dates
-  prove budget.displays.has(display_of(setup.slots[case].case, turn))
-  if turn.stay.days.last < exhibition.dates.first {
-    prove setup.slots[case].showing?.object == turn.object
-    prove setup.slots[case].follows(exhibition, exhibition.cases[case])
-    prove exhibition.cases[case].showing is some(current) and current.object == details.name
-    prove not exhibition.is_lent_while_showing(details)
-  }
 }
 
 proof fn loans_are_spared(
@@ -309,8 +296,6 @@ proof fn loans_are_spared(
       }
     }
   } by {
-    turns_are_told(report, exhibition, setup, plan, at)
-    prove plan.cases[at].rotation.turns[i].object == object
     turn_gives_way(exhibition, setup, plan, at, i)
   }
 }
@@ -385,7 +370,6 @@ proof fn same_spells(
   spec budget = plan.objects[object].budget
   claim has_spells(report, details, budget)
 
-  prove setup.objects[object].follows(exhibition, details) and budget.loans == details.loans
   prove every days: Span {
     report.has_spell(details, days)
       == ((any display in budget.displays { display.days == days })
@@ -393,8 +377,6 @@ proof fn same_spells(
   } by {
     same_days_shown(report, exhibition, setup, plan, object, days)
     same_days_charged(setup, plan, object, days)
-    prove (any past in details.past_displays { past.dates == days })
-      == any display in setup.objects[object].budget.displays { display.days == days }
   }
 }
 
@@ -404,7 +386,6 @@ proof fn same_rest_before(report: Report, details: ObjectDetails, budget: Budget
   claim report.flags_rest_before(details, row)
 
   prove every display in budget.displays { report.has_spell(details, display.days) }
-  prove every loan in budget.loans { report.has_spell(details, loan.dates) }
 }
 
 spec fn has_light(
@@ -446,7 +427,6 @@ proof fn loans_are_listed(
   claim report.lists_loans(exhibition, details, report.objects[object])
 
   budget = plan.objects[object].budget
-  prove setup.objects[object].follows(exhibition, details) and budget.loans == details.loans
   prove report.objects[object].tells(plan.objects[object])
   same_spells(report, exhibition, setup, plan, object)
   prove every first: Day {
@@ -579,6 +559,7 @@ proof fn no_harm_is_done(report: Report, exhibition: Exhibition, setup: Setup, p
   }
 
   claim every at, object in exhibition.objects { report.flags_short_rests(object) } by {
+    // No display comes too soon after a loan, so only a past display can leave one short of rest.
     loans_are_spared(report, exhibition, setup, plan, at)
     short_rests_are_flagged(report, exhibition, setup, plan, at)
   }
