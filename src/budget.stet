@@ -213,8 +213,8 @@ fn Budget.surely_fits(self, case: Frozen<Case>, up: Day, days: Span) -> Bool {
   true
 }
 
-// Returns the first of these days on which a stay from `up` wouldn't fit. It halves
-// the days, and skips each part that surely fits, since a stay can be months or years long.
+// Returns the first of these days on which a stay from `up` wouldn't fit. It halves the days, and
+// skips each part that surely fits, since a stay can be months or years long.
 fn Budget.first_day_over(self, case: Frozen<Case>, up: Day, days: Span) -> Day? {
   require up <= days.first
   decreases days.last - days.first

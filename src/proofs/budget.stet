@@ -47,8 +47,7 @@ proof fn has_room_within(
   }
 }
 
-// Whether the stay has room in the periods that end on `day`, and in those that end on a later
-// loan.
+// Whether the stay has room in each period that ends on a day of a later loan.
 spec fn History.has_room_for_loans(self, case: Frozen<Case>, stay: Span) -> Bool {
   every loan in @loans {
     loan.dates.last < stay.first or every last in loan.dates.first..loan.dates.last + 1 {
