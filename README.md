@@ -2,7 +2,8 @@
 
 A library, with a small command, that adds up the light that fragile objects get from opening
 hours, cleaning and evening events. It finds the date on which each object must come down, plans
-swaps among approved substitutes on closed days, and reports when a case would stand empty.
+swaps among approved substitutes on closed days and around promised loans, and reports when a case
+would stand empty.
 
 ## Running it
 
@@ -19,9 +20,10 @@ swaps among approved substitutes on closed days, and reports when a case would s
     Needs attention
       Textiles stands empty from 2027-07-06 to 2027-08-08 (30 open days).
 
-`deadline` says how long one object could stay in one case, given only its past displays. Both take
-`--json`, and `-` for standard input. All light that's printed is in lux-minutes. The exit code is 0
-for an answer, even one that needs attention, 2 for input that's refused, and 3 if output was lost.
+`deadline` says how long one object could stay in one case, given only its past displays and its
+loans. Both take `--json`, and `-` for standard input. All light that's printed is in lux-minutes.
+The exit code is 0 for an answer, even one that needs attention, 2 for input that's refused, and 3
+if output was lost.
 
 If an object that's already showing didn't have its full rest, both say so, as in "Iris went up 344
 days before its rest was over." That's its case's first line under "Needs attention", and the last
@@ -39,8 +41,9 @@ a run that includes both ends, `2027-03-01/2027-05-31`. Fields in brackets may b
 | session | `on` (weekdays `mon` to `sun`, or dates), [`during`] (dates that limit it to a season) and `hours`, such as `10:00-17:00` or `19:00-01:00` |
 | lighting | a session's fields, the `lux` that the room's lights add at the objects, and `case_lights`, which is true if the cases' own lights are on too |
 | case | `name`, `gallery`, `lux`, `approved` (objects, with the favorite first) and [`showing`] (`object` and `since`, if one is already up) |
-| object | `name`, `allowance` (`lux_hours` in any `years`), `rest_days` and [`past_displays`] |
+| object | `name`, `allowance` (`lux_hours` in any `years`), `rest_days`, [`past_displays`] and [`loans`] |
 | past display | `dates`, and either the `case` that it was in, or its `lux` and `minutes_per_day` |
+| loan | `to` (the borrower), `dates`, `lux` and `minutes_per_day` |
 
 A display in a case is counted by its gallery's timetable, so both commands refuse a past or current
 one that starts before the timetable begins. That's when its earliest opening session begins: on the
@@ -52,6 +55,45 @@ To put the file right, extend `during` back to the day that the display went up,
 with the hours that the gallery kept then. A past display can give its `lux` and `minutes_per_day`
 in place of its `case`. A gap between seasons still counts as closed, with no warning, so list every
 season in which an object was up.
+
+## Loans
+
+List an object's promised loans in any order. One may be under way when the plan starts, or lie
+partly or wholly after it.
+
+```json
+{
+  "name": "Iris",
+  "allowance": {"lux_hours": 60000, "years": 3},
+  "rest_days": 180,
+  "loans": [{"to": "Riverside", "dates": "2028-04-01/2028-06-29", "lux": 50, "minutes_per_day": 480}]
+}
+```
+
+Both commands refuse a loan that ends before the plan, which belongs in `past_displays`, two loans
+of one object that share a day, and a showing object's loan that begins before the plan.
+
+A loan is never moved or shortened. Our own displays give way, to leave the object its rest before
+and after each loan, and the light that its loans will need. An object's Planned and Peak count its
+loans, and `plan` lists them after the objects:
+
+    Loans   To         Dates                      Light       Peak
+      Iris  Riverside  2028-04-01/2028-06-29  2,160,000  3,546,000
+
+    Needs attention
+      Iris comes down early, on 2027-05-17, for its loan to Riverside.
+
+Light is the whole loan's, and Peak is the most in any rolling period that ends on one of its days.
+A display comes down early if it would stay longer without the loans that begin after it goes up,
+and the first of those is named. `deadline` prints that line third. In JSON, the display has
+`"early_for": "Riverside"`, and an object that has loans ends with `loans`.
+
+Earlier light or another loan can make a promise unsafe. The plan is still given, and "Needs
+attention" ends with lines such as these. In JSON, the first loan has `"rest_days_short": 27`, and
+the second has a `peak` above its object's `allowance`.
+
+      Iris goes to Riverside 27 days before its rest is over.
+      Iris goes 360,000 lux-minutes over its allowance at Castle.
 
 ## Using the library
 
@@ -68,8 +110,8 @@ pub fn take_down_dates(description: Str) -> List<Text> {
 }
 ```
 
-The rules are applied in src/budget.stet (allowance, rest and deadlines), src/rotation.stet (one
-case) and src/planner.stet (the whole plan). Most of what the claims mean is in src/specs/, and
+The rules are applied in src/budget.stet (allowance, rest, loans and deadlines), src/rotation.stet
+(one case) and src/planner.stet (the whole plan). Most of what the claims mean is in src/specs/, and
 src/specs/harm.stet is the place to start.
 
 ## What's proved
@@ -82,23 +124,31 @@ are whole days.
 
 - A day's light in a case is that of every minute of its opening hours, cleaning and events,
   including those after midnight. A day is closed exactly when no opening hours start on it.
-- Each object is planned with the allowance, rest and past displays that its description gives.
+- Each object is planned with the allowance, rest, past displays and loans that its description
+  gives.
 - No answer counts a past or current display from before its gallery's timetable begins.
 - No answer is given if a showing object has a past display, in the same case, that ends after it
   went up.
+- No answer is given if a loan ends before the plan, two of an object's loans share a day, or a
+  showing object's loan begins before the plan.
 
 **Every plan**
 
 - No rolling period in which the plan shows an object takes it over its allowance, counting its past
-  displays, its displays in every case, and leap days.
+  displays, its displays in every case, all of its loans, and leap days. That includes periods that
+  end after the plan.
 - No object is put up before it has had its full rest, or while it's in another case.
+- No object is shown on a day of a loan, and it has its full rest between each display and each
+  loan. A showing object that's already too late for that comes down before the plan starts.
 - An object that's already showing is its case's first display, and is charged from the day that it
   went up. Its allowance and its next rest count that display.
 - That display is flagged exactly when the rest before it was short, with the days that it missed.
   No other display is.
-- Each display runs to its deadline. That's the last closed day that the object's allowance lets it
-  reach, or the plan's end if it lasts that long. An object that's already showing may reach
-  neither, and then comes down on its last safe day, or before the plan starts.
+- Each display runs to its deadline. That's the last closed day that the object's allowance and
+  loans let it reach, or the plan's end if it lasts that long. An object that's already showing may
+  reach neither, and then comes down on its last safe day, or before the plan starts.
+- A display names a borrower exactly when it would come down later without the loans that begin
+  after it goes up, and that's the borrower of the first of them.
 - A case holds one object at a time, and only approved objects are put up. They go up on closed
   days, or on the plan's first day in a case that starts empty, and only if the gallery is open that
   day or one of the next seven. A case also starts empty if its object must come down beforehand.
@@ -107,12 +157,16 @@ are whole days.
   none, if that one goes up in another case that day.
 - The report has every display, with its dates, light and last safe day, and each object's planned
   light and peak. Its empty stretches are exactly the days on which a case has no object.
+- The report has every loan, by date, with its borrower, dates, light and peak. A loan is marked
+  short of rest exactly when it is, with the days that it misses. The line that says that its peak
+  is over the allowance is only tested.
 - A description is only refused for a problem that it has.
 
 **Every answer to `deadline`**
 
-- The answer is the deadline that the object's past displays leave it, and following it keeps the
-  object's allowance and rest.
+- The answer is the deadline that the object's past displays and loans leave it, and it names a
+  borrower as a plan does.
+- Following it keeps the object's allowance and rest, counting its loans, as a plan does.
 - An object that's already showing is flagged exactly when its rest was short.
 - With a description that's accepted, a question is refused exactly when a name is unknown or one of
   the reasons in NOTES.md applies.
@@ -130,12 +184,15 @@ or if it looks up a day or an item that isn't there. That neither happens is onl
   the later case goes without, and that each in turn gets its best choice.
 - That lights which add up to more than sunlight, and past light that's too much to count, are
   refused.
-- That the report lists each empty day only once.
+- That the report lists each empty day only once, and gives the earliest of the periods that tie for
+  a peak.
 
-Generated plans and deadlines are audited against a slow model of the rules, with hours that start
-and end on any minute, and printed plans are compared with the library's. A script checks a 20-year
-plan for 500 cases and 5,000 objects, which takes a few seconds to make. Another checks that long
-closures and seasons don't slow the planner down.
+Generated plans and deadlines are audited against a slow model of the rules, with loans, and with
+hours that start and end on any minute. Printed plans are compared with the library's. A script
+checks a 20-year plan for 500 cases and 5,000 objects, with no loans and then with one for every
+object, and each takes a few seconds to make. Another checks that long closures and seasons don't
+slow the planner down. A loan's peak is found a day at a time, so each loan that runs to the year
+9999 adds about a tenth of a second.
 
 The planner doesn't look ahead. It may use a shared object now that another case will lack later, so
 a different order of `approved` objects can give fewer empty days.
