@@ -1,7 +1,9 @@
 # Notes
 
 ## Open questions about the spec
-None.
+- Should the warnings mention days off? The wording was to stay as it is, so an object that only
+  reaches closed days that are days off "can't last until a closed day", and one that reaches
+  nothing but days off "can't take another day". Its last safe day shows how long it could stay.
 
 ## Rules that must always hold
 1. No plan takes an object over its allowance in any rolling period, counting its past displays
@@ -9,8 +11,8 @@ None.
 2. No plan puts an object up before it has had its full rest in the dark, or in two cases at once.
 3. All the light that reaches a case is counted, in whole lux-minutes: opening hours, cleaning and
    events, on open and closed days alike.
-4. Swaps are made on closed days, and an object comes down on the last one that its allowance
-   and its loans let it reach.
+4. Swaps are made on swap days, which are closed days that aren't days off. An object comes down on
+   the last one that its allowance and its loans let it reach.
 5. A case shows one object at a time, and only objects that are approved for it are put up.
 6. Every day on which a case would stand empty is reported.
 7. An object that's already showing is in the plan, and is charged from the day that it went up.
@@ -20,16 +22,20 @@ None.
 11. No plan or deadline shows an object while it's on loan, or shortens its rest before or after one.
     A loan is never moved or shortened.
 12. Every loan is reported, and is flagged exactly when its rest is short or it's over the allowance.
+13. No plan puts an object up on a day off. No plan or deadline takes one down on a day off within
+    the plan, other than its last day.
+14. Days off don't change any day's light, or which days are open.
 
 ## Other rules
 - A rolling period is whole days: any run of days whose last is before the first one's Nth
   anniversary. One that starts at noon isn't considered.
-- On a swap day, both objects are charged for the whole day, and it's a day of rest for neither.
-- If an object that's already up can't last until a closed day, the allowance wins. It comes down on
-  an open day, or before the plan starts, and the plan flags that.
-- The plan's first and last days are working days. A case that starts empty may be filled on the
-  first, and everything comes down on the last, even if they're open days. For a gallery that stays
-  open afterward, end the plan on a closed day.
+- Both objects in a swap are charged for the whole day, and it's a day of rest for neither.
+- If an object that's already up can't last until a swap day, the allowance wins. It comes down on
+  the last open day it can reach that isn't a day off, or else before the plan starts, and the plan
+  flags that.
+- A case that starts empty may be filled on the plan's first day, even if it's open, unless it's a
+  day off. Everything comes down on the last, even if it's open or a day off. For a gallery that
+  stays open afterward, end the plan on a swap day.
 - A case starts empty if nothing is showing in it, or its object has to come down before the plan.
 - Clock changes don't count, so every day has 1,440 minutes. If lights are on through the night when
   the clocks go back, enter that hour as an event.
@@ -43,9 +49,10 @@ None.
   display that ended last, of those that began before its `since`, and is 0 if the two overlap.
 - A vacant case isn't filled on a day, even the plan's first, unless its gallery is open on that day
   or one of the next seven. The days that it waits are reported as empty. An object that's already
-  in a case stays through a closure, and `deadline` doesn't apply this rule.
+  in a case stays through a closure, and `deadline` doesn't apply this rule. If all of a closure's
+  last seven days are days off, the case waits for the first swap day after the gallery reopens.
 - A vacant case takes the first object on its list that's rested and can last through an open day
-  to the next closed day, or to the plan's end. Cases choose in the order that they're listed, and
+  to the next swap day, or to the plan's end. Cases choose in the order that they're listed, and
   one passes over an object that's left only if that keeps another case from standing empty that
   day. If there aren't enough, the case that's listed later goes without.
 - An object stays up as long as its allowance and its loans let it, even if a favorite becomes available.
@@ -66,7 +73,8 @@ None.
   object's can't begin before the plan. One that's under way may overlap a past display.
 - A display's last safe day is the last to which it could run, and keep both the object's rest
   before its next loan and its allowance in every rolling period that includes a day of the plan on
-  which it's shown.
+  which it's shown. Days off don't move it, and it's given even if they bring the object down
+  before the plan.
 - A showing object that's already too late for its rest before a loan comes down before the plan,
   and the loan is flagged.
 - A display comes down early for a loan if it would come down later without the loans that begin
@@ -76,9 +84,11 @@ None.
 - If several periods tie for an object's peak, the earliest is reported.
 - `deadline` refuses a day that's outside the plan, or in a loan or the rest on either side of one.
   It refuses an object that hasn't had its rest by then, and one whose allowance doesn't cover that
-  day, and blames its loans if the allowance would cover it without them. An object that's already
-  showing can only be asked about in its own case, with no day.
-- `deadline` doesn't ask whether the object is approved, the case is free or the day is closed.
+  day, and blames its loans if the allowance would cover it without them. It refuses one that could
+  only come down on a day off, unless it lasts to the plan's end. An object that's already showing
+  can only be asked about in its own case, with no day, and comes down as it does in a plan.
+- `deadline` doesn't ask whether the object is approved, the case is free, or the day of going up is
+  closed or a day off.
 - Unknown fields, repeated names and brightness above 200,000 lux, which is more than sunlight, are
   refused as mistakes. So is a day whose cleaning and event light exceeds 24 hours of that.
 - The library is called from modules in src/. Another Stet project can't `stet add` it, and nothing
