@@ -1,7 +1,7 @@
 // A gallery's opening hours and lighting, and the light that they come to on one day.
 import format
 import json { Json }
-import ./days { Day, Span, earliest_day }
+import ./days { Day, Span, earliest_day, is_in }
 import ./timetable { Minute, Session, Stretch, covered_minutes, is_covered, minutes_per_day }
 
 // This is brighter than direct sunlight, so a higher figure is a mistake.
@@ -25,12 +25,14 @@ pub data Gallery {
   closures: List<Span> = [],  // These cancel the opening hours, but not cleaning or events.
   cleaning: List<Lighting> = [],
   events: List<Lighting> = [],
+  days_off: List<Span> = [],  // Nobody is here to put an object up or take one down.
 }
 
 pub Gallery is Json
 
 pub data GalleryDay {
   is_open: Bool,
+  is_off: Bool,
   case_minutes: Minute,   // how long the cases' own lights are on
   room_light: DailyDose,  // what every case gets from cleaning and events
 }
@@ -42,6 +44,8 @@ pub data TooBright { gallery: Text, day: Day }
 pub spec fn Gallery.is_open(self, day: Int) -> Bool {
   any session in @opening { session.is_held(@closures, day) }
 }
+
+pub spec fn Gallery.is_off(self, day: Int) -> Bool { is_in(@days_off, day) }
 
 // Whether the timetable reaches back to this day. With no opening hours, it has no beginning.
 pub spec fn Gallery.has_begun(self, day: Int) -> Bool {
@@ -87,6 +91,7 @@ pub spec fn Gallery.is_too_bright(self, day: Int) -> Bool {
 
 pub spec fn GalleryDay.follows(self, gallery: Gallery, day: Int) -> Bool {
   @is_open == gallery.is_open(day)
+    and @is_off == gallery.is_off(day)
     and @case_minutes == gallery.case_minutes(day)
     and @room_light == gallery.room_light(day)
 }
@@ -125,6 +130,7 @@ pub fn Gallery.day(self, day: Day) -> GalleryDay {
   )
   GalleryDay {
     is_open: @opening.any(session => session.takes_place(day, @closures)),
+    is_off: @days_off.any(span => span.has(day)),
     case_minutes: covered_minutes(case_lights),
     room_light: DailyDose.of(room_light) else fail TooBright { gallery: @name, day },
   }

@@ -1,4 +1,4 @@
-import ./helpers { day }
+import ./helpers { day, span }
 
 const print_room = """
   \{
@@ -50,4 +50,13 @@ test "lights that add up to more than sunlight are refused" {
   )
   monday = day("2027-03-01")
   expect gallery.day(monday) fails TooBright { gallery: "Hall", day: monday }
+}
+
+test "days off may overlap, in any order, and keep their light and their opening hours" {
+  usual = json.decode_strict<Gallery>(print_room)
+  days_off = ["2027-03-10", "2027-03-05/2027-03-08", "2027-03-04/2027-03-06"].map(span)
+  date = each(1..16)
+  today = day("2027-03-{date.zero_pad(2)}")
+  expect Gallery { ..usual, days_off }.day(today)
+    == GalleryDay { ..usual.day(today), is_off: date is 4..=8 | 10 }
 }

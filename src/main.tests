@@ -744,3 +744,66 @@ test "an object that's over from past light is still flagged if its loan is safe
       )
   })
 }
+
+// A case named Prints, which approves each of the objects, in a hall that's closed on Mondays.
+// `gallery` and `case` are more JSON fields for those.
+fn prints(dates: Str, gallery: Str, objects: [Text], case: Str = "") -> Text {
+  approved = json.encode(["Iris", "Marsh"][..objects.size])
+  """
+    \{
+      "dates": "{dates}",
+      "galleries": [\{"name": "Hall", "opening": [\{{daily_hours}}], {gallery}}],
+      "cases": [\{"name": "Prints", "gallery": "Hall", "lux": 50, "approved": {approved}{case}}],
+      "objects": [{objects.join(", ")}]
+    }
+    """
+}
+
+// `more` is more JSON fields for the object.
+fn watercolor(name: Str, lux_hours: Int = 60_000, more: Str = "") -> Text {
+  """
+    \{"name": "{name}", "allowance": \{"lux_hours": {lux_hours}, "years": 3}, "rest_days": 180{more}}
+    """
+}
+
+const prints_deadline = "deadline - --object Iris --case Prints"
+
+// Iris can last until Christmas Day, when the hall is closed.
+fn christmas(days_off: Str) -> Text {
+  gallery = `"closures": ["2027-12-25"], "days_off": ["` + days_off + `"]`
+  prints("2027-11-01/2028-02-28", gallery, [watercolor("Iris", 16_100), watercolor("Marsh")])
+}
+
+test "a badly written day off is refused, as a closure is" with scenarios {
+  room = christmas(each("2028-01-02/2027-12-24", "2027-02-30", "mon"))
+  command = each(plan_command, prints_deadline)
+  with_tool(() => {
+    expect run_command(command, input: room) == refusal(
+      `"galleries[0].days_off[0]": `
+        + "must be a date, or a first and a last date as in 2027-03-01/2027-05-31"
+    )
+  })
+}
+
+test "an object may have gone up on a day off, and comes down on one as the plan ends"
+    with scenarios {
+  gallery =
+    `"cleaning": [{"on": ["mon"], "hours": "08:00-09:00", "lux": 200, "case_lights": false}]`
+      + `, "days_off": ["2027-12-24/9999-12-31", "2027-11-01"]`
+  room = prints("2027-12-06/2027-12-31", gallery, [watercolor("Iris")], iris_since("2027-11-01"))
+  expected = """
+    Plan for 2027-12-06/2027-12-31. Light is in lux-minutes.
+
+    Prints  Up          Down        Last safe day      Light
+      Iris  2027-11-01  2027-12-31  -              1,200,000
+
+    Objects  Planned       Peak  Allowance  Peak period
+      Iris   510,000  1,200,000  3,600,000  2025-01-01/2027-12-31
+
+    No case stands empty.
+
+    """
+  with_tool(() => {
+    expect run_command(plan_command, input: room) == CommandResult { stdout: expected }
+  })
+}
