@@ -24,7 +24,7 @@ spec fn is_run(days: [GalleryDay], start: Int, end: Int) -> Bool {
     and (end == days.size or days[end].is_open != days[start].is_open)
 }
 
-// Whether the calendar has the gallery's light and closed days, on each of these days.
+// Whether the calendar has the gallery's light, closed days and days off, on each of these days.
 pub spec fn Calendar.follows(self, gallery: Gallery, span: Span) -> Bool {
   every day in span.first..span.last + 1 {
     @days.get(day - @first) is some(found) and found.follows(gallery, day)
@@ -76,6 +76,17 @@ pub fn Calendar.is_open(self, day: Day) -> Bool {
   claim result == not @is_closed(day)
 
   @days[day - @first].is_open
+}
+
+pub spec fn Calendar.is_off(self, day: Int) -> Bool {
+  @days.get(day - @first) is some(found) and found.is_off
+}
+
+pub fn Calendar.is_staffed(self, day: Day) -> Bool {
+  require @has(day)
+  claim result == not @is_off(day)
+
+  not @days[day - @first].is_off
 }
 
 // Returns the next open day after a closed one, or the next closed day after an open one. If

@@ -807,3 +807,143 @@ test "an object may have gone up on a day off, and comes down on one as the plan
     expect run_command(plan_command, input: room) == CommandResult { stdout: expected }
   })
 }
+
+test "an object that's rested waits for a closed day that isn't a day off" with scenarios {
+  past =
+    `, "past_displays": [{"dates": "2027-06-01/2027-06-28", "lux": 50, "minutes_per_day": 420}]`
+  gallery = `"days_off": ["2027-12-27", "2027-12-20/2027-12-27"]`
+  room = prints("2027-12-06/2028-02-28", gallery, [watercolor("Iris", more: past)])
+  expected = """
+    Plan for 2027-12-06/2028-02-28. Light is in lux-minutes.
+
+    Prints  Up          Down        Last safe day      Light
+      Iris  2028-01-03  2028-02-28  -              1,008,000
+
+    Objects    Planned       Peak  Allowance  Peak period
+      Iris   1,008,000  1,596,000  3,600,000  2025-02-28/2028-02-27
+
+    Needs attention
+      Prints stands empty from 2027-12-06 to 2028-01-02 (24 open days).
+
+    """
+  with_tool(() => {
+    expect run_command(plan_command, input: room) == CommandResult { stdout: expected }
+  })
+}
+
+test "a case isn't filled on a first day that's a day off, but another gallery's is"
+    with scenarios {
+  room = """
+    \{
+      "dates": "2028-01-01/2028-01-31",
+      "galleries": [
+        \{"name": "Hall", "opening": [\{{daily_hours}}], "days_off": ["2027-12-24/2028-01-01"]},
+        \{"name": "Annex", "opening": [\{{daily_hours}}]}
+      ],
+      "cases": [
+        \{"name": "Prints", "gallery": "Hall", "lux": 50, "approved": ["Iris"]},
+        \{"name": "Textiles", "gallery": "Annex", "lux": 50, "approved": ["Robe"]}
+      ],
+      "objects": [{watercolor("Iris")}, {watercolor("Robe")}]
+    }
+    """
+  expected = """
+    \{
+      "dates": "2028-01-01/2028-01-31",
+      "cases": [
+        \{
+          "name": "Prints",
+          "displays": [
+            \{
+              "object": "Iris",
+              "up": "2028-01-03",
+              "down": "2028-01-31",
+              "ending": "end_of_plan",
+              "lux_minutes": 504000
+            }
+          ],
+          "empty": [
+            \{
+              "dates": "2028-01-01/2028-01-02",
+              "open_days": 2
+            }
+          ]
+        },
+        \{
+          "name": "Textiles",
+          "displays": [
+            \{
+              "object": "Robe",
+              "up": "2028-01-01",
+              "down": "2028-01-31",
+              "ending": "end_of_plan",
+              "lux_minutes": 546000
+            }
+          ],
+          "empty": []
+        }
+      ],
+      "objects": [
+        \{
+          "name": "Iris",
+          "allowance": 3600000,
+          "planned": 504000,
+          "peak": 504000,
+          "peak_period": "2025-01-31/2028-01-30"
+        },
+        \{
+          "name": "Robe",
+          "allowance": 3600000,
+          "planned": 546000,
+          "peak": 546000,
+          "peak_period": "2025-01-31/2028-01-30"
+        }
+      ]
+    }
+
+    """
+  with_tool(() => {
+    expect run_command("{plan_command} --json", input: room) == CommandResult { stdout: expected }
+  })
+}
+
+// The hall reopens on Thursday, 2028-01-06.
+fn winter_closure(days_off: Str) -> Text {
+  gallery = `"closures": ["2027-12-01/2028-01-05"], "days_off": ["` + days_off + `"]`
+  prints("2027-12-06/2028-01-31", gallery, [watercolor("Iris")])
+}
+
+test "a case is filled once the crew is back, in the week before it reopens" with scenarios {
+  expected = """
+    Plan for 2027-12-06/2028-01-31. Light is in lux-minutes.
+
+    Prints  Up          Down        Last safe day    Light
+      Iris  2028-01-04  2028-01-31  -              462,000
+
+    Objects  Planned     Peak  Allowance  Peak period
+      Iris   462,000  462,000  3,600,000  2025-01-31/2028-01-30
+
+    Needs attention
+      Prints stands empty from 2027-12-06 to 2028-01-03 (0 open days).
+
+    """
+  with_tool(() => {
+    expect run_command(plan_command, input: winter_closure("2027-12-24/2028-01-03"))
+      == CommandResult { stdout: expected }
+  })
+}
+
+test "a case reopens empty if the crew is off for the whole week before" with scenarios {
+  with_tool(() => {
+    expect run_command(plan_command, input: winter_closure("2027-12-30/2028-01-05")).stdout
+      .ends_with("Prints stands empty from 2027-12-06 to 2028-01-09 (4 open days).\n")
+  })
+}
+
+test "nothing goes up on a day off, even if it's the plan's last day" with scenarios {
+  room = prints("2027-12-28", `"days_off": ["2027-12-28"]`, [watercolor("Iris")])
+  with_tool(() => {
+    expect run_command(plan_command, input: room).stdout
+      .ends_with("Prints stands empty on 2027-12-28 (1 open day).\n")
+  })
+}

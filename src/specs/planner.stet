@@ -26,10 +26,12 @@ pub spec fn starts_empty(turns: [Turn], dates: Span) -> Bool {
 }
 
 // Objects go up on closed days. A case that starts empty is also installed on the plan's first day.
-// Either way, the gallery has to be open on that day or one of the plan's next seven.
+// Either way, it can't be a day off, and the gallery has to be open on that day or one of the
+// plan's next seven.
 pub spec fn may_hang(slot: Slot, turns: [Turn], day: Day, dates: Span) -> Bool {
   calendar = slot.case.calendar
   (calendar.is_closed(day) or day == dates.first and starts_empty(turns, dates))
+    and not calendar.is_off(day)
     and any opening in day..min(day + 7, dates.last) + 1 { not calendar.is_closed(opening) }
 }
 
