@@ -48,7 +48,7 @@ pub type Budget {
 // How long an object can stay in a case.
 pub type Deadline =
   | lasts                            // to the plan's last day
-  | swap(down: Day, last_safe: Day)  // `down` is the last closed day that it can reach
+  | swap(down: Day, last_safe: Day)  // `down` is the last swap day that it can reach
   | no_closed_day(last_safe: Day)    // it runs out before it reaches one
   | spent                            // it can't stay for even the first day
 
@@ -242,7 +242,9 @@ pub fn Budget.deadline(self, case: Frozen<Case>, up: Day) -> Deadline {
   over = @first_day_over(case, up, Span { first: from, last: @plan.last }) else return :lasts
   if over == from { return :spent }
   for day in reverse from..over {
-    if not case.calendar.is_open(day) { return :swap(down: day, last_safe: over - 1) }
+    if not case.calendar.is_open(day) and case.calendar.is_staffed(day) {
+      return :swap(down: day, last_safe: over - 1)
+    }
   }
 
   :no_closed_day(last_safe: over - 1)

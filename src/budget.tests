@@ -101,6 +101,12 @@ test "an object isn't hung unless it can reach the next closed day" {
   expect budget(week + 12_000).can_hang(print_case(), day("2027-03-01"))
 }
 
+test "an object isn't hung unless it can last past the closed days that are days off" {
+  case = print_case(["2027-03-08"])
+  expect not budget(2 * week + 11_999).can_hang(case, day("2027-03-01"))
+  expect budget(2 * week + 12_000).can_hang(case, day("2027-03-01"))
+}
+
 test "an object that's up and has nothing left gets no light from the plan" {
   var object = budget(week)
   expect object.keep_up(print_case(), day("2027-02-01"))

@@ -7,21 +7,26 @@ data Totals { case_minutes: Int, room_light: Int }
 pub type Calendar {
   first: Day,
   days: List<GalleryDay>,
-  before: List<Totals>,  // for each day and for the end, the totals of all earlier days
-  run_ends: List<Size>,  // for each day, where its run of open days or of closed days ends
+  before: List<Totals>,   // for each day and for the end, the totals of all earlier days
+  next_open: List<Size>,  // for each day, the first from then on that's open
+  next_swap: List<Size>,  // for each day, the first from then on that's a swap day
 }
   claim @before.size == @days.size + 1
   claim every i in 0..@days.size {
     @before[i + 1].case_minutes == @before[i].case_minutes + @days[i].case_minutes
       and @before[i + 1].room_light == @before[i].room_light + @days[i].room_light
   }
-  claim @run_ends.size == @days.size and every i, end in @run_ends { is_run(@days, i, end) }
+  claim are_next(@next_open, @days, day => day.is_open)
+  claim are_next(@next_swap, @days, day => day.is_swap_day())
 
-// Whether the days from `start` up to `end` are all open or all closed, and the next one isn't.
-spec fn is_run(days: [GalleryDay], start: Int, end: Int) -> Bool {
-  0 <= start < end <= days.size
-    and (every i in start..end { days[i].is_open == days[start].is_open })
-    and (end == days.size or days[end].is_open != days[start].is_open)
+// Whether `next` has, for each day, the position of the first from then on that's wanted, or the
+// end if none is.
+spec fn are_next(next: [Size], days: [GalleryDay], is_wanted: fn(GalleryDay) -> Bool) -> Bool {
+  next.size == days.size and every from, found in next {
+    from <= found <= days.size
+      and (every i in from..found { not is_wanted(days[i]) })
+      and (found == days.size or is_wanted(days[found]))
+  }
 }
 
 // Whether the calendar has the gallery's light, closed days and days off, on each of these days.
@@ -56,13 +61,21 @@ pub fn Calendar.of_days(first: Day, take days: List<GalleryDay>) -> Calendar {
     })
   }
 
-  var run_ends: List<Size> = List.filled(days.size, days.size)
+  next_open = find_each_next(days, day => day.is_open)
+  next_swap = find_each_next(days, day => day.is_swap_day())
+  Calendar { first, days, before, next_open, next_swap }
+}
+
+fn find_each_next(days: [GalleryDay], is_wanted: fn(GalleryDay) -> Bool) -> List<Size> {
+  claim are_next(result, days, is_wanted)
+
+  var next: List<Size> = List.filled(days.size, days.size), found: Size = days.size
   for i in reverse 0..days.size {
-    is_continued = days.get(i + 1)?.is_open == days[i].is_open
-    run_ends[i] = if is_continued { run_ends[i + 1] } else { i + 1 }
+    if is_wanted(days[i]) { found = i }
+    next[i] = found
   }
 
-  Calendar { first, days, before, run_ends }
+  next
 }
 
 pub fn Calendar.has(self, day: Int) -> Bool { @first <= day < @first + @days.size }
@@ -89,15 +102,27 @@ pub fn Calendar.is_staffed(self, day: Day) -> Bool {
   not @days[day - @first].is_off
 }
 
-// Returns the next open day after a closed one, or the next closed day after an open one. If
-// there's none, that's the day after the calendar's last.
-pub fn Calendar.next_change(self, day: Day) -> Int {
-  require @has(day)
-  claim day < result and @has(result - 1)
-  claim every same in day..result { @is_closed(same) == @is_closed(day) }
-  claim not @has(result) or @is_closed(result) != @is_closed(day)
+// Swaps are made on closed days that aren't days off.
+pub spec fn Calendar.is_swap_day(self, day: Int) -> Bool { @is_closed(day) and not @is_off(day) }
 
-  @first + @run_ends[day - @first]
+// Returns the first open day from this one on, or else the day after the calendar's last.
+pub fn Calendar.first_open_day(self, from: Day) -> Int {
+  require @has(from)
+  claim from <= result <= @first + @days.size
+  claim every day in from..result { @is_closed(day) }
+  claim not @has(result) or not @is_closed(result)
+
+  @first + @next_open[from - @first]
+}
+
+// Returns the first swap day from this one on, or else the day after the calendar's last.
+pub fn Calendar.first_swap_day(self, from: Day) -> Int {
+  require @has(from)
+  claim from <= result <= @first + @days.size
+  claim every day in from..result { not @is_swap_day(day) }
+  claim not @has(result) or @is_swap_day(result)
+
+  @first + @next_swap[from - @first]
 }
 
 pub fn Calendar.open_days(self, span: Span) -> Int {

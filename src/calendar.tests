@@ -13,3 +13,11 @@ test "a calendar knows which days are closed" {
   expect not print_case().calendar.is_open(day("2027-03-29"))
   expect print_case().calendar.is_open(day("2027-03-30"))
 }
+
+test "a calendar finds the next open day and the next swap day, or else its end" {
+  calendar = print_case(["2027-03-08/2027-03-16", "2028-12-25"]).calendar
+  expect calendar.first_open_day(day(each("2027-03-08", "2027-03-09"))) == day("2027-03-09")
+  expect calendar.first_swap_day(day("2027-03-01")) == day("2027-03-01")
+  expect calendar.first_swap_day(day("2027-03-02")) == day("2027-03-22")
+  expect calendar.first_swap_day(day("2028-12-19")) == day("2029-01-01")
+}

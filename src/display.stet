@@ -12,9 +12,9 @@ pub type Place = case(Frozen<Case>) | elsewhere(DailyDose)
 // The object gets all the light of each of these days, including the first and the last.
 pub data Display { place: Place, days: Span }
 
-// A stay is worth making if it has an open day, and ends on a closed day or on `end`.
+// A stay is worth making if it has an open day, and ends on a swap day or on `end`.
 pub spec fn Case.is_worth_hanging(self, up: Int, down: Int, end: Int) -> Bool {
-  (down == end or @calendar.is_closed(down))
+  (down == end or @calendar.is_swap_day(down))
     and any day in up..down + 1 { not @calendar.is_closed(day) }
 }
 
@@ -30,9 +30,9 @@ pub fn Case.shortest_stay(self, up: Day, end: Day) -> Span? {
     if @is_worth_hanging(up, down, end) { result is some(stay) and stay.last <= down }
   }
 
-  opening = if @calendar.is_open(up) { up } else { @calendar.next_change(up) }
+  opening = @calendar.first_open_day(up)
   if opening > end { return none }
-  Span { first: up, last: min(@calendar.next_change(opening), end) }
+  Span { first: up, last: min(@calendar.first_swap_day(opening), end) }
 }
 
 pub spec fn Place.light_on(self, day: Int) -> Int {

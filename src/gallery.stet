@@ -37,6 +37,8 @@ pub data GalleryDay {
   room_light: DailyDose,  // what every case gets from cleaning and events
 }
 
+pub fn GalleryDay.is_swap_day(self) -> Bool { not @is_open and not @is_off }
+
 // The cleaning and event lights add up to more than a whole day at `max_lux`.
 pub data TooBright { gallery: Text, day: Day }
 

@@ -12,8 +12,8 @@ pub fn span(text: Str) -> Span { Span.read(text) else panic("not a span") }
 
 // A case that gets 21,000 lux-minutes on an open day. It's closed on Mondays, such as 2027-03-01,
 // when it gets 12,000 from the cleaning.
-pub fn print_case() -> Frozen<Case> {
-  gallery = json.decode_strict<Gallery>("""
+pub fn print_case(days_off: List<Text> = []) -> Frozen<Case> {
+  var gallery = json.decode_strict<Gallery>("""
     \{
       "name": "Print Room",
       "opening": [\{"on": ["tue", "wed", "thu", "fri", "sat", "sun"], "hours": "10:00-17:00"}],
@@ -23,6 +23,7 @@ pub fn print_case() -> Frozen<Case> {
     panic("{e}")
   }
 
+  gallery.days_off = days_off.map(span)
   calendar = Calendar.new(gallery, span("2026-01-01/2028-12-31")) catch e { panic("{e}") }
   Frozen.of(Case { name: "A", lux: 50, calendar: Frozen.of(calendar) })
 }

@@ -947,3 +947,59 @@ test "nothing goes up on a day off, even if it's the plan's last day" with scena
       .ends_with("Prints stands empty on 2027-12-28 (1 open day).\n")
   })
 }
+
+test "a swap moves to the closed day before the days off" with scenarios {
+  expected = """
+    Plan for 2027-11-01/2028-02-28. Light is in lux-minutes.
+
+    Prints   Up          Down        Last safe day      Light
+      Iris   2027-11-01  2027-12-20  2027-12-25       882,000
+      Marsh  2027-12-20  2028-02-28  -              1,239,000
+
+    Objects    Planned       Peak  Allowance  Peak period
+      Iris     882,000    882,000    966,000  2024-12-20/2027-12-19
+      Marsh  1,239,000  1,239,000  3,600,000  2025-02-28/2028-02-27
+
+    No case stands empty.
+
+    """
+  with_tool(() => {
+    expect run_command(plan_command, input: christmas("2027-12-24/2028-01-02"))
+      == CommandResult { stdout: expected }
+  })
+}
+
+test "a deadline moves to the closed day before the days off" with scenarios {
+  expected = """
+    Iris must come down on 2027-12-20, the last closed day that it can reach.
+    From 2027-11-01 until then, it gets 882,000 lux-minutes.
+
+    """
+  with_tool(() => {
+    expect run_command(prints_deadline, input: christmas("2027-12-24/2028-01-02"))
+      == CommandResult { stdout: expected }
+  })
+}
+
+test "a deadline can start on a day off, but doesn't end on one for a loan" with scenarios {
+  loans = [loan_to("Riverside", "2027-09-04/2027-11-30")]
+  iris = lent_iris(100_000, years: 3, rest_days: 30, loans)
+  gallery = `"days_off": ["2027-03-29", "2027-08-02/2027-08-15"]`
+  room = prints("2027-03-01/2028-02-28", gallery, [iris])
+  expected = """
+    \{
+      "object": "Iris",
+      "up": "2027-03-29",
+      "down": "2027-07-26",
+      "ending": "closed_day",
+      "last_safe_day": "2027-08-04",
+      "lux_minutes": 2142000,
+      "early_for": "Riverside"
+    }
+
+    """
+  with_tool(() => {
+    expect run_command("{prints_deadline} --up 2027-03-29 --json", input: room)
+      == CommandResult { stdout: expected }
+  })
+}

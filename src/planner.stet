@@ -63,7 +63,7 @@ fn is_hanging_day(slot: Slot, rotation: Rotation, day: Day, dates: Span) -> Bool
   calendar = slot.case.calendar
   if not calendar.is_staffed(day) { return false }
   if calendar.is_open(day) { return day == dates.first and rotation.is_free(day - 1) }
-  calendar.next_change(day) <= min(day + max_days_unseen, dates.last)
+  calendar.first_open_day(day) <= min(day + max_days_unseen, dates.last)
 }
 
 fn Plan.fill_vacant_cases(edit self, setup: Setup, day: Day) {

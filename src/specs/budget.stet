@@ -66,10 +66,10 @@ pub spec fn History.is_deadline(self, case: Frozen<Case>, up: Day, deadline: Dea
     :lasts => @lasts_until(case, up, @plan.last)
     :swap(down, last_safe) => @runs_out(case, up, last_safe)
       and from <= down <= last_safe
-      and case.calendar.is_closed(down)
-      and every day in down + 1..last_safe + 1 { not case.calendar.is_closed(day) }
+      and case.calendar.is_swap_day(down)
+      and every day in down + 1..last_safe + 1 { not case.calendar.is_swap_day(day) }
     :no_closed_day(last_safe) => @runs_out(case, up, last_safe)
-      and every day in from..last_safe + 1 { not case.calendar.is_closed(day) }
+      and every day in from..last_safe + 1 { not case.calendar.is_swap_day(day) }
     :spent => not @fits(case, up, from)
   }
 }

@@ -46,7 +46,7 @@ pub spec fn is_kept_up(setup: Setup, slot: Slot, turn: Turn) -> Bool {
 }
 
 // Whether the turn puts up an approved and able object on a hanging day, and keeps it there until
-// the deadline that its earlier displays give it, which is a closed day or the plan's end.
+// the deadline that its earlier displays give it, which is a swap day or the plan's end.
 pub spec fn Plan.is_hung(self, slot: Slot, turns: [Turn], turn: Turn) -> Bool {
   up = turn.stay.days.first
   slot.approved.has(turn.object)
