@@ -47,10 +47,11 @@ pub type Budget {
 
 // How long an object can stay in a case.
 pub type Deadline =
-  | lasts                            // to the plan's last day
-  | swap(down: Day, last_safe: Day)  // `down` is the last swap day that it can reach
-  | no_closed_day(last_safe: Day)    // it runs out before it reaches one
-  | spent                            // it can't stay for even the first day
+  | lasts                                   // to the plan's last day
+  | swap(down: Day, last_safe: Day)         // `down` is the last swap day that it can reach
+  | no_swap_day(down: Day, last_safe: Day)  // `down` is the last open day that isn't a day off
+  | only_days_off(last_safe: Day)           // it runs out before anyone can take it down
+  | spent                                   // it can't stay for even the first day
 
 // A planned display: the days whose light the object gets, and why it ends when it does.
 pub data Stay {
@@ -247,7 +248,11 @@ pub fn Budget.deadline(self, case: Frozen<Case>, up: Day) -> Deadline {
     }
   }
 
-  :no_closed_day(last_safe: over - 1)
+  for day in reverse from..over {
+    if case.calendar.is_staffed(day) { return :no_swap_day(down: day, last_safe: over - 1) }
+  }
+
+  :only_days_off(last_safe: over - 1)
 }
 
 // Returns the stay from `up` to the deadline, or none if it would have no days.
@@ -255,7 +260,8 @@ pub fn Budget.longest_stay(self, case: Frozen<Case>, up: Day) -> Stay? {
   require up <= @plan.last
   claim match result {
     some(stay) => @history().is_longest_stay(case, up, stay)
-    none => up >= @plan.first and not @history().fits(case, up, up)
+    none =>
+      up >= @plan.first and (not @history().fits(case, up, up) or @history().is_stranded(case, up))
   }
 
   deadline = @deadline(case, up)
@@ -268,9 +274,8 @@ pub fn Budget.longest_stay(self, case: Frozen<Case>, up: Day) -> Stay? {
 fn Budget.down_day(self, up: Day, deadline: Deadline) -> Int {
   match deadline {
     :lasts => @plan.last
-    :swap(closed_day, _) => closed_day
-    :no_closed_day(last_safe) => last_safe
-    :spent => max(up, @plan.first) - 1
+    :swap(down, _) | :no_swap_day(down, _) => down
+    :only_days_off(_) | :spent => max(up, @plan.first) - 1
   }
 }
 

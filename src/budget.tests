@@ -14,6 +14,8 @@ fn Budget.deadline_from(self, date: Str) -> Deadline { @deadline(print_case(), d
 
 fn swap_on(down: Str, last_safe: Str) -> Deadline { :swap(day(down), day(last_safe)) }
 
+fn open_on(down: Str, last_safe: Str) -> Deadline { :no_swap_day(day(down), day(last_safe)) }
+
 test "an object may use its allowance to the last lux-minute" {
   expect budget(2 * week + 12_000).deadline_from("2027-03-01")
     == swap_on("2027-03-15", "2027-03-15")
@@ -50,7 +52,21 @@ test "an object that's already up is charged from the day that it went up" {
 }
 
 test "an object may run out before any closed day" {
-  expect budget(50_000).deadline_from("2027-03-02") == :no_closed_day(day("2027-03-03"))
+  expect budget(50_000).deadline_from("2027-03-02") == open_on("2027-03-03", "2027-03-03")
+}
+
+// For an object that goes up on Tuesday, 2027-03-02, and can last until Wednesday of the next week.
+fn deadline_around(days_off: Text) -> Deadline {
+  budget(week + 42_000).deadline(print_case([days_off]), day("2027-03-02"))
+}
+
+test deadline_around {
+  "2027-03-09/2027-03-10" => swap_on("2027-03-08", "2027-03-10")
+  "2027-03-08"            => open_on("2027-03-10", "2027-03-10")
+  "2027-03-08/2027-03-09" => open_on("2027-03-10", "2027-03-10")
+  "2027-03-08/2027-03-10" => open_on("2027-03-07", "2027-03-10")
+  "2027-03-03/2027-03-10" => open_on("2027-03-02", "2027-03-10")
+  "2027-03-02/2027-03-10" => :only_days_off(day("2027-03-10"))
 }
 
 fn Budget.hang_on(edit self, date: Str) -> Span? { @hang(print_case(), day(date))?.days }

@@ -1003,3 +1003,56 @@ test "a deadline can start on a day off, but doesn't end on one for a loan" with
       == CommandResult { stdout: expected }
   })
 }
+
+// Iris has been up for a week when the plan starts on Tuesday, 2027-12-21, and can last until
+// Saturday.
+fn fading_iris(days_off: Str) -> Text {
+  objects = [watercolor("Iris", 3850), watercolor("Marsh")]
+  gallery = `"days_off": ["` + days_off + `"]`
+  prints("2027-12-21/2028-01-31", gallery, objects, iris_since("2027-12-14"))
+}
+
+test "an object that can't reach a swap day comes down before the days off" with scenarios {
+  room = fading_iris("2027-12-24/2028-01-02")
+  with_tool(() => {
+    printed = run_command(plan_command, input: room).stdout
+    expect printed.contains("  Iris   2027-12-14  2027-12-23  2027-12-25     189,000\n")
+    expect printed.ends_with(
+      "attention\n"
+        + "  Iris can't last until a closed day. Take it out of Prints by the end of 2027-12-23.\n"
+        + "  Prints stands empty from 2027-12-24 to 2028-01-02 (9 open days).\n"
+    )
+    expect run_command(prints_deadline, input: room).stdout
+      .starts_with("Iris must come down on 2027-12-23, since it can't last until a closed day.\n")
+  })
+}
+
+test "an object that can reach only days off comes down before the plan" with scenarios {
+  // The day before the plan is outside it, so it makes no difference if that's a day off too.
+  room = fading_iris(each("2027-12-21/2028-01-02", "2027-12-20/2028-01-02"))
+  with_tool(() => {
+    printed = run_command(plan_command, input: room).stdout
+    expect printed.contains("  Iris   2027-12-14  2027-12-20  2027-12-25     126,000\n")
+    expect printed.ends_with(
+      "attention\n"
+        + "  Iris can't take another day. Take it out of Prints before the plan starts.\n"
+        + "  Prints stands empty from 2027-12-21 to 2028-01-02 (12 open days).\n"
+    )
+    expect run_command(prints_deadline, input: room).stdout
+      .starts_with("Iris must come down before the plan starts.\n")
+  })
+}
+
+test "a deadline is refused if nobody could take the object down in time" with scenarios {
+  // Iris can take two open days, so it reaches the crew's first day back or the plan's last.
+  gallery = `"days_off": ["2027-12-24/2027-12-29", "2028-01-28/2028-01-31"]`
+  room = prints("2027-12-21/2028-01-31", gallery, [watercolor("Iris", 700)])
+  with_tool(() => {
+    expect run_command("{prints_deadline} --up 2027-12-28", input: room)
+      == refusal("the object can't last beyond the days off, so nobody could take it down in time")
+    expect run_command("{prints_deadline} --up 2027-12-29", input: room).stdout
+      .starts_with("Iris must come down on 2027-12-30, since it can't last until a closed day.\n")
+    expect run_command("{prints_deadline} --up 2028-01-29", input: room).stdout
+      .starts_with("Iris can stay up until the plan ends on 2028-01-31.\n")
+  })
+}

@@ -145,7 +145,8 @@ internal fn display_report(object: Object, case: Frozen<Case>, stay: Stay) -> Di
   (ending, last_safe_day): (Ending, Date?) = match stay.deadline {
     :lasts => (:end_of_plan, none)
     :swap(_, last_safe) => (:closed_day, date_of(last_safe))
-    :no_closed_day(last_safe) => (:open_day, date_of(last_safe))
+    :no_swap_day(_, last_safe) => (:open_day, date_of(last_safe))
+    :only_days_off(last_safe) => (:before_start, date_of(last_safe))
     :spent => (:before_start, none)
   }
 

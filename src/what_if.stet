@@ -19,6 +19,7 @@ pub table Refusal | message: Str {
   still_resting   | "the object hasn't had its rest by that day"
   nothing_left    | "the object's allowance doesn't cover even that one day"
   owed_to_loans   | "the object's allowance doesn't cover that one day as well as its loans"
+  only_days_off   | "the object can't last beyond the days off, so nobody could take it down in time"
 }
 
 pub Refusal is Shown {
@@ -116,16 +117,19 @@ fn first_day_up(setup: Setup, object: Size, case: Size, up: Date?) -> Day {
   first
 }
 
-// Says why the object's allowance doesn't cover the day.
+// Says why the object has no stay from this day.
 fn shortfall(budget: Budget, case: Frozen<Case>, day: Day) -> Refusal {
   require budget.plan.has(day)
   claim result
-    == if (History { ..budget.history(), loans: [] }).fits(case, day, day) {
+    == if budget.history().fits(case, day, day) {
+      Refusal.only_days_off
+    } else if (History { ..budget.history(), loans: [] }).fits(case, day, day) {
       Refusal.owed_to_loans
     } else {
       Refusal.nothing_left
     }
 
+  if budget.deadline(case, day) is not :spent { return :only_days_off }
   unlent = Budget.new(budget.limits, budget.plan, budget.displays)
-  if unlent.longest_stay(case, day) is none { :nothing_left } else { :owed_to_loans }
+  if unlent.deadline(case, day) is :spent { :nothing_left } else { :owed_to_loans }
 }

@@ -35,8 +35,9 @@ test "a refusal blames a loan only if the allowance would cover the day without 
   loan = `"loans": [{"to": "Castle", "dates": "2030-02-28", "lux": 1, "minutes_per_day": 1}]`
   (lux_hours, refusal) = each(("199", Refusal.nothing_left), ("200", Refusal.owed_to_loans))
   text = example.utf8_lossy().replace("36000", lux_hours).replace("730", "730, {loan}")
-  expect deadline(exhibition.read(text), "Silk Robe", "Textiles") fails Refusal(found)
-    and found == refusal
+  days_off = each("[]", `["2027-03-01"]`)
+  room = exhibition.read(text.replace(`"closures"`, `"days_off": ` + days_off + `, "closures"`))
+  expect deadline(room, "Silk Robe", "Textiles") fails Refusal(found) and found == refusal
   expect refusal.message.contains("loan") == (refusal is :owed_to_loans)
 }
 

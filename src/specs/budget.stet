@@ -68,19 +68,28 @@ pub spec fn History.is_deadline(self, case: Frozen<Case>, up: Day, deadline: Dea
       and from <= down <= last_safe
       and case.calendar.is_swap_day(down)
       and every day in down + 1..last_safe + 1 { not case.calendar.is_swap_day(day) }
-    :no_closed_day(last_safe) => @runs_out(case, up, last_safe)
+    :no_swap_day(down, last_safe) => @runs_out(case, up, last_safe)
+      and from <= down <= last_safe
+      and not case.calendar.is_off(down)
+      and (every day in down + 1..last_safe + 1 { case.calendar.is_off(day) })
       and every day in from..last_safe + 1 { not case.calendar.is_swap_day(day) }
+    :only_days_off(last_safe) => @runs_out(case, up, last_safe)
+      and every day in from..last_safe + 1 { case.calendar.is_off(day) }
     :spent => not @fits(case, up, from)
   }
+}
+
+// Whether a stay from `up` runs out within the plan, having reached nothing but days off.
+pub spec fn History.is_stranded(self, case: Frozen<Case>, up: Day) -> Bool {
+  any last_safe: Day { @is_deadline(case, up, :only_days_off(last_safe)) }
 }
 
 // The day on which a stay with this deadline ends.
 pub spec fn History.last_day(self, deadline: Deadline) -> Int {
   match deadline {
     :lasts => @plan.last
-    :swap(down, _) => down
-    :no_closed_day(last_safe) => last_safe
-    :spent => @plan.first - 1
+    :swap(down, _) | :no_swap_day(down, _) => down
+    :only_days_off(_) | :spent => @plan.first - 1
   }
 }
 

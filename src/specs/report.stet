@@ -12,7 +12,8 @@ pub spec fn DisplayReport.tells(self, object: Str, case: Frozen<Case>, stay: Sta
     and match stay.deadline {
       :lasts => @ending is :end_of_plan and last_safe_day is none
       :swap(_, last_safe) => @ending is :closed_day and last_safe_day == last_safe
-      :no_closed_day(last_safe) => @ending is :open_day and last_safe_day == last_safe
+      :no_swap_day(_, last_safe) => @ending is :open_day and last_safe_day == last_safe
+      :only_days_off(last_safe) => @ending is :before_start and last_safe_day == last_safe
       :spent => @ending is :before_start and last_safe_day is none
     }
 }

@@ -32,6 +32,7 @@ pub spec fn Question.refusal(self, setup: Setup) -> Refusal? {
   if first < setup.dates.first or first > setup.dates.last { return :outside_plan }
   if not history.is_clear_of_loans(first, first) { return :lent }
   if not history.is_rested(first) { return :still_resting }
+  if history.is_stranded(own.case, first) { return :only_days_off }
   if history.fits(own.case, first, first) { return none }
   unlent = History { ..history, loans: [] }
   if unlent.fits(own.case, first, first) { :owed_to_loans } else { :nothing_left }
