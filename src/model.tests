@@ -107,7 +107,13 @@ fn pieces(session: Session, closures: [Span], times: [Int]) -> List<Int> {
   filled
 }
 
-pub data AuditedCase { details: CaseDetails, light: List<Int>, is_open: List<Bool> }
+pub data AuditedCase {
+  details: CaseDetails,
+  light: List<Int>,
+  is_open: List<Bool>,
+  is_off: List<Bool>,
+  can_swap: List<Bool>,  // whether it's closed and the crew is there
+}
 
 fn audited_case(details: CaseDetails, gallery: Gallery) -> AuditedCase {
   times = switching_times(gallery)
@@ -133,7 +139,15 @@ fn audited_case(details: CaseDetails, gallery: Gallery) -> AuditedCase {
     gallery.opening.any(session => starts(session, gallery.closures, day))
   })
 
-  AuditedCase { details, light, is_open }
+  var is_off = List.filled(day_count, false), can_swap = is_open.map(open => not open)
+  for span in gallery.days_off {
+    for day in span.first - origin..=span.last - origin {
+      is_off[day] = true
+      can_swap[day] = false
+    }
+  }
+
+  AuditedCase { details, light, is_open, is_off, can_swap }
 }
 
 // An object's light on each day, and the first and last day of each of its displays.
@@ -240,6 +254,16 @@ pub fn Audit.diary(self, object: Str) -> read Diary {
   @diaries.get(object) else panic("no such object")
 }
 
+// The first day from this one on when the crew is there, or else the plan's last.
+pub fn Audit.crew_is_back(self, case: AuditedCase, from: Int) -> Int {
+  from + (case.is_off[from..@last].find(false) else (@last - from))
+}
+
+// The first day from this one on when a swap can be made, or else the plan's last.
+pub fn Audit.next_swap(self, case: AuditedCase, from: Int) -> Int {
+  from + (case.can_swap[from..@last].find(true) else (@last - from))
+}
+
 // The next borrower, if the object could stay to a later day on which to come down, but for the
 // loans that begin after it goes up.
 fn Audit.early_for(self, diary: Diary, case: AuditedCase, up: Int, down: Int) -> Text? {
@@ -255,12 +279,12 @@ fn Audit.early_for(self, diary: Diary, case: AuditedCase, up: Int, down: Int) ->
     }
   }
 
-  // An object that has passed no closed day may come down on any day.
+  // An object that has passed no swap day may come down on any day that isn't a day off.
   if down == @last { return none }
-  later = if case.is_open[max(up, @first)..down + 1].has(false) {
-    down + 1 + (case.is_open[down + 1..@last].find(false) else (@last - down - 1))
+  later = if case.can_swap[max(up, @first)..down + 1].has(true) {
+    @next_swap(case, down + 1)
   } else {
-    down + 1
+    @crew_is_back(case, down + 1)
   }
 
   if unpromised.can_take(case, up, later, @first) { next.to } else { none }
@@ -276,7 +300,7 @@ pub fn Audit.check_ending(self, case: AuditedCase, display: DisplayReport) {
   expect display.rest_days_short == diary.rest_days_short(up)
   expect display.early_for == @early_for(diary, case, up, down)
   last_safe = display.last_safe_day.map(number) else down
-  if display.ending is not :before_start { expect diary.can_take(case, up, last_safe, @first) }
+  if last_safe >= @first { expect diary.can_take(case, up, last_safe, @first) }
   if display.ending is not :end_of_plan {
     expect not diary.can_take(case, up, last_safe + 1, @first)
   }
@@ -284,11 +308,13 @@ pub fn Audit.check_ending(self, case: AuditedCase, display: DisplayReport) {
   expect match display.ending {
     :end_of_plan => down == @last
     :closed_day => max(up, @first) <= down <= last_safe < @last
-      and not case.is_open[down]
-      and not case.is_open[down + 1..last_safe + 1].has(false)
-    :open_day => max(up, @first) <= down < @last
-      and down == last_safe
-      and not case.is_open[max(up, @first)..down + 1].has(false)
-    :before_start => down == @first - 1
+      and case.can_swap[down]
+      and not case.can_swap[down + 1..last_safe + 1].has(true)
+    :open_day => max(up, @first) <= down <= last_safe < @last
+      and not case.is_off[down]
+      and not case.is_off[down + 1..last_safe + 1].has(false)
+      and not case.can_swap[max(up, @first)..last_safe + 1].has(true)
+    :before_start =>
+      down == @first - 1 and last_safe < @last and not case.is_off[@first..last_safe + 1].has(false)
   }
 }

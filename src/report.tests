@@ -3,13 +3,15 @@ import json
 import ./exhibition
 import ./helpers { span }
 import ./model { Audit, AuditedCase, Diary, number, origin }
-import ./samples { lending_exhibition, random_exhibition }
+import ./samples { lending_exhibition, random_exhibition, with_days_off }
 
 // Whether objects can go up in the case on this day: it's closed, or it's the plan's first and the
-// case has nothing left in it from before. Either way, the gallery has to open within a week.
+// case has nothing left in it from before. Either way, the crew has to be there, and the gallery
+// has to open within a week.
 fn is_hanging_day(audit: Audit, case: AuditedCase, displays: [DisplayReport], day: Int) -> Bool {
   is_occupied = displays.any(display => number(display.up) < day <= number(display.down))
-  case.is_open[day..day + 8].has(true)
+  not case.is_off[day]
+    and case.is_open[day..day + 8].has(true)
     and (not case.is_open[day] or day == audit.first and not is_occupied)
 }
 
@@ -33,7 +35,7 @@ fn check_display(edit audit: Audit, at: Int, display: DisplayReport) {
 // Checks that no approved object could have gone up in a case that was left vacant on this day.
 fn check_vacancy(audit: Audit, case: AuditedCase, day: Int) {
   opening = day + (case.is_open[day..audit.last + 1].find(true) else return)
-  down = opening + (case.is_open[opening..audit.last + 1].find(false) else (audit.last - opening))
+  down = audit.next_swap(case, opening)
   for object in case.details.approved {
     diary = audit.diary(object)
     expect not (diary.is_rested(day) and diary.can_take(case, day, down, audit.first))
@@ -115,15 +117,17 @@ test "a plan gives way to its loans, and no further than it must" (seed: u64) {
   check_plan(lending_exhibition(seed, step: 30))
 }
 
-test "a case is refilled on the right day when its object runs out as the plan starts" (seed: u64) {
+test "a plan works around days off, and gives up no more than it must" (seed: u64) {
   set_time_limit(120s)
-  var room = random_exhibition(seed, step: 30)
-  room.dates = Span { ..room.dates, last: min(room.dates.last, room.dates.first + 20) }
+  check_plan(with_days_off(lending_exhibition(seed, step: 30), seed))
+}
 
-  // Each object that's up has about enough to reach the plan's first day, or the one before or
-  // after.
+// Shortens the plan, and gives each object that's up about enough to reach this many days after its
+// first.
+fn running_out(take room: Exhibition, days: Int) -> Exhibition {
+  room.dates = Span { ..room.dates, last: min(room.dates.last, room.dates.first + 20) }
   audit = Audit.new(room)
-  last_day = audit.first + each(-1, 0, 1)
+  last_day = audit.first + days
   for case in audit.cases {
     current = case.details.showing else continue
     var diary = copy audit.diary(current.object)
@@ -132,7 +136,17 @@ test "a case is refilled on the right day when its object runs out as the plan s
     object.allowance.lux_hours = diary.peak(last_day, last_day).ceil_div(60)
   }
 
-  check_plan(room)
+  room
+}
+
+test "a case is refilled on the right day when its object runs out as the plan starts" (seed: u64) {
+  set_time_limit(120s)
+  check_plan(running_out(random_exhibition(seed, step: 30), days: each(-1, 0, 1)))
+}
+
+test "an object that's up comes down in time when it runs out among days off" (seed: u64) {
+  set_time_limit(120s)
+  check_plan(with_days_off(running_out(lending_exhibition(seed, step: 30), days: each(1, 8)), seed))
 }
 
 test "a case is filled on the right day when its gallery shuts for about a week" (seed: u64) {

@@ -48,6 +48,24 @@ pub fn lending_exhibition(seed: u64, step: Int) -> Exhibition {
   room
 }
 
+// Gives each gallery runs of days off, which may overlap. Two of them are near the plan's ends.
+pub fn with_days_off(take room: Exhibition, seed: u64) -> Exhibition {
+  var rng = random.new(seed +% 2)
+  plan = room.dates
+  for edit gallery in room.galleries {
+    for end in [plan.last, plan.first] {
+      first = end - 5 + rng.below(8)
+      gallery.days_off.push(Span { first, last: first + rng.below(15) })
+    }
+
+    for _ in 0..rng.below(20) {
+      gallery.days_off.push(random_span(edit rng, plan.first, [1, 10, 60][rng.below(3)]))
+    }
+  }
+
+  room
+}
+
 // A draft may have displays that have to be refused.
 pub fn random_draft(edit rng: Rng, step: Int) -> Exhibition {
   first = day("2027-01-01") + rng.below(420)

@@ -1,6 +1,6 @@
 import ./exhibition
 import ./model { Audit, AuditedCase, Diary, date_at, number, origin }
-import ./samples { lending_exhibition, random_exhibition }
+import ./samples { lending_exhibition, random_exhibition, with_days_off }
 
 const example: [u8] = embed "../examples/print-room.json"
 
@@ -57,6 +57,10 @@ fn first_day_by_model(audit: Audit, diary: Diary, case: AuditedCase, up: Int?) -
   unlent = Diary.new(ObjectDetails { ..diary.details, loans: [] }, audit.cases)
   if not unlent.can_take(case, day, day, audit.first) { fail Refusal.nothing_left }
   if not diary.can_take(case, day, day, audit.first) { fail Refusal.owed_to_loans }
+  if not diary.can_take(case, day, audit.crew_is_back(case, day), audit.first) {
+    fail Refusal.only_days_off
+  }
+
   day
 }
 
@@ -107,4 +111,13 @@ test "answers and refusals count loans as the slow model does" (
 ) {
   set_time_limit(120s)
   check_answers(lending_exhibition(seed, step: 30), case_at, offset)
+}
+
+test "answers and refusals count days off as the slow model does" (
+  seed: u64,
+  case_at: u8,
+  offset: u16,
+) {
+  set_time_limit(120s)
+  check_answers(with_days_off(lending_exhibition(seed, step: 30), seed), case_at, offset)
 }
