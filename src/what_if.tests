@@ -121,3 +121,14 @@ test "answers and refusals count days off as the slow model does" (
   set_time_limit(120s)
   check_answers(with_days_off(lending_exhibition(seed, step: 30), seed), case_at, offset)
 }
+
+test "an object with a few days of light is answered or refused around days off" (
+  seed: u64,
+  case_at: u8,
+  offset: u16,
+) {
+  set_time_limit(120s)
+  var room = with_days_off(random_exhibition(seed, step: 30), seed)
+  for edit object in room.objects { object.allowance.lux_hours /= 20 }
+  check_answers(room, case_at, offset)
+}
