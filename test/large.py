@@ -1,6 +1,6 @@
 #!/usr/bin/env python3
 """Plans 20 years for a large museum, and audits every object's allowance and rest. It does so again
-with a loan for every object."""
+with a loan for every object, and then with days off too."""
 import datetime
 import itertools
 import json
@@ -16,6 +16,7 @@ random.seed(1)
 start = datetime.date(2027, 3, 1)
 days = [start + datetime.timedelta(n) for n in range(365 * YEARS)]
 evenings = [set(random.sample(days, 50 * YEARS)) for _ in range(GALLERIES)]
+days_off = [set() for _ in range(GALLERIES)]
 galleries = [
     {
         "name": f"gallery {g}",
@@ -77,7 +78,10 @@ def audit(report):
     spells = {name: [] for name in objects}
     for at, case in enumerate(report["cases"]):
         assert case["displays"], case["name"]
+        off = days_off[at % GALLERIES]
         for display in case["displays"]:
+            assert number(display["up"]) not in off, case["name"]
+            assert number(display["down"]) not in off or display["down"] == str(days[-1]), case["name"]
             spells[display["object"]].append((number(display["up"]), number(display["down"]), at))
 
     for row in report["objects"]:
@@ -116,5 +120,13 @@ for details in objects.values():
     first = start + datetime.timedelta(random.randint(-30, 365 * (YEARS + 5)))
     last = first + datetime.timedelta(random.randint(30, 180))
     details["loans"] = [{"to": "Riverside", "dates": f"{first}/{last}", "lux": 50, "minutes_per_day": 480}]
+
+audit(plan())
+
+# Each day off is listed by itself, in no order.
+for gallery, off in zip(galleries, days_off):
+    listed = random.sample(range(len(days)), 100 * YEARS)
+    off.update(listed)
+    gallery["days_off"] = [str(days[n]) for n in listed]
 
 audit(plan())
