@@ -19,14 +19,21 @@ pub type Calendar {
   claim are_next(@next_open, @days, day => day.is_open)
   claim are_next(@next_swap, @days, day => day.is_swap_day())
 
-// Whether `next` has, for each day, the position of the first from then on that's wanted, or the
-// end if none is.
+// Whether `found` is the position of the first wanted day at or after `from`, or the end if there's
+// none.
+spec fn is_next(
+  days: [GalleryDay],
+  from: Int,
+  found: Int,
+  is_wanted: fn(GalleryDay) -> Bool,
+) -> Bool {
+  0 <= from <= found <= days.size
+    and (every i in from..found { not is_wanted(days[i]) })
+    and (found == days.size or is_wanted(days[found]))
+}
+
 spec fn are_next(next: [Size], days: [GalleryDay], is_wanted: fn(GalleryDay) -> Bool) -> Bool {
-  next.size == days.size and every from, found in next {
-    from <= found <= days.size
-      and (every i in from..found { not is_wanted(days[i]) })
-      and (found == days.size or is_wanted(days[found]))
-  }
+  next.size == days.size and every from, found in next { is_next(days, from, found, is_wanted) }
 }
 
 // Whether the calendar has the gallery's light, closed days and days off, on each of these days.
@@ -71,6 +78,9 @@ fn find_each_next(days: [GalleryDay], is_wanted: fn(GalleryDay) -> Bool) -> List
 
   var next: List<Size> = List.filled(days.size, days.size), found: Size = days.size
   for i in reverse 0..days.size {
+    invariant next.size == days.size and is_next(days, i, found, is_wanted)
+    invariant every from in i..days.size { is_next(days, from, next[from], is_wanted) }
+
     if is_wanted(days[i]) { found = i }
     next[i] = found
   }

@@ -57,6 +57,11 @@ pub spec fn Exhibition.is_closed(self, case: CaseDetails, day: Int) -> Bool {
   @gallery_named(case.gallery) is some(gallery) and not gallery.is_open(day)
 }
 
+// Whether this is a day off in the case's gallery.
+pub spec fn Exhibition.is_off(self, case: CaseDetails, day: Int) -> Bool {
+  @gallery_named(case.gallery) is some(gallery) and gallery.is_off(day)
+}
+
 // Whether the timetable of the case's gallery reaches back to this day.
 pub spec fn Exhibition.has_begun(self, case: CaseDetails, day: Int) -> Bool {
   @gallery_named(case.gallery) is some(gallery) and gallery.has_begun(day)

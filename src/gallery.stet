@@ -87,6 +87,13 @@ pub spec fn Gallery.light_on(self, day: Int, lux: Int) -> Int {
   lux * @case_minutes(day) + @room_light(day)
 }
 
+// Days off don't change any day's light, or which days are open.
+pub proof fn days_off_are_ordinary(gallery: Gallery, days_off: List<Span>, day: Int, lux: Int) {
+  spec other = Gallery { ..gallery, days_off }
+  claim other.light_on(day, lux) == gallery.light_on(day, lux)
+  claim other.is_open(day) == gallery.is_open(day)
+}
+
 pub spec fn Gallery.is_too_bright(self, day: Int) -> Bool {
   @room_light(day) > max_lux * minutes_per_day
 }

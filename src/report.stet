@@ -96,6 +96,11 @@ pub fn plan(exhibition: Exhibition) -> Report {
       and every at, case in result.cases { case.keeps_case(exhibition, exhibition.cases[at]) }
   }
 
+  // Nothing goes up on a day off, or comes down on one before the plan's last day.
+  claim if succeeds {
+    every at, case in result.cases { case.keeps_days_off(exhibition, exhibition.cases[at]) }
+  }
+
   // The report tells of a plan that keeps every rule, for a setup that follows the description.
   claim if succeeds {
     any setup: Setup {

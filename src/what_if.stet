@@ -49,6 +49,12 @@ pub fn deadline(exhibition: Exhibition, object: Str, case: Str, up: Date? = none
       )
   }
 
+  // It doesn't come down on a day off before the plan's last day.
+  claim if succeeds {
+    asked is some(known)
+      and not result.comes_down_on_day_off(exhibition, exhibition.cases[known.case])
+  }
+
   // The object is flagged exactly when its rest was short.
   claim if succeeds {
     asked is some(known) and result.flags_short_rest(exhibition.objects[known.object])

@@ -538,6 +538,19 @@ proof fn case_is_kept(report: Report, exhibition: Exhibition, setup: Setup, plan
   }
 }
 
+proof fn days_off_are_kept(
+  report: Report,
+  exhibition: Exhibition,
+  setup: Setup,
+  plan: Plan,
+  case: Int,
+) {
+  require is_made_by(report, exhibition, setup, plan) and 0 <= case < report.cases.size
+  claim report.cases[case].keeps_days_off(exhibition, exhibition.cases[case])
+
+  turns_are_told(report, exhibition, setup, plan, case)
+}
+
 proof fn no_harm_is_done(report: Report, exhibition: Exhibition, setup: Setup, plan: Plan) {
   require is_made_by(report, exhibition, setup, plan) and exhibition.has_possible_loans()
   claim report.keeps_allowances(exhibition) by {
@@ -566,5 +579,11 @@ proof fn no_harm_is_done(report: Report, exhibition: Exhibition, setup: Setup, p
 
   claim every at, case in report.cases { case.keeps_case(exhibition, exhibition.cases[at]) } by {
     case_is_kept(report, exhibition, setup, plan, at)
+  }
+
+  claim every at, case in report.cases {
+    case.keeps_days_off(exhibition, exhibition.cases[at])
+  } by {
+    days_off_are_kept(report, exhibition, setup, plan, at)
   }
 }

@@ -232,6 +232,33 @@ pub spec fn DisplayReport.is_allowed(
     and (exhibition.is_closed(case, down) or down == exhibition.dates.last)
 }
 
+// Whether the display goes up on a day off in the plan.
+pub spec fn DisplayReport.goes_up_on_day_off(
+  self,
+  exhibition: Exhibition,
+  case: CaseDetails,
+) -> Bool {
+  up = @up.day_number()
+  exhibition.dates.has(up) and exhibition.is_off(case, up)
+}
+
+// Whether the display comes down on a day off in the plan, other than its last day.
+pub spec fn DisplayReport.comes_down_on_day_off(
+  self,
+  exhibition: Exhibition,
+  case: CaseDetails,
+) -> Bool {
+  down = @down.day_number()
+  exhibition.dates.first <= down < exhibition.dates.last and exhibition.is_off(case, down)
+}
+
+pub spec fn CaseReport.keeps_days_off(self, exhibition: Exhibition, case: CaseDetails) -> Bool {
+  every shown in @displays {
+    not shown.goes_up_on_day_off(exhibition, case)
+      and not shown.comes_down_on_day_off(exhibition, case)
+  }
+}
+
 // Whether visitors can see the display on the day that it goes up, or on one of the next seven.
 pub spec fn DisplayReport.is_seen_soon(self, exhibition: Exhibition, case: CaseDetails) -> Bool {
   up = @up.day_number()

@@ -15,7 +15,8 @@ pub spec fn names_of(exhibition: Exhibition, kind: Kind) -> [Text] {
   }
 }
 
-// Whether the case has the light and the closed days that the description gives it on these days.
+// Whether the case has the light, closed days and days off that the description gives it on these
+// days.
 pub spec fn is_lit_as(
   case: Frozen<Case>,
   exhibition: Exhibition,
@@ -25,6 +26,7 @@ pub spec fn is_lit_as(
   every day in days.first..days.last + 1 {
     case.calendar.light_on(day, case.lux) == exhibition.light_on(details, day)
       and case.calendar.is_closed(day) == exhibition.is_closed(details, day)
+      and case.calendar.is_off(day) == exhibition.is_off(details, day)
   }
 }
 
