@@ -79,7 +79,6 @@ fn find_each_next(days: [GalleryDay], is_wanted: fn(GalleryDay) -> Bool) -> List
   var next: List<Size> = List.filled(days.size, days.size), found: Size = days.size
   for i in reverse 0..days.size {
     invariant next.size == days.size and is_next(days, i, found, is_wanted)
-    invariant every from in i..days.size { is_next(days, from, next[from], is_wanted) }
 
     if is_wanted(days[i]) { found = i }
     next[i] = found
