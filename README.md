@@ -2,8 +2,8 @@
 
 A library, with a small command, that adds up the light that fragile objects get from opening
 hours, cleaning and evening events. It finds the date on which each object must come down, plans
-swaps among approved substitutes on closed days and around promised loans, and reports when a case
-would stand empty.
+swaps among approved substitutes on closed days, around promised loans and the crew's days off, and
+reports when a case would stand empty.
 
 ## Running it
 
@@ -37,7 +37,7 @@ a run that includes both ends, `2027-03-01/2027-05-31`. Fields in brackets may b
 | Part | Fields |
 |-|-|
 | the file | `dates` to plan, `galleries`, `cases` and `objects` |
-| gallery | `name`, `opening` (sessions), [`closures`] (dates), [`cleaning`] and [`events`] (lighting) |
+| gallery | `name`, `opening` (sessions), [`closures`] and [`days_off`] (dates), [`cleaning`] and [`events`] (lighting) |
 | session | `on` (weekdays `mon` to `sun`, or dates), [`during`] (dates that limit it to a season) and `hours`, such as `10:00-17:00` or `19:00-01:00` |
 | lighting | a session's fields, the `lux` that the room's lights add at the objects, and `case_lights`, which is true if the cases' own lights are on too |
 | case | `name`, `gallery`, `lux`, `approved` (objects, with the favorite first) and [`showing`] (`object` and `since`, if one is already up) |
@@ -55,6 +55,30 @@ To put the file right, extend `during` back to the day that the display went up,
 with the hours that the gallery kept then. A past display can give its `lux` and `minutes_per_day`
 in place of its `case`. A gap between seasons still counts as closed, with no warning, so list every
 season in which an object was up.
+
+## Days off
+
+List the days when nobody is there to put objects up or take them down in a gallery. They may come
+in any order, overlap, and be open or closed days. Those outside the plan have no effect.
+
+```json
+{
+  "name": "Hall",
+  "opening": [{"on": ["tue", "wed", "thu", "fri", "sat", "sun"], "hours": "10:00-17:00"}],
+  "closures": ["2027-12-25"],
+  "days_off": ["2027-12-24/2028-01-02", "2027-05-31"]
+}
+```
+
+A day off doesn't close the gallery or change its light, so list it under `closures` too if the
+gallery is shut. Swaps are made on *swap days*, which are closed days that aren't days off. An
+object comes down on the last one that it can reach, and an empty case waits for the next, even if
+the day off is the plan's first. Whatever lasts until the plan's last day still comes down then.
+
+An object that's already showing may not reach a swap day. It then comes down on the last open day
+that it can reach and that isn't a day off, or else before the plan starts, and "Needs attention"
+says so. `deadline` gives its day in the same way. It lets an object go up on a day off, but refuses
+if the object would then run out before anyone could take it down.
 
 ## Loans
 
@@ -124,6 +148,7 @@ are whole days.
 
 - A day's light in a case is that of every minute of its opening hours, cleaning and events,
   including those after midnight. A day is closed exactly when no opening hours start on it.
+- Days off don't change any day's light, or which days are open.
 - Each object is planned with the allowance, rest, past displays and loans that its description
   gives.
 - No answer counts a past or current display from before its gallery's timetable begins.
@@ -144,17 +169,20 @@ are whole days.
   went up. Its allowance and its next rest count that display.
 - That display is flagged exactly when the rest before it was short, with the days that it missed.
   No other display is.
-- Each display runs to its deadline. That's the last closed day that the object's allowance and
-  loans let it reach, or the plan's end if it lasts that long. An object that's already showing may
-  reach neither, and then comes down on its last safe day, or before the plan starts.
+- No object goes up on one of its gallery's days off within the plan, or comes down on one other
+  than the plan's last day.
+- Each display runs to its deadline. That's the last swap day that the object's allowance and loans
+  let it reach, or the plan's end if it lasts that long. An object that's already showing may reach
+  neither, and then comes down on the last safe day that isn't a day off, or before the plan starts.
 - A display names a borrower exactly when it would come down later without the loans that begin
   after it goes up, and that's the borrower of the first of them.
-- A case holds one object at a time, and only approved objects are put up. They go up on closed
-  days, or on the plan's first day in a case that starts empty, and only if the gallery is open that
-  day or one of the next seven. A case also starts empty if its object must come down beforehand.
+- A case holds one object at a time, and only approved objects are put up. They go up on swap
+  days, or on the plan's first day in a case that starts empty, unless that's a day off, and only if
+  the gallery is open that day or one of the next seven. A case also starts empty if its object must
+  come down beforehand.
 - On such a day, a vacant case takes the first object on its list that's rested and can last through
-  an open day to a closed one or the plan's end. It only passes one over, for a later one or for
-  none, if that one goes up in another case that day.
+  an open day to a swap day or the plan's end. It only passes one over, for a later one or for none,
+  if that one goes up in another case that day.
 - The report has every display, with its dates, light and last safe day, and each object's planned
   light and peak. Its empty stretches are exactly the days on which a case has no object.
 - The report has every loan, by date, with its borrower, dates, light and peak. A loan is marked
@@ -167,6 +195,7 @@ are whole days.
 - The answer is the deadline that the object's past displays and loans leave it, and it names a
   borrower as a plan does.
 - Following it keeps the object's allowance and rest, counting its loans, as a plan does.
+- It never has the object come down on a day off within the plan, other than its last day.
 - An object that's already showing is flagged exactly when its rest was short.
 - With a description that's accepted, a question is refused exactly when a name is unknown or one of
   the reasons in NOTES.md applies.
@@ -187,12 +216,13 @@ or if it looks up a day or an item that isn't there. That neither happens is onl
 - That the report lists each empty day only once, and gives the earliest of the periods that tie for
   a peak.
 
-Generated plans and deadlines are audited against a slow model of the rules, with loans, and with
-hours that start and end on any minute. Printed plans are compared with the library's. A script
-checks a 20-year plan for 500 cases and 5,000 objects, with no loans and then with one for every
-object, and each takes a few seconds to make. Another checks that long closures and seasons don't
-slow the planner down. A loan's peak is found a day at a time, so each loan that runs to the year
-9999 adds about a tenth of a second.
+Generated plans and deadlines are audited against a slow model of the rules, with loans, with days
+off, and with hours that start and end on any minute. Printed plans are compared with the library's.
+A script checks a 20-year plan for 500 cases and 5,000 objects, with no loans, then with one for
+every object, and then with 2,000 days off in each gallery too. Each takes a few seconds to make.
+Another checks that long closures, seasons and runs of days off don't slow the planner down. A
+loan's peak is found a day at a time, so each loan that runs to the year 9999 adds about a tenth of
+a second.
 
 The planner doesn't look ahead. It may use a shared object now that another case will lack later, so
 a different order of `approved` objects can give fewer empty days.
