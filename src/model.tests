@@ -139,14 +139,11 @@ fn audited_case(details: CaseDetails, gallery: Gallery) -> AuditedCase {
     gallery.opening.any(session => starts(session, gallery.closures, day))
   })
 
-  var is_off = List.filled(day_count, false), can_swap = is_open.map(open => not open)
-  for span in gallery.days_off {
-    for day in span.first - origin..=span.last - origin {
-      is_off[day] = true
-      can_swap[day] = false
-    }
-  }
+  is_off = List.filled_by(day_count, day => {
+    gallery.days_off.any(span => span.first <= origin + day <= span.last)
+  })
 
+  can_swap = List.filled_by(day_count, day => not is_open[day] and not is_off[day])
   AuditedCase { details, light, is_open, is_off, can_swap }
 }
 

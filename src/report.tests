@@ -122,6 +122,10 @@ test "a plan works around days off, and gives up no more than it must" (seed: u6
   check_plan(with_days_off(lending_exhibition(seed, step: 30), seed))
 }
 
+test "days off may run on long after the plan" {
+  check_plan(with_days_off(lending_exhibition(3232805, step: 30), 3232805))
+}
+
 // Shortens the plan, and gives each object that's up about enough to reach this many days after its
 // first.
 fn running_out(take room: Exhibition, days: Int) -> Exhibition {
