@@ -103,12 +103,13 @@ def audit(report):
             assert up - down > objects[name]["rest_days"], name
 
         lit.sort()
+        dates = [(day.year, day.month, day.day) for day, _, _ in lit]
         before = [0, *itertools.accumulate(light for _, light, _ in lit)]
         ours = [0, *itertools.accumulate(is_ours for _, _, is_ours in lit)]
         allowance, end = objects[name]["allowance"], 0
         for at, (first, _, _) in enumerate(lit):
             anniversary = (first.year + allowance["years"], first.month, first.day)
-            while end < len(lit) and lit[end][0].timetuple()[:3] < anniversary:
+            while end < len(lit) and dates[end] < anniversary:
                 end += 1
             if ours[end] > ours[at]:
                 assert before[end] - before[at] <= allowance["lux_hours"] * 60, (name, first)
