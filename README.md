@@ -99,7 +99,7 @@ of one object that share a day, and a showing object's loan that begins before t
 
 A loan is never moved or shortened. Our own displays give way, to leave the object its rest before
 and after each loan, and the light that its loans will need. An object's Planned and Peak count its
-loans, and `plan` lists them after the objects:
+loans up to the plan's last day. `plan` lists each whole loan after the objects:
 
     Loans   To         Dates                      Light       Peak
       Iris  Riverside  2028-04-01/2028-06-29  2,160,000  3,546,000
@@ -141,8 +141,11 @@ src/specs/harm.stet is the place to start.
 ## What's proved
 
 The proofs run from an exhibition's description, once it has been read, to the answer that
-`report.plan` or `what_if.deadline` returns. They count the light that's described. Rolling periods
-are whole days.
+`report.plan` or `what_if.deadline` returns. Rolling periods are whole days.
+
+They count only the light that's described. A day that no opening session covers counts as closed,
+with no warning, even if it falls between two seasons or after the last. So a timetable with a
+season missing can give a plan that takes an object over its allowance.
 
 **Light**
 
@@ -159,46 +162,49 @@ are whole days.
 
 **Every plan**
 
-- No rolling period in which the plan shows an object takes it over its allowance, counting its past
-  displays, its displays in every case, all of its loans, and leap days. That includes periods that
-  end after the plan.
+- An object is within its allowance in every rolling period in which the plan shows it, even one
+  that ends after the plan. That counts its past displays, its displays in every case, all of its
+  loans, and leap days. In other periods, past light and loans can still take it over.
 - No object is put up before it has had its full rest, or while it's in another case.
 - No object is shown on a day of a loan, and it has its full rest between each display and each
   loan. A showing object that's already too late for that comes down before the plan starts.
 - An object that's already showing is its case's first display, and is charged from the day that it
   went up. Its allowance and its next rest count that display.
-- That display is flagged exactly when the rest before it was short, with the days that it missed.
-  No other display is.
-- No object goes up on one of its gallery's days off within the plan, or comes down on one other
-  than the plan's last day.
+- A showing object is flagged exactly when its rest before going up was short, with the days that it
+  missed. No other display is flagged for short rest.
+- Within the plan, no object goes up on one of its gallery's days off, and none comes down on one
+  except on the plan's last day. An object that must come down before the plan starts is dated the
+  day before, even if that's a day off.
 - Each display runs to its deadline. That's the last swap day that the object's allowance and loans
   let it reach, or the plan's end if it lasts that long. An object that's already showing may reach
   neither, and then comes down on the last safe day that isn't a day off, or before the plan starts.
-- A display names a borrower exactly when it would come down later without the loans that begin
-  after it goes up, and that's the borrower of the first of them.
-- A case holds one object at a time, and only approved objects are put up. They go up on swap
-  days, or on the plan's first day in a case that starts empty, unless that's a day off, and only if
-  the gallery is open that day or one of the next seven. A case also starts empty if its object must
-  come down beforehand.
-- On such a day, a vacant case takes the first object on its list that's rested and can last through
-  an open day to a swap day or the plan's end. It only passes one over, for a later one or for none,
-  if that one goes up in another case that day.
-- The report has every display, with its dates, light and last safe day, and each object's planned
-  light and peak. Its empty stretches are exactly the days on which a case has no object.
-- The report has every loan, by date, with its borrower, dates, light and peak. A loan is marked
-  short of rest exactly when it is, with the days that it misses. The line that says that its peak
-  is over the allowance is only tested.
+- A display is marked as coming down early exactly when it would stay longer without the loans that
+  begin after it goes up. It names the borrower of the first of those loans.
+- A case holds one object at a time, and only approved objects are put up.
+- Objects go up on swap days. A case that starts empty, or whose object must come down before the
+  plan, can also be filled on the plan's first day, unless that's a day off. Either way, the gallery
+  has to be open that day or one of the next seven.
+- On a day when it can be filled, a vacant case takes the first object on its list that's rested and
+  can last through an open day to a swap day or the plan's end. It only passes one over if that one
+  goes up in another case that day.
+- The report has every display, with its dates, light and last safe day. Its empty stretches are
+  exactly the days on which a case has no object.
+- The report has each object's light during the plan, and its peak. That's the most light in any
+  rolling period that ends within the plan, so a later loan can have a higher peak.
+- The report has every loan, by date, with its borrower, dates, light and peak. A loan is flagged
+  exactly when the rest before it is short, with the days that it misses.
 - A description is only refused for a problem that it has.
 
 **Every answer to `deadline`**
 
 - The answer is the deadline that the object's past displays and loans leave it, and it names a
   borrower as a plan does.
-- Following it keeps the object's allowance and rest, counting its loans, as a plan does.
+- Following it keeps the object's allowance and rest, counting its loans, as a plan does. It doesn't
+  count the displays that `plan` gives the object, so following both can break either rule.
 - It never has the object come down on a day off within the plan, other than its last day.
 - An object that's already showing is flagged exactly when its rest was short.
 - With a description that's accepted, a question is refused exactly when a name is unknown or one of
-  the reasons in NOTES.md applies.
+  the reasons that NOTES.md gives for `deadline` applies.
 
 ## What's checked as it runs
 
@@ -208,7 +214,8 @@ or if it looks up a day or an item that isn't there. That neither happens is onl
 ## What's only tested
 
 - Reading the JSON, with its dates, hours and weekday names, and the command line.
-- Printing an answer as text or JSON, including the list of what needs attention.
+- Printing an answer as text or JSON, including the list of what needs attention. So the warnings
+  that past light or a loan takes an object over its allowance are only tested.
 - How cases share objects that several want on one day: that as many as possible are filled, that
   the later case goes without, and that each in turn gets its best choice.
 - That lights which add up to more than sunlight, and past light that's too much to count, are
