@@ -1056,3 +1056,37 @@ test "a deadline is refused if nobody could take the object down in time" with s
       .starts_with("Iris can stay up until the plan ends on 2028-01-31.\n")
   })
 }
+
+// Gives the hall's opening hours a season, and puts any other sessions after them.
+fn in_season(room: Str, during: Str, others: Str = "") -> Text {
+  room.replace(daily_hours + "}", daily_hours + `, "during": "` + during + `"}` + others)
+}
+
+const no_closures = `"closures": []`
+
+fn in_prints(dates: Str) -> Text {
+  `, "past_displays": [{"dates": "` + dates + `", "case": "Prints"}]`
+}
+
+test "a plan that runs past its gallery's last season is refused" with scenarios {
+  room = prints("2027-11-01/2028-06-30", no_closures, [watercolor("Iris", 20_000)])
+  command = each(plan_command, prints_deadline)
+  with_tool(() => {
+    expect run_command(command, input: in_season(room, "2027-01-01/2027-12-31"))
+      == refusal(`"Hall" has no opening season or closure that covers 2028-01-01`)
+  })
+}
+
+test "a past display between two seasons is refused" with scenarios {
+  iris = watercolor("Iris", more: in_prints("2026-01-01/2026-06-30"))
+  room = in_season(
+    prints("2027-03-01/2027-12-31", no_closures, [iris]),
+    "2027-03-01/2027-12-31",
+    others: `, {"on": ["2025-05-15"], "hours": "10:00-17:00"}`,
+  )
+  command = each(plan_command, prints_deadline)
+  with_tool(() => {
+    expect run_command(command, input: room)
+      == refusal(`"Hall" has no opening season or closure that covers 2026-01-01`)
+  })
+}
