@@ -2,7 +2,7 @@
 import json { Json }
 import time
 import ./budget { Count }
-import ./days { Span, Years }
+import ./days { Day, Span, Years }
 import ./gallery { Gallery, Lux }
 import ./loan { Loan }
 import ./timetable { Minute }
@@ -79,6 +79,30 @@ pub spec fn Exhibition.times_every_display(self) -> Bool {
         }
       }
     }
+}
+
+// Whether this is a day of the plan, or of a past or current display in the case.
+pub spec fn Exhibition.counts_day(self, case: CaseDetails, day: Int) -> Bool {
+  @dates.first <= day <= @dates.last
+    or case.showing is some(current) and current.since.day_number() <= day < @dates.first
+    or any object in @objects {
+      any past in object.past_displays {
+        past.case == case.name and past.dates.first <= day <= past.dates.last
+      }
+    }
+}
+
+// Whether one of the gallery's cases has its light counted on this day, with no season or closure
+// to go by.
+pub spec fn Exhibition.lacks_season(self, gallery: Gallery, day: Int) -> Bool {
+  gallery.is_uncovered(day)
+    and any case in @cases { case.gallery == gallery.name and @counts_day(case, day) }
+}
+
+pub spec fn Exhibition.covers_every_day(self) -> Bool {
+  every gallery in @galleries {
+    every day: Day { not @lacks_season(gallery, day) }
+  }
 }
 
 // Whether the object is showing in a case where one of its past displays runs on into the current

@@ -54,6 +54,13 @@ pub spec fn Gallery.has_begun(self, day: Int) -> Bool {
   @opening.is_empty() or any session in @opening { session.has_begun(day) }
 }
 
+// Whether the timetable has begun, but has no season or closure that says if this day is open.
+pub spec fn Gallery.is_uncovered(self, day: Int) -> Bool {
+  (any session in @opening { session.has_begun(day) })
+    and not (any session in @opening { session.is_in_season(day) })
+    and not is_in(@closures, day)
+}
+
 spec fn turns_cases_on(lightings: [Lighting], day: Int, minute: Int) -> Bool {
   any lighting in lightings {
     lighting.case_lights and lighting.session.value.is_on([], day, minute)

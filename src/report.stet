@@ -83,6 +83,9 @@ pub fn plan(exhibition: Exhibition) -> Report {
   // No past or current display is counted from before its gallery's timetable begins.
   claim if succeeds { exhibition.times_every_display() }
 
+  // Once a timetable has begun, no day is counted that lacks a season or a closure.
+  claim if succeeds { exhibition.covers_every_day() }
+
   // No current display is counted again as a past one.
   claim if succeeds { exhibition.counts_displays_once() }
 

@@ -99,6 +99,7 @@ fn Names.find(self, name: Str) -> Size {
 pub fn Setup.new(exhibition: Exhibition) -> Setup {
   claim if succeeds { result.follows(exhibition) and result.is_ready() }
   claim if succeeds { exhibition.times_every_display() }
+  claim if succeeds { exhibition.covers_every_day() }
   claim if succeeds { exhibition.counts_displays_once() }
   claim if succeeds { exhibition.has_possible_loans() }
   claim if fails Problem(problem) { has_problem(exhibition, problem) }

@@ -51,6 +51,18 @@ pub spec fn Session.has_begun(self, day: Int) -> Bool {
   }
 }
 
+// Whether this day is in the session's `during` or, if it has none, no earlier than one of its
+// dates and no later than one. A weekday has no beginning and no end.
+pub spec fn Session.is_in_season(self, day: Int) -> Bool {
+  if @during is some(season) { return season.first <= day <= season.last }
+  @has_begun(day) and any days in @on {
+    match days {
+      :weekly(_) => true
+      :dated(span) => day <= span.last
+    }
+  }
+}
+
 // Whether the session takes place on this day, unless one of the closures cancels it.
 pub spec fn Session.is_held(self, closures: [Span], day: Int) -> Bool {
   Day.of(day) is some(date) and @is_due(date) and not is_in(closures, day)

@@ -63,6 +63,9 @@ pub fn deadline(exhibition: Exhibition, object: Str, case: Str, up: Date? = none
   // No past or current display is counted from before its gallery's timetable begins.
   claim if succeeds { exhibition.times_every_display() }
 
+  // Once a timetable has begun, no day is counted that lacks a season or a closure.
+  claim if succeeds { exhibition.covers_every_day() }
+
   // No current display is counted again as a past one.
   claim if succeeds { exhibition.counts_displays_once() }
 
