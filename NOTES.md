@@ -25,6 +25,7 @@
 13. No plan puts an object up on a day off. No plan or deadline takes one down on a day off within
     the plan, other than its last day.
 14. Days off don't change any day's light, or which days are open.
+15. No answer counts a day that lacks a season or closure, once its gallery's timetable has begun.
 
 ## Other rules
 - A rolling period is whole days: any run of days whose last is before the first one's Nth
@@ -67,6 +68,7 @@
   closed: in the week before the first opening, or on any day that `deadline` is asked about. A
   later file that lists that display needs a `during` that reaches back to it, and a closure for the
   days between.
+- If several galleries have a day with no season or closure, the first that's listed is named.
 - An object that's over its allowance from past light is flagged, and isn't shown until enough of
   that light has left its period. If it's over at a loan too, only the loan is flagged.
 - A loan can't end before the plan or share a day with another of its object's, and a showing

@@ -53,8 +53,17 @@ events don't affect it.
 
 To put the file right, extend `during` back to the day that the display went up, or add a session
 with the hours that the gallery kept then. A past display can give its `lux` and `minutes_per_day`
-in place of its `case`. A gap between seasons still counts as closed, with no warning, so list every
-season in which an object was up.
+in place of its `case`.
+
+An opening session's *season* is its `during`. Without one, it's every day if `on` has a weekday,
+or else runs from the earliest date in `on` to the latest. Once a gallery's timetable has begun,
+each day of the plan, and of a past or current display in its cases, needs one of its seasons or
+closures. Both commands refuse a file that lacks this, and name the gallery and its earliest such
+day. Add the hours for those days, or a closure if it's shut. A gallery with no cases or no opening
+sessions is exempt.
+
+A missing season can't be noticed if another session covers its days. If late Fridays are listed for
+every year, and the daytime hours stop in December, January counts as closed but for its Fridays.
 
 ## Days off
 
@@ -143,9 +152,8 @@ src/specs/harm.stet is the place to start.
 The proofs run from an exhibition's description, once it has been read, to the answer that
 `report.plan` or `what_if.deadline` returns. Rolling periods are whole days.
 
-They count only the light that's described. A day that no opening session covers counts as closed,
-with no warning, even if it falls between two seasons or after the last. So a timetable with a
-season missing can give a plan that takes an object over its allowance.
+They count only the light that's described. So a missing season that another session covers can
+give a plan that takes an object over its allowance.
 
 **Light**
 
@@ -155,6 +163,9 @@ season missing can give a plan that takes an object over its allowance.
 - Each object is planned with the allowance, rest, past displays and loans that its description
   gives.
 - No answer counts a past or current display from before its gallery's timetable begins.
+- Once a timetable has begun, no answer is given if a day of the plan, or of a past or current
+  display in one of its cases, lacks a season or closure. The day that's named is the gallery's
+  earliest.
 - No answer is given if a showing object has a past display, in the same case, that ends after it
   went up.
 - No answer is given if a loan ends before the plan, two of an object's loans share a day, or a

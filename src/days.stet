@@ -8,6 +8,7 @@ pub type Day = time.DayNumber
 pub type Years = Int where it >= 1
 
 pub const earliest_day: Day = -719_528  // 0000-01-01
+pub const latest_day: Day = 2_932_896   // 9999-12-31
 
 // A run of days that includes both of its ends. It's written as 2027-03-01/2027-05-31, or as one
 // date if it has one day.
@@ -27,6 +28,39 @@ pub fn Span.overlap(self, other: Span) -> Span? {
   first = max(@first, other.first)
   last = min(@last, other.last)
   if first <= last { Span { first, last } } else { none }
+}
+
+// Returns the earliest day, from `from` on, that's in a wanted span and in no covering one.
+pub fn first_missing(wanted: [Span], covering: [Span], from: Day) -> Day? {
+  claim if result is some(day) {
+    from <= day and is_in(wanted, day) and not is_in(covering, day)
+  }
+
+  claim every day in from..(result else latest_day + 1) {
+    if is_in(wanted, day) { is_in(covering, day) }
+  }
+
+  in_order = wanted.sorted_by(span => span.first)
+  covers = covering.sorted_by(span => span.first)
+  var next: Int = from, used = 0
+  for at, span in in_order {
+    invariant from <= next and 0 <= used <= covers.size
+    invariant every done in in_order[..at] { done.last < next }
+    invariant every cover in covers[..used] { cover.last < next }
+    invariant every day in from..next {
+      if is_in(wanted, day) { is_in(covering, day) }
+    }
+
+    next = max(next, span.first)
+    while covers.get(used) is some(cover) and cover.first <= next {
+      next = max(next, cover.last + 1)
+      used += 1
+    }
+
+    if next <= span.last { return next }
+  }
+
+  none
 }
 
 pub Span is Shown {

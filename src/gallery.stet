@@ -1,7 +1,7 @@
 // A gallery's opening hours and lighting, and the light that they come to on one day.
 import format
 import json { Json }
-import ./days { Day, Span, earliest_day, is_in }
+import ./days { Day, Span, earliest_day, first_missing, is_in }
 import ./timetable { Minute, Session, Stretch, covered_minutes, is_covered, minutes_per_day }
 
 // This is brighter than direct sunlight, so a higher figure is a mistake.
@@ -116,7 +116,18 @@ pub spec fn GalleryDay.follows(self, gallery: Gallery, day: Int) -> Bool {
 pub fn Gallery.beginning(self) -> Day {
   claim every day: Day { @has_begun(day) == (result <= day) }
 
-  @opening.map(session => session.beginning()).min() else earliest_day
+  @opening.map(session => session.season().first).min() else earliest_day
+}
+
+// Returns the earliest of these days that has no season or closure, once the timetable has begun.
+pub fn Gallery.first_uncovered(self, days: [Span]) -> Day? {
+  claim if result is some(found) { is_in(days, found) and @is_uncovered(found) }
+  claim every day: Day {
+    if is_in(days, day) and @is_uncovered(day) { result is some(found) and found <= day }
+  }
+
+  if @opening.is_empty() { return none }
+  first_missing(days, @opening.map(session => session.season()) + @closures, from: @beginning())
 }
 
 pub fn Gallery.day(self, day: Day) -> GalleryDay {

@@ -45,12 +45,52 @@ fn beginning(gallery: Gallery) -> Day? {
   firsts.min()
 }
 
-// Everything that's wrong with a sample's past and current displays.
+fn is_in_season(session: Session, day: Day) -> Bool {
+  if session.during is some(season) { return season.first <= day <= season.last }
+  var dates = List<Day>()
+  for days in session.on {
+    :dated(span) = days else return true
+    dates.append([span.first, span.last])
+  }
+
+  dates.any(date => date <= day) and dates.any(date => date >= day)
+}
+
+// The days that have no season or closure, of those after the gallery's timetable begins.
+pub fn uncovered_days(gallery: Gallery) -> List<Day> {
+  var found = List<Day>()
+  if gallery.opening.is_empty() { return found }
+  for day in (beginning(gallery) else origin)..origin + day_count {
+    if gallery.opening.any(session => is_in_season(session, day)) { continue }
+    if not gallery.closures.any(span => span.first <= day <= span.last) { found.push(day) }
+  }
+
+  found
+}
+
+// Whether this is a day of the plan, or one on which something was in the case.
+fn is_in_use(exhibition: Exhibition, case: CaseDetails, day: Day) -> Bool {
+  if day >= exhibition.dates.first { return day <= exhibition.dates.last }
+  if case.showing is some(current) and current.since.day_number() <= day { return true }
+  exhibition.objects.any(object => object.past_displays.any(past => {
+    past.case == case.name and past.dates.first <= day <= past.dates.last
+  }))
+}
+
+// Everything that's wrong with a sample's seasons, and its past and current displays.
 pub fn problems(exhibition: Exhibition) -> List<Problem> {
   var found = List<Problem>()
   for gallery in exhibition.galleries {
+    cases = exhibition.cases.filter(each => each.gallery == gallery.name)
+    for day in uncovered_days(gallery) {
+      if cases.any(case => is_in_use(exhibition, case, day)) {
+        found.push(:no_season(gallery.name, day))
+        break
+      }
+    }
+
     first = beginning(gallery) else continue
-    for case in exhibition.cases.filter(each => each.gallery == gallery.name) {
+    for case in cases {
       for object in exhibition.objects {
         var ups =
           object.past_displays.filter(past => past.case == case.name).map(past => past.dates.first)

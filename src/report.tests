@@ -220,7 +220,7 @@ test "an exhibition with nothing in it has an empty plan" {
 }
 
 // Plans 20 years for a case with 400 approved objects. Each can last for 200 open days.
-fn long_plan(open_dates: [Text]) -> Report {
+fn long_plan(open_dates: [Text], closures: [Text]) -> Report {
   names = List.filled_by(400, at => "object {at}")
   objects = names.map(name => """
     \{"name": "{name}", "allowance": \{"lux_hours": 70000, "years": 5}, "rest_days": 0}
@@ -228,7 +228,11 @@ fn long_plan(open_dates: [Text]) -> Report {
   plan(exhibition.read("""
     \{
       "dates": "2027-01-01/2046-12-31",
-      "galleries": [\{"name": "G", "opening": [\{"on": {json.encode(open_dates)}, "hours": "10:00-17:00"}]}],
+      "galleries": [\{
+        "name": "G",
+        "opening": [\{"on": {json.encode(open_dates)}, "hours": "10:00-17:00"}],
+        "closures": {json.encode(closures)}
+      }],
       "cases": [\{"name": "C", "gallery": "G", "lux": 50, "approved": {json.encode(names)}}],
       "objects": [{objects.join(", ")}]
     }
@@ -237,11 +241,12 @@ fn long_plan(open_dates: [Text]) -> Report {
 
 test "a gallery that has closed for good is planned in good time" {
   set_time_limit(10s)
-  expect long_plan(["2026-04-01/2026-10-31"]).cases[0].displays.is_empty()
+  expect long_plan(["2026-04-01/2026-10-31"], ["2026-11-01/9999-12-31"]).cases[0].displays
+    .is_empty()
 }
 
 test "a gallery whose summer is too long for its objects is planned in good time" {
   set_time_limit(10s)
   summers = List.filled_by(20, at => "{2027 + at}-04-01/{2027 + at}-10-31")
-  expect long_plan(summers).cases[0].displays.is_empty()
+  expect long_plan(summers, ["2046-11-01/2046-12-31"]).cases[0].displays.is_empty()
 }

@@ -15,9 +15,23 @@ import ./timetable { Days, Hours, Session, Weekday }
 pub fn random_exhibition(seed: u64, step: Int) -> Exhibition {
   var rng = random.new(seed)
   loop {
-    draft = random_draft(edit rng, step)
+    var draft = random_draft(edit rng, step)
+    for edit gallery in draft.galleries {
+      gallery.closures.append(closures_between_seasons(gallery))
+    }
+
     if model.problems(draft).is_empty() { return draft }
   }
+}
+
+fn closures_between_seasons(gallery: Gallery) -> List<Span> {
+  var closures = List<Span>()
+  for shut in model.uncovered_days(gallery) {
+    first = if closures.last()?.last == shut - 1 { closures.pop()?.first else shut } else { shut }
+    closures.push(Span { first, last: shut })
+  }
+
+  closures
 }
 
 // Gives most of an exhibition's objects loans, which may be under way as the plan starts, follow
@@ -66,7 +80,45 @@ pub fn with_days_off(take room: Exhibition, seed: u64) -> Exhibition {
   room
 }
 
-// A draft may have displays that have to be refused.
+// Cuts each gallery's opening hours into seasons with closures between them, in no order. Most of
+// the closures fill their gaps exactly, but some leave a day at one end.
+pub fn with_scattered_seasons(take room: Exhibition, seed: u64) -> Exhibition {
+  var rng = random.new(seed +% 3)
+  for edit gallery in room.galleries {
+    hours = gallery.opening[0].hours
+    gallery.opening = [
+      Session {
+        on: [:dated(Span { first: model.origin, last: model.origin })],
+        during: none,
+        hours,
+      },
+    ]
+    for _ in 0..rng.below(8) {
+      run = random_span(edit rng, room.dates.first - rng.below(400), 200)
+      other = random_span(edit rng, room.dates.first, 3)
+      gallery.opening.push(
+        if rng.below(2) == 0 {
+          Session { on: [:dated(run)], during: run, hours }
+        } else {
+          Session { on: [:dated(other), :dated(run)], during: none, hours }
+        }
+      )
+    }
+
+    gallery.closures.clear()
+    for gap in closures_between_seasons(gallery) {
+      first = gap.first + Int(rng.below(4) == 0)
+      last = gap.last - Int(rng.below(4) == 0)
+      if first <= last { gallery.closures.push(Span { first, last }) }
+    }
+
+    rng.shuffle(edit gallery.closures)
+  }
+
+  room
+}
+
+// A draft may have displays or seasons that have to be refused.
 pub fn random_draft(edit rng: Rng, step: Int) -> Exhibition {
   first = day("2027-01-01") + rng.below(420)
   dates = Span { first, last: first + if rng.below(4) == 0 { rng.below(20) } else { 500 } }

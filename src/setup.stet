@@ -3,7 +3,7 @@ part specs/setup, proofs/setup
 
 import ./budget { Budget, Limits }
 import ./calendar { Calendar }
-import ./days { Day, Span, date_of }
+import ./days { Day, Span, date_of, is_in }
 import ./display { Case, Display, Place }
 import ./exhibition { CaseDetails, Exhibition, ObjectDetails, PastDisplay }
 import ./gallery { TooBright }
@@ -30,6 +30,7 @@ pub type Problem =
   | in_two_cases(object: Text)
   | not_in_the_past(object: Text)
   | before_timetable(object: Text, gallery: Text, beginning: Day)
+  | no_season(gallery: Text, day: Day)
   | counted_twice(object: Text)
   | too_much_past_light(object: Text)
   | too_bright(TooBright)
@@ -48,6 +49,8 @@ pub Problem is Shown {
       :before_timetable(object, gallery, beginning) =>
         "\"{object}\" was on display in \"{gallery}\" "
           + "before its timetable begins on {date_of(beginning)}"
+      :no_season(gallery, day) =>
+        "\"{gallery}\" has no opening season or closure that covers {date_of(day)}"
       :counted_twice(object) =>
         "\"{object}\" would be counted twice: a past display in its case ends after \"since\""
       :too_much_past_light(object) => "\"{object}\" has had more light than can be counted"
@@ -149,6 +152,7 @@ pub fn Setup.new(exhibition: Exhibition) -> Setup {
   objects =
     exhibition.objects.map(details => { new_object(exhibition, details, slots, case_names) })
   check_loans(exhibition)
+  check_seasons(exhibition, gallery_names, case_names)
   Setup { dates: exhibition.dates, slots, objects }
 }
 
@@ -207,6 +211,71 @@ fn check_loans(exhibition: Exhibition) {
       }
     }
   }
+}
+
+// Refuses a day that would pass for closed only because the timetable says nothing of it.
+fn check_seasons(exhibition: Exhibition, galleries: Names, cases: Names) {
+  proved require galleries.kind == :gallery and galleries.listed == names_of(exhibition, :gallery)
+  proved require cases.kind == :case and cases.listed == names_of(exhibition, :case)
+  claim if succeeds { exhibition.covers_every_day() }
+  claim if fails Problem(problem) { has_problem(exhibition, problem) }
+
+  counted = counted_days(exhibition, galleries, cases)
+  for at, gallery in exhibition.galleries {
+    if gallery.first_uncovered(counted[at]) is some(day) {
+      fail Problem.no_season(gallery.name, day)
+    }
+  }
+}
+
+// Returns, for each gallery, the days on which light is counted in any of its cases.
+fn counted_days(exhibition: Exhibition, galleries: Names, cases: Names) -> List<List<Span>> {
+  proved require galleries.kind == :gallery and galleries.listed == names_of(exhibition, :gallery)
+  proved require cases.kind == :case and cases.listed == names_of(exhibition, :case)
+  claim if succeeds {
+    result.size == exhibition.galleries.size and every at, gallery in exhibition.galleries {
+      every day: Day {
+        is_in(result[at], day) == any case in exhibition.cases {
+          case.gallery == gallery.name and exhibition.counts_day(case, day)
+        }
+      }
+    }
+  }
+
+  claim if fails Problem(problem) { has_problem(exhibition, problem) }
+
+  plan = exhibition.dates
+  var counted = List.filled(exhibition.galleries.size, List<Span>())
+  for at, case in exhibition.cases {
+    invariant has_only_counted(counted, exhibition)
+    invariant every done in exhibition.cases[..at] { has_case(counted, exhibition, done) }
+
+    first = min(case.showing?.since.day_number() else plan.first, plan.first)
+    counted[galleries.find(case.gallery)].push(Span { ..plan, first })
+  }
+
+  for at, object in exhibition.objects {
+    invariant has_only_counted(counted, exhibition)
+    invariant every case in exhibition.cases { has_case(counted, exhibition, case) }
+    invariant every done in exhibition.objects[..at] {
+      has_past(counted, exhibition, done.past_displays)
+    }
+
+    for i, past in object.past_displays {
+      invariant has_only_counted(counted, exhibition)
+      invariant every case in exhibition.cases { has_case(counted, exhibition, case) }
+      invariant every done in exhibition.objects[..at] {
+        has_past(counted, exhibition, done.past_displays)
+      }
+
+      invariant has_past(counted, exhibition, object.past_displays[..i])
+
+      case = exhibition.cases[cases.find(past.case else continue)]
+      counted[galleries.find(case.gallery)].push(past.dates)
+    }
+  }
+
+  counted
 }
 
 // The calendars have to reach back to every display that was in one of the cases.

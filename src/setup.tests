@@ -3,7 +3,7 @@ import random
 import ./exhibition
 import ./helpers { day, span }
 import ./model
-import ./samples { random_draft }
+import ./samples { random_draft, random_exhibition, with_scattered_seasons }
 
 const sample = """
   \{
@@ -64,11 +64,19 @@ test "past and current displays have to come before the plan" {
   expect set_up(sample.replace("2025-01-19", "2027-03-01")) fails Problem.not_in_the_past("Quilt")
 }
 
-// Gives the hall these days for its opening hours, and returns the day on which its timetable
-// begins if that's too late for the quilt, which went up on 2025-01-06.
-fn late_beginning(days: [Text]) -> Text {
+// Gives the hall these days for its opening hours, and these closures.
+fn with_timetable(days: [Text], closures: [Text]) -> Text {
   sessions = days.map(each => `{"hours": "10:00-12:00", ` + each + "}").join(", ")
-  problem_after(`{"on": ["sat", "sun"], "hours": "10:00-12:00"}`, sessions)
+  problem_after(
+    `[{"on": ["sat", "sun"], "hours": "10:00-12:00"}]`,
+    `[` + sessions + `], "closures": ` + json.encode(closures),
+  )
+}
+
+// Returns the day on which the hall's timetable begins, if that's too late for the quilt, which
+// went up on 2025-01-06. The closure leaves no day uncovered.
+fn late_beginning(days: [Text]) -> Text {
+  with_timetable(days, closures: ["2020-01-01/2027-06-30"])
     .trim_prefix(`"Quilt" was on display in "Hall" before its timetable begins on `)
 }
 
@@ -95,6 +103,50 @@ test "closures, cleaning and events don't move a timetable's beginning" {
     "Hall",
     day("2025-01-07"),
   )
+}
+
+// The quilt was up for 2025-01-06/2025-01-19, the map has been up since 2027-02-01, and the plan is
+// 2027-03-01/2027-06-30.
+fn uncovered_day(days: [Text], closures: [Text]) -> Text {
+  with_timetable(days, closures).trim_prefix(`"Hall" has no opening season or closure that covers `)
+}
+
+test uncovered_day {
+  [`"on": ["sat"], "during": "2025-01-06/2027-06-30"`], [] => "accepted"
+  [`"on": ["sat"], "during": "2025-01-06/2027-06-29"`], [] => "2027-06-30"
+  [`"on": ["sat"], "during": "2025-01-06/2027-06-29"`], ["2027-06-30"] => "accepted"
+  [`"on": ["2025-01-06"], "during": "2025-01-06/2027-06-30"`], [] => "accepted"
+  [`"on": ["2025-01-06", "sat"]`], []        => "accepted"
+  [`"on": ["2027-06-30", "2025-01-06"]`], [] => "accepted"
+  [`"on": ["2027-06-30"]`, `"on": ["2025-01-06"]`], [] => "2025-01-07"
+  [`"on": ["2025-01-06/2025-01-18"]`], []    => "2025-01-19"
+  [`"on": ["2025-01-06/2025-01-19"]`], []    => "2027-02-01"
+  [`"on": ["2025-01-06/2025-01-19"]`], ["2027-02-01/2027-02-27"] => "2027-02-28"
+  [`"on": ["2025-01-06/2025-01-19"]`], ["2027-03-01/9999-12-31", "2027-02-01/2027-02-28"] => "accepted"
+  [], []                                     => "accepted"
+}
+
+test "cleaning, events and days off don't cover a day" {
+  lights = `[{"on": ["mon"], "hours": "08:00-09:00", "lux": 1, "case_lights": true}]`
+  extra = each(`"days_off": ["2027-06-30"]`, `"cleaning": ` + lights, `"events": ` + lights)
+  short = sample.replace(`["sat", "sun"]`, `["2025-01-06/2027-06-29"]`)
+  expect set_up(short.replace(`"opening"`, extra + `, "opening"`)) fails Problem.no_season(
+    "Hall",
+    day("2027-06-30"),
+  )
+}
+
+test "a gallery needs no season if it has no cases, or before its timetable begins" {
+  annex =
+    `"galleries": [{"name": "Annex", "opening": [{"on": ["2027-04-01"], "hours": "10:00-12:00"}]}, `
+  room = sample.replace(`"galleries": [`, annex)
+  _ = set_up(room)
+
+  in_annex = room.replace(
+    `"cases": [`,
+    `"cases": [{"name": "C", "gallery": "Annex", "lux": 1, "approved": []}, `,
+  )
+  expect set_up(in_annex) fails Problem.no_season("Annex", day("2027-04-02"))
 }
 
 // Gives the map, which has been in case B since 2027-02-01, one past display.
@@ -145,17 +197,25 @@ test "a showing object's loan can't begin before the plan starts" {
   expect with_loans("Map", ["2027-03-01/2027-03-31"]) == "accepted"
 }
 
+fn check_refusal(draft: Exhibition) {
+  problems = model.problems(draft)
+  if problems.is_empty() {
+    _ = Setup.new(draft)
+  } else {
+    expect Setup.new(draft) fails Problem(problem) and problems.has(problem)
+  }
+}
+
 test "displays are refused just when the slow model finds a problem with them" (seed: u64) {
   var rng = random.new(seed)
-  for _ in 0..5 {
-    draft = random_draft(edit rng, step: 30)
-    problems = model.problems(draft)
-    if problems.is_empty() {
-      _ = Setup.new(draft)
-    } else {
-      expect Setup.new(draft) fails Problem(problem) and problems.has(problem)
-    }
-  }
+  for _ in 0..5 { check_refusal(random_draft(edit rng, step: 30)) }
+}
+
+test "scattered seasons are refused just when the slow model finds a day that they miss" (
+  seed: u64,
+) {
+  set_time_limit(120s)
+  check_refusal(with_scattered_seasons(random_exhibition(seed, step: 30), seed))
 }
 
 test "a problem with an object says which object, and what's wrong" {

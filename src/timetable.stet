@@ -3,7 +3,7 @@ part proofs/timetable
 
 import json { Json }
 import time
-import ./days { Day, Span, date_of, earliest_day, is_in }
+import ./days { Day, Span, date_of, earliest_day, is_in, latest_day }
 
 pub const minutes_per_day = 1440
 
@@ -83,12 +83,15 @@ pub spec fn is_covered(stretches: [Stretch], minute: Int) -> Bool {
   any stretch in stretches { stretch.start <= minute < stretch.end }
 }
 
-// Returns the day on which the session begins, or the earliest of all if it has no beginning.
-pub fn Session.beginning(self) -> Day {
-  claim every day: Day { @has_begun(day) == (result <= day) }
+// Returns the days that the session speaks for, whether or not it takes place on them.
+pub fn Session.season(self) -> Span {
+  claim every day: Day { @has_begun(day) == (result.first <= day) }
+  claim every day: Day { @is_in_season(day) == result.has(day) }
 
-  if @during is some(season) { return season.first }
-  @on.map(days => days.beginning()).min() else panic("a session names a weekday or a date")
+  if @during is some(season) { return season }
+  first = @on.map(days => days.extent().first).min() else panic("`on` isn't empty")
+  last = @on.map(days => days.extent().last).max() else panic("`on` isn't empty")
+  Span { first, last }
 }
 
 pub fn Session.starts_on(self, day: Day) -> Bool {
@@ -160,10 +163,10 @@ fn Days.has(self, day: Day) -> Bool {
   }
 }
 
-fn Days.beginning(self) -> Day {
+fn Days.extent(self) -> Span {
   match self {
-    :weekly(_) => earliest_day
-    :dated(span) => span.first
+    :weekly(_) => Span { first: earliest_day, last: latest_day }
+    :dated(span) => span
   }
 }
 

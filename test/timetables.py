@@ -29,7 +29,7 @@ def cpu_seconds(closed_days, open_days, share, days_off=()):
     seasons = [dates(first, open_days) for first in range(closed_days, DAYS, cycle)]
     gallery = {
         "name": "hall",
-        "opening": [{"on": seasons, "hours": "10:00-17:00"}] if seasons else [],
+        "opening": [{"on": seasons, "during": dates(0, DAYS), "hours": "10:00-17:00"}] if seasons else [],
         "cleaning": [{"on": [dates(0, DAYS)], "hours": "08:00-09:00", "lux": 10, "case_lights": False}],
         "days_off": days_off,
     }

@@ -1,4 +1,4 @@
-// Why the same light on each day comes to the same totals.
+// Why the same light on each day comes to the same totals, and why no counted day is missed.
 part of setup
 
 proof fn same_light(
@@ -15,4 +15,53 @@ proof fn same_light(
 proof fn part_of_total(exhibition: Exhibition, displays: [PastDisplay], count: Int) {
   require 0 <= count <= displays.size
   claim total_light(exhibition, displays[..count]) <= total_light(exhibition, displays)
+}
+
+// Whether each gallery's spans have only days that are counted in one of its cases.
+spec fn has_only_counted(counted: [List<Span>], exhibition: Exhibition) -> Bool {
+  counted.size == exhibition.galleries.size and every at, spans in counted {
+    every span in spans {
+      any case in exhibition.cases {
+        case.gallery == exhibition.galleries[at].name
+          and every day in span.first..span.last + 1 { exhibition.counts_day(case, day) }
+      }
+    }
+  }
+}
+
+spec fn has_days(
+  counted: [List<Span>],
+  exhibition: Exhibition,
+  case: CaseDetails,
+  first: Int,
+  last: Int,
+) -> Bool {
+  every at, spans in counted {
+    if exhibition.galleries.get(at)?.name == case.gallery {
+      any span in spans { span.first <= first and last <= span.last }
+    }
+  }
+}
+
+// Whether the case's gallery has the days of the plan, and of the case's current display.
+spec fn has_case(counted: [List<Span>], exhibition: Exhibition, case: CaseDetails) -> Bool {
+  plan = exhibition.dates
+  has_days(
+    counted,
+    exhibition,
+    case,
+    min(case.showing?.since.day_number() else plan.first, plan.first),
+    plan.last,
+  )
+}
+
+// Whether the galleries have the days of each of these displays that was in a case.
+spec fn has_past(counted: [List<Span>], exhibition: Exhibition, displays: [PastDisplay]) -> Bool {
+  every past in displays {
+    every case in exhibition.cases {
+      if past.case == case.name {
+        has_days(counted, exhibition, case, past.dates.first, past.dates.last)
+      }
+    }
+  }
 }

@@ -160,6 +160,11 @@ pub spec fn has_problem(exhibition: Exhibition, problem: Problem) -> Bool {
         and not exhibition.has_begun(case, beginning - 1)
         and went_up_before(exhibition, name, case, beginning)
     }
+    :no_season(name, day) => any gallery in exhibition.galleries {
+      gallery.name == name and exhibition.lacks_season(gallery, day) and every earlier: Day {
+        earlier >= day or not exhibition.lacks_season(gallery, earlier)
+      }
+    }
     :counted_twice(name) => any object in exhibition.objects {
       object.name == name and exhibition.counts_twice(object)
     }
