@@ -1090,3 +1090,33 @@ test "a past display between two seasons is refused" with scenarios {
       == refusal(`"Hall" has no opening season or closure that covers 2026-01-01`)
   })
 }
+
+fn earlier_lux(dates: Str, lux: Int) -> Text {
+  `, "earlier_lux": [{"dates": "` + dates + `", "lux": ` + "{lux}}]"
+}
+
+test "dimming a case doesn't take back the light that its object has had" with scenarios {
+  case = earlier_lux("2026-09-01/2027-02-27", 50) + iris_since("2026-09-01")
+  dimmed = prints("2027-03-01/2027-06-28", `"closures": ["2027-06-28"]`, [watercolor("Iris")], case)
+    .replace(`"lux": 50, "approved"`, `"lux": 25, "approved"`)
+  room = in_season(dimmed, "2026-09-01/2027-06-27")
+  expected = """
+    Plan for 2027-03-01/2027-06-28. Light is in lux-minutes.
+
+    Prints  Up          Down        Last safe day      Light
+      Iris  2026-09-01  2027-04-05  2027-04-06     3,580,500
+
+    Objects  Planned       Peak  Allowance  Peak period
+      Iris   315,000  3,580,500  3,600,000  2024-04-05/2027-04-04
+
+    Needs attention
+      Prints stands empty from 2027-04-06 to 2027-06-28 (72 open days).
+
+    """
+  with_tool(() => {
+    expect run_command(plan_command, input: room) == CommandResult { stdout: expected }
+    expect run_command(prints_deadline, input: room).stdout
+      == "Iris must come down on 2027-04-05, the last closed day that it can reach.\n"
+        + "From 2026-09-01 until then, it gets 3,580,500 lux-minutes.\n"
+  })
+}
