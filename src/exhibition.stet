@@ -1,6 +1,7 @@
 // An exhibition as its curators describe it. Build one in code, or read it from JSON.
 import json { Json }
 import time
+import ./brightness { EarlierLux, lux_on }
 import ./budget { Count }
 import ./days { Day, Span, Years }
 import ./gallery { Gallery, Lux }
@@ -19,9 +20,10 @@ pub Exhibition is Json
 pub data CaseDetails {
   name: Text,
   gallery: Text,
-  lux: Lux,              // what its own lights give an object
-  approved: List<Text>,  // the objects that may go in it, with the favorite first
-  showing: Showing?,     // what's already in it when the plan starts
+  lux: Lux,                            // what its own lights give an object
+  approved: List<Text>,                // the objects that may go in it, with the favorite first
+  showing: Showing?,                   // what's already in it when the plan starts
+  earlier_lux: List<EarlierLux> = [],  // its brightness on days before the plan, in any order
 }
 
 pub data Showing { object: Text, since: time.Date }
@@ -147,10 +149,11 @@ pub spec fn Exhibition.has_possible_loans(self) -> Bool {
   }
 }
 
-// The lux-minutes that an object in this case gets on one day, by its gallery's timetable.
+// The lux-minutes that an object in this case gets on one day, by its gallery's timetable and at
+// the brightness that the case had that day.
 pub spec fn Exhibition.light_on(self, case: CaseDetails, day: Int) -> Int {
   gallery = @gallery_named(case.gallery) else return 0
-  gallery.light_on(day, case.lux)
+  gallery.light_on(day, lux_on(case.earlier_lux, case.lux, day))
 }
 
 // The lux-minutes that a past display gave on one of its days.

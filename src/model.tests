@@ -171,8 +171,15 @@ fn audited_case(details: CaseDetails, gallery: Gallery) -> AuditedCase {
     }
   }
 
+  var lux = List.filled(day_count + 1, details.lux)
+  for earlier in details.earlier_lux {
+    for day in earlier.dates.first..=earlier.dates.last { lux[day - origin] = earlier.lux }
+  }
+
   for at, is_on in is_lit {
-    if is_on { light[at / per_day] += details.lux * minutes[at % per_day] }
+    if is_on {
+      light[at / per_day] += lux[at / per_day] * minutes[at % per_day]
+    }
   }
 
   is_open = List.filled_by(day_count, day => {

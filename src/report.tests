@@ -3,7 +3,7 @@ import json
 import ./exhibition
 import ./helpers { span }
 import ./model { Audit, AuditedCase, Diary, number, origin }
-import ./samples { lending_exhibition, random_exhibition, with_days_off }
+import ./samples { lending_exhibition, random_exhibition, with_days_off, with_earlier_lux }
 
 // Whether objects can go up in the case on this day: it's closed, or it's the plan's first and the
 // case has nothing left in it from before. Either way, the crew has to be there, and the gallery
@@ -120,6 +120,11 @@ test "a plan gives way to its loans, and no further than it must" (seed: u64) {
 test "a plan works around days off, and gives up no more than it must" (seed: u64) {
   set_time_limit(120s)
   check_plan(with_days_off(lending_exhibition(seed, step: 30), seed))
+}
+
+test "a plan counts each day's light at the brightness that its case had then" (seed: u64) {
+  set_time_limit(120s)
+  check_plan(with_earlier_lux(lending_exhibition(seed, step: 30), seed))
 }
 
 test "days off may run on long after the plan" {

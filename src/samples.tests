@@ -2,6 +2,7 @@
 // the shortest rolling period.
 import format
 import random { Rng }
+import ./brightness { EarlierLux }
 import ./days { Day, Span, date_of }
 import ./exhibition { Allowance, CaseDetails, Exhibition, ObjectDetails, PastDisplay, Showing }
 import ./gallery { Gallery, Lighting }
@@ -113,6 +114,25 @@ pub fn with_scattered_seasons(take room: Exhibition, seed: u64) -> Exhibition {
     }
 
     rng.shuffle(edit gallery.closures)
+  }
+
+  room
+}
+
+// Gives each case earlier brightnesses, in no order. They may follow each other with no day
+// between, and end on the day before the plan.
+pub fn with_earlier_lux(take room: Exhibition, seed: u64) -> Exhibition {
+  var rng = random.new(seed +% 4)
+  for edit case in room.cases {
+    var next: Int = room.dates.first
+    for _ in 0..rng.below(8) {
+      last = next - 1 - rng.below([1, 10, 100][rng.below(3)])
+      next = last - rng.below([1, 20, 200][rng.below(3)])
+      if next < model.origin { break }
+      case.earlier_lux.push(EarlierLux { dates: Span { first: next, last }, lux: rng.below(160) })
+    }
+
+    rng.shuffle(edit case.earlier_lux)
   }
 
   room

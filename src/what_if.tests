@@ -1,6 +1,6 @@
 import ./exhibition
 import ./model { Audit, AuditedCase, Diary, date_at, number, origin }
-import ./samples { lending_exhibition, random_exhibition, with_days_off }
+import ./samples { lending_exhibition, random_exhibition, with_days_off, with_earlier_lux }
 
 const example: [u8] = embed "../examples/print-room.json"
 
@@ -131,4 +131,13 @@ test "an object with a few days of light is answered or refused around days off"
   var room = with_days_off(random_exhibition(seed, step: 30), seed)
   for edit object in room.objects { object.allowance.lux_hours /= 20 }
   check_answers(room, case_at, offset)
+}
+
+test "answers and refusals count earlier brightness as the slow model does" (
+  seed: u64,
+  case_at: u8,
+  offset: u16,
+) {
+  set_time_limit(120s)
+  check_answers(with_earlier_lux(random_exhibition(seed, step: 30), seed), case_at, offset)
 }
