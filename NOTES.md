@@ -26,6 +26,7 @@
     the plan, other than its last day.
 14. Days off don't change any day's light, or which days are open.
 15. No answer counts a day that lacks a season or closure, once its gallery's timetable has begun.
+16. A case's light is counted at the brightness that it had that day.
 
 ## Other rules
 - A rolling period is whole days: any run of days whose last is before the first one's Nth
@@ -62,8 +63,10 @@
 - Past displays have to end, and a current one has to have begun, before the plan's first day.
 - A past display of a showing object is refused if it's in the same case and ends after `since`, as
   it would count twice. Other light that overlaps is added together.
-- A past or current display in a case is counted by the timetable and brightness that the file
-  gives. If those were different then, give a past display's `lux` and `minutes_per_day`.
+- A past or current display in a case is counted by the timetable that the file gives. If that was
+  different then, add the season, or give a past display's `lux` and `minutes_per_day`.
+- `earlier_lux` is for a case's own lights, including when cleaning or an event turns them on. Light
+  after midnight has the brightness of the day that it falls in.
 - A plan can put an object up before its gallery's timetable begins, since those days count as
   closed: in the week before the first opening, or on any day that `deadline` is asked about. A
   later file that lists that display needs a `during` that reaches back to it, and a closure for the

@@ -40,7 +40,7 @@ a run that includes both ends, `2027-03-01/2027-05-31`. Fields in brackets may b
 | gallery | `name`, `opening` (sessions), [`closures`] and [`days_off`] (dates), [`cleaning`] and [`events`] (lighting) |
 | session | `on` (weekdays `mon` to `sun`, or dates), [`during`] (dates that limit it to a season) and `hours`, such as `10:00-17:00` or `19:00-01:00` |
 | lighting | a session's fields, the `lux` that the room's lights add at the objects, and `case_lights`, which is true if the cases' own lights are on too |
-| case | `name`, `gallery`, `lux`, `approved` (objects, with the favorite first) and [`showing`] (`object` and `since`, if one is already up) |
+| case | `name`, `gallery`, `lux`, `approved` (objects, with the favorite first), [`showing`] (`object` and `since`, if one is already up) and [`earlier_lux`] (entries with `dates` and `lux`) |
 | object | `name`, `allowance` (`lux_hours` in any `years`), `rest_days`, [`past_displays`] and [`loans`] |
 | past display | `dates`, and either the `case` that it was in, or its `lux` and `minutes_per_day` |
 | loan | `to` (the borrower), `dates`, `lux` and `minutes_per_day` |
@@ -64,6 +64,24 @@ sessions is exempt.
 
 A missing season can't be noticed if another session covers its days. If late Fridays are listed for
 every year, and the daytime hours stop in December, January counts as closed but for its Fridays.
+
+## Changing a case's brightness
+
+A case's `lux` is its brightness for the plan. When you change it, list what it was before, so that
+past and current displays keep the light that they've had. This case was dimmed on 2027-02-28:
+
+```json
+{
+  "name": "Prints",
+  "gallery": "Hall",
+  "lux": 25,
+  "earlier_lux": [{"dates": "2026-09-01/2027-02-27", "lux": 50}],
+  "approved": ["Iris"]
+}
+```
+
+Entries may come in any order. Both commands refuse two that share a day, and one that doesn't end
+before the plan. Any other day is counted at `lux`, so a change that isn't listed can't be noticed.
 
 ## Days off
 
@@ -152,13 +170,15 @@ src/specs/harm.stet is the place to start.
 The proofs run from an exhibition's description, once it has been read, to the answer that
 `report.plan` or `what_if.deadline` returns. Rolling periods are whole days.
 
-They count only the light that's described. So a missing season that another session covers can
-give a plan that takes an object over its allowance.
+They count only the light that's described. So a missing season that another session covers, or a
+change of brightness that isn't listed, can give a plan that takes an object over its allowance.
 
 **Light**
 
 - A day's light in a case is that of every minute of its opening hours, cleaning and events,
   including those after midnight. A day is closed exactly when no opening hours start on it.
+- A case's light is counted at the brightness that it had that day. No answer is given if two of its
+  earlier brightnesses share a day, or one doesn't end before the plan.
 - Days off don't change any day's light, or which days are open.
 - Each object is planned with the allowance, rest, past displays and loans that its description
   gives.

@@ -1,16 +1,20 @@
 // One spell in the light, past or planned, and how much light it gives an object.
+import ./brightness { Brightness }
 import ./calendar { Calendar }
 import ./days { Day, Span }
-import ./gallery { DailyDose, Lux }
+import ./gallery { DailyDose }
 
 // A display case. It shares its calendar with the other cases in its gallery, and that calendar has
 // to cover the plan and every display in the case.
-pub data Case { name: Text, lux: Lux, calendar: Frozen<Calendar> }
+pub data Case { name: Text, brightness: Brightness, calendar: Frozen<Calendar> }
 
 pub type Place = case(Frozen<Case>) | elsewhere(DailyDose)
 
 // The object gets all the light of each of these days, including the first and the last.
 pub data Display { place: Place, days: Span }
+
+// The lux-minutes that an object in the case gets on one day.
+pub spec fn Case.light_on(self, day: Int) -> Int { @calendar.light_on(day, @brightness.on(day)) }
 
 // A stay is worth making if it has an open day, and ends on a swap day or on `end`.
 pub spec fn Case.is_worth_hanging(self, up: Int, down: Int, end: Int) -> Bool {
@@ -39,7 +43,7 @@ pub spec fn Place.light_on(self, day: Int) -> Int {
   claim result >= 0
 
   match self {
-    :case(case) => case.calendar.light_on(day, case.lux)
+    :case(case) => case.light_on(day)
     :elsewhere(dose) => dose
   }
 }
@@ -59,7 +63,7 @@ pub fn Display.light(self, period: Span) -> Int {
 
   shared = @days.overlap(period) else return 0
   match @place {
-    :case(case) => case.calendar.light(shared, case.lux)
+    :case(case) => case.brightness.light(case.calendar, shared)
     :elsewhere(dose) => {
       proof sum_bounds(
         range_list(shared.first, shared.last + 1),

@@ -1,7 +1,7 @@
 // An exhibition as its curators describe it. Build one in code, or read it from JSON.
 import json { Json }
 import time
-import ./brightness { EarlierLux, lux_on }
+import ./brightness { EarlierLux, lux_on, overlap }
 import ./budget { Count }
 import ./days { Day, Span, Years }
 import ./gallery { Gallery, Lux }
@@ -128,6 +128,15 @@ pub spec fn Exhibition.is_lent_while_showing(self, object: ObjectDetails) -> Boo
   (any case in @cases {
     case.showing is some(current) and current.object == object.name
   }) and any loan in object.loans { loan.dates.first < @dates.first }
+}
+
+// Whether the earlier brightnesses all end before this day, and no two share a day.
+pub spec fn CaseDetails.has_clear_brightness(self, start: Int) -> Bool {
+  (every entry in @earlier_lux { entry.dates.last < start }) and not overlap(@earlier_lux)
+}
+
+pub spec fn Exhibition.has_clear_brightness(self) -> Bool {
+  every case in @cases { case.has_clear_brightness(@dates.first) }
 }
 
 // Whether two of the object's loans share a day.

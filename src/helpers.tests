@@ -1,6 +1,7 @@
 // Short ways to write dates and cases in tests.
 import json
 import time
+import ./brightness { Brightness }
 import ./calendar { Calendar }
 import ./days { Day, Span }
 import ./display { Case }
@@ -25,5 +26,6 @@ pub fn print_case(days_off: List<Text> = []) -> Frozen<Case> {
 
   gallery.days_off = days_off.map(span)
   calendar = Calendar.new(gallery, span("2026-01-01/2028-12-31")) catch e { panic("{e}") }
-  Frozen.of(Case { name: "A", lux: 50, calendar: Frozen.of(calendar) })
+  brightness = Brightness.of(50, []) else panic("it has no earlier entries")
+  Frozen.of(Case { name: "A", brightness, calendar: Frozen.of(calendar) })
 }

@@ -86,6 +86,9 @@ pub fn plan(exhibition: Exhibition) -> Report {
   // Once a timetable has begun, no day is counted that lacks a season or a closure.
   claim if succeeds { exhibition.covers_every_day() }
 
+  // No case has two brightnesses on one day, or an earlier one on a day of the plan.
+  claim if succeeds { exhibition.has_clear_brightness() }
+
   // No current display is counted again as a past one.
   claim if succeeds { exhibition.counts_displays_once() }
 
@@ -164,7 +167,7 @@ internal fn display_report(object: Object, case: Frozen<Case>, stay: Stay) -> Di
     down: date_of(stay.days.last),
     ending,
     last_safe_day,
-    lux_minutes: case.calendar.light(stay.days, case.lux),
+    lux_minutes: case.brightness.light(case.calendar, stay.days),
     early_for: stay.early_for,
     rest_days_short: object.budget.rest_days_short(stay.days.first),
   }

@@ -1,6 +1,7 @@
 // Checks an exhibition's description, and turns it into cases and budgets that are ready to plan.
 part specs/setup, proofs/setup
 
+import ./brightness { Brightness, overlap }
 import ./budget { Budget, Limits }
 import ./calendar { Calendar }
 import ./days { Day, Span, date_of, is_in }
@@ -31,6 +32,8 @@ pub type Problem =
   | not_in_the_past(object: Text)
   | before_timetable(object: Text, gallery: Text, beginning: Day)
   | no_season(gallery: Text, day: Day)
+  | earlier_lux_in_plan(case: Text)
+  | two_earlier_lux(case: Text)
   | counted_twice(object: Text)
   | too_much_past_light(object: Text)
   | too_bright(TooBright)
@@ -51,6 +54,9 @@ pub Problem is Shown {
           + "before its timetable begins on {date_of(beginning)}"
       :no_season(gallery, day) =>
         "\"{gallery}\" has no opening season or closure that covers {date_of(day)}"
+      :earlier_lux_in_plan(case) =>
+        "an \"earlier_lux\" entry of \"{case}\" doesn't end before the plan starts"
+      :two_earlier_lux(case) => "two \"earlier_lux\" entries of \"{case}\" share a day"
       :counted_twice(object) =>
         "\"{object}\" would be counted twice: a past display in its case ends after \"since\""
       :too_much_past_light(object) => "\"{object}\" has had more light than can be counted"
@@ -329,8 +335,14 @@ fn new_slot(
     showing = Occupant { object: objects.find(current.object), since }
   }
 
+  if details.earlier_lux.any(entry => entry.dates.last >= exhibition.dates.first) {
+    fail Problem.earlier_lux_in_plan(details.name)
+  }
+
+  brightness =
+    Brightness.of(details.lux, details.earlier_lux) else fail Problem.two_earlier_lux(details.name)
   Slot {
-    case: Frozen.of(Case { name: details.name, lux: details.lux, calendar }),
+    case: Frozen.of(Case { name: details.name, brightness, calendar }),
     approved: details.approved.map(name => objects.find(name)),
     showing,
   }

@@ -149,6 +149,38 @@ test "a gallery needs no season if it has no cases, or before its timetable begi
   expect set_up(in_annex) fails Problem.no_season("Annex", day("2027-04-02"))
 }
 
+// Gives case A, which is at 50 lux, 80 lux on these earlier dates.
+fn with_earlier_lux(dates: [Text]) -> Text {
+  entries = dates.map(each => `{"dates": "` + each + `", "lux": 80}`).join(", ")
+  sample.replace(`"lux": 50`, `"lux": 50, "earlier_lux": [` + entries + "]")
+}
+
+// Adds up the lux on January 11, 12, 18 and 19, when the quilt was lit in case A for two hours.
+fn quilt_lux(dates: [Text]) -> Int {
+  set_up(with_earlier_lux(dates)).objects[1].budget.light(span("2025-01-01/2025-12-31")) / 120
+}
+
+test quilt_lux {
+  []                        => 200
+  ["0000-01-01/2027-02-28"] => 320
+  ["2025-01-12/2025-01-18"] => 260
+  ["2025-01-19/2025-06-30", "2024-01-01/2025-01-11", "2025-01-12"] => 290
+  ["2025-01-20/2025-06-30", "2024-01-01/2025-01-05"] => 200
+}
+
+test "an earlier brightness has to end before the plan" {
+  dates = each("2027-02-01/2027-03-01", "2027-04-01", "2030-01-01")
+  expect set_up(with_earlier_lux(["2020-01-01", dates])) fails problem
+    and "{problem}" == `an "earlier_lux" entry of "A" doesn't end before the plan starts`
+}
+
+test "two earlier brightnesses can't share a day, in whatever order they're listed" {
+  other =
+    each("2026-03-01/2026-04-01", "2026-04-30/2026-05-05", "2026-04-10", "2026-01-01/2026-12-31")
+  expect set_up(with_earlier_lux(["2026-04-01/2026-04-30", "2020-01-01", other])) fails problem
+    and "{problem}" == `two "earlier_lux" entries of "A" share a day`
+}
+
 // Gives the map, which has been in case B since 2027-02-01, one past display.
 fn with_past_map(dates: Str, place: Str) -> Text {
   past = `"past_displays": [{"dates": "` + dates + `", ` + place + "}]"

@@ -66,6 +66,9 @@ pub fn deadline(exhibition: Exhibition, object: Str, case: Str, up: Date? = none
   // Once a timetable has begun, no day is counted that lacks a season or a closure.
   claim if succeeds { exhibition.covers_every_day() }
 
+  // No case has two brightnesses on one day, or an earlier one on a day of the plan.
+  claim if succeeds { exhibition.has_clear_brightness() }
+
   // No current display is counted again as a past one.
   claim if succeeds { exhibition.counts_displays_once() }
 

@@ -24,7 +24,7 @@ pub spec fn is_lit_as(
   days: Span,
 ) -> Bool {
   every day in days.first..days.last + 1 {
-    case.calendar.light_on(day, case.lux) == exhibition.light_on(details, day)
+    case.light_on(day) == exhibition.light_on(details, day)
       and case.calendar.is_closed(day) == exhibition.is_closed(details, day)
       and case.calendar.is_off(day) == exhibition.is_off(details, day)
   }
@@ -35,6 +35,7 @@ pub spec fn Slot.follows(self, exhibition: Exhibition, details: CaseDetails) -> 
   objects = names_of(exhibition, :object)
   @case.name == details.name
     and exhibition.gallery_named(details.gallery) is not none
+    and details.has_clear_brightness(exhibition.dates.first)
     and is_lit_as(@case, exhibition, details, exhibition.dates)
     and @approved.size == details.approved.size
     and (every at, object in @approved { objects.get(object) == details.approved[at] })
@@ -165,6 +166,10 @@ pub spec fn has_problem(exhibition: Exhibition, problem: Problem) -> Bool {
         earlier >= day or not exhibition.lacks_season(gallery, earlier)
       }
     }
+    :earlier_lux_in_plan(name) => any case in cases {
+      case.name == name and any entry in case.earlier_lux { entry.dates.last >= start }
+    }
+    :two_earlier_lux(name) => any case in cases { case.name == name and overlap(case.earlier_lux) }
     :counted_twice(name) => any object in exhibition.objects {
       object.name == name and exhibition.counts_twice(object)
     }
