@@ -1120,3 +1120,15 @@ test "dimming a case doesn't take back the light that its object has had" with s
         + "From 2026-09-01 until then, it gets 3,580,500 lux-minutes.\n"
   })
 }
+
+test "an event that's dated outside its own `during` is refused" with scenarios {
+  gala = `"events": [{"on": ["2027-05-15"], "during": "2026-01-01/2026-12-31", `
+    + `"hours": "19:00-23:00", "lux": 1000, "case_lights": true}]`
+  room = prints("2027-03-01/2027-12-31", gala, [watercolor("Iris")])
+  command = each(plan_command, prints_deadline)
+  with_tool(() => {
+    expect run_command(command, input: room) == refusal(
+      `"galleries[0].events[0]": "during" must share a day with each date or run in "on"`
+    )
+  })
+}
