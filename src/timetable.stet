@@ -68,6 +68,16 @@ pub spec fn Session.is_held(self, closures: [Span], day: Int) -> Bool {
   Day.of(day) is some(date) and @is_due(date) and not is_in(closures, day)
 }
 
+// No session vanishes: it has a day, and so does each of the dates and runs that it lists.
+pub proof fn every_session_has_its_days(session: Session) {
+  claim any day: Day { session.is_due(day) }
+  claim every days in session.on {
+    if days is :dated(run) {
+      any day: Day { run.has(day) and session.is_due(day) }
+    }
+  }
+}
+
 // Whether the hours take in this minute, counted from the midnight before they start.
 pub spec fn Hours.has(self, minute: Int) -> Bool {
   @from <= minute < @to + if @to < @from { minutes_per_day } else { 0 }

@@ -1,3 +1,4 @@
+import random { Rng }
 import ./helpers { day }
 
 fn session(text: Str) -> Session { json.decode_strict<Session>(text) }
@@ -41,6 +42,37 @@ test "hours are read to the minute" {
 
 test "a session has to name a day" {
   expect session(`{"on": [], "hours": "17:00-21:00"}`) fails json.Error { path: "on", .. }
+}
+
+// A run of up to eight days, near enough to the others that they often meet or just miss.
+fn short_run(edit rng: Rng) -> Span {
+  first = day("2027-03-01") + rng.below(10)
+  Span { first, last: first + rng.below(8) }
+}
+
+test "a session is read just if it has a day, and so does each of its dates and runs" (seed: u64) {
+  var rng = random.new(seed), on = List<Days>()
+  for _ in 0..=rng.below(3) {
+    on.push(
+      if rng.below(2) == 0 {
+        :weekly(Weekday.all[rng.below(7)])
+      } else {
+        :dated(short_run(edit rng))
+      }
+    )
+  }
+
+  during = short_run(edit rng)
+  season = List.filled_by(during.day_count(), at => during.first + at)
+  missed = on.filter(days => not season.any(today => days.has(today)))
+  text = """
+    \{"on": {json.encode(on)}, "during": "{during}", "hours": "10:00-17:00"}
+    """
+  if missed.size < on.size and missed.all(days => days is :weekly(_)) {
+    expect session(text).on == on
+  } else {
+    expect session(text) fails refusal and "{refusal}".contains("during")
+  }
 }
 
 test "hours that run past midnight are split between two days" {
