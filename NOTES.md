@@ -43,6 +43,8 @@
   the clocks go back, enter that hour as an event.
 - A closed day is one on which no opening hours start. It may still have cleaning or an event.
 - A closure cancels opening hours, but not cleaning or events.
+- A session whose `during` leaves it no day is refused even in a gallery with no cases. One whose
+  days are all canceled by closures, or are all outside the plan, isn't.
 - Light after midnight counts on the day that it falls in.
 - The room's lights add to the case's and to each other. A case's own lights count once where
   sessions overlap.

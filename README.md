@@ -45,6 +45,9 @@ a run that includes both ends, `2027-03-01/2027-05-31`. Fields in brackets may b
 | past display | `dates`, and either the `case` that it was in, or its `lux` and `minutes_per_day` |
 | loan | `to` (the borrower), `dates`, `lux` and `minutes_per_day` |
 
+Both commands refuse an opening, cleaning or event session whose `during` leaves it no day, or shares
+no day with one of the dates or runs in its `on`. A run that's partly inside counts for that part.
+
 A display in a case is counted by its gallery's timetable, so both commands refuse a past or current
 one that starts before the timetable begins. That's when its earliest opening session begins: on the
 first day of its `during`, or else on the earliest date in `on`. A session with a weekday and no
@@ -177,6 +180,7 @@ change of brightness that isn't listed, can give a plan that takes an object ove
 
 - A day's light in a case is that of every minute of its opening hours, cleaning and events,
   including those after midnight. A day is closed exactly when no opening hours start on it.
+- A session's `during` leaves it a day, and one in each of the dates and runs that it lists.
 - A case's light is counted at the brightness that it had that day. No answer is given if two of its
   earlier brightnesses share a day, or one doesn't end before the plan.
 - Days off don't change any day's light, or which days are open.

@@ -161,6 +161,10 @@ fn random_session(edit rng: Rng, start: Day, step: Int, weekdays: Int) -> Sessio
   from = rng.below(1440 / step) * step
   to = (from + rng.below(600 / step) * step) % 1440 + step
   during: Span? = if rng.below(4) == 0 { random_span(edit rng, start, 300) } else { none }
+  if during is some(season) and on[0] is :dated(run) and run.overlap(season) is none {
+    on[0] = :dated(Span { ..season, last: season.first })
+  }
+
   Session { on, during, hours: Hours { from, to } }
 }
 

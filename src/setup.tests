@@ -83,7 +83,7 @@ fn late_beginning(days: [Text]) -> Text {
 test late_beginning {
   [`"on": ["sat"], "during": "2025-01-06/2027-06-30"`] => "accepted"
   [`"on": ["sat"], "during": "2025-01-07/2027-06-30"`] => "2025-01-07"
-  [`"on": ["2020-01-01"], "during": "2025-01-07/2027-06-30"`] => "2025-01-07"
+  [`"on": ["2020-01-01/2025-01-07"], "during": "2025-01-07/2027-06-30"`] => "2025-01-07"
   [`"on": ["2027-03-01"], "during": "2025-01-06/2027-06-30"`] => "accepted"
   [`"on": ["2027-03-01", "2026-01-01/2026-02-01"]`] => "2026-01-01"
   [`"on": ["2027-03-01", "sat"]`]           => "accepted"
@@ -147,6 +147,23 @@ test "a gallery needs no season if it has no cases, or before its timetable begi
     `"cases": [{"name": "C", "gallery": "Annex", "lux": 1, "approved": []}, `,
   )
   expect set_up(in_annex) fails Problem.no_season("Annex", day("2027-04-02"))
+}
+
+test "opening hours, cleaning and events are all refused if `during` leaves them out" {
+  (days, reason) = each(
+    (`"on": ["sat", "2027-04-01"]`, `must share a day with each date or run in "on"`),
+    (
+      `"on": ["2027-03-02", "2027-02-01/2027-02-28"]`,
+      `must share a day with each date or run in "on"`,
+    ),
+    (`"on": ["sun"]`, `must include one of the weekdays in "on"`),
+  )
+  lights = `, "lux": 1, "case_lights": true}], "opening": []`
+  (list, rest) = each(("opening", "}]"), ("cleaning", lights), ("events", lights))
+  session = days + `, "during": "2027-03-01/2027-03-06", "hours": "08:00-09:00"`
+  annex = `"galleries": [{"name": "Annex", "` + list + `": [{` + session + rest + "}, "
+  expect problem_after(`"galleries": [`, annex)
+    == `"galleries[0].` + list + `[0]": "during" ` + reason
 }
 
 // Gives case A, which is at 50 lux, 80 lux on these earlier dates.

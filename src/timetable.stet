@@ -22,6 +22,9 @@ type SomeDays = List<Days> where not it.is_empty(), "must name a weekday or a da
 
 // The hours start on each day that's in `on`, as long as it's also in `during`.
 pub data Session { on: SomeDays, during: Span?, hours: Hours }
+  where on.all(days => days is :weekly(_) or days.falls_in(during)),
+    "\"during\" must share a day with each date or run in \"on\"",
+    on.any(days => days.falls_in(during)), "\"during\" must include one of the weekdays in \"on\""
 
 pub Session is Json
 
@@ -74,6 +77,18 @@ pub proof fn every_session_has_its_days(session: Session) {
   claim every days in session.on {
     if days is :dated(run) {
       any day: Day { run.has(day) and session.is_due(day) }
+    }
+  }
+
+  prove every days in session.on {
+    if days.falls_in(session.during) {
+      season = session.during else Span { first: earliest_day, last: latest_day }
+      first = match days {
+        :weekly(weekday) => season.first + (Int(weekday) - season.first - 3).floor_mod(7)
+        :dated(run) => max(run.first, season.first)
+      }
+
+      Day.of(first) is some(day) and session.is_due(day)
     }
   }
 }
@@ -170,6 +185,16 @@ fn Days.has(self, day: Day) -> Bool {
   match self {
     :weekly(weekday) => date_of(day).weekday() == Int(weekday) + 1
     :dated(span) => span.has(day)
+  }
+}
+
+// Whether any of these days is in the season. With no season, they all are.
+fn Days.falls_in(self, during: Span?) -> Bool {
+  season = during else return true
+  match self {
+    :weekly(weekday) =>
+      (Int(weekday) + 1 - date_of(season.first).weekday()).floor_mod(7) < season.day_count()
+    :dated(span) => span.overlap(season) is not none
   }
 }
 
