@@ -1132,3 +1132,45 @@ test "an event that's dated outside its own `during` is refused" with scenarios 
     )
   })
 }
+
+// Iris has been up since November, and is safe until Friday, 2027-12-31, which is a day off.
+fn iris_at_new_year(dates: Str) -> Text {
+  gallery = `"days_off": ["2027-12-24/2028-01-02"]`
+  prints(dates, gallery, [watercolor("Iris", 18_200)], iris_since("2027-11-01"))
+}
+
+test "a warning says so if the only closed day in reach is a day off" with scenarios {
+  expected = """
+    Plan for 2027-12-21/2028-01-31. Light is in lux-minutes.
+
+    Prints  Up          Down        Last safe day    Light
+      Iris  2027-11-01  2027-12-23  2027-12-31     945,000
+
+    Objects  Planned     Peak  Allowance  Peak period
+      Iris    63,000  945,000  1,092,000  2024-12-24/2027-12-23
+
+    Needs attention
+      Iris can't last until a closed day that isn't a day off. Take it out of Prints by the end of 2027-12-23.
+      Prints stands empty from 2027-12-24 to 2028-01-31 (33 open days).
+
+    """
+  room = iris_at_new_year("2027-12-21/2028-01-31")
+  with_tool(() => {
+    expect run_command(plan_command, input: room) == CommandResult { stdout: expected }
+    expect run_command(prints_deadline, input: room).stdout.starts_with(
+      "Iris must come down on 2027-12-23, since it can't last until a closed day that isn't a day off.\n"
+    )
+  })
+}
+
+test "a warning says so if an object is safe for more days, but they're all days off"
+    with scenarios {
+  room = iris_at_new_year("2027-12-27/2028-01-31")
+  with_tool(() => {
+    expect run_command(prints_deadline, input: room).stdout
+      == "Iris must come down before the plan starts, since it can only reach days off.\n"
+        + "From 2027-11-01 until then, it gets 1,008,000 lux-minutes.\n"
+    expect run_command(plan_command, input: room).stdout
+      .contains("  Iris can only reach days off. Take it out of Prints before the plan starts.\n")
+  })
+}
