@@ -334,8 +334,22 @@ fn Audit.early_for(self, diary: Diary, case: AuditedCase, up: Int, down: Int) ->
   if unpromised.can_take(case, up, later, @first) { next.to } else { none }
 }
 
-// Checks that a display has the right light, missed rest and borrower, and ends when the object's
-// diary says that it must.
+// Whether the object could stay for the first day that the display's ending says it can't reach.
+fn Audit.is_blocked(self, diary: Diary, case: AuditedCase, display: DisplayReport) -> Bool {
+  up = number(display.up)
+  from = match display.ending {
+    :end_of_plan => return false
+    :before_start => return diary.can_take(case, up, @first, @first)
+    :closed_day => number(display.down) + 1
+    :open_day => max(up, @first)
+  }
+
+  case.is_open[from..@last + 1].find(false) is some(wait)
+    and diary.can_take(case, up, from + wait, @first)
+}
+
+// Checks that a display has the right light, missed rest and borrower, and ends when and why the
+// object's diary says that it must.
 pub fn Audit.check_ending(self, case: AuditedCase, display: DisplayReport) {
   diary = @diary(display.object)
   up = number(display.up)
@@ -343,6 +357,7 @@ pub fn Audit.check_ending(self, case: AuditedCase, display: DisplayReport) {
   expect display.lux_minutes == case.light[up..down + 1].sum()
   expect display.rest_days_short == diary.rest_days_short(up)
   expect display.early_for == @early_for(diary, case, up, down)
+  expect display.blocked_by_days_off == @is_blocked(diary, case, display)
   last_safe = display.last_safe_day.map(number) else down
   if last_safe >= @first { expect diary.can_take(case, up, last_safe, @first) }
   if display.ending is not :end_of_plan {

@@ -23,13 +23,14 @@ pub data DisplayReport {
   up: Date,
   down: Date,
   ending: Ending,
-  last_safe_day: Date?,   // the last day that its allowance and loans allow, if it's in the plan
-  lux_minutes: Int,       // from `up` to `down`, including any days before the plan
-  early_for: Text?,       // its next borrower, if it would come down later but for its loans
+  blocked_by_days_off: Bool = false,  // whether the days that it could reach are days off
+  last_safe_day: Date?,  // the last day that its allowance and loans allow, if it's in the plan
+  lux_minutes: Int,  // from `up` to `down`, including any days before the plan
+  early_for: Text?,  // its next borrower, if it would come down later but for its loans
   rest_days_short: Int?,  // the days of rest that it missed, if it went up too soon before the plan
 }
 
-pub DisplayReport is Json
+pub DisplayReport is Json { omits_defaults = true }
 
 // When an object comes down.
 pub type Ending = end_of_plan | closed_day | open_day | before_start
@@ -105,6 +106,13 @@ pub fn plan(exhibition: Exhibition) -> Report {
   // Nothing goes up on a day off, or comes down on one before the plan's last day.
   claim if succeeds {
     every at, case in result.cases { case.keeps_days_off(exhibition, exhibition.cases[at]) }
+  }
+
+  // A display is marked as blocked by days off exactly when it is.
+  claim if succeeds {
+    every at, case in result.cases {
+      every shown in case.displays { shown.flags_days_off(exhibition, exhibition.cases[at]) }
+    }
   }
 
   // The report tells of a plan that keeps every rule, for a setup that follows the description.

@@ -55,6 +55,11 @@ pub fn deadline(exhibition: Exhibition, object: Str, case: Str, up: Date? = none
       and not result.comes_down_on_day_off(exhibition, exhibition.cases[known.case])
   }
 
+  // It's marked as blocked by days off exactly when it is.
+  claim if succeeds {
+    asked is some(known) and result.flags_days_off(exhibition, exhibition.cases[known.case])
+  }
+
   // The object is flagged exactly when its rest was short.
   claim if succeeds {
     asked is some(known) and result.flags_short_rest(exhibition.objects[known.object])

@@ -259,6 +259,26 @@ pub spec fn CaseReport.keeps_days_off(self, exhibition: Exhibition, case: CaseDe
   }
 }
 
+// Whether the display is marked just if it can safely reach a day that its ending would deny: a
+// later closed day, any closed day of the plan, or any day of the plan. That's always a day off.
+pub spec fn DisplayReport.flags_days_off(self, exhibition: Exhibition, case: CaseDetails) -> Bool {
+  last_safe = @last_safe_day?.day_number() else return not @blocked_by_days_off
+  from = max(@up.day_number(), exhibition.dates.first)
+  is_blocked = match @ending {
+    :end_of_plan => false
+    :closed_day => any day in @down.day_number() + 1..last_safe + 1 {
+      exhibition.is_closed(case, day)
+    }
+    :open_day => any day in from..last_safe + 1 { exhibition.is_closed(case, day) }
+    :before_start => true
+  }
+
+  @blocked_by_days_off == is_blocked
+    and if is_blocked {
+      any day in from..last_safe + 1 { exhibition.is_off(case, day) }
+    }
+}
+
 // Whether visitors can see the display on the day that it goes up, or on one of the next seven.
 pub spec fn DisplayReport.is_seen_soon(self, exhibition: Exhibition, case: CaseDetails) -> Bool {
   up = @up.day_number()
