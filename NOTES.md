@@ -1,9 +1,7 @@
 # Notes
 
 ## Open questions about the spec
-- Should the warnings mention days off? The wording was to stay as it is, so an object that only
-  reaches closed days that are days off "can't last until a closed day", and one that reaches
-  nothing but days off "can't take another day". Its last safe day shows how long it could stay.
+None.
 
 ## Rules that must always hold
 1. No plan takes an object over its allowance in any rolling period, counting its past displays
@@ -82,6 +80,9 @@
   before its next loan and its allowance in every rolling period that includes a day of the plan on
   which it's shown. Days off don't move it, and it's given even if they bring the object down
   before the plan.
+- The closed days that a display can reach, when asking if it's blocked by days off, include the day
+  that it goes up. One that comes down sooner because of open days off alone isn't blocked, unless
+  that's before the plan.
 - A showing object that's already too late for its rest before a loan comes down before the plan,
   and the loan is flagged.
 - A display comes down early for a loan if it would come down later without the loans that begin

@@ -110,6 +110,15 @@ that it can reach and that isn't a day off, or else before the plan starts, and 
 says so. `deadline` gives its day in the same way. It lets an object go up on a day off, but refuses
 if the object would then run out before anyone could take it down.
 
+A display that can't last the plan is *blocked by days off* in three cases, and the wording says so.
+In JSON, `"blocked_by_days_off": true` follows its `ending`.
+
+| It comes down | and | Wording |
+|-|-|-|
+| on a closed day | could safely reach a later one | "the last closed day that it can reach that isn't a day off" |
+| on an open day | could safely reach a closed day of the plan | "can't last until a closed day that isn't a day off" |
+| before the plan | has a last safe day | "can only reach days off" |
+
 ## Loans
 
 List an object's promised loans in any order. One may be under way when the plan starts, or lie
@@ -213,6 +222,7 @@ change of brightness that isn't listed, can give a plan that takes an object ove
 - Each display runs to its deadline. That's the last swap day that the object's allowance and loans
   let it reach, or the plan's end if it lasts that long. An object that's already showing may reach
   neither, and then comes down on the last safe day that isn't a day off, or before the plan starts.
+- A display is marked as blocked by days off exactly in the three cases under "Days off".
 - A display is marked as coming down early exactly when it would stay longer without the loans that
   begin after it goes up. It names the borrower of the first of those loans.
 - A case holds one object at a time, and only approved objects are put up.
@@ -236,7 +246,8 @@ change of brightness that isn't listed, can give a plan that takes an object ove
   borrower as a plan does.
 - Following it keeps the object's allowance and rest, counting its loans, as a plan does. It doesn't
   count the displays that `plan` gives the object, so following both can break either rule.
-- It never has the object come down on a day off within the plan, other than its last day.
+- It never has the object come down on a day off within the plan, other than its last day. It's
+  marked as blocked by days off as a plan's display is.
 - An object that's already showing is flagged exactly when its rest was short.
 - With a description that's accepted, a question is refused exactly when a name is unknown or one of
   the reasons that NOTES.md gives for `deadline` applies.

@@ -134,6 +134,14 @@ pub fn Calendar.first_swap_day(self, from: Day) -> Int {
   @first + @next_swap[from - @first]
 }
 
+// Whether any day from `from` up to, but not including, `to` is closed.
+pub fn Calendar.has_closed_day(self, from: Int, to: Int) -> Bool {
+  require @first <= from <= to <= @first + @days.size
+  claim result == any day in from..to { @is_closed(day) }
+
+  @days[from - @first..to - @first].any(day => not day.is_open)
+}
+
 pub fn Calendar.open_days(self, span: Span) -> Int {
   require @has(span.first) and @has(span.last)
   claim result == range_list(span.first, span.last + 1).count(day => not @is_closed(day))

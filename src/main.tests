@@ -1,7 +1,8 @@
 // These tests run the real main on a simulated machine.
 import server/scenarios { CommandResult, run_command }
+import ./exhibition { Exhibition }
 import ./report { ObjectReport, Report }
-import ./samples { lending_exhibition, random_exhibition }
+import ./samples { lending_exhibition, random_exhibition, with_days_off, with_earlier_lux }
 
 const example: [u8] = embed "../examples/print-room.json"
 
@@ -123,14 +124,17 @@ test "a plan with nothing to flag says so" with scenarios {
   })
 }
 
+fn sample_room(seed: u64) -> Exhibition {
+  match each(0..3) {
+    0 => random_exhibition(seed, step: 1)
+    1 => lending_exhibition(seed, step: 30)
+    else => with_earlier_lux(with_days_off(lending_exhibition(seed, step: 30), seed), seed)
+  }
+}
+
 test "the JSON that's printed is the library's report of the description" (seed: u64)
     with scenarios {
-  room = if each(false, true) {
-    lending_exhibition(seed, step: 30)
-  } else {
-    random_exhibition(seed, step: 1)
-  }
-
+  room = sample_room(seed)
   with_tool(() => {
     printed = run_command("plan - --json", input: json.encode(room)).stdout
     expect json.decode_strict<Report>(printed) == report.plan(room)
@@ -179,12 +183,18 @@ fn expected_flags(plan: Report) -> List<Text> {
       }
 
       take_out = "Take it out of {case.name}"
+      (closed_day, reach) = if shown.blocked_by_days_off {
+        ("closed day that isn't a day off", "can only reach days off")
+      } else {
+        ("closed day", "can't take another day")
+      }
+
       if shown.ending is :open_day {
         flags.push(
-          "{shown.object} can't last until a closed day. {take_out} by the end of {shown.down}."
+          "{shown.object} can't last until a {closed_day}. {take_out} by the end of {shown.down}."
         )
       } else if shown.ending is :before_start {
-        flags.push("{shown.object} can't take another day. {take_out} before the plan starts.")
+        flags.push("{shown.object} {reach}. {take_out} before the plan starts.")
       }
     }
 
@@ -225,12 +235,7 @@ fn expected_loan_flags(row: ObjectReport) -> List<Text> {
 
 test "the text that's printed has every display, total and empty stretch" (seed: u64)
     with scenarios {
-  room = if each(false, true) {
-    lending_exhibition(seed, step: 30)
-  } else {
-    random_exhibition(seed, step: 1)
-  }
-
+  room = sample_room(seed)
   with_tool(() => {
     printed = run_command("plan -", input: json.encode(room)).stdout.replace(",", "")
     expect printed.lines().map(line => line.words().list().join(" "))
@@ -971,7 +976,7 @@ test "a swap moves to the closed day before the days off" with scenarios {
 
 test "a deadline moves to the closed day before the days off" with scenarios {
   expected = """
-    Iris must come down on 2027-12-20, the last closed day that it can reach.
+    Iris must come down on 2027-12-20, the last closed day that it can reach that isn't a day off.
     From 2027-11-01 until then, it gets 882,000 lux-minutes.
 
     """
@@ -992,6 +997,7 @@ test "a deadline can start on a day off, but doesn't end on one for a loan" with
       "up": "2027-03-29",
       "down": "2027-07-26",
       "ending": "closed_day",
+      "blocked_by_days_off": true,
       "last_safe_day": "2027-08-04",
       "lux_minutes": 2142000,
       "early_for": "Riverside"
@@ -1035,11 +1041,12 @@ test "an object that can reach only days off comes down before the plan" with sc
     expect printed.contains("  Iris   2027-12-14  2027-12-20  2027-12-25     126,000\n")
     expect printed.ends_with(
       "attention\n"
-        + "  Iris can't take another day. Take it out of Prints before the plan starts.\n"
+        + "  Iris can only reach days off. Take it out of Prints before the plan starts.\n"
         + "  Prints stands empty from 2027-12-21 to 2028-01-02 (12 open days).\n"
     )
-    expect run_command(prints_deadline, input: room).stdout
-      .starts_with("Iris must come down before the plan starts.\n")
+    expect run_command(prints_deadline, input: room).stdout.starts_with(
+      "Iris must come down before the plan starts, since it can only reach days off.\n"
+    )
   })
 }
 
@@ -1172,5 +1179,15 @@ test "a warning says so if an object is safe for more days, but they're all days
         + "From 2027-11-01 until then, it gets 1,008,000 lux-minutes.\n"
     expect run_command(plan_command, input: room).stdout
       .contains("  Iris can only reach days off. Take it out of Prints before the plan starts.\n")
+  })
+}
+
+test "a closed day that's a day off counts, even if it's the day that the object goes up"
+    with scenarios {
+  // Iris can take two open days, and goes up on a Monday.
+  room = prints("2027-12-21/2028-01-31", `"days_off": ["2027-12-27"]`, [watercolor("Iris", 700)])
+  with_tool(() => {
+    expect run_command("{prints_deadline} --up 2027-12-27", input: room).stdout
+      .contains("on 2027-12-29, since it can't last until a closed day that isn't a day off.\n")
   })
 }

@@ -3,7 +3,7 @@ part specs/report, specs/harm, proofs/report
 
 import json { Json }
 import time { Date }
-import ./budget { Budget, Stay, exposure, is_shown }
+import ./budget { Budget, History, Stay, exposure, is_shown }
 import ./days { Day, Span, date_of, is_one_period }
 import ./display { Case, Display, Place }
 import ./exhibition { CaseDetails, Exhibition, ObjectDetails }
@@ -23,7 +23,7 @@ pub data DisplayReport {
   up: Date,
   down: Date,
   ending: Ending,
-  blocked_by_days_off: Bool = false,  // whether the days that it could reach are days off
+  blocked_by_days_off: Bool = false,  // whether days off are why it comes down so soon
   last_safe_day: Date?,  // the last day that its allowance and loans allow, if it's in the plan
   lux_minutes: Int,  // from `up` to `down`, including any days before the plan
   early_for: Text?,  // its next borrower, if it would come down later but for its loans
@@ -160,6 +160,7 @@ fn case_report(planned: CasePlan, plan: Plan) -> CaseReport {
 
 internal fn display_report(object: Object, case: Frozen<Case>, stay: Stay) -> DisplayReport {
   claim result.tells(object.name, case, stay) and result.tells_rest(object)
+  claim result.tells_days_off(object.budget.plan, case, stay)
 
   (ending, last_safe_day): (Ending, Date?) = match stay.deadline {
     :lasts => (:end_of_plan, none)
@@ -174,10 +175,22 @@ internal fn display_report(object: Object, case: Frozen<Case>, stay: Stay) -> Di
     up: date_of(stay.days.first),
     down: date_of(stay.days.last),
     ending,
+    blocked_by_days_off: is_blocked_by_days_off(object.budget.plan, case, stay),
     last_safe_day,
     lux_minutes: case.brightness.light(case.calendar, stay.days),
     early_for: stay.early_for,
     rest_days_short: object.budget.rest_days_short(stay.days.first),
+  }
+}
+
+// Whether the stay could reach a better day on which to end, if that weren't a day off.
+fn is_blocked_by_days_off(plan: Span, case: Frozen<Case>, stay: Stay) -> Bool {
+  match stay.deadline {
+    :lasts | :spent => false
+    :swap(down, last_safe) => case.calendar.has_closed_day(down + 1, last_safe + 1)
+    :no_swap_day(_, last_safe) =>
+      case.calendar.has_closed_day(max(stay.days.first, plan.first), last_safe + 1)
+    :only_days_off(_) => true
   }
 }
 

@@ -19,8 +19,10 @@ pub fn plan_text(report: Report) -> Text {
 pub fn deadline_text(display: DisplayReport) -> Text {
   outcome = match display.ending {
     :end_of_plan => "can stay up until the plan ends on {display.down}."
-    :closed_day => "must come down on {display.down}, the last closed day that it can reach."
-    :open_day => "must come down on {display.down}, since it can't last until a closed day."
+    :closed_day => "must come down on {display.down}, the last closed day that it can reach{unless_off(display)}."
+    :open_day => "must come down on {display.down}, since it can't last until a closed day{unless_off(display)}."
+    :before_start if display.blocked_by_days_off =>
+      "must come down before the plan starts, since it can only reach days off."
     :before_start => "must come down before the plan starts."
   }
 
@@ -112,11 +114,18 @@ fn short_rest(display: DisplayReport) -> Text? {
 fn early_removal(case: Str, display: DisplayReport) -> Text? {
   match display.ending {
     :end_of_plan | :closed_day => none
-    :open_day => "{display.object} can't last until a closed day. "
+    :open_day => "{display.object} can't last until a closed day{unless_off(display)}. "
       + "Take it out of {case} by the end of {display.down}."
+    :before_start if display.blocked_by_days_off =>
+      "{display.object} can only reach days off. Take it out of {case} before the plan starts."
     :before_start =>
       "{display.object} can't take another day. Take it out of {case} before the plan starts."
   }
+}
+
+// The words that follow a mention of a closed day.
+fn unless_off(display: DisplayReport) -> Str {
+  if display.blocked_by_days_off { " that isn't a day off" } else { "" }
 }
 
 fn early_for_loan(display: DisplayReport) -> Text? {

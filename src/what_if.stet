@@ -8,7 +8,8 @@ import ./display { Case }
 import ./exhibition { CaseDetails, Exhibition, ObjectDetails }
 import ./loan { loan_exposure }
 import ./report {
-  DisplayReport, display_report, same_light_in_stay, same_past_light, same_short_rest,
+  DisplayReport, display_report, same_days_off, same_light_in_stay, same_past_light,
+  same_short_rest,
 }
 import ./setup { Object, Problem, Setup, Slot, has_problem, is_lit_as, names_of }
 
@@ -115,6 +116,14 @@ pub fn deadline(exhibition: Exhibition, object: Str, case: Str, up: Date? = none
     stay,
   )
   proof same_short_rest(answer, exhibition, exhibition.objects[object_at], setup.objects[object_at])
+  proof same_days_off(
+    answer,
+    exhibition,
+    exhibition.cases[case_at],
+    place,
+    setup.objects[object_at].budget.history(),
+    stay,
+  )
   answer
 }
 

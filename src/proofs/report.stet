@@ -551,6 +551,45 @@ proof fn days_off_are_kept(
   turns_are_told(report, exhibition, setup, plan, case)
 }
 
+internal proof fn same_days_off(
+  shown: DisplayReport,
+  exhibition: Exhibition,
+  details: CaseDetails,
+  case: Frozen<Case>,
+  history: History,
+  stay: Stay,
+) {
+  require history.plan == exhibition.dates and is_lit_as(case, exhibition, details, history.plan)
+  require history.is_longest_stay(case, stay.days.first, stay)
+  require shown.tells(shown.object, case, stay) and shown.tells_days_off(history.plan, case, stay)
+  claim shown.flags_days_off(exhibition, details)
+}
+
+proof fn days_off_are_flagged(
+  report: Report,
+  exhibition: Exhibition,
+  setup: Setup,
+  plan: Plan,
+  case: Int,
+  i: Int,
+) {
+  require is_made_by(report, exhibition, setup, plan) and 0 <= case < report.cases.size
+  require 0 <= i < report.cases[case].displays.size
+
+  spec shown = report.cases[case].displays[i]
+  claim shown.flags_days_off(exhibition, exhibition.cases[case])
+
+  slot = setup.slots[case]
+  turn = plan.cases[case].rotation.turns[i]
+  history = if i == 0 and slot.showing is not none {
+    setup.objects[turn.object].budget.history()
+  } else {
+    plan.objects[turn.object].budget.before(turn.stay.days.first)
+  }
+
+  same_days_off(shown, exhibition, exhibition.cases[case], slot.case, history, turn.stay)
+}
+
 proof fn no_harm_is_done(report: Report, exhibition: Exhibition, setup: Setup, plan: Plan) {
   require is_made_by(report, exhibition, setup, plan) and exhibition.has_possible_loans()
   claim report.keeps_allowances(exhibition) by {
@@ -585,5 +624,11 @@ proof fn no_harm_is_done(report: Report, exhibition: Exhibition, setup: Setup, p
     case.keeps_days_off(exhibition, exhibition.cases[at])
   } by {
     days_off_are_kept(report, exhibition, setup, plan, at)
+  }
+
+  claim every at, case in report.cases {
+    every i, shown in case.displays { shown.flags_days_off(exhibition, exhibition.cases[at]) }
+  } by {
+    days_off_are_flagged(report, exhibition, setup, plan, at, i)
   }
 }

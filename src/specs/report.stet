@@ -22,6 +22,17 @@ pub spec fn DisplayReport.tells_rest(self, object: Object) -> Bool {
   object.budget.history().is_short_of_rest(@up.day_number(), @rest_days_short)
 }
 
+pub spec fn DisplayReport.tells_days_off(self, plan: Span, case: Frozen<Case>, stay: Stay) -> Bool {
+  @blocked_by_days_off == match stay.deadline {
+    :lasts | :spent => false
+    :swap(down, last_safe) => any day in down + 1..last_safe + 1 { case.calendar.is_closed(day) }
+    :no_swap_day(_, last_safe) => any day in max(stay.days.first, plan.first)..last_safe + 1 {
+      case.calendar.is_closed(day)
+    }
+    :only_days_off(_) => true
+  }
+}
+
 // Whether the report has each of the case's turns, and just the days on which it has no object.
 pub spec fn CaseReport.tells(self, planned: CasePlan, plan: Plan) -> Bool {
   turns = planned.rotation.turns
@@ -31,6 +42,7 @@ pub spec fn CaseReport.tells(self, planned: CasePlan, plan: Plan) -> Bool {
       plan.objects.get(turn.object) is some(object)
         and @displays[at].tells(object.name, planned.case, turn.stay)
         and @displays[at].tells_rest(object)
+        and @displays[at].tells_days_off(object.budget.plan, planned.case, turn.stay)
     })
     and (every day: Day {
       @is_empty_on(day) == (plan.dates.has(day) and not is_filled(turns, day))
