@@ -1191,3 +1191,29 @@ test "a closed day that's a day off counts, even if it's the day that the object
       .contains("on 2027-12-29, since it can't last until a closed day that isn't a day off.\n")
   })
 }
+
+test "an unsafe loan doesn't hide the warning about past light" with scenarios {
+  loans = `, "loans": [` + loan_to("Riverside", "2032-01-01/2032-03-01") + "]"
+  iris = watercolor("Iris", 10_000, in_prints("2026-01-01/2026-06-30") + loans)
+  expected = """
+    Plan for 2027-03-01/2027-12-31. Light is in lux-minutes.
+
+    Prints  Up  Down  Last safe day  Light
+
+    Objects  Planned       Peak  Allowance  Peak period
+      Iris         0  3,255,000    600,000  2024-03-02/2027-03-01
+
+    Loans   To         Dates                      Light       Peak
+      Iris  Riverside  2032-01-01/2032-03-01  1,464,000  1,464,000
+
+    Needs attention
+      Iris is over its allowance from light that it had before the plan.
+      Prints stands empty from 2027-03-01 to 2027-12-31 (262 open days).
+      Iris goes 864,000 lux-minutes over its allowance at Riverside.
+
+    """
+  with_tool(() => {
+    expect run_command(plan_command, input: prints("2027-03-01/2027-12-31", no_closures, [iris]))
+      == CommandResult { stdout: expected }
+  })
+}
