@@ -298,6 +298,19 @@ pub fn Audit.diary(self, object: Str) -> read Diary {
   @diaries.get(object) else panic("no such object")
 }
 
+// Whether the object's past and current displays are over its allowance, in the period that ends on
+// the plan's first day.
+pub fn Audit.is_over_before_plan(self, object: ObjectDetails) -> Bool {
+  var diary = Diary.new(ObjectDetails { ..object, loans: [] }, @cases)
+  for case in @cases {
+    if case.details.showing is some(current) and current.object == object.name {
+      diary.record(number(current.since), @first - 1, case.light)
+    }
+  }
+
+  diary.peak(@first, @first) > object.allowance.lux_hours * 60
+}
+
 // The first day from this one on when the crew is there, or else the plan's last.
 pub fn Audit.crew_is_back(self, case: AuditedCase, from: Int) -> Int {
   from + (case.is_off[from..@last].find(false) else (@last - from))

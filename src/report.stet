@@ -43,6 +43,7 @@ pub data ObjectReport {
   planned: Int,  // on the days of the plan
   peak: Int,  // in `peak_period`
   peak_period: Span,  // the rolling period with the most light, of those that end in the plan
+  over_before_plan: Bool = false,  // whether its past and current displays are over its allowance
   loans: List<LoanReport> = [],  // by date
 }
 
@@ -73,6 +74,13 @@ pub fn plan(exhibition: Exhibition) -> Report {
   claim if succeeds {
     result.objects.size == exhibition.objects.size and every at, object in exhibition.objects {
       result.lists_loans(exhibition, object, result.objects[at])
+    }
+  }
+
+  // An object is flagged exactly when its past light is over its allowance.
+  claim if succeeds {
+    result.objects.size == exhibition.objects.size and every at, object in exhibition.objects {
+      result.objects[at].over_before_plan == result.is_over_before_plan(exhibition, object)
     }
   }
 

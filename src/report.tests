@@ -103,6 +103,7 @@ fn check_plan(exhibition: Exhibition) {
     diary = audit.diary(object.name)
     expect object.planned == diary.light[audit.first..audit.last + 1].sum()
     expect object.peak == diary.peak(audit.first, audit.last)
+    expect object.over_before_plan == audit.is_over_before_plan(diary.details)
     check_loans(object, diary)
   }
 }
@@ -156,6 +157,17 @@ test "a case is refilled on the right day when its object runs out as the plan s
 test "an object that's up comes down in time when it runs out among days off" (seed: u64) {
   set_time_limit(120s)
   check_plan(with_days_off(running_out(lending_exhibition(seed, step: 30), days: each(1, 8)), seed))
+}
+
+test "an object is flagged from the first lux-hour that its past light is over" (seed: u64) {
+  set_time_limit(120s)
+  var room = running_out(lending_exhibition(seed, step: 30), days: -1)
+  short = each(0, 1)
+  for edit object in room.objects {
+    object.allowance.lux_hours = max(object.allowance.lux_hours - short, 0)
+  }
+
+  check_plan(room)
 }
 
 test "a case is filled on the right day when its gallery shuts for about a week" (seed: u64) {

@@ -67,6 +67,23 @@ pub spec fn Report.keeps_allowances(self, exhibition: Exhibition) -> Bool {
   }
 }
 
+// Whether the object's past and current displays, up to the day before the plan, are over its
+// allowance in a rolling period that ends on the plan's first day. No other display has begun by
+// then, and loans aren't counted.
+pub spec fn Report.is_over_before_plan(
+  self,
+  exhibition: Exhibition,
+  object: ObjectDetails,
+) -> Bool {
+  start = exhibition.dates.first
+  any first: Day {
+    is_one_period(first, start, object.allowance.years)
+      and exhibition.all_past_light(object, first, start - 1)
+          + @cases.sum(case => case.light(exhibition, object.name, first, start - 1))
+        > object.allowance.lux_hours * 60
+  }
+}
+
 // Whether this many whole days come between `down` and the display.
 pub spec fn DisplayReport.is_rested(self, down: Int, rest_days: Int) -> Bool {
   @up.day_number() - down - 1 >= rest_days
