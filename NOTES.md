@@ -25,6 +25,7 @@ None.
 14. Days off don't change any day's light, or which days are open.
 15. No answer counts a day that lacks a season or closure, once its gallery's timetable has begun.
 16. A case's light is counted at the brightness that it had that day.
+17. A plan flags an object exactly when its past light is over its allowance.
 
 ## Other rules
 - A rolling period is whole days: any run of days whose last is before the first one's Nth
@@ -72,8 +73,8 @@ None.
   later file that lists that display needs a `during` that reaches back to it, and a closure for the
   days between.
 - If several galleries have a day with no season or closure, the first that's listed is named.
-- An object that's over its allowance from past light is flagged, and isn't shown until enough of
-  that light has left its period. If it's over at a loan too, only the loan is flagged.
+- An object that's over its allowance from past light isn't shown until enough of that light has
+  left its period. Only `plan` flags it, and `deadline` doesn't.
 - A loan can't end before the plan or share a day with another of its object's, and a showing
   object's can't begin before the plan. One that's under way may overlap a past display.
 - A display's last safe day is the last to which it could run, and keep both the object's rest

@@ -29,6 +29,11 @@ If an object that's already showing didn't have its full rest, both say so, as i
 days before its rest was over." That's its case's first line under "Needs attention", and the last
 line from `deadline`. In JSON, that display ends with `"rest_days_short": 344`.
 
+`plan` says that an object "is over its allowance from light that it had before the plan" if its
+past and current displays, counted up to the day before the plan, exceed its allowance in the rolling
+period that ends on the plan's first day. Loans don't affect that. In JSON, only such an object has
+`"over_before_plan": true`, after `peak_period`.
+
 ## Describing an exhibition
 
 Start from [examples/print-room.json](examples/print-room.json). Dates are one day, `2027-03-01`, or
@@ -236,6 +241,8 @@ change of brightness that isn't listed, can give a plan that takes an object ove
   exactly the days on which a case has no object.
 - The report has each object's light during the plan, and its peak. That's the most light in any
   rolling period that ends within the plan, so a later loan can have a higher peak.
+- An object is flagged exactly when its past and current displays, up to the day before the plan, are
+  over its allowance in the rolling period that ends on the plan's first day. Loans aren't counted.
 - The report has every loan, by date, with its borrower, dates, light and peak. A loan is flagged
   exactly when the rest before it is short, with the days that it misses.
 - A description is only refused for a problem that it has.
@@ -260,8 +267,8 @@ or if it looks up a day or an item that isn't there. That neither happens is onl
 ## What's only tested
 
 - Reading the JSON, with its dates, hours and weekday names, and the command line.
-- Printing an answer as text or JSON, including the list of what needs attention. So the warnings
-  that past light or a loan takes an object over its allowance are only tested.
+- Printing an answer as text or JSON, including the list of what needs attention. So the wording of
+  each warning is only tested, and so is the warning that a loan takes an object over its allowance.
 - How cases share objects that several want on one day: that as many as possible are filled, that
   the later case goes without, and that each in turn gets its best choice.
 - That lights which add up to more than sunlight, and past light that's too much to count, are

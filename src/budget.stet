@@ -110,6 +110,24 @@ fn Budget.light_on_loan(self, period: Span) -> Int {
   total
 }
 
+// Whether the displays so far have taken the object over its allowance by the time that the plan
+// starts. Loans aren't counted, even one that's under way.
+pub fn Budget.is_over_before_plan(self) -> Bool {
+  claim result == @history().is_over_before_plan()
+
+  first = period_ending(@plan.first, @limits.years).first
+  prove every later: Day {
+    if first <= later {
+      exposure(@displays, later, @plan.first - 1) <= exposure(@displays, first, @plan.first - 1)
+    }
+  } by {
+    fewer_days_less_light(@displays, first, @plan.first - 1, later, @plan.first - 1)
+  }
+
+  first < @plan.first
+    and @light_on_display(Span { first, last: @plan.first - 1 }) > @limits.allowance
+}
+
 // Returns the days of each display and each loan.
 fn Budget.spells(self) -> List<Span> {
   @displays.map(display => display.days) + @loans.map(loan => loan.dates)

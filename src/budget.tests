@@ -197,6 +197,20 @@ test "a peak counts loans, and is the earliest of the periods that tie" {
   expect object.light(object.plan) == 10
 }
 
+// For an object that may have 10 lux-minutes in a year, and got 1 on each of these days.
+fn is_over_after(dates: Str) -> Bool { budget(10, [elsewhere(dates, 1)]).is_over_before_plan() }
+
+test is_over_after {
+  "2027-02-19/2027-02-28" => false
+  "2027-02-18/2027-02-28" => true
+  "2026-03-02/2026-03-12" => true
+  "2026-03-01/2026-03-11" => false
+}
+
+test "a loan that's under way isn't past light" {
+  expect not lent(10, [loan("2027-01-01/2027-03-31", 100)]).is_over_before_plan()
+}
+
 // For an object with ten weeks of light that goes up on 2027-03-01, and so could stay until
 // 2027-05-03, with 2027-05-09 as its last safe day.
 fn early_for(loans: List<Loan>) -> Text? {

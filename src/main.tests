@@ -170,8 +170,7 @@ fn expected_lines(plan: Report) -> List<Text> {
 }
 
 fn expected_flags(plan: Report) -> List<Text> {
-  over = plan.objects.filter(row => row.peak > row.allowance)
-  var flags = over.filter(row => not row.loans.any(loan => loan.peak > row.allowance)).map(row => {
+  var flags = plan.objects.filter(row => row.over_before_plan).map(row => {
     "{row.name} is over its allowance from light that it had before the plan."
   })
 
@@ -1215,5 +1214,65 @@ test "an unsafe loan doesn't hide the warning about past light" with scenarios {
   with_tool(() => {
     expect run_command(plan_command, input: prints("2027-03-01/2027-12-31", no_closures, [iris]))
       == CommandResult { stdout: expected }
+  })
+}
+
+test "JSON marks only the display that's blocked, and the object that's over" with scenarios {
+  gallery = `"days_off": ["2027-12-24/2028-01-02"], "cleaning": [{"on": ["mon"], `
+    + `"during": "2026-01-01/2026-12-31", "hours": "08:00-09:00", "lux": 200, "case_lights": true}]`
+  objects = [
+    watercolor("Iris", 18_200),
+    watercolor("Marsh", 25_000, in_prints("2026-01-01/2026-02-28")),
+  ]
+  case = iris_since("2027-11-01") + earlier_lux("2026-01-01/2026-01-31", 100)
+  room =
+    prints("2027-12-27/2028-01-31", gallery, objects, case).replace(`["Iris","Marsh"]`, `["Iris"]`)
+  expected = """
+    \{
+      "dates": "2027-12-27/2028-01-31",
+      "cases": [
+        \{
+          "name": "Prints",
+          "displays": [
+            \{
+              "object": "Iris",
+              "up": "2027-11-01",
+              "down": "2027-12-26",
+              "ending": "before_start",
+              "blocked_by_days_off": true,
+              "last_safe_day": "2027-12-31",
+              "lux_minutes": 1008000
+            }
+          ],
+          "empty": [
+            \{
+              "dates": "2027-12-27/2028-01-31",
+              "open_days": 30
+            }
+          ]
+        }
+      ],
+      "objects": [
+        \{
+          "name": "Iris",
+          "allowance": 1092000,
+          "planned": 0,
+          "peak": 1008000,
+          "peak_period": "2024-12-28/2027-12-27"
+        },
+        \{
+          "name": "Marsh",
+          "allowance": 1500000,
+          "planned": 0,
+          "peak": 1770000,
+          "peak_period": "2024-12-28/2027-12-27",
+          "over_before_plan": true
+        }
+      ]
+    }
+
+    """
+  with_tool(() => {
+    expect run_command("{plan_command} --json", input: room) == CommandResult { stdout: expected }
   })
 }

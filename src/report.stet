@@ -213,6 +213,7 @@ fn object_report(object: Object) -> ObjectReport {
     planned: budget.light(budget.plan),
     peak: budget.light(peak_period),
     peak_period,
+    over_before_plan: budget.is_over_before_plan(),
     loans: budget.loans.sorted_by(loan => loan.dates.first).map(loan => loan_report(budget, loan)),
   }
 }

@@ -104,6 +104,10 @@ fn check_plan(exhibition: Exhibition) {
     expect object.planned == diary.light[audit.first..audit.last + 1].sum()
     expect object.peak == diary.peak(audit.first, audit.last)
     expect object.over_before_plan == audit.is_over_before_plan(diary.details)
+    if object.peak > object.allowance {
+      expect object.over_before_plan or object.loans.any(loan => loan.peak > object.allowance)
+    }
+
     check_loans(object, diary)
   }
 }

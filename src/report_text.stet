@@ -86,7 +86,7 @@ fn loan_table(objects: [ObjectReport]) -> Text {
 fn warnings(report: Report) -> Text {
   var lines = List<Text>()
   for object in report.objects {
-    if object.peak > object.allowance and object.loans.all(loan => loan.peak <= object.allowance) {
+    if object.over_before_plan {
       lines.push("{object.name} is over its allowance from light that it had before the plan.")
     }
   }

@@ -221,6 +221,57 @@ proof fn allowances_are_kept(report: Report, exhibition: Exhibition, setup: Setu
   }
 }
 
+// A plan can start on the first day of all, and then no day comes before it.
+proof fn no_days_no_light(
+  report: Report,
+  exhibition: Exhibition,
+  details: ObjectDetails,
+  displays: [Display],
+  first: Int,
+  last: Int,
+) {
+  require last < first
+  claim exhibition.all_past_light(details, first, last) == 0
+  claim exposure(displays, first, last) == 0
+  claim report.cases.sum(case => case.light(exhibition, details.name, first, last)) == 0
+
+  prove every case in report.cases { case.light(exhibition, details.name, first, last) == 0 }
+}
+
+proof fn past_light_is_flagged(
+  report: Report,
+  exhibition: Exhibition,
+  setup: Setup,
+  plan: Plan,
+  object: Int,
+) {
+  require is_made_by(report, exhibition, setup, plan) and 0 <= object < exhibition.objects.size
+
+  spec details = exhibition.objects[object]
+  claim report.objects[object].over_before_plan == report.is_over_before_plan(exhibition, details)
+
+  eve = exhibition.dates.first - 1
+  prove report.objects[object].tells(plan.objects[object])
+  prove every first: Day {
+    exhibition.all_past_light(details, first, eve)
+        + report.cases.sum(case => case.light(exhibition, details.name, first, eve))
+      == exposure(plan.objects[object].budget.displays, first, eve)
+  } by {
+    if Day.of(eve) is some(last) {
+      same_light_in_all(report, exhibition, setup, plan, object, details, first, last)
+    } else {
+      no_days_no_light(
+        report,
+        exhibition,
+        details,
+        plan.objects[object].budget.displays,
+        first,
+        eve,
+      )
+    }
+  }
+}
+
 proof fn rest_is_kept(
   report: Report,
   exhibition: Exhibition,
@@ -608,6 +659,12 @@ proof fn no_harm_is_done(report: Report, exhibition: Exhibition, setup: Setup, p
     report.lists_loans(exhibition, object, report.objects[at])
   } by {
     loans_are_listed(report, exhibition, setup, plan, at)
+  }
+
+  claim every at, object in exhibition.objects {
+    report.objects[at].over_before_plan == report.is_over_before_plan(exhibition, object)
+  } by {
+    past_light_is_flagged(report, exhibition, setup, plan, at)
   }
 
   claim every at, object in exhibition.objects { report.flags_short_rests(object) } by {

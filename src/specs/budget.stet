@@ -24,6 +24,15 @@ pub spec fn History.light(self, first: Int, last: Int) -> Int {
   exposure(@displays, first, last) + loan_exposure(@loans, first, last)
 }
 
+// Whether the displays before the plan are over the allowance, in a rolling period that ends on the
+// plan's first day.
+pub spec fn History.is_over_before_plan(self) -> Bool {
+  any first: Day {
+    is_one_period(first, @plan.first, @limits.years)
+      and exposure(@displays, first, @plan.first - 1) > @limits.allowance
+  }
+}
+
 // Whether each rolling period that includes `day` and ends on `last` is within the allowance, if
 // the object is in the case from `up`, and after `day` it gets only the light of its loans.
 pub spec fn History.has_room(self, case: Frozen<Case>, up: Day, day: Day, last: Day) -> Bool {

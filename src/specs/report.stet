@@ -64,6 +64,7 @@ pub spec fn ObjectReport.tells(self, object: Object) -> Bool {
     and @planned == budget.history().light(budget.plan.first, budget.plan.last)
     and @peak == budget.history().light(@peak_period.first, @peak_period.last)
     and budget.history().is_peak(budget.plan, @peak_period)
+    and @over_before_plan == budget.history().is_over_before_plan()
     and @loans.size == budget.loans.size
     and (every loan in budget.loans {
       any row in @loans { row.tells(budget, loan) }
