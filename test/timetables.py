@@ -4,7 +4,8 @@
 A vacant case asks about each of its objects on each closed day that's within a week of an open one.
 The yardstick is a museum that's closed six days in seven and can show nothing, so it asks nearly
 every day, about short stays. No other timetable should take much longer, whether its objects are
-spent, nearly last, or last. Nor should one whose swap days are far apart because of days off.
+spent, nearly last, or last. Nor should one whose swap days are far apart because of days off,
+or whose cases have often changed their brightness.
 """
 import datetime
 import itertools
@@ -22,7 +23,7 @@ def dates(first, count):
     return f"{START + datetime.timedelta(first)}/{START + datetime.timedelta(first + count - 1)}"
 
 
-def cpu_seconds(closed_days, open_days, share, days_off=()):
+def cpu_seconds(closed_days, open_days, share, days_off=(), earlier_lux=()):
     """Plans a gallery that's closed and open in turn, and is cleaned every day. Each object's
     allowance is this share of the light from the start of one closure to the start of the next."""
     cycle = closed_days + open_days
@@ -39,7 +40,7 @@ def cpu_seconds(closed_days, open_days, share, days_off=()):
         "dates": dates(0, DAYS),
         "galleries": [gallery],
         "cases": [
-            {"name": f"case {n}", "gallery": "hall", "lux": 50, "approved": names[n::CASES]}
+            {"name": f"case {n}", "gallery": "hall", "lux": 50, "earlier_lux": earlier_lux, "approved": names[n::CASES]}
             for n in range(CASES)
         ],
         "objects": [{"name": name, "allowance": allowance, "rest_days": 30} for name in names],
@@ -59,3 +60,7 @@ for away, share in itertools.product((30, 1500, DAYS), (0, 1.5, 50, 500)):
     days_off = [dates(first, away) for first in range(7, DAYS, away + 7)]
     slowdown = cpu_seconds(6, 1, share, days_off) / yardstick
     assert slowdown <= MAX_SLOWDOWN, f"{away} days off took {slowdown:.0f} times as long as the yardstick"
+
+earlier_lux = [{"dates": dates(-ago, 1), "lux": ago % 80} for ago in range(1, 1000)]
+slowdown = cpu_seconds(6, 1, 0, earlier_lux=earlier_lux) / yardstick
+assert slowdown <= MAX_SLOWDOWN, f"earlier_lux took {slowdown:.0f} times as long as the yardstick"
