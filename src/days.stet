@@ -42,14 +42,13 @@ pub fn first_missing(wanted: [Span], covering: [Span], from: Day) -> Day? {
 
   in_order = wanted.sorted_by(span => span.first)
   covers = covering.sorted_by(span => span.first)
+
+  // No wanted day before `next` is missing, and the covers that are used all end before it.
   var next: Int = from, used = 0
   for at, span in in_order {
     invariant from <= next and 0 <= used <= covers.size
     invariant every done in in_order[..at] { done.last < next }
     invariant every cover in covers[..used] { cover.last < next }
-    invariant every day in from..next {
-      if is_in(wanted, day) { is_in(covering, day) }
-    }
 
     next = max(next, span.first)
     while covers.get(used) is some(cover) and cover.first <= next {

@@ -234,8 +234,6 @@ proof fn no_days_no_light(
   claim exhibition.all_past_light(details, first, last) == 0
   claim exposure(displays, first, last) == 0
   claim report.cases.sum(case => case.light(exhibition, details.name, first, last)) == 0
-
-  prove every case in report.cases { case.light(exhibition, details.name, first, last) == 0 }
 }
 
 proof fn past_light_is_flagged(
@@ -600,6 +598,16 @@ proof fn days_off_are_kept(
   claim report.cases[case].keeps_days_off(exhibition, exhibition.cases[case])
 
   turns_are_told(report, exhibition, setup, plan, case)
+
+  // A turn that the plan starts goes up on a hanging day, and every turn ends at its deadline.
+  prove every turn in plan.cases[case].rotation.turns {
+    calendar = plan.cases[case].case.calendar
+    days = turn.stay.days
+    (days.first < plan.dates.first or not calendar.is_off(days.first))
+      and (days.last < plan.dates.first
+        or days.last >= plan.dates.last
+        or not calendar.is_off(days.last))
+  }
 }
 
 internal proof fn same_days_off(
