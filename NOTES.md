@@ -43,7 +43,8 @@ None.
 - A closed day is one on which no opening hours start. It may still have cleaning or an event.
 - A closure cancels opening hours, but not cleaning or events.
 - A session whose `during` leaves it no day is refused even in a gallery with no cases. One whose
-  days are all canceled by closures, or are all outside the plan, isn't.
+  days are all canceled by closures, or are all outside the plan, isn't. Nor is one whose `during`
+  misses a weekday in `on`, so long as it has some day.
 - Light after midnight counts on the day that it falls in.
 - The room's lights add to the case's and to each other. A case's own lights count once where
   sessions overlap.
@@ -73,6 +74,8 @@ None.
   later file that lists that display needs a `during` that reaches back to it, and a closure for the
   days between.
 - If several galleries have a day with no season or closure, the first that's listed is named.
+- The day before a plan or a display needs no season. If it has none, no opening hours run on from
+  it past midnight.
 - An object that's over its allowance from past light isn't shown until enough of that light has
   left its period. Only `plan` flags it, and `deadline` doesn't.
 - A loan can't end before the plan or share a day with another of its object's, and a showing

@@ -266,7 +266,8 @@ or if it looks up a day or an item that isn't there. That neither happens is onl
 
 ## What's only tested
 
-- Reading the JSON, with its dates, hours and weekday names, and the command line.
+- Reading the JSON, with its dates, hours and weekday names, and the command line. That includes
+  refusing a session for its `during` only when that leaves something out.
 - Printing an answer as text or JSON, including the list of what needs attention. So the wording of
   each warning is only tested, and so is the warning that a loan takes an object over its allowance.
 - How cases share objects that several want on one day: that as many as possible are filled, that

@@ -23,7 +23,7 @@ pub data DisplayReport {
   up: Date,
   down: Date,
   ending: Ending,
-  blocked_by_days_off: Bool = false,  // whether days off are why it comes down so soon
+  blocked_by_days_off: Bool = false,  // whether it could reach a better day, but for days off
   last_safe_day: Date?,  // the last day that its allowance and loans allow, if it's in the plan
   lux_minutes: Int,  // from `up` to `down`, including any days before the plan
   early_for: Text?,  // its next borrower, if it would come down later but for its loans
