@@ -12,7 +12,8 @@ pub fn day(text: Str) -> Day { (time.Date.read(text) else panic("not a date")).d
 pub fn span(text: Str) -> Span { Span.read(text) else panic("not a span") }
 
 // A case that gets 21,000 lux-minutes on an open day. It's closed on Mondays, such as 2027-03-01,
-// when it gets 12,000 from the cleaning.
+// when it gets 12,000 from the cleaning. Its calendar covers only 2026 to 2028, so any plan or
+// display that it's used for has to lie in those years.
 pub fn print_case(days_off: List<Text> = []) -> Frozen<Case> {
   var gallery = json.decode_strict<Gallery>("""
     \{
