@@ -2,6 +2,7 @@
 import server/scenarios { CommandResult, run_command }
 import ./exhibition { Exhibition }
 import ./report { ObjectReport, Report }
+import ./rooms { Room }
 import ./samples { lending_exhibition, random_exhibition, with_days_off, with_earlier_lux }
 
 const example: [u8] = embed "../examples/print-room.json"
@@ -12,7 +13,17 @@ fn with_tool(scene: fn()) {
   scenarios.run(main, autostart: false, files: [("room.json", example_text())], scene)
 }
 
-fn refusal(message: Str) -> CommandResult {
+// Runs the command with the room's JSON as its standard input.
+pub fn run(arguments: Str, room: Room) -> CommandResult {
+  var ended = CommandResult {}
+  scenarios.run(main, autostart: false, scene: () => {
+    ended = run_command(arguments, input: json.encode(room))
+  })
+
+  ended
+}
+
+pub fn refusal(message: Str) -> CommandResult {
   CommandResult { exit_code: 2, stderr: "light-budget: {message}\n" }
 }
 
@@ -445,20 +456,6 @@ test "a shut gallery doesn't take an object that an open one needs" with scenari
   )
 }
 
-// A plan from 2027-03-01, a Monday, for a wall that approves each of the objects. `wall` is more
-// JSON fields for it.
-fn lending(until: Str, objects: [Text], wall: Str = "") -> Text {
-  approved = json.encode(["Iris", "Marsh"][..objects.size])
-  """
-    \{
-      "dates": "2027-03-01/{until}",
-      "galleries": [\{"name": "Hall", "opening": [\{{daily_hours}}]}],
-      "cases": [\{"name": "Wall", "gallery": "Hall", "lux": 50, "approved": {approved}{wall}}],
-      "objects": [{objects.join(", ")}]
-    }
-    """
-}
-
 fn lent_iris(lux_hours: Int, years: Int, rest_days: Int, loans: [Text], more: Str = "") -> Text {
   """
     \{
@@ -474,279 +471,6 @@ fn loan_to(borrower: Str, dates: Str, lux: Int = 50, minutes: Int = 480) -> Text
   """
     \{"to": "{borrower}", "dates": "{dates}", "lux": {lux}, "minutes_per_day": {minutes}}
     """
-}
-
-test "two loans that share a day are refused" with scenarios {
-  loans = [
-    loan_to("Riverside", "2027-04-01/2027-04-30"),
-    loan_to("Castle", "2027-04-30/2027-05-31"),
-  ]
-  room = lending("2027-06-28", [lent_iris(90_000, years: 3, rest_days: 0, loans)])
-  command = each(plan_command, deadline_command)
-  with_tool(() => {
-    expect run_command(command, input: room) == refusal(`two loans of "Iris" share a day`)
-  })
-}
-
-fn summer_loan() -> Text {
-  loans = [loan_to("Riverside", "2027-06-03/2027-07-30")]
-  lending("2027-10-25", [lent_iris(200_000, years: 3, rest_days: 30, loans)])
-}
-
-test "a deadline is refused for a day in a loan, or in the rest around it" with scenarios {
-  up = each("2027-05-10", "2027-06-07", "2027-08-29")
-  with_tool(() => {
-    expect run_command("{deadline_command} --up {up}", input: summer_loan())
-      == refusal("that day is in a loan of the object, or in its rest before or after one")
-  })
-}
-
-test "a deadline's third line says that it's early for a loan" with scenarios {
-  loans = [loan_to("Riverside", "2028-04-01/2028-04-30", lux: 100, minutes: 560)]
-  room = lending("2027-12-27", [lent_iris(35_000, years: 1, rest_days: 30, loans)])
-  expected = """
-    Iris must come down on 2027-05-24, the last closed day that it can reach.
-    From 2027-03-01 until then, it gets 1,512,000 lux-minutes.
-    Iris comes down early, on 2027-05-24, for its loan to Riverside.
-
-    """
-  with_tool(() => {
-    expect run_command(deadline_command, input: room) == CommandResult { stdout: expected }
-  })
-}
-
-test "a short rest is still last, after the loan that an object comes down for" with scenarios {
-  loans = [loan_to("Riverside", "2027-04-04")]
-  iris = lent_iris(90_000, years: 3, rest_days: 30, loans, on_the_wall("2027-01-02"))
-  room = lending("2027-06-28", [iris], iris_since("2027-02-01")).replace("03-01/", "03-02/")
-  early = "Iris comes down early, on 2027-03-04, for its loan to Riverside.\n"
-  with_tool(() => {
-    expect run_command(deadline_command, input: room).stdout
-      .ends_with("lux-minutes.\n{early}Iris went up 1 day before its rest was over.\n")
-    expect run_command("{deadline_command} --json", input: room).stdout
-      .ends_with("\"early_for\": \"Riverside\",\n  \"rest_days_short\": 1\n}\n")
-    expect run_command(plan_command, input: room).stdout
-      .contains("by the end of 2027-03-04.\n  {early}  Wall stands empty from 2027-03-05")
-  })
-}
-
-const spare_marsh =
-  `{"name": "Marsh", "allowance": {"lux_hours": 90000, "years": 3}, "rest_days": 180}`
-
-test "a loan after the plan keeps its light, and is listed after the objects" with scenarios {
-  loans = [loan_to("Riverside", "2028-04-01/2028-06-29")]
-  room = lending("2027-08-30", [lent_iris(60_000, years: 3, rest_days: 180, loans), spare_marsh])
-  expected = """
-    Plan for 2027-03-01/2027-08-30. Light is in lux-minutes.
-
-    Wall     Up          Down        Last safe day      Light
-      Iris   2027-03-01  2027-05-17  2027-05-19     1,386,000
-      Marsh  2027-05-17  2027-08-30  -              1,890,000
-
-    Objects    Planned       Peak  Allowance  Peak period
-      Iris   1,386,000  1,386,000  3,600,000  2024-05-17/2027-05-16
-      Marsh  1,890,000  1,890,000  5,400,000  2024-08-30/2027-08-29
-
-    Loans   To         Dates                      Light       Peak
-      Iris  Riverside  2028-04-01/2028-06-29  2,160,000  3,546,000
-
-    Needs attention
-      Iris comes down early, on 2027-05-17, for its loan to Riverside.
-
-    """
-  with_tool(() => {
-    expect run_command(plan_command, input: room) == CommandResult { stdout: expected }
-  })
-}
-
-test "an object rests before and after a loan, and its JSON ends with its loans" with scenarios {
-  room = summer_loan()
-  expected = """
-    \{
-      "dates": "2027-03-01/2027-10-25",
-      "cases": [
-        \{
-          "name": "Wall",
-          "displays": [
-            \{
-              "object": "Iris",
-              "up": "2027-03-01",
-              "down": "2027-05-03",
-              "ending": "closed_day",
-              "last_safe_day": "2027-05-03",
-              "lux_minutes": 1134000,
-              "early_for": "Riverside"
-            },
-            \{
-              "object": "Iris",
-              "up": "2027-08-30",
-              "down": "2027-10-25",
-              "ending": "end_of_plan",
-              "lux_minutes": 1008000
-            }
-          ],
-          "empty": [
-            \{
-              "dates": "2027-05-04/2027-08-29",
-              "open_days": 102
-            }
-          ]
-        }
-      ],
-      "objects": [
-        \{
-          "name": "Iris",
-          "allowance": 12000000,
-          "planned": 3534000,
-          "peak": 3534000,
-          "peak_period": "2024-10-25/2027-10-24",
-          "loans": [
-            \{
-              "to": "Riverside",
-              "dates": "2027-06-03/2027-07-30",
-              "lux_minutes": 1392000,
-              "peak": 2526000
-            }
-          ]
-        }
-      ]
-    }
-
-    """
-  with_tool(() => {
-    expect run_command("{plan_command} --json", input: room) == CommandResult { stdout: expected }
-  })
-}
-
-test "an object that needs no rest still isn't shown on a day of a loan" with scenarios {
-  loans = [
-    loan_to("Riverside", "2027-02-01/2027-03-15"),
-    loan_to("Castle", "2027-05-17/2027-06-06"),
-  ]
-  room = lending("2027-06-28", [lent_iris(90_000, years: 3, rest_days: 0, loans)])
-  expected = """
-    Plan for 2027-03-01/2027-06-28. Light is in lux-minutes.
-
-    Wall    Up          Down        Last safe day    Light
-      Iris  2027-03-22  2027-05-10  2027-05-16     882,000
-      Iris  2027-06-07  2027-06-28  -              378,000
-
-    Objects    Planned       Peak  Allowance  Peak period
-      Iris   2,124,000  2,796,000  5,400,000  2024-06-28/2027-06-27
-
-    Loans   To         Dates                      Light       Peak
-      Iris  Riverside  2027-02-01/2027-03-15  1,032,000  1,032,000
-      Iris  Castle     2027-05-17/2027-06-06    504,000  2,418,000
-
-    Needs attention
-      Iris comes down early, on 2027-05-10, for its loan to Castle.
-      Wall stands empty from 2027-03-01 to 2027-03-21 (18 open days).
-      Wall stands empty from 2027-05-11 to 2027-06-06 (24 open days).
-
-    """
-  with_tool(() => {
-    expect run_command(plan_command, input: room) == CommandResult { stdout: expected }
-  })
-}
-
-test "an object with no loans has none in its JSON, and a total of 0 is still given"
-    with scenarios {
-  room = lending("2027-03-01", [lent_iris(0, years: 3, rest_days: 0, [])])
-  with_tool(() => {
-    printed = json.parse(run_command("{plan_command} --json", input: room).stdout)
-    expect printed.at("objects").item(0).json()
-      == `{"name":"Iris","allowance":0,"planned":0,"peak":0,"peak_period":"2024-03-02/2027-03-01"}`
-  })
-}
-
-test "an object that's up too close to its loan comes down, and the loan is flagged"
-    with scenarios {
-  iris =
-    lent_iris(90_000, years: 3, rest_days: 180, [loan_to("Riverside", "2027-08-01/2027-08-31")])
-  room = lending("2027-06-28", [iris, spare_marsh], iris_since("2027-01-04"))
-  expected = """
-    Plan for 2027-03-01/2027-06-28. Light is in lux-minutes.
-
-    Wall     Up          Down        Last safe day      Light
-      Iris   2027-01-04  2027-02-28  -              1,008,000
-      Marsh  2027-03-01  2027-06-28  -              2,142,000
-
-    Objects    Planned       Peak  Allowance  Peak period
-      Iris           0  1,008,000  5,400,000  2024-03-02/2027-03-01
-      Marsh  2,142,000  2,142,000  5,400,000  2024-06-28/2027-06-27
-
-    Loans   To         Dates                    Light       Peak
-      Iris  Riverside  2027-08-01/2027-08-31  744,000  1,752,000
-
-    Needs attention
-      Iris can't take another day. Take it out of Wall before the plan starts.
-      Iris comes down early, on 2027-02-28, for its loan to Riverside.
-      Iris goes to Riverside 27 days before its rest is over.
-
-    """
-  with_tool(() => {
-    expect run_command(plan_command, input: room) == CommandResult { stdout: expected }
-  })
-}
-
-test "a loan that's unsafe after another is flagged, and the plan is still given" with scenarios {
-  past =
-    `, "past_displays": [{"dates": "2026-06-01/2026-06-30", "lux": 50, "minutes_per_day": 480}]`
-  loans = [
-    loan_to("Castle", "2027-05-30/2027-06-28"),
-    loan_to("Riverside", "2027-04-01/2027-04-30"),
-  ]
-  iris = lent_iris(30_000, years: 3, rest_days: 60, loans, past)
-  room = lending("2027-06-28", [iris, spare_marsh])
-  expected = """
-    Plan for 2027-03-01/2027-06-28. Light is in lux-minutes.
-
-    Wall     Up          Down        Last safe day      Light
-      Marsh  2027-03-01  2027-06-28  -              2,142,000
-
-    Objects    Planned       Peak  Allowance  Peak period
-      Iris   1,440,000  2,160,000  1,800,000  2024-06-29/2027-06-28
-      Marsh  2,142,000  2,142,000  5,400,000  2024-06-28/2027-06-27
-
-    Loans   To         Dates                    Light       Peak
-      Iris  Riverside  2027-04-01/2027-04-30  720,000  1,440,000
-      Iris  Castle     2027-05-30/2027-06-28  720,000  2,160,000
-
-    Needs attention
-      Iris goes to Castle 31 days before its rest is over.
-      Iris goes 360,000 lux-minutes over its allowance at Castle.
-
-    """
-  with_tool(() => {
-    expect run_command(plan_command, input: room) == CommandResult { stdout: expected }
-  })
-}
-
-test "a loan is flagged from one day short or one lux-minute over, and not before" with scenarios {
-  (dates, minutes, ending) = each(
-    ("2030-01-03", 59, "\nNo case stands empty.\n"),
-    ("2030-01-02", 59, "attention\n  Iris goes to Castle 1 day before its rest is over.\n"),
-    ("2030-01-03", 60, "attention\n  Iris goes 1 lux-minute over its allowance at Castle.\n"),
-  )
-  loans = [loan_to("Riverside", "2030-01-01", 1, 1), loan_to("Castle", dates, 1, minutes)]
-  room = lending("2027-06-28", [lent_iris(1, years: 1, rest_days: 1, loans), spare_marsh])
-  with_tool(() => {
-    expect run_command(plan_command, input: room).stdout.ends_with(ending)
-    expect run_command("{plan_command} --json", input: room).stdout
-        .contains("\"peak\": 60,\n          \"rest_days_short\": 1\n")
-      == (dates == "2030-01-02")
-  })
-}
-
-test "an object that's over from past light is still flagged if its loan is safe" with scenarios {
-  loans = [loan_to("Castle", "2030-01-01", 1, 1)]
-  iris = lent_iris(1, years: 1, rest_days: 0, loans, on_the_wall("2027-01-02"))
-  with_tool(() => {
-    expect run_command(plan_command, input: lending("2027-06-28", [iris, spare_marsh])).stdout
-      .ends_with(
-        "attention\n  Iris is over its allowance from light that it had before the plan.\n"
-      )
-  })
 }
 
 // A case named Prints, which approves each of the objects, in a hall that's closed on Mondays.
@@ -1188,32 +912,6 @@ test "a closed day that's a day off counts, even if it's the day that the object
   with_tool(() => {
     expect run_command("{prints_deadline} --up 2027-12-27", input: room).stdout
       .contains("on 2027-12-29, since it can't last until a closed day that isn't a day off.\n")
-  })
-}
-
-test "an unsafe loan doesn't hide the warning about past light" with scenarios {
-  loans = `, "loans": [` + loan_to("Riverside", "2032-01-01/2032-03-01") + "]"
-  iris = watercolor("Iris", 10_000, in_prints("2026-01-01/2026-06-30") + loans)
-  expected = """
-    Plan for 2027-03-01/2027-12-31. Light is in lux-minutes.
-
-    Prints  Up  Down  Last safe day  Light
-
-    Objects  Planned       Peak  Allowance  Peak period
-      Iris         0  3,255,000    600,000  2024-03-02/2027-03-01
-
-    Loans   To         Dates                      Light       Peak
-      Iris  Riverside  2032-01-01/2032-03-01  1,464,000  1,464,000
-
-    Needs attention
-      Iris is over its allowance from light that it had before the plan.
-      Prints stands empty from 2027-03-01 to 2027-12-31 (262 open days).
-      Iris goes 864,000 lux-minutes over its allowance at Riverside.
-
-    """
-  with_tool(() => {
-    expect run_command(plan_command, input: prints("2027-03-01/2027-12-31", no_closures, [iris]))
-      == CommandResult { stdout: expected }
   })
 }
 
