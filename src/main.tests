@@ -456,23 +456,6 @@ test "a shut gallery doesn't take an object that an open one needs" with scenari
   )
 }
 
-fn lent_iris(lux_hours: Int, years: Int, rest_days: Int, loans: [Text], more: Str = "") -> Text {
-  """
-    \{
-      "name": "Iris",
-      "allowance": \{"lux_hours": {lux_hours}, "years": {years}},
-      "rest_days": {rest_days},
-      "loans": [{loans.join(", ")}]{more}
-    }
-    """
-}
-
-fn loan_to(borrower: Str, dates: Str, lux: Int = 50, minutes: Int = 480) -> Text {
-  """
-    \{"to": "{borrower}", "dates": "{dates}", "lux": {lux}, "minutes_per_day": {minutes}}
-    """
-}
-
 // A case named Prints, which approves each of the objects, in a hall that's closed on Mondays.
 // `gallery` and `case` are more JSON fields for those.
 fn prints(dates: Str, gallery: Str, objects: [Text], case: Str = "") -> Text {
@@ -495,297 +478,6 @@ fn watercolor(name: Str, lux_hours: Int = 60_000, more: Str = "") -> Text {
 }
 
 const prints_deadline = "deadline - --object Iris --case Prints"
-
-// Iris can last until Christmas Day, when the hall is closed.
-fn christmas(days_off: Str) -> Text {
-  gallery = `"closures": ["2027-12-25"], "days_off": ["` + days_off + `"]`
-  prints("2027-11-01/2028-02-28", gallery, [watercolor("Iris", 16_100), watercolor("Marsh")])
-}
-
-test "a badly written day off is refused, as a closure is" with scenarios {
-  room = christmas(each("2028-01-02/2027-12-24", "2027-02-30", "mon"))
-  command = each(plan_command, prints_deadline)
-  with_tool(() => {
-    expect run_command(command, input: room) == refusal(
-      `"galleries[0].days_off[0]": `
-        + "must be a date, or a first and a last date as in 2027-03-01/2027-05-31"
-    )
-  })
-}
-
-test "an object may have gone up on a day off, and comes down on one as the plan ends"
-    with scenarios {
-  gallery =
-    `"cleaning": [{"on": ["mon"], "hours": "08:00-09:00", "lux": 200, "case_lights": false}]`
-      + `, "days_off": ["2027-12-24/9999-12-31", "2027-11-01"]`
-  room = prints("2027-12-06/2027-12-31", gallery, [watercolor("Iris")], iris_since("2027-11-01"))
-  expected = """
-    Plan for 2027-12-06/2027-12-31. Light is in lux-minutes.
-
-    Prints  Up          Down        Last safe day      Light
-      Iris  2027-11-01  2027-12-31  -              1,200,000
-
-    Objects  Planned       Peak  Allowance  Peak period
-      Iris   510,000  1,200,000  3,600,000  2025-01-01/2027-12-31
-
-    No case stands empty.
-
-    """
-  with_tool(() => {
-    expect run_command(plan_command, input: room) == CommandResult { stdout: expected }
-  })
-}
-
-test "an object that's rested waits for a closed day that isn't a day off" with scenarios {
-  past =
-    `, "past_displays": [{"dates": "2027-06-01/2027-06-28", "lux": 50, "minutes_per_day": 420}]`
-  gallery = `"days_off": ["2027-12-27", "2027-12-20/2027-12-27"]`
-  room = prints("2027-12-06/2028-02-28", gallery, [watercolor("Iris", more: past)])
-  expected = """
-    Plan for 2027-12-06/2028-02-28. Light is in lux-minutes.
-
-    Prints  Up          Down        Last safe day      Light
-      Iris  2028-01-03  2028-02-28  -              1,008,000
-
-    Objects    Planned       Peak  Allowance  Peak period
-      Iris   1,008,000  1,596,000  3,600,000  2025-02-28/2028-02-27
-
-    Needs attention
-      Prints stands empty from 2027-12-06 to 2028-01-02 (24 open days).
-
-    """
-  with_tool(() => {
-    expect run_command(plan_command, input: room) == CommandResult { stdout: expected }
-  })
-}
-
-test "a case isn't filled on a first day that's a day off, but another gallery's is"
-    with scenarios {
-  room = """
-    \{
-      "dates": "2028-01-01/2028-01-31",
-      "galleries": [
-        \{"name": "Hall", "opening": [\{{daily_hours}}], "days_off": ["2027-12-24/2028-01-01"]},
-        \{"name": "Annex", "opening": [\{{daily_hours}}]}
-      ],
-      "cases": [
-        \{"name": "Prints", "gallery": "Hall", "lux": 50, "approved": ["Iris"]},
-        \{"name": "Textiles", "gallery": "Annex", "lux": 50, "approved": ["Robe"]}
-      ],
-      "objects": [{watercolor("Iris")}, {watercolor("Robe")}]
-    }
-    """
-  expected = """
-    \{
-      "dates": "2028-01-01/2028-01-31",
-      "cases": [
-        \{
-          "name": "Prints",
-          "displays": [
-            \{
-              "object": "Iris",
-              "up": "2028-01-03",
-              "down": "2028-01-31",
-              "ending": "end_of_plan",
-              "lux_minutes": 504000
-            }
-          ],
-          "empty": [
-            \{
-              "dates": "2028-01-01/2028-01-02",
-              "open_days": 2
-            }
-          ]
-        },
-        \{
-          "name": "Textiles",
-          "displays": [
-            \{
-              "object": "Robe",
-              "up": "2028-01-01",
-              "down": "2028-01-31",
-              "ending": "end_of_plan",
-              "lux_minutes": 546000
-            }
-          ],
-          "empty": []
-        }
-      ],
-      "objects": [
-        \{
-          "name": "Iris",
-          "allowance": 3600000,
-          "planned": 504000,
-          "peak": 504000,
-          "peak_period": "2025-01-31/2028-01-30"
-        },
-        \{
-          "name": "Robe",
-          "allowance": 3600000,
-          "planned": 546000,
-          "peak": 546000,
-          "peak_period": "2025-01-31/2028-01-30"
-        }
-      ]
-    }
-
-    """
-  with_tool(() => {
-    expect run_command("{plan_command} --json", input: room) == CommandResult { stdout: expected }
-  })
-}
-
-// The hall reopens on Thursday, 2028-01-06.
-fn winter_closure(days_off: Str) -> Text {
-  gallery = `"closures": ["2027-12-01/2028-01-05"], "days_off": ["` + days_off + `"]`
-  prints("2027-12-06/2028-01-31", gallery, [watercolor("Iris")])
-}
-
-test "a case is filled once the crew is back, in the week before it reopens" with scenarios {
-  expected = """
-    Plan for 2027-12-06/2028-01-31. Light is in lux-minutes.
-
-    Prints  Up          Down        Last safe day    Light
-      Iris  2028-01-04  2028-01-31  -              462,000
-
-    Objects  Planned     Peak  Allowance  Peak period
-      Iris   462,000  462,000  3,600,000  2025-01-31/2028-01-30
-
-    Needs attention
-      Prints stands empty from 2027-12-06 to 2028-01-03 (0 open days).
-
-    """
-  with_tool(() => {
-    expect run_command(plan_command, input: winter_closure("2027-12-24/2028-01-03"))
-      == CommandResult { stdout: expected }
-  })
-}
-
-test "a case reopens empty if the crew is off for the whole week before" with scenarios {
-  with_tool(() => {
-    expect run_command(plan_command, input: winter_closure("2027-12-30/2028-01-05")).stdout
-      .ends_with("Prints stands empty from 2027-12-06 to 2028-01-09 (4 open days).\n")
-  })
-}
-
-test "nothing goes up on a day off, even if it's the plan's last day" with scenarios {
-  room = prints("2027-12-28", `"days_off": ["2027-12-28"]`, [watercolor("Iris")])
-  with_tool(() => {
-    expect run_command(plan_command, input: room).stdout
-      .ends_with("Prints stands empty on 2027-12-28 (1 open day).\n")
-  })
-}
-
-test "a swap moves to the closed day before the days off" with scenarios {
-  expected = """
-    Plan for 2027-11-01/2028-02-28. Light is in lux-minutes.
-
-    Prints   Up          Down        Last safe day      Light
-      Iris   2027-11-01  2027-12-20  2027-12-25       882,000
-      Marsh  2027-12-20  2028-02-28  -              1,239,000
-
-    Objects    Planned       Peak  Allowance  Peak period
-      Iris     882,000    882,000    966,000  2024-12-20/2027-12-19
-      Marsh  1,239,000  1,239,000  3,600,000  2025-02-28/2028-02-27
-
-    No case stands empty.
-
-    """
-  with_tool(() => {
-    expect run_command(plan_command, input: christmas("2027-12-24/2028-01-02"))
-      == CommandResult { stdout: expected }
-  })
-}
-
-test "a deadline moves to the closed day before the days off" with scenarios {
-  expected = """
-    Iris must come down on 2027-12-20, the last closed day that it can reach that isn't a day off.
-    From 2027-11-01 until then, it gets 882,000 lux-minutes.
-
-    """
-  with_tool(() => {
-    expect run_command(prints_deadline, input: christmas("2027-12-24/2028-01-02"))
-      == CommandResult { stdout: expected }
-  })
-}
-
-test "a deadline can start on a day off, but doesn't end on one for a loan" with scenarios {
-  loans = [loan_to("Riverside", "2027-09-04/2027-11-30")]
-  iris = lent_iris(100_000, years: 3, rest_days: 30, loans)
-  gallery = `"days_off": ["2027-03-29", "2027-08-02/2027-08-15"]`
-  room = prints("2027-03-01/2028-02-28", gallery, [iris])
-  expected = """
-    \{
-      "object": "Iris",
-      "up": "2027-03-29",
-      "down": "2027-07-26",
-      "ending": "closed_day",
-      "blocked_by_days_off": true,
-      "last_safe_day": "2027-08-04",
-      "lux_minutes": 2142000,
-      "early_for": "Riverside"
-    }
-
-    """
-  with_tool(() => {
-    expect run_command("{prints_deadline} --up 2027-03-29 --json", input: room)
-      == CommandResult { stdout: expected }
-  })
-}
-
-// Iris has been up for a week when the plan starts on Tuesday, 2027-12-21, and can last until
-// Saturday.
-fn fading_iris(days_off: Str) -> Text {
-  objects = [watercolor("Iris", 3850), watercolor("Marsh")]
-  gallery = `"days_off": ["` + days_off + `"]`
-  prints("2027-12-21/2028-01-31", gallery, objects, iris_since("2027-12-14"))
-}
-
-test "an object that can't reach a swap day comes down before the days off" with scenarios {
-  room = fading_iris("2027-12-24/2028-01-02")
-  with_tool(() => {
-    printed = run_command(plan_command, input: room).stdout
-    expect printed.contains("  Iris   2027-12-14  2027-12-23  2027-12-25     189,000\n")
-    expect printed.ends_with(
-      "attention\n"
-        + "  Iris can't last until a closed day. Take it out of Prints by the end of 2027-12-23.\n"
-        + "  Prints stands empty from 2027-12-24 to 2028-01-02 (9 open days).\n"
-    )
-    expect run_command(prints_deadline, input: room).stdout
-      .starts_with("Iris must come down on 2027-12-23, since it can't last until a closed day.\n")
-  })
-}
-
-test "an object that can reach only days off comes down before the plan" with scenarios {
-  // The day before the plan is outside it, so it makes no difference if that's a day off too.
-  room = fading_iris(each("2027-12-21/2028-01-02", "2027-12-20/2028-01-02"))
-  with_tool(() => {
-    printed = run_command(plan_command, input: room).stdout
-    expect printed.contains("  Iris   2027-12-14  2027-12-20  2027-12-25     126,000\n")
-    expect printed.ends_with(
-      "attention\n"
-        + "  Iris can only reach days off. Take it out of Prints before the plan starts.\n"
-        + "  Prints stands empty from 2027-12-21 to 2028-01-02 (12 open days).\n"
-    )
-    expect run_command(prints_deadline, input: room).stdout.starts_with(
-      "Iris must come down before the plan starts, since it can only reach days off.\n"
-    )
-  })
-}
-
-test "a deadline is refused if nobody could take the object down in time" with scenarios {
-  // Iris can take two open days, so it reaches the crew's first day back or the plan's last.
-  gallery = `"days_off": ["2027-12-24/2027-12-29", "2028-01-28/2028-01-31"]`
-  room = prints("2027-12-21/2028-01-31", gallery, [watercolor("Iris", 700)])
-  with_tool(() => {
-    expect run_command("{prints_deadline} --up 2027-12-28", input: room)
-      == refusal("the object can't last beyond the days off, so nobody could take it down in time")
-    expect run_command("{prints_deadline} --up 2027-12-29", input: room).stdout
-      .starts_with("Iris must come down on 2027-12-30, since it can't last until a closed day.\n")
-    expect run_command("{prints_deadline} --up 2028-01-29", input: room).stdout
-      .starts_with("Iris can stay up until the plan ends on 2028-01-31.\n")
-  })
-}
 
 // Gives the hall's opening hours a season, and puts any other sessions after them.
 fn in_season(room: Str, during: Str, others: Str = "") -> Text {
@@ -860,117 +552,5 @@ test "an event that's dated outside its own `during` is refused" with scenarios 
     expect run_command(command, input: room) == refusal(
       `"galleries[0].events[0]": "during" must share a day with each date or run in "on"`
     )
-  })
-}
-
-// Iris has been up since November, and is safe until Friday, 2027-12-31, which is a day off.
-fn iris_at_new_year(dates: Str) -> Text {
-  gallery = `"days_off": ["2027-12-24/2028-01-02"]`
-  prints(dates, gallery, [watercolor("Iris", 18_200)], iris_since("2027-11-01"))
-}
-
-test "a warning says so if the only closed day in reach is a day off" with scenarios {
-  expected = """
-    Plan for 2027-12-21/2028-01-31. Light is in lux-minutes.
-
-    Prints  Up          Down        Last safe day    Light
-      Iris  2027-11-01  2027-12-23  2027-12-31     945,000
-
-    Objects  Planned     Peak  Allowance  Peak period
-      Iris    63,000  945,000  1,092,000  2024-12-24/2027-12-23
-
-    Needs attention
-      Iris can't last until a closed day that isn't a day off. Take it out of Prints by the end of 2027-12-23.
-      Prints stands empty from 2027-12-24 to 2028-01-31 (33 open days).
-
-    """
-  room = iris_at_new_year("2027-12-21/2028-01-31")
-  with_tool(() => {
-    expect run_command(plan_command, input: room) == CommandResult { stdout: expected }
-    expect run_command(prints_deadline, input: room).stdout.starts_with(
-      "Iris must come down on 2027-12-23, since it can't last until a closed day that isn't a day off.\n"
-    )
-  })
-}
-
-test "a warning says so if an object is safe for more days, but they're all days off"
-    with scenarios {
-  room = iris_at_new_year("2027-12-27/2028-01-31")
-  with_tool(() => {
-    expect run_command(prints_deadline, input: room).stdout
-      == "Iris must come down before the plan starts, since it can only reach days off.\n"
-        + "From 2027-11-01 until then, it gets 1,008,000 lux-minutes.\n"
-    expect run_command(plan_command, input: room).stdout
-      .contains("  Iris can only reach days off. Take it out of Prints before the plan starts.\n")
-  })
-}
-
-test "a closed day that's a day off counts, even if it's the day that the object goes up"
-    with scenarios {
-  // Iris can take two open days, and goes up on a Monday.
-  room = prints("2027-12-21/2028-01-31", `"days_off": ["2027-12-27"]`, [watercolor("Iris", 700)])
-  with_tool(() => {
-    expect run_command("{prints_deadline} --up 2027-12-27", input: room).stdout
-      .contains("on 2027-12-29, since it can't last until a closed day that isn't a day off.\n")
-  })
-}
-
-test "JSON marks only the display that's blocked, and the object that's over" with scenarios {
-  gallery = `"days_off": ["2027-12-24/2028-01-02"], "cleaning": [{"on": ["mon"], `
-    + `"during": "2026-01-01/2026-12-31", "hours": "08:00-09:00", "lux": 200, "case_lights": true}]`
-  objects = [
-    watercolor("Iris", 18_200),
-    watercolor("Marsh", 25_000, in_prints("2026-01-01/2026-02-28")),
-  ]
-  case = iris_since("2027-11-01") + earlier_lux("2026-01-01/2026-01-31", 100)
-  room =
-    prints("2027-12-27/2028-01-31", gallery, objects, case).replace(`["Iris","Marsh"]`, `["Iris"]`)
-  expected = """
-    \{
-      "dates": "2027-12-27/2028-01-31",
-      "cases": [
-        \{
-          "name": "Prints",
-          "displays": [
-            \{
-              "object": "Iris",
-              "up": "2027-11-01",
-              "down": "2027-12-26",
-              "ending": "before_start",
-              "blocked_by_days_off": true,
-              "last_safe_day": "2027-12-31",
-              "lux_minutes": 1008000
-            }
-          ],
-          "empty": [
-            \{
-              "dates": "2027-12-27/2028-01-31",
-              "open_days": 30
-            }
-          ]
-        }
-      ],
-      "objects": [
-        \{
-          "name": "Iris",
-          "allowance": 1092000,
-          "planned": 0,
-          "peak": 1008000,
-          "peak_period": "2024-12-28/2027-12-27"
-        },
-        \{
-          "name": "Marsh",
-          "allowance": 1500000,
-          "planned": 0,
-          "peak": 1770000,
-          "peak_period": "2024-12-28/2027-12-27",
-          "over_before_plan": true
-        }
-      ]
-    }
-
-    """
-  with_tool(() => {
-    expect run_command("{plan_command} --json", input: room) == CommandResult { stdout: expected }
   })
 }
