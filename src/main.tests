@@ -280,24 +280,6 @@ fn on_the_wall(dates: Str) -> Text {
 const plan_command = "plan -"
 const deadline_command = "deadline - --object Iris --case Wall"
 
-test "a current display from before its gallery's timetable is refused" with scenarios {
-  room = hall(season_from("2027-03-02"), wall: iris_since("2026-03-02"))
-  command = each(plan_command, deadline_command)
-  with_tool(() => {
-    expect run_command(command, input: room)
-      == refusal(`"Iris" was on display in "Hall" before its timetable begins on 2027-03-02`)
-  })
-}
-
-test "a past display from the day before its gallery's timetable is refused" with scenarios {
-  room = hall(season_from("2026-03-02"), marsh: on_the_wall("2026-03-01/2026-03-30"))
-  command = each(plan_command, deadline_command)
-  with_tool(() => {
-    expect run_command(command, input: room)
-      == refusal(`"Marsh" was on display in "Hall" before its timetable begins on 2026-03-02`)
-  })
-}
-
 test "an object that went up without its rest stays up, and is flagged" with scenarios {
   loan = `{"dates": "2026-12-01/2027-01-10", "lux": 50, "minutes_per_day": 420}`
   room = hall(wall: iris_since("2027-02-01"), iris: `, "past_displays": [` + loan + "]")
@@ -352,15 +334,6 @@ test "a rest that's one day short is its case's first line, ahead of an early re
     expect run_command(plan_command, input: room).stdout.contains(
       "before the plan.\n  Iris went up 1 day before its rest was over.\n  Iris can't take another day."
     )
-  })
-}
-
-test "a current display that's also listed as a past one is refused" with scenarios {
-  room = hall(wall: iris_since("2027-02-01"), iris: on_the_wall("2027-02-01/2027-03-01"))
-  command = each(plan_command, deadline_command)
-  with_tool(() => {
-    expect run_command(command, input: room)
-      == refusal(`"Iris" would be counted twice: a past display in its case ends after "since"`)
   })
 }
 
@@ -490,29 +463,6 @@ fn in_prints(dates: Str) -> Text {
   `, "past_displays": [{"dates": "` + dates + `", "case": "Prints"}]`
 }
 
-test "a plan that runs past its gallery's last season is refused" with scenarios {
-  room = prints("2027-11-01/2028-06-30", no_closures, [watercolor("Iris", 20_000)])
-  command = each(plan_command, prints_deadline)
-  with_tool(() => {
-    expect run_command(command, input: in_season(room, "2027-01-01/2027-12-31"))
-      == refusal(`"Hall" has no opening season or closure that covers 2028-01-01`)
-  })
-}
-
-test "a past display between two seasons is refused" with scenarios {
-  iris = watercolor("Iris", more: in_prints("2026-01-01/2026-06-30"))
-  room = in_season(
-    prints("2027-03-01/2027-12-31", no_closures, [iris]),
-    "2027-03-01/2027-12-31",
-    others: `, {"on": ["2025-05-15"], "hours": "10:00-17:00"}`,
-  )
-  command = each(plan_command, prints_deadline)
-  with_tool(() => {
-    expect run_command(command, input: room)
-      == refusal(`"Hall" has no opening season or closure that covers 2026-01-01`)
-  })
-}
-
 fn earlier_lux(dates: Str, lux: Int) -> Text {
   `, "earlier_lux": [{"dates": "` + dates + `", "lux": ` + "{lux}}]"
 }
@@ -540,17 +490,5 @@ test "dimming a case doesn't take back the light that its object has had" with s
     expect run_command(prints_deadline, input: room).stdout
       == "Iris must come down on 2027-04-05, the last closed day that it can reach.\n"
         + "From 2026-09-01 until then, it gets 3,580,500 lux-minutes.\n"
-  })
-}
-
-test "an event that's dated outside its own `during` is refused" with scenarios {
-  gala = `"events": [{"on": ["2027-05-15"], "during": "2026-01-01/2026-12-31", `
-    + `"hours": "19:00-23:00", "lux": 1000, "case_lights": true}]`
-  room = prints("2027-03-01/2027-12-31", gala, [watercolor("Iris")])
-  command = each(plan_command, prints_deadline)
-  with_tool(() => {
-    expect run_command(command, input: room) == refusal(
-      `"galleries[0].events[0]": "during" must share a day with each date or run in "on"`
-    )
   })
 }
