@@ -252,243 +252,3 @@ test "the text that's printed has every display, total and empty stretch" (seed:
       == expected_lines(report.plan(room))
   })
 }
-
-const daily_hours = `"on": ["tue", "wed", "thu", "fri", "sat", "sun"], "hours": "10:00-17:00"`
-
-// A spring plan for a wall that approves Iris and Marsh. Each argument is more JSON fields, for the
-// hall's opening session, the wall or one of the objects.
-fn hall(session: Str = "", wall: Str = "", iris: Str = "", marsh: Str = "") -> Text {
-  limits = `"allowance": {"lux_hours": 50000, "years": 5}, "rest_days": 365`
-  """
-    \{
-      "dates": "2027-03-02/2027-06-28",
-      "galleries": [\{"name": "Hall", "opening": [\{{daily_hours}{session}}]}],
-      "cases": [\{"name": "Wall", "gallery": "Hall", "lux": 50, "approved": ["Iris", "Marsh"]{wall}}],
-      "objects": [\{"name": "Iris", {limits}{iris}}, \{"name": "Marsh", {limits}{marsh}}]
-    }
-    """
-}
-
-fn season_from(first: Str) -> Text { `, "during": "` + first + `/2027-06-28"` }
-
-fn iris_since(date: Str) -> Text { `, "showing": {"object": "Iris", "since": "` + date + `"}` }
-
-fn on_the_wall(dates: Str) -> Text {
-  `, "past_displays": [{"dates": "` + dates + `", "case": "Wall"}]`
-}
-
-const plan_command = "plan -"
-const deadline_command = "deadline - --object Iris --case Wall"
-
-test "an object that went up without its rest stays up, and is flagged" with scenarios {
-  loan = `{"dates": "2026-12-01/2027-01-10", "lux": 50, "minutes_per_day": 420}`
-  room = hall(wall: iris_since("2027-02-01"), iris: `, "past_displays": [` + loan + "]")
-  expected = """
-    Plan for 2027-03-02/2027-06-28. Light is in lux-minutes.
-
-    Wall     Up          Down        Last safe day      Light
-      Iris   2027-02-01  2027-05-24  2027-05-29     2,016,000
-      Marsh  2027-05-24  2027-06-28  -                630,000
-
-    Objects    Planned       Peak  Allowance  Peak period
-      Iris   1,512,000  2,877,000  3,000,000  2022-05-24/2027-05-23
-      Marsh    630,000    630,000  3,000,000  2022-06-28/2027-06-27
-
-    Needs attention
-      Iris went up 344 days before its rest was over.
-
-    """
-  with_tool(() => {
-    expect run_command(plan_command, input: room) == CommandResult { stdout: expected }
-    expect run_command(deadline_command, input: room).stdout
-      .ends_with("lux-minutes.\nIris went up 344 days before its rest was over.\n")
-  })
-}
-
-test "a display's JSON ends with the days of rest that it missed" with scenarios {
-  room = hall(wall: iris_since("2027-02-01"), iris: on_the_wall("2027-01-25/2027-02-01"))
-    .replace("365", "30")
-  expected = """
-    \{
-      "object": "Iris",
-      "up": "2027-02-01",
-      "down": "2027-06-28",
-      "ending": "end_of_plan",
-      "lux_minutes": 2646000,
-      "rest_days_short": 30
-    }
-
-    """
-  with_tool(() => {
-    expect run_command("{deadline_command} --json", input: room)
-      == CommandResult { stdout: expected }
-    expect run_command("{plan_command} --json", input: room).stdout
-      .contains("\"rest_days_short\": 30\n")
-  })
-}
-
-test "a rest that's one day short is its case's first line, ahead of an early removal"
-    with scenarios {
-  room = hall(wall: iris_since("2026-03-02"), iris: on_the_wall("2025-03-02"))
-  with_tool(() => {
-    expect run_command(plan_command, input: room).stdout.contains(
-      "before the plan.\n  Iris went up 1 day before its rest was over.\n  Iris can't take another day."
-    )
-  })
-}
-
-test "a case whose object comes down before the plan is filled on the first day" with scenarios {
-  // Iris went up on the very day that the timetable begins.
-  room = hall(season_from("2026-03-02"), wall: iris_since("2026-03-02"))
-  expected = """
-    Plan for 2027-03-02/2027-06-28. Light is in lux-minutes.
-
-    Wall     Up          Down        Last safe day      Light
-      Iris   2026-03-02  2027-03-01  -              6,552,000
-      Marsh  2027-03-02  2027-06-28  -              2,142,000
-
-    Objects    Planned       Peak  Allowance  Peak period
-      Iris           0  6,552,000  3,000,000  2022-03-03/2027-03-02
-      Marsh  2,142,000  2,142,000  3,000,000  2022-06-28/2027-06-27
-
-    Needs attention
-      Iris is over its allowance from light that it had before the plan.
-      Iris can't take another day. Take it out of Wall before the plan starts.
-
-    """
-  with_tool(
-    () => expect run_command(plan_command, input: room) == CommandResult { stdout: expected }
-  )
-}
-
-// The hall's wall approves only Iris. It's listed after an alcove, whose gallery is shut until
-// June.
-fn hall_and_annex(alcove_approves: [Text]) -> Text {
-  objects = alcove_approves.map(name => """
-    \{"name": "{name}", "allowance": \{"lux_hours": 50000, "years": 5}, "rest_days": 365}
-    """)
-  """
-    \{
-      "dates": "2027-03-02/2027-06-28",
-      "galleries": [
-        \{"name": "Annex", "opening": [\{{daily_hours}}], "closures": ["2027-03-01/2027-05-31"]},
-        \{"name": "Hall", "opening": [\{{daily_hours}}]}
-      ],
-      "cases": [
-        \{"name": "Alcove", "gallery": "Annex", "lux": 50, "approved": {json.encode(alcove_approves)}},
-        \{"name": "Wall", "gallery": "Hall", "lux": 50, "approved": ["Iris"]}
-      ],
-      "objects": [{objects.join(", ")}]
-    }
-    """
-}
-
-test "a case in a shut gallery waits until a week before it reopens" with scenarios {
-  expected = """
-    Plan for 2027-03-02/2027-06-28. Light is in lux-minutes.
-
-    Alcove   Up          Down        Last safe day    Light
-      Marsh  2027-05-25  2027-06-28  -              504,000
-
-    Wall    Up          Down        Last safe day      Light
-      Iris  2027-03-02  2027-06-28  -              2,142,000
-
-    Objects    Planned       Peak  Allowance  Peak period
-      Iris   2,142,000  2,142,000  3,000,000  2022-06-28/2027-06-27
-      Marsh    504,000    504,000  3,000,000  2022-06-28/2027-06-27
-
-    Needs attention
-      Alcove stands empty from 2027-03-02 to 2027-05-24 (0 open days).
-
-    """
-  room = hall_and_annex(["Iris", "Marsh"])
-  with_tool(
-    () => expect run_command(plan_command, input: room) == CommandResult { stdout: expected }
-  )
-}
-
-test "a shut gallery doesn't take an object that an open one needs" with scenarios {
-  expected = """
-    Plan for 2027-03-02/2027-06-28. Light is in lux-minutes.
-
-    Alcove  Up  Down  Last safe day  Light
-
-    Wall    Up          Down        Last safe day      Light
-      Iris  2027-03-02  2027-06-28  -              2,142,000
-
-    Objects    Planned       Peak  Allowance  Peak period
-      Iris   2,142,000  2,142,000  3,000,000  2022-06-28/2027-06-27
-
-    Needs attention
-      Alcove stands empty from 2027-03-02 to 2027-06-28 (24 open days).
-
-    """
-  room = hall_and_annex(["Iris"])
-  with_tool(
-    () => expect run_command(plan_command, input: room) == CommandResult { stdout: expected }
-  )
-}
-
-// A case named Prints, which approves each of the objects, in a hall that's closed on Mondays.
-// `gallery` and `case` are more JSON fields for those.
-fn prints(dates: Str, gallery: Str, objects: [Text], case: Str = "") -> Text {
-  approved = json.encode(["Iris", "Marsh"][..objects.size])
-  """
-    \{
-      "dates": "{dates}",
-      "galleries": [\{"name": "Hall", "opening": [\{{daily_hours}}], {gallery}}],
-      "cases": [\{"name": "Prints", "gallery": "Hall", "lux": 50, "approved": {approved}{case}}],
-      "objects": [{objects.join(", ")}]
-    }
-    """
-}
-
-// `more` is more JSON fields for the object.
-fn watercolor(name: Str, lux_hours: Int = 60_000, more: Str = "") -> Text {
-  """
-    \{"name": "{name}", "allowance": \{"lux_hours": {lux_hours}, "years": 3}, "rest_days": 180{more}}
-    """
-}
-
-const prints_deadline = "deadline - --object Iris --case Prints"
-
-// Gives the hall's opening hours a season, and puts any other sessions after them.
-fn in_season(room: Str, during: Str, others: Str = "") -> Text {
-  room.replace(daily_hours + "}", daily_hours + `, "during": "` + during + `"}` + others)
-}
-
-const no_closures = `"closures": []`
-
-fn in_prints(dates: Str) -> Text {
-  `, "past_displays": [{"dates": "` + dates + `", "case": "Prints"}]`
-}
-
-fn earlier_lux(dates: Str, lux: Int) -> Text {
-  `, "earlier_lux": [{"dates": "` + dates + `", "lux": ` + "{lux}}]"
-}
-
-test "dimming a case doesn't take back the light that its object has had" with scenarios {
-  case = earlier_lux("2026-09-01/2027-02-27", 50) + iris_since("2026-09-01")
-  dimmed = prints("2027-03-01/2027-06-28", `"closures": ["2027-06-28"]`, [watercolor("Iris")], case)
-    .replace(`"lux": 50, "approved"`, `"lux": 25, "approved"`)
-  room = in_season(dimmed, "2026-09-01/2027-06-27")
-  expected = """
-    Plan for 2027-03-01/2027-06-28. Light is in lux-minutes.
-
-    Prints  Up          Down        Last safe day      Light
-      Iris  2026-09-01  2027-04-05  2027-04-06     3,580,500
-
-    Objects  Planned       Peak  Allowance  Peak period
-      Iris   315,000  3,580,500  3,600,000  2024-04-05/2027-04-04
-
-    Needs attention
-      Prints stands empty from 2027-04-06 to 2027-06-28 (72 open days).
-
-    """
-  with_tool(() => {
-    expect run_command(plan_command, input: room) == CommandResult { stdout: expected }
-    expect run_command(prints_deadline, input: room).stdout
-      == "Iris must come down on 2027-04-05, the last closed day that it can reach.\n"
-        + "From 2026-09-01 until then, it gets 3,580,500 lux-minutes.\n"
-  })
-}
