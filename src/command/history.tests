@@ -134,3 +134,36 @@ test "dimming a case doesn't take back the light that its object has had" with s
     == "Iris must come down on 2027-04-05, the last closed day that it can reach.\n"
       + "From 2026-09-01 until then, it gets 3,580,500 lux-minutes.\n"
 }
+
+test "a leap day's light has left a one-year period by the next March 1" with scenarios {
+  whole_allowance = Past { dates: "2028-02-29", lux: 1000, minutes_per_day: 600 }
+  room = Room {
+    dates: "2029-02-28/2029-03-19",
+    cases: [Case { name: "Prints", approved: ["Iris"] }],
+    objects: [object("Iris", lux_hours: 10_000, years: 1, past_displays: [whole_allowance])],
+  }
+
+  expected = """
+    Iris can stay up until the plan ends on 2029-03-19.
+    From 2029-03-01 until then, it gets 336,000 lux-minutes.
+
+    """
+  expect run("deadline - --object Iris --case Prints --up 2029-03-01", room)
+    == CommandResult { stdout: expected }
+}
+
+test "a past display that's listed twice counts twice" with scenarios {
+  past = Past { dates: "2026-01-01/2026-02-28", case: "Prints" }
+  room = Room {
+    dates: "2027-03-01/2027-12-31",
+    cases: [Case { name: "Prints", approved: ["Iris"] }],
+    objects: [object("Iris", lux_hours: 60_000, past_displays: [past, past])],
+  }
+
+  expected = """
+    Iris must come down on 2027-05-17, the last closed day that it can reach.
+    From 2027-03-01 until then, it gets 1,386,000 lux-minutes.
+
+    """
+  expect run("deadline - --object Iris --case Prints", room) == CommandResult { stdout: expected }
+}

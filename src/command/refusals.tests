@@ -2,7 +2,7 @@
 // with their subjects, and src/setup.tests tries the edges of each refusal.
 import server/scenarios
 import ../main { refusal, run }
-import ../rooms { Case, Gallery, Lighting, Past, Room, Session, Showing, object }
+import ../rooms { Case, EarlierLux, Gallery, Lighting, Loan, Past, Room, Session, Showing, object }
 
 // Runs the test once for each command.
 fn run_each_command(room: Room) -> scenarios.CommandResult {
@@ -92,4 +92,24 @@ test "an event that's dated outside its own `during` is refused" with scenarios 
 
   expect run_each_command(room)
     == refusal(`"galleries[0].events[0]": "during" must share a day with each date or run in "on"`)
+}
+
+test "of several problems, a case's is named before a loan's, and a loan's before a season's"
+    with scenarios {
+  loan = Loan { to: "Riverside", dates: "2027-01-04/2027-02-28" }
+  var room = Room {
+    dates: "2027-03-01/2027-12-31",
+    galleries: [Gallery { opening: [Session { during: "2027-01-01/2027-11-30" }] }],
+    cases: [Case { name: "Prints", approved: ["Iris"] }],
+    objects: [object("Iris", loans: [loan])],
+  }
+
+  expect run_each_command(room)
+    == refusal(`a loan of "Iris" ends before the plan starts, so list it as a past display`)
+
+  room.cases[0].earlier_lux = [
+    EarlierLux { dates: "2027-01-01/2027-01-31", lux: 80 },
+    EarlierLux { dates: "2027-01-31/2027-02-28", lux: 60 },
+  ]
+  expect run_each_command(room) == refusal(`two "earlier_lux" entries of "Prints" share a day`)
 }
