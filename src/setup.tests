@@ -3,6 +3,7 @@ import random
 import ./exhibition
 import ./helpers { day, span }
 import ./model
+import ./rooms { Lighting, Past, Room, Session, Showing }
 import ./samples { random_draft, random_exhibition, with_scattered_seasons }
 
 const sample = """
@@ -294,4 +295,85 @@ test "lights that add up to more than sunlight are refused, with the day" {
   glare = `{"on": ["2027-04-01"], "hours": "00:00-24:00", "lux": 150000, "case_lights": false}`
   expect problem_after(`"opening"`, `"events": [` + glare + ", " + glare + `], "opening"`)
     == `the lights in "Hall" add up to more than sunlight on 2027-04-01`
+}
+
+// Has nothing wrong with it. Marsh is showing in the second case.
+fn sound_room() -> Room {
+  showing = Showing { object: "Marsh", since: "2027-02-01" }
+  Room {
+    dates: "2027-03-01/2027-03-31",
+    galleries: [rooms.Gallery { opening: [Session { during: "2027-01-01/2027-03-31" }] }],
+    cases: [
+      rooms.Case { name: "Prints", approved: ["Iris"] },
+      rooms.Case { name: "Wall", approved: [], showing },
+    ],
+    objects: [rooms.object("Iris"), rooms.object("Marsh")],
+  }
+}
+
+fn expect_problem(room: Room, expected: Problem) {
+  expect set_up(json.encode(room)) fails Problem(problem) and problem == expected
+}
+
+fn loans_on(dates: [Text]) -> List<rooms.Loan> {
+  dates.map(each => rooms.Loan { to: "Castle", dates: each })
+}
+
+// Each step adds a problem that's looked for sooner than all of those before it.
+test "a file with several problems is refused for the one that's looked for first" {
+  var room = sound_room()
+  room.dates = "2027-03-01/2027-04-30"
+  expect_problem(room, :no_season("Hall", day("2027-04-01")))
+
+  room.objects[1].loans = loans_on(["2027-02-28/2027-03-01"])
+  expect_problem(room, :lent_while_showing("Marsh"))
+  room.objects[0].loans = loans_on(["2027-04-01", "2027-04-01"])
+  expect_problem(room, :lent_twice("Iris"))
+  room.objects[0].loans = loans_on(["2027-01-01", "2027-04-01", "2027-04-01"])
+  expect_problem(room, :loan_is_over("Iris"))
+
+  room.objects[1].past_displays = [Past { dates: "2027-03-01", case: "Prints" }]
+  expect_problem(room, :not_in_the_past("Marsh"))
+
+  room.cases[1].approved = ["Robe"]
+  expect_problem(room, :unknown_name(:object, "Robe"))
+  room.cases[1].earlier_lux = List.filled(2, rooms.EarlierLux { dates: "2027-01-01", lux: 1 })
+  expect_problem(room, :two_earlier_lux("Wall"))
+  room.cases[1].earlier_lux = List.filled(2, rooms.EarlierLux { dates: "2027-03-01", lux: 1 })
+  expect_problem(room, :earlier_lux_in_plan("Wall"))
+  room.cases[1].showing = Showing { object: "Shawl", since: "2027-02-01" }
+  expect_problem(room, :unknown_name(:object, "Shawl"))
+  room.cases[1].showing = Showing { object: "Iris", since: "2027-03-01" }
+  expect_problem(room, :not_in_the_past("Iris"))
+  room.cases[0].showing = Showing { object: "Iris", since: "2027-02-01" }
+  expect_problem(room, :in_two_cases("Iris"))
+
+  glare = Lighting { on: ["2027-03-02"], hours: "00:00-24:00", lux: 150_000, case_lights: false }
+  room.galleries[0].events = [glare, glare]
+  expect_problem(room, :too_bright(TooBright { gallery: "Hall", day: day("2027-03-02") }))
+
+  room.objects[1].past_displays = [Past { dates: "2027-01-01", case: "Alcove" }]
+  expect_problem(room, :unknown_name(:case, "Alcove"))
+  room.objects[0].past_displays = [Past { dates: "2027-02-02", case: "Prints" }]
+  expect_problem(room, :counted_twice("Iris"))
+  room.objects[0].past_displays = [Past { dates: "2026-12-31/2027-02-02", case: "Prints" }]
+  expect_problem(room, :before_timetable("Iris", "Hall", day("2027-01-01")))
+  room.cases[1].showing = Showing { object: "Marsh", since: "2026-12-31" }
+  expect_problem(room, :before_timetable("Marsh", "Hall", day("2027-01-01")))
+  room.cases[0].gallery = "Annex"
+  expect_problem(room, :unknown_name(:gallery, "Annex"))
+
+  room.objects.push(rooms.object("Iris"))
+  expect_problem(room, :repeated_name(:object, "Iris"))
+  room.cases.push(rooms.Case { name: "Wall", approved: [] })
+  expect_problem(room, :repeated_name(:case, "Wall"))
+  room.galleries.push(rooms.Gallery {})
+  expect_problem(room, :repeated_name(:gallery, "Hall"))
+}
+
+test "one case is checked in full before the next" {
+  var room = sound_room()
+  room.cases[1].showing = Showing { object: "Marsh", since: "2027-03-01" }
+  room.cases[0].approved = ["Robe"]
+  expect_problem(room, :unknown_name(:object, "Robe"))
 }
