@@ -2,7 +2,7 @@
 part proofs/brightness
 
 import ./calendar { Calendar }
-import ./days { Span }
+import ./days { Span, share_a_day }
 import ./gallery { Lux }
 
 pub data EarlierLux { dates: Span, lux: Lux }
@@ -18,21 +18,11 @@ pub spec fn lux_on(earlier: [EarlierLux], lux: Lux, day: Int) -> Lux {
   earlier.first_where(entry => entry.dates.first <= day <= entry.dates.last)?.lux else lux
 }
 
-// Whether two of the entries share a day.
-pub spec fn overlap(earlier: [EarlierLux]) -> Bool {
-  any later, entry in earlier {
-    any i in 0..later {
-      other = earlier[i].dates
-      max(entry.dates.first, other.first) <= min(entry.dates.last, other.last)
-    }
-  }
-}
-
 pub spec fn Brightness.on(self, day: Int) -> Lux { lux_on(@earlier, @lux, day) }
 
 // Returns none if two of the entries share a day.
 pub fn Brightness.of(lux: Lux, earlier: [EarlierLux]) -> Brightness? {
-  claim (result is none) == overlap(earlier)
+  claim (result is none) == share_a_day(earlier.map(entry => entry.dates))
   claim if result is some(found) {
     every day: Int { found.on(day) == lux_on(earlier, lux, day) }
   }

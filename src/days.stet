@@ -22,8 +22,18 @@ pub spec fn is_in(spans: [Span], day: Int) -> Bool {
   any span in spans { span.first <= day <= span.last }
 }
 
+// Whether any two of the spans have a day in common.
+pub spec fn share_a_day(spans: [Span]) -> Bool {
+  any later, span in spans {
+    any i in 0..later {
+      max(span.first, spans[i].first) <= min(span.last, spans[i].last)
+    }
+  }
+}
+
 pub fn Span.day_count(self) -> Int { @last - @first + 1 }
 
+// Returns the days that the two have in common.
 pub fn Span.overlap(self, other: Span) -> Span? {
   first = max(@first, other.first)
   last = min(@last, other.last)

@@ -1,9 +1,10 @@
-// An exhibition as its curators describe it. Build one in code, or read it from JSON.
+// An exhibition as its curators describe it. Build one in code, or read it from JSON. The spec
+// functions here say what a description means, and specs/acceptable.stet says when one is refused.
 import json { Json }
 import time
-import ./brightness { EarlierLux, lux_on, overlap }
+import ./brightness { EarlierLux, lux_on }
 import ./budget { Count }
-import ./days { Day, Span, Years }
+import ./days { Span, Years }
 import ./gallery { Gallery, Lux }
 import ./loan { Loan }
 import ./timetable { Minute }
@@ -54,6 +55,14 @@ pub spec fn Exhibition.case_named(self, name: Str) -> CaseDetails? {
   @cases.first_where(case => case.name == name)
 }
 
+// The day on which the object went up, if it's the one that's already in the case.
+pub spec fn CaseDetails.showing_since(self, object: Str) -> Int? {
+  current = @showing else return none
+  if current.object == object { current.since.day_number() } else { none }
+}
+
+pub spec fn CaseDetails.is_showing(self, object: Str) -> Bool { @showing_since(object) is not none }
+
 // Whether no opening hours start on this day in the case's gallery.
 pub spec fn Exhibition.is_closed(self, case: CaseDetails, day: Int) -> Bool {
   @gallery_named(case.gallery) is some(gallery) and not gallery.is_open(day)
@@ -67,95 +76,6 @@ pub spec fn Exhibition.is_off(self, case: CaseDetails, day: Int) -> Bool {
 // Whether the timetable of the case's gallery reaches back to this day.
 pub spec fn Exhibition.has_begun(self, case: CaseDetails, day: Int) -> Bool {
   @gallery_named(case.gallery) is some(gallery) and gallery.has_begun(day)
-}
-
-// Whether every past or current display in a case has a timetable to count its light by.
-pub spec fn Exhibition.times_every_display(self) -> Bool {
-  (every case in @cases {
-    if case.showing is some(current) { @has_begun(case, current.since.day_number()) }
-  })
-    and every object in @objects {
-      every past in object.past_displays {
-        if past.case is some(name) {
-          @case_named(name) is some(case) and @has_begun(case, past.dates.first)
-        }
-      }
-    }
-}
-
-// Whether this is a day of the plan, or of a past or current display in the case.
-pub spec fn Exhibition.counts_day(self, case: CaseDetails, day: Int) -> Bool {
-  @dates.first <= day <= @dates.last
-    or case.showing is some(current) and current.since.day_number() <= day < @dates.first
-    or any object in @objects {
-      any past in object.past_displays {
-        past.case == case.name and past.dates.first <= day <= past.dates.last
-      }
-    }
-}
-
-// Whether one of the gallery's cases has its light counted on this day, with no season or closure
-// to go by.
-pub spec fn Exhibition.lacks_season(self, gallery: Gallery, day: Int) -> Bool {
-  gallery.is_uncovered(day)
-    and any case in @cases { case.gallery == gallery.name and @counts_day(case, day) }
-}
-
-pub spec fn Exhibition.covers_every_day(self) -> Bool {
-  every gallery in @galleries {
-    every day: Day { not @lacks_season(gallery, day) }
-  }
-}
-
-// Whether the object is showing in a case where one of its past displays runs on into the current
-// one. The two may share the day on which it was put back up.
-pub spec fn Exhibition.counts_twice(self, object: ObjectDetails) -> Bool {
-  any case in @cases {
-    case.showing is some(current)
-      and current.object == object.name
-      and any past in object.past_displays {
-        past.case == case.name and past.dates.last > current.since.day_number()
-      }
-  }
-}
-
-pub spec fn Exhibition.counts_displays_once(self) -> Bool {
-  every object in @objects { not @counts_twice(object) }
-}
-
-// Whether the object is said to be in a case and away on loan, on the day before the plan.
-pub spec fn Exhibition.is_lent_while_showing(self, object: ObjectDetails) -> Bool {
-  (any case in @cases {
-    case.showing is some(current) and current.object == object.name
-  }) and any loan in object.loans { loan.dates.first < @dates.first }
-}
-
-// Whether the earlier brightnesses all end before this day, and no two share a day.
-pub spec fn CaseDetails.has_clear_brightness(self, start: Int) -> Bool {
-  (every entry in @earlier_lux { entry.dates.last < start }) and not overlap(@earlier_lux)
-}
-
-pub spec fn Exhibition.has_clear_brightness(self) -> Bool {
-  every case in @cases { case.has_clear_brightness(@dates.first) }
-}
-
-// Whether two of the object's loans share a day.
-pub spec fn ObjectDetails.is_lent_twice(self) -> Bool {
-  any later, loan in @loans {
-    any earlier in 0..later {
-      other = @loans[earlier].dates
-      max(loan.dates.first, other.first) <= min(loan.dates.last, other.last)
-    }
-  }
-}
-
-// Whether no loan is over before the plan starts, and no object is promised to two places at once.
-pub spec fn Exhibition.has_possible_loans(self) -> Bool {
-  every object in @objects {
-    (every loan in object.loans { loan.dates.last >= @dates.first })
-      and not object.is_lent_twice()
-      and not @is_lent_while_showing(object)
-  }
 }
 
 // The lux-minutes that an object in this case gets on one day, by its gallery's timetable and at

@@ -10,7 +10,10 @@ import ./exhibition { CaseDetails, Exhibition, ObjectDetails }
 import ./loan { Loan, loan_exposure }
 import ./planner { CasePlan, Plan, display_of }
 import ./rotation { Turn, is_filled }
-import ./setup { Object, Problem, Setup, Slot, are_distinct, has_problem, is_lit_as, names_of }
+import ./setup {
+  Object, Problem, Setup, Slot, are_distinct, has_possible_loans, has_problem, is_acceptable,
+  is_lit_as, names_of,
+}
 
 pub data Report { dates: Span, cases: List<CaseReport>, objects: List<ObjectReport> }
 
@@ -89,20 +92,8 @@ pub fn plan(exhibition: Exhibition) -> Report {
     every object in exhibition.objects { result.flags_short_rests(object) }
   }
 
-  // No past or current display is counted from before its gallery's timetable begins.
-  claim if succeeds { exhibition.times_every_display() }
-
-  // Once a timetable has begun, no day is counted that lacks a season or a closure.
-  claim if succeeds { exhibition.covers_every_day() }
-
-  // No case has two brightnesses on one day, or an earlier one on a day of the plan.
-  claim if succeeds { exhibition.has_clear_brightness() }
-
-  // No current display is counted again as a past one.
-  claim if succeeds { exhibition.counts_displays_once() }
-
-  // No loan is over before the plan, or has its object in two places at once.
-  claim if succeeds { exhibition.has_possible_loans() }
+  // No answer is given for a description whose displays or loans would be counted wrongly.
+  claim if succeeds { is_acceptable(exhibition) }
 
   // Cases keep what's in them, swap approved objects on closed days, take none that visitors won't
   // see within a week, and report their empty days.

@@ -1,13 +1,13 @@
 // Checks an exhibition's description, and turns it into cases and budgets that are ready to plan.
-part specs/setup, proofs/setup
+part specs/acceptable, specs/setup, proofs/setup
 
-import ./brightness { Brightness, overlap }
+import ./brightness { Brightness }
 import ./budget { Budget, Limits }
 import ./calendar { Calendar }
-import ./days { Day, Span, date_of, is_in }
+import ./days { Day, Span, date_of, is_in, share_a_day }
 import ./display { Case, Display, Place }
 import ./exhibition { CaseDetails, Exhibition, ObjectDetails, PastDisplay }
-import ./gallery { TooBright }
+import ./gallery { Gallery, TooBright }
 
 // This leaves room in an Int for all the light that a plan can add.
 const max_past_light = 1_000_000_000_000_000_000
@@ -107,10 +107,7 @@ fn Names.find(self, name: Str) -> Size {
 
 pub fn Setup.new(exhibition: Exhibition) -> Setup {
   claim if succeeds { result.follows(exhibition) and result.is_ready() }
-  claim if succeeds { exhibition.times_every_display() }
-  claim if succeeds { exhibition.covers_every_day() }
-  claim if succeeds { exhibition.counts_displays_once() }
-  claim if succeeds { exhibition.has_possible_loans() }
+  claim if succeeds { is_acceptable(exhibition) }
   claim if fails Problem(problem) { has_problem(exhibition, problem) }
 
   gallery_names = Names.new(:gallery, exhibition.galleries.map(gallery => gallery.name))
@@ -133,7 +130,7 @@ pub fn Setup.new(exhibition: Exhibition) -> Setup {
   var slots = List<Slot>(), showing = Set<Text>()
   for at, details in exhibition.cases {
     invariant every name in showing {
-      any earlier in 0..at { is_showing(exhibition.cases[earlier], name) }
+      any earlier in 0..at { exhibition.cases[earlier].is_showing(name) }
     }
 
     invariant slots.size == at and are_shown_once(exhibition.cases[..at])
@@ -167,8 +164,8 @@ pub fn Setup.new(exhibition: Exhibition) -> Setup {
 fn check_displays(exhibition: Exhibition, galleries: Names, cases: Names) {
   proved require galleries.kind == :gallery and galleries.listed == names_of(exhibition, :gallery)
   proved require cases.kind == :case and cases.listed == names_of(exhibition, :case)
-  claim if succeeds { exhibition.times_every_display() }
-  claim if succeeds { exhibition.counts_displays_once() }
+  claim if succeeds { has_no_display_before_timetable(exhibition) }
+  claim if succeeds { counts_displays_once(exhibition) }
   claim if fails Problem(problem) { has_problem(exhibition, problem) }
 
   beginnings = exhibition.galleries.map(gallery => gallery.beginning())
@@ -199,7 +196,7 @@ fn check_displays(exhibition: Exhibition, galleries: Names, cases: Names) {
 
 // Refuses a loan that belongs to the past, or that would have its object in two places at once.
 fn check_loans(exhibition: Exhibition) {
-  claim succeeds == exhibition.has_possible_loans()
+  claim succeeds == has_possible_loans(exhibition)
   claim if fails Problem(problem) { has_problem(exhibition, problem) }
 
   start = exhibition.dates.first
@@ -223,7 +220,7 @@ fn check_loans(exhibition: Exhibition) {
 fn check_seasons(exhibition: Exhibition, galleries: Names, cases: Names) {
   proved require galleries.kind == :gallery and galleries.listed == names_of(exhibition, :gallery)
   proved require cases.kind == :case and cases.listed == names_of(exhibition, :case)
-  claim if succeeds { exhibition.covers_every_day() }
+  claim if succeeds { covers_every_day(exhibition) }
   claim if fails Problem(problem) { has_problem(exhibition, problem) }
 
   counted = counted_days(exhibition, galleries, cases)
@@ -242,7 +239,7 @@ fn counted_days(exhibition: Exhibition, galleries: Names, cases: Names) -> List<
     result.size == exhibition.galleries.size and every at, gallery in exhibition.galleries {
       every day: Day {
         is_in(result[at], day) == any case in exhibition.cases {
-          case.gallery == gallery.name and exhibition.counts_day(case, day)
+          case.gallery == gallery.name and counts_day(exhibition, case, day)
         }
       }
     }

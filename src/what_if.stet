@@ -11,7 +11,7 @@ import ./report {
   DisplayReport, display_report, same_days_off, same_light_in_stay, same_past_light,
   same_short_rest,
 }
-import ./setup { Object, Problem, Setup, Slot, has_problem, is_lit_as, names_of }
+import ./setup { Object, Problem, Setup, Slot, has_problem, is_acceptable, is_lit_as, names_of }
 
 pub table Refusal | message: Str {
   outside_plan    | "that day isn't in the plan"
@@ -66,20 +66,8 @@ pub fn deadline(exhibition: Exhibition, object: Str, case: Str, up: Date? = none
     asked is some(known) and result.flags_short_rest(exhibition.objects[known.object])
   }
 
-  // No past or current display is counted from before its gallery's timetable begins.
-  claim if succeeds { exhibition.times_every_display() }
-
-  // Once a timetable has begun, no day is counted that lacks a season or a closure.
-  claim if succeeds { exhibition.covers_every_day() }
-
-  // No case has two brightnesses on one day, or an earlier one on a day of the plan.
-  claim if succeeds { exhibition.has_clear_brightness() }
-
-  // No current display is counted again as a past one.
-  claim if succeeds { exhibition.counts_displays_once() }
-
-  // No loan is over before the plan, or has its object in two places at once.
-  claim if succeeds { exhibition.has_possible_loans() }
+  // No answer is given for a description whose displays or loans would be counted wrongly.
+  claim if succeeds { is_acceptable(exhibition) }
 
   // It only refuses for a reason that's true, of the question or of the description.
   claim if fails Refusal(refusal) {

@@ -314,7 +314,7 @@ spec fn gives_way(turn: Turn, loan: Loan, rest_days: Int, start: Int) -> Bool {
 
 // A turn that ends before the plan is a showing object's, whose loans are all still to come.
 proof fn turn_gives_way(exhibition: Exhibition, setup: Setup, plan: Plan, case: Int, i: Int) {
-  require setup.follows(exhibition) and plan.follows(setup) and exhibition.has_possible_loans()
+  require setup.follows(exhibition) and plan.follows(setup) and has_possible_loans(exhibition)
   require 0 <= case < plan.cases.size and 0 <= i < plan.cases[case].rotation.turns.size
 
   spec turn = plan.cases[case].rotation.turns[i]
@@ -331,7 +331,7 @@ proof fn loans_are_spared(
   object: Int,
 ) {
   require is_made_by(report, exhibition, setup, plan) and 0 <= object < exhibition.objects.size
-  require exhibition.has_possible_loans()
+  require has_possible_loans(exhibition)
 
   spec details = exhibition.objects[object]
   claim report.spares_loans(exhibition, details)
@@ -650,7 +650,7 @@ proof fn days_off_are_flagged(
 }
 
 proof fn no_harm_is_done(report: Report, exhibition: Exhibition, setup: Setup, plan: Plan) {
-  require is_made_by(report, exhibition, setup, plan) and exhibition.has_possible_loans()
+  require is_made_by(report, exhibition, setup, plan) and has_possible_loans(exhibition)
   claim report.keeps_allowances(exhibition) by {
     allowances_are_kept(report, exhibition, setup, plan)
   }

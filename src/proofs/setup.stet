@@ -23,7 +23,7 @@ spec fn has_only_counted(counted: [List<Span>], exhibition: Exhibition) -> Bool 
     every span in spans {
       any case in exhibition.cases {
         case.gallery == exhibition.galleries[at].name
-          and every day in span.first..span.last + 1 { exhibition.counts_day(case, day) }
+          and every day in span.first..span.last + 1 { counts_day(exhibition, case, day) }
       }
     }
   }
