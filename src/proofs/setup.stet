@@ -1,5 +1,46 @@
-// Why the same light on each day comes to the same totals, and why no counted day is missed.
+// What each check leaves for the next, why the same light on each day comes to the same totals, and
+// why no counted day is missed.
 part of setup
+
+spec fn Directory.lists(self, exhibition: Exhibition) -> Bool {
+  @galleries.lists(exhibition, :gallery)
+    and @cases.lists(exhibition, :case)
+    and @objects.lists(exhibition, :object)
+}
+
+spec fn Names.lists(self, exhibition: Exhibition, kind: Kind) -> Bool {
+  @kind == kind and @listed == names_of(exhibition, kind) and are_distinct(@listed)
+}
+
+// Whether the days end with the plan, and begin no later than it or any display in a case.
+spec fn reaches_every_display(days: Span, exhibition: Exhibition) -> Bool {
+  days.first <= exhibition.dates.first
+    and days.last == exhibition.dates.last
+    and (every case in exhibition.cases {
+      if case.showing is some(current) { days.first <= current.since.day_number() }
+    })
+    and every object in exhibition.objects {
+      every past in object.past_displays {
+        if past.case is not none { days.first <= past.dates.first }
+      }
+    }
+}
+
+spec fn are_calendars_of(
+  calendars: [Frozen<Calendar>],
+  exhibition: Exhibition,
+  days: Span,
+) -> Bool {
+  calendars.size == exhibition.galleries.size
+    and every at, calendar in calendars { calendar.follows(exhibition.galleries[at], days) }
+}
+
+spec fn are_slots_of(slots: [Slot], exhibition: Exhibition, days: Span) -> Bool {
+  slots.size == exhibition.cases.size and every at, slot in slots {
+    slot.follows(exhibition, exhibition.cases[at])
+      and is_lit_as(slot.case, exhibition, exhibition.cases[at], days)
+  }
+}
 
 proof fn same_light(
   display: Display,

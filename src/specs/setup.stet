@@ -48,6 +48,16 @@ pub spec fn is_past(display: Display, exhibition: Exhibition, past: PastDisplay)
     }
 }
 
+// Whether these are the object's past displays, in their order.
+pub spec fn is_history(
+  displays: [Display],
+  exhibition: Exhibition,
+  details: ObjectDetails,
+) -> Bool {
+  displays.size == details.past_displays.size
+    and every at, display in displays { is_past(display, exhibition, details.past_displays[at]) }
+}
+
 // Whether the budget has the allowance, rest, loans and past displays that are described.
 pub spec fn Object.follows(self, exhibition: Exhibition, details: ObjectDetails) -> Bool {
   @name == details.name
@@ -55,10 +65,7 @@ pub spec fn Object.follows(self, exhibition: Exhibition, details: ObjectDetails)
     and @budget.limits.years == details.allowance.years
     and @budget.limits.rest_days == details.rest_days
     and @budget.loans == details.loans
-    and @budget.displays.size == details.past_displays.size
-    and every at, display in @budget.displays {
-      is_past(display, exhibition, details.past_displays[at])
-    }
+    and is_history(@budget.displays, exhibition, details)
 }
 
 // Whether nothing is planned yet, and no object is showing in two cases.
