@@ -54,56 +54,70 @@ fn check_names(exhibition: Exhibition) -> Directory {
   Directory { galleries, cases, objects }
 }
 
+// A past or current display in one of the exhibition's cases. `down` is none if it's still up.
+data CaseDisplay { object: Str, case: Str, up: Day, down: Day? }
+  where down is none or down is some(last) and up <= last
+
+// Lists the current displays by case, and then the past ones by object.
+fn displays_in_cases(exhibition: Exhibition) -> List<CaseDisplay> {
+  claim are_displays_of(result, exhibition)
+
+  var displays = List<CaseDisplay>()
+  for case in exhibition.cases {
+    current = case.showing else continue
+    up = current.since.day_number()
+    displays.push(CaseDisplay { object: current.object, case: case.name, up, down: none })
+  }
+
+  for object in exhibition.objects {
+    for past in object.past_displays {
+      case = past.case else continue
+      displays.push(CaseDisplay {
+        object: object.name,
+        case,
+        up: past.dates.first,
+        down: past.dates.last,
+      })
+    }
+  }
+
+  displays
+}
+
 // Refuses a past or current display whose light would be counted wrongly: as dark, because the
 // days before a timetable begins pass for closed ones, or twice.
-fn check_displays(exhibition: Exhibition, names: Directory) {
-  proved require names.lists(exhibition)
+fn check_displays(exhibition: Exhibition, names: Directory, displays: [CaseDisplay]) {
+  proved require names.lists(exhibition) and are_displays_of(displays, exhibition)
   claim if succeeds { has_no_display_before_timetable(exhibition) }
   claim if succeeds { counts_displays_once(exhibition) }
   claim if fails Problem(problem) { has_problem(exhibition, problem) }
 
   beginnings = exhibition.galleries.map(gallery => gallery.beginning())
-  for case in exhibition.cases {
-    current = case.showing else continue
+  for display in displays {
+    case = exhibition.cases[names.cases.find(display.case)]
     beginning = beginnings[names.galleries.find(case.gallery)]
-    if current.since.day_number() < beginning {
-      fail Problem.before_timetable(current.object, case.gallery, beginning)
+    if display.up < beginning {
+      fail Problem.before_timetable(display.object, case.gallery, beginning)
     }
-  }
 
-  for object in exhibition.objects {
-    for past in object.past_displays {
-      case = exhibition.cases[names.cases.find(past.case else continue)]
-      beginning = beginnings[names.galleries.find(case.gallery)]
-      if past.dates.first < beginning {
-        fail Problem.before_timetable(object.name, case.gallery, beginning)
-      }
-
-      if case.showing is some(current)
-          and current.object == object.name
-          and past.dates.last > current.since.day_number() {
-        fail Problem.counted_twice(object.name)
-      }
+    if display.down is some(down)
+        and case.showing is some(current)
+        and current.object == display.object
+        and down > current.since.day_number() {
+      fail Problem.counted_twice(display.object)
     }
   }
 }
 
 // The calendars have to reach back to every display that was in one of the cases.
-fn days_to_know(exhibition: Exhibition) -> Span {
-  claim reaches_every_display(result, exhibition)
+fn days_to_know(plan: Span, displays: [CaseDisplay]) -> Span {
+  claim result.first <= plan.first and result.last == plan.last
+  claim every display in displays { result.first <= display.up }
 
-  var earliest = exhibition.dates.first
-  for case in exhibition.cases {
-    if case.showing is some(current) { earliest = min(earliest, current.since.day_number()) }
-  }
+  var first = plan.first
+  for display in displays { first = min(first, display.up) }
 
-  for object in exhibition.objects {
-    for past in object.past_displays {
-      if past.case is not none { earliest = min(earliest, past.dates.first) }
-    }
-  }
-
-  Span { first: earliest, last: exhibition.dates.last }
+  Span { ..plan, first }
 }
 
 // Refuses a day whose lights add up to more than sunlight. Returns each gallery's calendar.
@@ -291,12 +305,12 @@ fn check_loans(exhibition: Exhibition) {
 }
 
 // Refuses a day that would pass for closed only because the timetable says nothing of it.
-fn check_seasons(exhibition: Exhibition, names: Directory) {
-  proved require names.lists(exhibition)
+fn check_seasons(exhibition: Exhibition, names: Directory, displays: [CaseDisplay]) {
+  proved require names.lists(exhibition) and are_displays_of(displays, exhibition)
   claim if succeeds { covers_every_day(exhibition) }
   claim if fails Problem(problem) { has_problem(exhibition, problem) }
 
-  counted = counted_days(exhibition, names)
+  counted = counted_days(exhibition, names, displays)
   for at, gallery in exhibition.galleries {
     if gallery.first_uncovered(counted[at]) is some(day) {
       fail Problem.no_season(gallery.name, day)
@@ -305,8 +319,12 @@ fn check_seasons(exhibition: Exhibition, names: Directory) {
 }
 
 // Returns, for each gallery, the days on which light is counted in any of its cases.
-fn counted_days(exhibition: Exhibition, names: Directory) -> List<List<Span>> {
-  proved require names.lists(exhibition)
+fn counted_days(
+  exhibition: Exhibition,
+  names: Directory,
+  displays: [CaseDisplay],
+) -> List<List<Span>> {
+  proved require names.lists(exhibition) and are_displays_of(displays, exhibition)
   claim if succeeds {
     result.size == exhibition.galleries.size and every at, gallery in exhibition.galleries {
       every day: Day {
@@ -323,32 +341,29 @@ fn counted_days(exhibition: Exhibition, names: Directory) -> List<List<Span>> {
   var counted = List.filled(exhibition.galleries.size, List<Span>())
   for at, case in exhibition.cases {
     invariant has_only_counted(counted, exhibition)
-    invariant every done in exhibition.cases[..at] { has_case(counted, exhibition, done) }
+    invariant every done in exhibition.cases[..at] { gallery_has(counted, exhibition, done, plan) }
 
-    first = min(case.showing?.since.day_number() else plan.first, plan.first)
-    counted[names.galleries.find(case.gallery)].push(Span { ..plan, first })
+    counted[names.galleries.find(case.gallery)].push(plan)
   }
 
-  for at, object in exhibition.objects {
+  for at, display in displays {
     invariant has_only_counted(counted, exhibition)
-    invariant every case in exhibition.cases { has_case(counted, exhibition, case) }
-    invariant every done in exhibition.objects[..at] {
-      has_past(counted, exhibition, done.past_displays)
-    }
-
-    for i, past in object.past_displays {
-      invariant has_only_counted(counted, exhibition)
-      invariant every case in exhibition.cases { has_case(counted, exhibition, case) }
-      invariant every done in exhibition.objects[..at] {
-        has_past(counted, exhibition, done.past_displays)
+    invariant every case in exhibition.cases { gallery_has(counted, exhibition, case, plan) }
+    invariant every done in displays[..at] {
+      every case in exhibition.cases {
+        if case.name == done.case { gallery_has(counted, exhibition, case, done.days(plan)) }
       }
-
-      invariant has_past(counted, exhibition, object.past_displays[..i])
-
-      case = exhibition.cases[names.cases.find(past.case else continue)]
-      counted[names.galleries.find(case.gallery)].push(past.dates)
     }
+
+    case = exhibition.cases[names.cases.find(display.case)]
+    counted[names.galleries.find(case.gallery)].push(display.days(plan))
   }
 
   counted
+}
+
+// The days on which its light is counted. One that's still up may stay for all of the plan.
+fn CaseDisplay.days(self, plan: Span) -> Span {
+  down = @down else return Span { ..plan, first: min(@up, plan.first) }
+  Span { first: @up, last: down }
 }

@@ -12,6 +12,35 @@ spec fn Names.lists(self, exhibition: Exhibition, kind: Kind) -> Bool {
   @kind == kind and @listed == names_of(exhibition, kind) and are_distinct(@listed)
 }
 
+spec fn CaseDisplay.is_current_in(self, case: CaseDetails) -> Bool {
+  @case == case.name and case.showing_since(@object) == @up and @down is none
+}
+
+spec fn CaseDisplay.is_past_of(self, object: ObjectDetails, past: PastDisplay) -> Bool {
+  @object == object.name
+    and past.case == @case
+    and @up == past.dates.first
+    and @down == past.dates.last
+}
+
+// Whether these are all of the past and current displays in the cases, and no others.
+spec fn are_displays_of(displays: [CaseDisplay], exhibition: Exhibition) -> Bool {
+  (every case in exhibition.cases {
+    case.showing is none or any display in displays { display.is_current_in(case) }
+  })
+    and (every object in exhibition.objects {
+      every past in object.past_displays {
+        past.case is none or any display in displays { display.is_past_of(object, past) }
+      }
+    })
+    and every display in displays {
+      (any case in exhibition.cases { display.is_current_in(case) })
+        or any object in exhibition.objects {
+          any past in object.past_displays { display.is_past_of(object, past) }
+        }
+    }
+}
+
 // Whether the days end with the plan, and begin no later than it or any display in a case.
 spec fn reaches_every_display(days: Span, exhibition: Exhibition) -> Bool {
   days.first <= exhibition.dates.first
@@ -70,39 +99,16 @@ spec fn has_only_counted(counted: [List<Span>], exhibition: Exhibition) -> Bool 
   }
 }
 
-spec fn has_days(
+// Whether one of the spans of the case's gallery takes in all of these days.
+spec fn gallery_has(
   counted: [List<Span>],
   exhibition: Exhibition,
   case: CaseDetails,
-  first: Int,
-  last: Int,
+  days: Span,
 ) -> Bool {
   every at, spans in counted {
     if exhibition.galleries.get(at)?.name == case.gallery {
-      any span in spans { span.first <= first and last <= span.last }
-    }
-  }
-}
-
-// Whether the case's gallery has the days of the plan, and of the case's current display.
-spec fn has_case(counted: [List<Span>], exhibition: Exhibition, case: CaseDetails) -> Bool {
-  plan = exhibition.dates
-  has_days(
-    counted,
-    exhibition,
-    case,
-    min(case.showing?.since.day_number() else plan.first, plan.first),
-    plan.last,
-  )
-}
-
-// Whether the galleries have the days of each of these displays that was in a case.
-spec fn has_past(counted: [List<Span>], exhibition: Exhibition, displays: [PastDisplay]) -> Bool {
-  every past in displays {
-    every case in exhibition.cases {
-      if past.case == case.name {
-        has_days(counted, exhibition, case, past.dates.first, past.dates.last)
-      }
+      any span in spans { span.first <= days.first and days.last <= span.last }
     }
   }
 }
