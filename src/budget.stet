@@ -261,13 +261,11 @@ pub fn Budget.deadline(self, case: Frozen<Case>, up: Day) -> Deadline {
   over = @first_day_over(case, up, Span { first: from, last: @plan.last }) else return :lasts
   if over == from { return :spent }
   for day in reverse from..over {
-    if not case.calendar.is_open(day) and case.calendar.is_staffed(day) {
-      return :swap(down: day, last_safe: over - 1)
-    }
+    if case.calendar.day(day).is_swap_day() { return :swap(down: day, last_safe: over - 1) }
   }
 
   for day in reverse from..over {
-    if case.calendar.is_staffed(day) { return :no_swap_day(down: day, last_safe: over - 1) }
+    if not case.calendar.day(day).is_off { return :no_swap_day(down: day, last_safe: over - 1) }
   }
 
   :only_days_off(last_safe: over - 1)

@@ -16,7 +16,7 @@ pub type Calendar {
     @before[i + 1].case_minutes == @before[i].case_minutes + @days[i].case_minutes
       and @before[i + 1].room_light == @before[i].room_light + @days[i].room_light
   }
-  claim are_next(@next_open, @days, day => day.is_open)
+  claim are_next(@next_open, @days, day => not day.is_closed)
   claim are_next(@next_swap, @days, day => day.is_swap_day())
 
 // Whether `found` is the position of the first wanted day at or after `from`, or the end if there's
@@ -59,7 +59,7 @@ pub fn Calendar.new(gallery: Gallery, span: Span) -> Calendar {
   Calendar.of_days(span.first, days)
 }
 
-pub fn Calendar.of_days(first: Day, take days: List<GalleryDay>) -> Calendar {
+fn Calendar.of_days(first: Day, take days: List<GalleryDay>) -> Calendar {
   var before: List<Totals> = [Totals { case_minutes: 0, room_light: 0 }]
   for i, day in days {
     before.push(Totals {
@@ -68,7 +68,7 @@ pub fn Calendar.of_days(first: Day, take days: List<GalleryDay>) -> Calendar {
     })
   }
 
-  next_open = find_each_next(days, day => day.is_open)
+  next_open = find_each_next(days, day => not day.is_closed)
   next_swap = find_each_next(days, day => day.is_swap_day())
   Calendar { first, days, before, next_open, next_swap }
 }
@@ -90,29 +90,25 @@ fn find_each_next(days: [GalleryDay], is_wanted: fn(GalleryDay) -> Bool) -> List
 pub fn Calendar.has(self, day: Int) -> Bool { @first <= day < @first + @days.size }
 
 pub spec fn Calendar.is_closed(self, day: Int) -> Bool {
-  @days.get(day - @first) is some(found) and not found.is_open
-}
-
-pub fn Calendar.is_open(self, day: Day) -> Bool {
-  require @has(day)
-  claim result == not @is_closed(day)
-
-  @days[day - @first].is_open
+  @days.get(day - @first) is some(found) and found.is_closed
 }
 
 pub spec fn Calendar.is_off(self, day: Int) -> Bool {
   @days.get(day - @first) is some(found) and found.is_off
 }
 
-pub fn Calendar.is_staffed(self, day: Day) -> Bool {
-  require @has(day)
-  claim result == not @is_off(day)
-
-  not @days[day - @first].is_off
-}
-
 // Swaps are made on closed days that aren't days off.
 pub spec fn Calendar.is_swap_day(self, day: Int) -> Bool { @is_closed(day) and not @is_off(day) }
+
+// Code can't call the spec functions above, so it asks the same questions of the day that this
+// returns.
+pub fn Calendar.day(self, day: Day) -> GalleryDay {
+  require @has(day)
+  claim result.is_closed == @is_closed(day) and result.is_off == @is_off(day)
+  claim result.is_swap_day() == @is_swap_day(day)
+
+  @days[day - @first]
+}
 
 // Returns the first open day from this one on, or else the day after the calendar's last.
 pub fn Calendar.first_open_day(self, from: Day) -> Int {
@@ -139,14 +135,14 @@ pub fn Calendar.has_closed_day(self, from: Int, to: Int) -> Bool {
   require @first <= from <= to <= @first + @days.size
   claim result == any day in from..to { @is_closed(day) }
 
-  @days[from - @first..to - @first].any(day => not day.is_open)
+  @days[from - @first..to - @first].any(day => day.is_closed)
 }
 
 pub fn Calendar.open_days(self, span: Span) -> Int {
   require @has(span.first) and @has(span.last)
   claim result == range_list(span.first, span.last + 1).count(day => not @is_closed(day))
 
-  @days[span.first - @first..span.last - @first + 1].count(day => day.is_open)
+  @days[span.first - @first..span.last - @first + 1].count(day => not day.is_closed)
 }
 
 // The lux-minutes that a case of this brightness gets on one day.

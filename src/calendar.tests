@@ -10,8 +10,8 @@ test light_at_50_lux {
 }
 
 test "a calendar knows which days are closed" {
-  expect not print_case().calendar.is_open(day("2027-03-29"))
-  expect print_case().calendar.is_open(day("2027-03-30"))
+  expect print_case().calendar.day(day("2027-03-29")).is_closed
+  expect not print_case().calendar.day(day("2027-03-30")).is_closed
 }
 
 test "a calendar finds the next open day and the next swap day, or else its end" {

@@ -65,7 +65,7 @@ pub spec fn CaseDetails.is_showing(self, object: Str) -> Bool { @showing_since(o
 
 // Whether no opening hours start on this day in the case's gallery.
 pub spec fn Exhibition.is_closed(self, case: CaseDetails, day: Int) -> Bool {
-  @gallery_named(case.gallery) is some(gallery) and not gallery.is_open(day)
+  @gallery_named(case.gallery) is some(gallery) and gallery.is_closed(day)
 }
 
 // Whether this is a day off in the case's gallery.

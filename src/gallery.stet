@@ -31,20 +31,21 @@ pub data Gallery {
 pub Gallery is Json
 
 pub data GalleryDay {
-  is_open: Bool,
+  is_closed: Bool,
   is_off: Bool,
   case_minutes: Minute,   // how long the cases' own lights are on
   room_light: DailyDose,  // what every case gets from cleaning and events
 }
 
-pub fn GalleryDay.is_swap_day(self) -> Bool { not @is_open and not @is_off }
+// Swaps are made on closed days that aren't days off.
+pub fn GalleryDay.is_swap_day(self) -> Bool { @is_closed and not @is_off }
 
 // The cleaning and event lights add up to more than a whole day at `max_lux`.
 pub data TooBright { gallery: Text, day: Day }
 
-// Whether any opening hours start on this day.
-pub spec fn Gallery.is_open(self, day: Int) -> Bool {
-  any session in @opening { session.is_held(@closures, day) }
+// Whether no opening hours start on this day.
+pub spec fn Gallery.is_closed(self, day: Int) -> Bool {
+  not any session in @opening { session.is_held(@closures, day) }
 }
 
 pub spec fn Gallery.is_off(self, day: Int) -> Bool { is_in(@days_off, day) }
@@ -98,7 +99,7 @@ pub spec fn Gallery.light_on(self, day: Int, lux: Int) -> Int {
 pub proof fn days_off_are_ordinary(gallery: Gallery, days_off: List<Span>, day: Int, lux: Int) {
   spec other = Gallery { ..gallery, days_off }
   claim other.light_on(day, lux) == gallery.light_on(day, lux)
-  claim other.is_open(day) == gallery.is_open(day)
+  claim other.is_closed(day) == gallery.is_closed(day)
 }
 
 pub spec fn Gallery.is_too_bright(self, day: Int) -> Bool {
@@ -106,7 +107,7 @@ pub spec fn Gallery.is_too_bright(self, day: Int) -> Bool {
 }
 
 pub spec fn GalleryDay.follows(self, gallery: Gallery, day: Int) -> Bool {
-  @is_open == gallery.is_open(day)
+  @is_closed == gallery.is_closed(day)
     and @is_off == gallery.is_off(day)
     and @case_minutes == gallery.case_minutes(day)
     and @room_light == gallery.room_light(day)
@@ -156,7 +157,7 @@ pub fn Gallery.day(self, day: Day) -> GalleryDay {
     minute => @are_cases_lit(day, minute),
   )
   GalleryDay {
-    is_open: @opening.any(session => session.takes_place(day, @closures)),
+    is_closed: not @opening.any(session => session.takes_place(day, @closures)),
     is_off: @days_off.any(span => span.has(day)),
     case_minutes: covered_minutes(case_lights),
     room_light: DailyDose.of(room_light) else fail TooBright { gallery: @name, day },

@@ -19,7 +19,7 @@ const print_room = """
 // Returns whether the gallery is open, its case lights' minutes, and the room's lux-minutes.
 fn light_on(date: Str) -> (Bool, Int, Int) {
   found = json.decode_strict<Gallery>(print_room).day(day(date))
-  (found.is_open, found.case_minutes, found.room_light)
+  (not found.is_closed, found.case_minutes, found.room_light)
 }
 
 test "opening hours turn the case lights on" { expect light_on("2027-03-02") == (true, 420, 0) }

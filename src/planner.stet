@@ -61,8 +61,9 @@ fn is_hanging_day(slot: Slot, rotation: Rotation, day: Day, dates: Span) -> Bool
   claim result == may_hang(slot, rotation.turns, day, dates)
 
   calendar = slot.case.calendar
-  if not calendar.is_staffed(day) { return false }
-  if calendar.is_open(day) { return day == dates.first and rotation.is_free(day - 1) }
+  today = calendar.day(day)
+  if today.is_off { return false }
+  if not today.is_closed { return day == dates.first and rotation.is_free(day - 1) }
   calendar.first_open_day(day) <= min(day + max_days_unseen, dates.last)
 }
 
