@@ -158,8 +158,7 @@ fn case_report(planned: CasePlan, plan: Plan) -> CaseReport {
 }
 
 internal fn display_report(object: Object, case: Frozen<Case>, stay: Stay) -> DisplayReport {
-  claim result.tells(object.name, case, stay) and result.tells_rest(object)
-  claim result.tells_days_off(object.budget.plan, case, stay)
+  claim result.tells(object, case, stay)
 
   (ending, last_safe_day): (Ending, Date?) = match stay.deadline {
     :lasts => (:end_of_plan, none)

@@ -109,6 +109,7 @@ pub fn deadline(exhibition: Exhibition, object: Str, case: Str, up: Date? = none
     exhibition,
     exhibition.cases[case_at],
     place,
+    setup.objects[object_at],
     setup.objects[object_at].budget.history(),
     stay,
   )

@@ -21,7 +21,8 @@ spec fn is_told(
   turn: Turn,
 ) -> Bool {
   exhibition.objects.get(turn.object) is some(object)
-    and shown.tells(object.name, case, turn.stay)
+    and shown.object == object.name
+    and shown.runs_for(turn.stay.days)
     and is_lit_as(case, exhibition, details, turn.stay.days)
 }
 
@@ -128,7 +129,7 @@ internal proof fn same_light_in_stay(
   first: Day,
   last: Day,
 ) {
-  require shown.tells(shown.object, case, stay) and is_lit_as(case, exhibition, details, stay.days)
+  require shown.runs_for(stay.days) and is_lit_as(case, exhibition, details, stay.days)
   claim shown.light(exhibition, details, first, last)
     == Display { place: :case(case), days: stay.days }.exposure(first, last)
 }
@@ -543,7 +544,8 @@ internal proof fn same_short_rest(
   details: ObjectDetails,
   object: Object,
 ) {
-  require object.follows(exhibition, details) and shown.tells_rest(object)
+  require object.follows(exhibition, details)
+  require object.budget.history().is_short_of_rest(shown.up.day_number(), shown.rest_days_short)
   require every loan in details.loans {
     loan.dates.last >= exhibition.dates.first
       and shown.spares(loan, details.rest_days, exhibition.dates.first)
@@ -615,12 +617,13 @@ internal proof fn same_days_off(
   exhibition: Exhibition,
   details: CaseDetails,
   case: Frozen<Case>,
+  object: Object,
   history: History,
   stay: Stay,
 ) {
   require history.plan == exhibition.dates and is_lit_as(case, exhibition, details, history.plan)
   require history.is_longest_stay(case, stay.days.first, stay)
-  require shown.tells(shown.object, case, stay) and shown.tells_days_off(history.plan, case, stay)
+  require shown.tells(object, case, stay) and object.budget.plan == history.plan
   claim shown.flags_days_off(exhibition, details)
 }
 
@@ -640,13 +643,14 @@ proof fn days_off_are_flagged(
 
   slot = setup.slots[case]
   turn = plan.cases[case].rotation.turns[i]
+  object = plan.objects[turn.object]
   history = if i == 0 and slot.showing is not none {
     setup.objects[turn.object].budget.history()
   } else {
-    plan.objects[turn.object].budget.before(turn.stay.days.first)
+    object.budget.before(turn.stay.days.first)
   }
 
-  same_days_off(shown, exhibition, exhibition.cases[case], slot.case, history, turn.stay)
+  same_days_off(shown, exhibition, exhibition.cases[case], slot.case, object, history, turn.stay)
 }
 
 proof fn no_harm_is_done(report: Report, exhibition: Exhibition, setup: Setup, plan: Plan) {

@@ -13,7 +13,7 @@ proof fn stay_is_harmless(
   spec up = stay.days.first
 
   require object.follows(exhibition, details) and object.budget.plan == exhibition.dates
-  require slot.follows(exhibition, case) and answer.tells(answer.object, slot.case, stay)
+  require slot.follows(exhibition, case) and answer.tells(object, slot.case, stay)
   require object.budget.history().is_longest_stay(slot.case, up, stay)
   require slot.showing?.since == up
     or exhibition.dates.has(up) and object.budget.history().is_rested(up)

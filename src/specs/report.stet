@@ -1,14 +1,16 @@
 // What it means for a report to say the same as a plan.
 part of report
 
-// Whether the report has the stay's dates and light, and says why it ends.
-pub spec fn DisplayReport.tells(self, object: Str, case: Frozen<Case>, stay: Stay) -> Bool {
+// Whether the report has the object's stay, with its dates and light, why it ends, and any rest
+// that the object missed before it.
+pub spec fn DisplayReport.tells(self, object: Object, case: Frozen<Case>, stay: Stay) -> Bool {
   last_safe_day = @last_safe_day?.day_number()
-  @object == object
-    and @up.day_number() == stay.days.first
-    and @down.day_number() == stay.days.last
+  @object == object.name
+    and @runs_for(stay.days)
     and @lux_minutes == Place.case(case).exposure(stay.days.first, stay.days.last)
     and @early_for == stay.early_for
+    and @blocked_by_days_off == is_blocked(object.budget.plan, case, stay)
+    and object.budget.history().is_short_of_rest(stay.days.first, @rest_days_short)
     and match stay.deadline {
       :lasts => @ending is :end_of_plan and last_safe_day is none
       :swap(_, last_safe) => @ending is :closed_day and last_safe_day == last_safe
@@ -18,12 +20,13 @@ pub spec fn DisplayReport.tells(self, object: Str, case: Frozen<Case>, stay: Sta
     }
 }
 
-pub spec fn DisplayReport.tells_rest(self, object: Object) -> Bool {
-  object.budget.history().is_short_of_rest(@up.day_number(), @rest_days_short)
+pub spec fn DisplayReport.runs_for(self, days: Span) -> Bool {
+  @up.day_number() == days.first and @down.day_number() == days.last
 }
 
-pub spec fn DisplayReport.tells_days_off(self, plan: Span, case: Frozen<Case>, stay: Stay) -> Bool {
-  @blocked_by_days_off == match stay.deadline {
+// Whether days off keep the stay from a better day on which to end.
+spec fn is_blocked(plan: Span, case: Frozen<Case>, stay: Stay) -> Bool {
+  match stay.deadline {
     :lasts | :spent => false
     :swap(down, last_safe) => any day in down + 1..last_safe + 1 { case.calendar.is_closed(day) }
     :no_swap_day(_, last_safe) => any day in max(stay.days.first, plan.first)..last_safe + 1 {
@@ -40,9 +43,7 @@ pub spec fn CaseReport.tells(self, planned: CasePlan, plan: Plan) -> Bool {
     and @displays.size == turns.size
     and (every at, turn in turns {
       plan.objects.get(turn.object) is some(object)
-        and @displays[at].tells(object.name, planned.case, turn.stay)
-        and @displays[at].tells_rest(object)
-        and @displays[at].tells_days_off(object.budget.plan, planned.case, turn.stay)
+        and @displays[at].tells(object, planned.case, turn.stay)
     })
     and (every day: Day {
       @is_empty_on(day) == (plan.dates.has(day) and not is_filled(turns, day))

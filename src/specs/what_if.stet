@@ -45,7 +45,7 @@ pub spec fn Question.has_answer(self, setup: Setup, answer: DisplayReport) -> Bo
     and @refusal(setup) is none
     and any stay: Stay {
       object.budget.history().is_longest_stay(slot.case, @first_day(setup), stay)
-        and answer.tells(object.name, slot.case, stay)
+        and answer.tells(object, slot.case, stay)
     }
 }
 
