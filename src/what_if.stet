@@ -11,7 +11,9 @@ import ./report {
   DisplayReport, display_report, same_days_off, same_light_in_stay, same_past_light,
   same_short_rest,
 }
-import ./setup { Object, Problem, Setup, Slot, has_problem, is_acceptable, is_lit_as, names_of }
+import ./setup {
+  Object, Problem, Setup, Slot, has_possible_loans, has_problem, is_acceptable, is_lit_as, names_of,
+}
 
 pub table Refusal | message: Str {
   outside_plan    | "that day isn't in the plan"
@@ -88,35 +90,29 @@ pub fn deadline(exhibition: Exhibition, object: Str, case: Str, up: Date? = none
   case_at = setup.slots.find_where(slot => slot.case.name == case)
     else fail Problem.unknown_name(:case, case)
 
-  prove asked == Question { object: object_at, case: case_at, up }
-  first = first_day_up(setup, object_at, case_at, up)
+  spec found = Question { object: object_at, case: case_at, up }
+  prove asked == found
+
+  chosen = setup.objects[object_at]
   place = setup.slots[case_at].case
-  stay = setup.objects[object_at].budget.longest_stay(place, first)
-    else fail shortfall(setup.objects[object_at].budget, place, first)
-  answer = display_report(setup.objects[object_at], place, stay)
-  proof stay_is_harmless(
-    answer,
-    exhibition,
-    exhibition.objects[object_at],
-    exhibition.cases[case_at],
-    setup.objects[object_at],
-    setup.slots[case_at],
-    stay,
-  )
-  proof same_short_rest(answer, exhibition, exhibition.objects[object_at], setup.objects[object_at])
-  proof same_days_off(
-    answer,
-    exhibition,
-    exhibition.cases[case_at],
-    place,
-    setup.objects[object_at],
-    setup.objects[object_at].budget.history(),
-    stay,
-  )
+  first = first_day_up(setup, object_at, case_at, up)
+  stay = chosen.budget.longest_stay(place, first) else fail shortfall(chosen.budget, place, first)
+  answer = display_report(chosen, place, stay)
+  proof answer_keeps_rules(answer, exhibition, setup, found, stay)
   answer
 }
 
+// Returns the day from which the object would be up, or refuses if it can't go up then.
 fn first_day_up(setup: Setup, object: Size, case: Size, up: Date?) -> Day {
+  spec asked = Question { object, case, up }
+  proved require setup.is_ready() and object < setup.objects.size and case < setup.slots.size
+
+  // The only reasons that are left for a refusal are those that `shortfall` gives.
+  claim if succeeds {
+    result == asked.first_day(setup)
+      and asked.refusal(setup) is none | some(:only_days_off | :owed_to_loans | :nothing_left)
+  }
+
   for at, slot in setup.slots {
     if slot.showing is some(occupant) and occupant.object == object {
       if at != case or up is not none { fail Refusal.already_showing }

@@ -1,5 +1,31 @@
-// Why the longest stay does an object no harm.
+// Why the longest stay does an object no harm, and is flagged as it should be.
 part of what_if
+
+proof fn answer_keeps_rules(
+  answer: DisplayReport,
+  exhibition: Exhibition,
+  setup: Setup,
+  asked: Question,
+  stay: Stay,
+) {
+  require setup.follows(exhibition) and has_possible_loans(exhibition)
+  require 0 <= asked.object < setup.objects.size and 0 <= asked.case < setup.slots.size
+
+  spec object = setup.objects[asked.object]
+  spec slot = setup.slots[asked.case]
+  spec details = exhibition.objects[asked.object]
+  spec case = exhibition.cases[asked.case]
+
+  require asked.refusal(setup) is none and answer.tells(object, slot.case, stay)
+  require object.budget.history().is_longest_stay(slot.case, asked.first_day(setup), stay)
+
+  claim is_harmless(answer, exhibition, details, case)
+  claim answer.flags_short_rest(details) and answer.flags_days_off(exhibition, case)
+
+  stay_is_harmless(answer, exhibition, details, case, object, slot, stay)
+  same_short_rest(answer, exhibition, details, object)
+  same_days_off(answer, exhibition, case, slot.case, object, object.budget.history(), stay)
+}
 
 proof fn stay_is_harmless(
   answer: DisplayReport,
