@@ -141,7 +141,7 @@ pub fn Budget.peak_period(self, days: Span) -> Span {
   var peak = period_ending(days.first, @limits.years), most = @light(peak)
   spells = @spells()
   for at, spell in spells {
-    invariant @has_light(days, peak, most) and @is_at_most(days.first, most)
+    invariant @is_period_with(days, peak, most) and @is_at_most(days.first, most)
 
     lit = spell.overlap(days) else continue
     for day in lit.first..lit.last + 1 {

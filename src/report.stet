@@ -1,5 +1,6 @@
 // A plan as people read it, with names, dates and totals. Light is in lux-minutes.
 part specs/report, specs/harm, proofs/report
+part proofs/report/light, proofs/report/rest, proofs/report/loans, proofs/report/cases
 
 import json { Json }
 import time { Date }

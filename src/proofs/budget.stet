@@ -174,7 +174,7 @@ proof fn stays_within_allowance(budget: Budget, case: Frozen<Case>, days: Span) 
 }
 
 // Whether this is a whole rolling period that ends on one of the days, and has this much light.
-spec fn Budget.has_light(self, days: Span, period: Span, light: Int) -> Bool {
+spec fn Budget.is_period_with(self, days: Span, period: Span, light: Int) -> Bool {
   days.has(period.last)
     and period == period_ending(period.last, @limits.years)
     and light == @history().light(period.first, period.last)
