@@ -389,6 +389,9 @@ pub fn Budget.hang(edit self, case: Frozen<Case>, up: Day) -> Stay? {
 // first thing that's planned for the object.
 pub fn Budget.keep_up(edit self, case: Frozen<Case>, since: Day) -> Stay {
   require since < @plan.first
+
+  // The condition is stated twice on purpose. `proved require` has the planner prove that it holds,
+  // but never runs. `require` runs, and so also stops a test, whose calls aren't proved.
   require @displays.all(display => display.days.last < @plan.first)
   proved require every display in @displays { display.days.last < @plan.first }
   claim (old self).history().is_longest_stay(case, since, result)

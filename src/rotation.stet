@@ -21,6 +21,8 @@ pub fn Rotation.is_free(self, day: Int) -> Bool {
 }
 
 pub fn Rotation.add(edit self, turn: Turn) {
+  // The condition is stated twice on purpose. `proved require` has the planner prove that it holds,
+  // but never runs. `require` runs, and so also stops a test, whose calls aren't proved.
   require @is_free(turn.stay.days.first)
   proved require @is_free(turn.stay.days.first)
   claim @turns == old @turns + [turn]

@@ -9,9 +9,13 @@ import ./display { Case, Display, Place }
 import ./exhibition { CaseDetails, Exhibition, ObjectDetails, PastDisplay }
 import ./gallery { Gallery, TooBright }
 
-// Cases and objects are in the description's order, and an object is known by its position.
-pub data Setup { dates: Span, slots: List<Slot>, objects: List<Object> }
-  where objects.all(object => object.budget.plan == dates)
+// Cases and objects are in the description's order, and an object is known by its position. Only
+// `Setup.new` can make one, since planning needs calendars that cover the plan and every display.
+pub type Setup {
+  pub readonly dates: Span,
+  pub readonly slots: List<Slot>,
+  pub readonly objects: List<Object>,
+} where objects.all(object => object.budget.plan == dates)
 
 // A case, and what can go in it.
 pub data Slot { case: Frozen<Case>, approved: List<Size>, showing: Occupant? }
