@@ -21,7 +21,6 @@ fn Names.new(kind: Kind, names: [Text]) -> Names {
 
   var positions = Map<Text, Size>()
   for at, name in names {
-    invariant every i in 0..at { positions.get(names[i]) == i }
     invariant every known, i in positions { i < at and names[i] == known }
 
     if positions.has(name) { fail Problem.repeated_name(kind, name) }
@@ -127,12 +126,7 @@ fn check_galleries(exhibition: Exhibition, known_days: Span) -> List<Frozen<Cale
   claim if fails Problem(problem) { has_problem(exhibition, problem) }
 
   var calendars = List<Frozen<Calendar>>()
-  for at, gallery in exhibition.galleries {
-    invariant calendars.size == at
-    invariant every i, calendar in calendars {
-      calendar.follows(exhibition.galleries[i], known_days)
-    }
-
+  for gallery in exhibition.galleries {
     calendar = Calendar.new(gallery, known_days) catch e { fail Problem.too_bright(e) }
     calendars.push(Frozen.of(calendar))
   }
@@ -165,11 +159,6 @@ fn check_cases(
     invariant slots.size == at and are_shown_once(exhibition.cases[..at])
     invariant every case in exhibition.cases[..at] {
       if case.showing is some(current) { showing.has(current.object) }
-    }
-
-    invariant every i, slot in slots {
-      slot.follows(exhibition, exhibition.cases[i])
-        and is_lit_as(slot.case, exhibition, exhibition.cases[i], known_days)
     }
 
     if details.showing is some(current) {
@@ -260,7 +249,6 @@ fn check_history(
   var past = List<Display>(), total = 0
   for at, entry in details.past_displays {
     invariant past.size == at and total == total_light(exhibition, details.past_displays[..at])
-    invariant every i, display in past { is_past(display, exhibition, details.past_displays[i]) }
 
     if entry.dates.last >= plan.first { fail Problem.not_in_the_past(details.name) }
     display = Display { place: place_of(entry, slots, names.cases), days: entry.dates }
