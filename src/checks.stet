@@ -53,68 +53,75 @@ fn check_names(exhibition: Exhibition) -> Directory {
   Directory { galleries, cases, objects }
 }
 
-// A past or current display in one of the exhibition's cases. `down` is none if it's still up.
-data CaseDisplay { object: Str, case: Str, up: Day, down: Day? }
-  where down is none or down is some(last) and up <= last
+// A past or current display, with its case's position and the days on which its light is counted.
+// One that's still up may stay for all of the plan.
+data CaseDisplay { case: Size, days: Span }
 
-// Lists the current displays by case, and then the past ones by object.
-fn displays_in_cases(exhibition: Exhibition) -> List<CaseDisplay> {
-  claim are_displays_of(result, exhibition)
+// Refuses a past or current display whose light would be counted wrongly: as dark, because the
+// days before a timetable begins pass for closed ones, or twice. Returns all of those that are in
+// the exhibition's cases.
+fn check_displays(exhibition: Exhibition, names: Directory) -> List<CaseDisplay> {
+  proved require names.lists(exhibition)
+  claim if succeeds { are_displays_of(result, exhibition) }
+  claim if succeeds { has_no_display_before_timetable(exhibition) }
+  claim if succeeds { counts_displays_once(exhibition) }
+  claim if fails Problem(problem) { has_problem(exhibition, problem) }
 
+  plan = exhibition.dates
+  beginnings = exhibition.galleries.map(gallery => gallery.beginning())
   var displays = List<CaseDisplay>()
-  for case in exhibition.cases {
+  for at, case in exhibition.cases {
     current = case.showing else continue
-    up = current.since.day_number()
-    displays.push(CaseDisplay { object: current.object, case: case.name, up, down: none })
+    since = current.since.day_number()
+    check_begun(exhibition, names, beginnings, current.object, case, since)
+    displays.push(CaseDisplay { case: at, days: Span { ..plan, first: min(since, plan.first) } })
   }
 
   for object in exhibition.objects {
     for past in object.past_displays {
-      case = past.case else continue
-      displays.push(CaseDisplay {
-        object: object.name,
-        case,
-        up: past.dates.first,
-        down: past.dates.last,
-      })
+      at = names.cases.find(past.case else continue)
+      case = exhibition.cases[at]
+      check_begun(exhibition, names, beginnings, object.name, case, past.dates.first)
+      if case.showing is some(current)
+          and current.object == object.name
+          and past.dates.last > current.since.day_number() {
+        fail Problem.counted_twice(object.name)
+      }
+
+      displays.push(CaseDisplay { case: at, days: past.dates })
     }
   }
 
   displays
 }
 
-// Refuses a past or current display whose light would be counted wrongly: as dark, because the
-// days before a timetable begins pass for closed ones, or twice.
-fn check_displays(exhibition: Exhibition, names: Directory, displays: [CaseDisplay]) {
-  proved require names.lists(exhibition) and are_displays_of(displays, exhibition)
-  claim if succeeds { has_no_display_before_timetable(exhibition) }
-  claim if succeeds { counts_displays_once(exhibition) }
+// Refuses a display that went up before the timetable of its case's gallery begins.
+fn check_begun(
+  exhibition: Exhibition,
+  names: Directory,
+  beginnings: [Day],
+  object: Str,
+  case: CaseDetails,
+  up: Day,
+) {
+  proved require names.lists(exhibition) and are_beginnings_of(beginnings, exhibition)
+  proved require exhibition.cases.has(case) and went_up_before(exhibition, object, case, up + 1)
+  claim succeeds == exhibition.has_begun(case, up)
   claim if fails Problem(problem) { has_problem(exhibition, problem) }
 
-  beginnings = exhibition.galleries.map(gallery => gallery.beginning())
-  for display in displays {
-    case = exhibition.cases[names.cases.find(display.case)]
-    beginning = beginnings[names.galleries.find(case.gallery)]
-    if display.up < beginning {
-      fail Problem.before_timetable(display.object, case.gallery, beginning)
-    }
-
-    if display.down is some(down)
-        and case.showing is some(current)
-        and current.object == display.object
-        and down > current.since.day_number() {
-      fail Problem.counted_twice(display.object)
-    }
+  beginning = beginnings[names.galleries.find(case.gallery)]
+  if up < beginning {
+    fail Problem.before_timetable(object, case.gallery, beginning)
   }
 }
 
 // The calendars have to reach back to every display that was in one of the cases.
 fn days_to_know(plan: Span, displays: [CaseDisplay]) -> Span {
   claim result.first <= plan.first and result.last == plan.last
-  claim every display in displays { result.first <= display.up }
+  claim every display in displays { result.first <= display.days.first }
 
   var first = plan.first
-  for display in displays { first = min(first, display.up) }
+  for display in displays { first = min(first, display.days.first) }
 
   Span { ..plan, first }
 }
@@ -338,20 +345,11 @@ fn counted_days(
     invariant has_only_counted(counted, exhibition)
     invariant every case in exhibition.cases { gallery_has(counted, exhibition, case, plan) }
     invariant every done in displays[..at] {
-      every case in exhibition.cases {
-        if case.name == done.case { gallery_has(counted, exhibition, case, done.days(plan)) }
-      }
+      gallery_has(counted, exhibition, exhibition.cases[done.case], done.days)
     }
 
-    case = exhibition.cases[names.cases.find(display.case)]
-    counted[names.galleries.find(case.gallery)].push(display.days(plan))
+    counted[names.galleries.find(exhibition.cases[display.case].gallery)].push(display.days)
   }
 
   counted
-}
-
-// The days on which its light is counted. One that's still up may stay for all of the plan.
-fn CaseDisplay.days(self, plan: Span) -> Span {
-  down = @down else return Span { ..plan, first: min(@up, plan.first) }
-  Span { first: @up, last: down }
 }

@@ -33,8 +33,7 @@ pub fn Setup.new(exhibition: Exhibition) -> Setup {
   // Only the first problem that's found is named. So moving one of these checks, or a `fail` within
   // one, changes what's said of a file that has several.
   names = check_names(exhibition)
-  displays = displays_in_cases(exhibition)
-  check_displays(exhibition, names, displays)
+  displays = check_displays(exhibition, names)
   known_days = days_to_know(exhibition.dates, displays)
   calendars = check_galleries(exhibition, known_days)
   slots = check_cases(exhibition, names, calendars, proof_only(known_days))

@@ -12,32 +12,38 @@ spec fn Names.lists(self, exhibition: Exhibition, kind: Kind) -> Bool {
   @kind == kind and @listed == names_of(exhibition, kind) and are_distinct(@listed)
 }
 
-spec fn CaseDisplay.is_current_in(self, case: CaseDetails) -> Bool {
-  @case == case.name and case.showing_since(@object) == @up and @down is none
+spec fn are_beginnings_of(beginnings: [Day], exhibition: Exhibition) -> Bool {
+  beginnings.size == exhibition.galleries.size and every at, gallery in exhibition.galleries {
+    every day: Day { gallery.has_begun(day) == (beginnings[at] <= day) }
+  }
 }
 
-spec fn CaseDisplay.is_past_of(self, object: ObjectDetails, past: PastDisplay) -> Bool {
-  @object == object.name
-    and past.case == @case
-    and @up == past.dates.first
-    and @down == past.dates.last
+spec fn CaseDisplay.is_current(self, exhibition: Exhibition) -> Bool {
+  plan = exhibition.dates
+  exhibition.cases.get(@case)?.showing is some(current)
+    and @days.first == min(current.since.day_number(), plan.first)
+    and @days.last == plan.last
+}
+
+spec fn CaseDisplay.is_from(self, exhibition: Exhibition, past: PastDisplay) -> Bool {
+  exhibition.cases.get(@case) is some(case) and past.case == case.name and @days == past.dates
 }
 
 // Whether these are all of the past and current displays in the cases, and no others.
 spec fn are_displays_of(displays: [CaseDisplay], exhibition: Exhibition) -> Bool {
-  (every case in exhibition.cases {
-    case.showing is none or any display in displays { display.is_current_in(case) }
+  (every at, case in exhibition.cases {
+    case.showing is none
+      or any display in displays { display.case == at and display.is_current(exhibition) }
   })
     and (every object in exhibition.objects {
       every past in object.past_displays {
-        past.case is none or any display in displays { display.is_past_of(object, past) }
+        past.case is none or any display in displays { display.is_from(exhibition, past) }
       }
     })
     and every display in displays {
-      (any case in exhibition.cases { display.is_current_in(case) })
-        or any object in exhibition.objects {
-          any past in object.past_displays { display.is_past_of(object, past) }
-        }
+      display.is_current(exhibition) or any object in exhibition.objects {
+        any past in object.past_displays { display.is_from(exhibition, past) }
+      }
     }
 }
 
