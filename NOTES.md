@@ -12,7 +12,8 @@ None.
    case had that day: opening hours, cleaning and events, on open days, closed days and days off.
 4. Swaps are made on swap days, which are closed days that aren't days off. An object comes down on
    the last one that its allowance and its loans let it reach. No plan puts an object up on a day
-   off, and no plan or deadline takes one down on a day off within the plan, other than its last day.
+   off, and no plan or deadline takes one down on a day off within the plan, other than its last
+   day.
 5. A case shows one object at a time, and only objects that are approved for it are put up.
 6. Every day on which a case would stand empty is reported.
 7. An object that's already showing is in the plan, is charged from the day that it went up, and is
@@ -21,17 +22,16 @@ None.
    later day that lacks a season or closure.
 9. No plan or deadline shows an object while it's on loan, or shortens its rest before or after one.
    A loan is never moved or shortened.
-10. Every loan is reported, and is flagged exactly when its rest is short or it's over the allowance.
+10. Every loan is reported, and is flagged exactly when its rest is short or it's over the
+    allowance.
 11. A plan flags an object exactly when its past light is over its allowance.
 
 ## Other rules
 
 ### Counting light
-- A rolling period is whole days: any run of days whose last is before the first one's Nth
-  anniversary. One that starts at noon isn't considered.
+- A rolling period of N years is any run of days whose last is before the first one's Nth
+  anniversary.
 - Both objects in a swap are charged for the whole day, and it's a day of rest for neither.
-- Clock changes don't count, so every day has 1,440 minutes. If lights are on through the night when
-  the clocks go back, enter that hour as an event.
 - A closure cancels opening hours, but not cleaning or events.
 - Light after midnight counts on the day that it falls in, and has that day's brightness.
 - The room's lights add to the case's and to each other. A case's own lights count once where
@@ -65,8 +65,6 @@ None.
 ### Coming down
 - An object stays up as long as its allowance and its loans let it, even if a favorite becomes
   available.
-- Everything comes down on the plan's last day, even if it's open. For a gallery that stays open
-  afterward, end the plan on a swap day.
 - A display's last safe day is the last to which it could run, and keep both the object's rest
   before its next loan and its allowance in every rolling period that includes a day of the plan on
   which it's shown. Days off don't move it, and it's given even if they bring the object down
@@ -79,12 +77,15 @@ None.
 - Unknown fields, repeated names and brightness above 200,000 lux, which is more than sunlight, are
   refused as mistakes. So is a day whose cleaning and event light exceeds 24 hours of that.
 - Past displays have to end, and a current one has to have begun, before the plan's first day.
-- Light that overlaps is added together, unless it's a showing object's past display in its own
-  case. A loan that's under way may overlap a past display.
+- A past display may overlap another, a loan that's under way, or a current display in another case,
+  and their light is added together.
 - A session whose `during` leaves it no day is refused even in a gallery with no cases. One whose
   days are all canceled by closures, or are all outside the plan, isn't. Nor is one whose `during`
   misses a weekday in `on`, so long as it has some day.
-- If several galleries have a day with no season or closure, the first that's listed is named.
+- Of several problems, only the first is named. Once a file has been read, it's checked for repeated
+  names, displays that are before a timetable or counted twice, too much light in a day, each case,
+  each object's past displays, loans, and then missing seasons. Each check goes through the
+  galleries, cases or objects in the order that they're listed.
 
 ### Asking for a deadline
 - `deadline` refuses a day that's outside the plan, or in a loan or the rest on either side of one.
@@ -94,8 +95,3 @@ None.
   can only be asked about in its own case, with no day, and comes down as it does in a plan.
 - `deadline` doesn't ask whether the object is approved, the case is free, the day of going up is
   closed, or the gallery opens within a week of it.
-- `deadline` doesn't flag past light that's over the allowance.
-
-### The library
-- The library is called from modules in src/. Another Stet project can't `stet add` it, and nothing
-  is exported to other languages.

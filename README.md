@@ -1,43 +1,78 @@
 # Light Budgets for Exhibits
 
-A library, with a small command, that adds up the light that fragile objects get from opening
-hours, cleaning and evening events. It finds the date on which each object must come down, plans
-swaps among approved substitutes on closed days, around promised loans and the crew's days off, and
-reports when a case would stand empty.
+Watercolors and textiles fade, so curators limit how much light each one may have over a number of
+years, and rest it in the dark between displays. This program adds up the light that objects get
+from opening hours, cleaning and evening events, and finds the day on which each must come down. It
+plans swaps among approved substitutes on closed days, works around promised loans and the crew's
+days off, and reports when a case would stand empty. It's a library, with a small command.
 
-## Running it
+Light is brightness multiplied by time. You give an allowance in lux-hours, and all light that's
+printed is in lux-minutes, so an allowance of 50,000 is printed as 3,000,000.
+
+## Making a plan
+
+[examples/print-room.json](examples/print-room.json) describes a gallery with two cases and five
+objects. From the top of this project, build the command and plan a year for it:
 
     stet build
     tmp/main plan examples/print-room.json
-    tmp/main deadline examples/print-room.json --object "Silk Robe" --case Watercolors --up 2027-04-05
 
-`plan` prints each case's displays, each object's light, and what needs attention:
+It prints this:
+
+    Plan for 2027-03-01/2028-02-28. Light is in lux-minutes.
+
+    Watercolors       Up          Down        Last safe day      Light
+      Harbor at Dawn  2027-01-04  2027-05-31  2027-06-02     2,938,800
+      Iris Study      2027-05-31  2027-09-13  2027-09-17     2,238,000
+      Salt Marsh      2027-09-13  2028-02-28  -              3,261,000
 
     Textiles     Up          Down        Last safe day      Light
       Silk Robe  2027-03-01  2027-07-05  2027-07-07     2,115,600
       Sampler    2027-08-09  2028-02-28  -              3,261,600
-    ...
+
+    Objects             Planned       Peak  Allowance  Peak period
+      Harbor at Dawn  1,834,800  2,938,800  3,000,000  2022-06-01/2027-05-31
+      Iris Study      2,238,000  4,398,000  4,500,000  2022-09-14/2027-09-13
+      Salt Marsh      3,261,000  3,261,000  4,500,000  2023-03-01/2028-02-28
+      Silk Robe       2,115,600  2,115,600  2,160,000  2024-07-06/2027-07-05
+      Sampler         3,261,600  4,288,800  5,400,000  2025-03-01/2028-02-28
+
     Needs attention
       Textiles stands empty from 2027-07-06 to 2027-08-08 (30 open days).
 
+Each case has a table of its displays, with the light that each one gives its object. Harbor at Dawn
+was already up when the plan began. Its allowance would last until Wednesday, 2027-06-02, which is
+its last safe day. The gallery is closed on Mondays, so it's swapped for Iris Study on the Monday
+before. There's a dash for an object that lasts to the end of the plan, or that can't take even its
+first day.
+
+The next table has each object's light during the plan, and its peak. An allowance covers a *rolling
+period*, such as any five years in a row, and the peak is the most light in any such period that
+ends within the plan. If several periods tie, the earliest is shown. The plan ends with whatever
+needs a curator's attention.
+
+## Asking about one object
+
 `deadline` says how long one object could stay in one case, given only its past displays and its
-loans. Both take `--json`, and `-` for standard input. All light that's printed is in lux-minutes.
-The exit code is 0 for an answer, even one that needs attention, 2 for input that's refused, and 3
-if output was lost.
+loans:
 
-If an object that's already showing didn't have its full rest, both say so, as in "Iris went up 344
-days before its rest was over." That's its case's first line under "Needs attention", and the last
-line from `deadline`. In JSON, that display ends with `"rest_days_short": 344`.
+    tmp/main deadline examples/print-room.json --object "Silk Robe" --case Watercolors --up 2027-04-05
 
-`plan` says that an object "is over its allowance from light that it had before the plan" if its
-past and current displays, counted up to the day before the plan, exceed its allowance in the rolling
-period that ends on the plan's first day. Loans don't affect that. In JSON, only such an object has
-`"over_before_plan": true`, after `peak_period`.
+It prints this:
+
+    Silk Robe must come down on 2027-07-12, the last closed day that it can reach.
+    From 2027-04-05 until then, it gets 2,044,800 lux-minutes.
+
+Without `--up`, the object goes up on the plan's first day, unless it's already showing.
+
+Both commands take `--json`, and read standard input if the file is `-`. The exit code is 0 for an
+answer, even one that needs attention, 2 for input that's refused, and 3 if output was lost.
 
 ## Describing an exhibition
 
-Start from [examples/print-room.json](examples/print-room.json). Dates are one day, `2027-03-01`, or
-a run that includes both ends, `2027-03-01/2027-05-31`. Fields in brackets may be left out.
+Start from a copy of the example. Dates are one day, such as `2027-03-01`, or a run that includes
+both ends, such as `2027-03-01/2027-05-31`. A `lux` is a brightness at the objects, and `rest_days`
+is the time that an object needs in the dark between displays. Fields in brackets may be left out.
 
 | Part | Fields |
 |-|-|
@@ -50,30 +85,29 @@ a run that includes both ends, `2027-03-01/2027-05-31`. Fields in brackets may b
 | past display | `dates`, and either the `case` that it was in, or its `lux` and `minutes_per_day` |
 | loan | `to` (the borrower), `dates`, `lux` and `minutes_per_day` |
 
-Both commands refuse an opening, cleaning or event session whose `during` leaves it no day, or shares
-no day with one of the dates or runs in its `on`. A run that's partly inside counts for that part.
+### Seasons
 
-A display in a case is counted by its gallery's timetable, so both commands refuse a past or current
-one that starts before the timetable begins. That's when its earliest opening session begins: on the
-first day of its `during`, or else on the earliest date in `on`. A session with a weekday and no
-`during` has no beginning, and nor has a gallery with no opening sessions. Closures, cleaning and
-events don't affect it.
+A display in a case is counted by its gallery's timetable, and a day that the timetable says nothing
+of would pass for a dark one. So a file is refused if a past or current display starts before the
+timetable begins, or if the timetable has a gap on a day that counts.
 
-To put the file right, extend `during` back to the day that the display went up, or add a session
-with the hours that the gallery kept then. A past display can give its `lux` and `minutes_per_day`
-in place of its `case`.
+A timetable begins with its earliest opening session: on the first day of its `during`, or else on
+the earliest date in `on`. A session with a weekday and no `during` has no beginning, and nor has a
+gallery with no opening sessions. Closures, cleaning and events don't affect it. If a display starts
+sooner, extend `during` back to the day that it went up, or add a session with the hours that the
+gallery kept then. A past display can also give its `lux` and `minutes_per_day` in place of its
+`case`.
 
-An opening session's *season* is its `during`. Without one, it's every day if `on` has a weekday,
-or else runs from the earliest date in `on` to the latest. Once a gallery's timetable has begun,
-each day of the plan, and of a past or current display in its cases, needs one of its seasons or
-closures. Both commands refuse a file that lacks this, and name the gallery and its earliest such
-day. Add the hours for those days, or a closure if it's shut. A gallery with no cases or no opening
-sessions is exempt.
+An opening session's *season* is its `during`. Without one, it's every day if `on` has a weekday, or
+else runs from the earliest date in `on` to the latest. Once a gallery's timetable has begun, each
+day of the plan, and of a past or current display in its cases, needs one of its seasons or
+closures. The refusal names the gallery and its earliest day that has neither. Add the hours for
+those days, or a closure if it's shut. A gallery with no cases or no opening sessions is exempt.
 
-A missing season can't be noticed if another session covers its days. If late Fridays are listed for
-every year, and the daytime hours stop in December, January counts as closed but for its Fridays.
+An opening, cleaning or event session is refused if its `during` leaves it no day, or shares no day
+with one of the dates or runs in its `on`. A run that's partly inside counts for that part.
 
-## Changing a case's brightness
+### Changing a case's brightness
 
 A case's `lux` is its brightness for the plan. When you change it, list what it was before, so that
 past and current displays keep the light that they've had. This case was dimmed on 2027-02-28:
@@ -88,10 +122,10 @@ past and current displays keep the light that they've had. This case was dimmed 
 }
 ```
 
-Entries may come in any order. Both commands refuse two that share a day, and one that doesn't end
-before the plan. Any other day is counted at `lux`, so a change that isn't listed can't be noticed.
+Entries may come in any order, and any other day is counted at `lux`. Two entries that share a day
+are refused, and so is one that doesn't end before the plan.
 
-## Days off
+### Days off
 
 List the days when nobody is there to put objects up or take them down in a gallery. They may come
 in any order, overlap, and be open or closed days. Those outside the plan have no effect.
@@ -106,25 +140,9 @@ in any order, overlap, and be open or closed days. Those outside the plan have n
 ```
 
 A day off doesn't close the gallery or change its light, so list it under `closures` too if the
-gallery is shut. Swaps are made on *swap days*, which are closed days that aren't days off. An
-object comes down on the last one that it can reach, and an empty case waits for the next, even if
-the day off is the plan's first. Whatever lasts until the plan's last day still comes down then.
+gallery is shut.
 
-An object that's already showing may not reach a swap day. It then comes down on the last open day
-that it can reach and that isn't a day off, or else before the plan starts, and "Needs attention"
-says so. `deadline` gives its day in the same way. It lets an object go up on a day off, but refuses
-if the object would then run out before anyone could take it down.
-
-A display that can't last the plan is *blocked by days off* in three cases, and the wording says so.
-In JSON, `"blocked_by_days_off": true` follows its `ending`.
-
-| It comes down | and | Wording |
-|-|-|-|
-| on a closed day | could safely reach a later one | "the last closed day that it can reach that isn't a day off" |
-| on an open day | could safely reach a closed day of the plan | "can't last until a closed day that isn't a day off" |
-| before the plan | has a last safe day | "can only reach days off" |
-
-## Loans
+### Loans
 
 List an object's promised loans in any order. One may be under way when the plan starts, or lie
 partly or wholly after it.
@@ -138,8 +156,24 @@ partly or wholly after it.
 }
 ```
 
-Both commands refuse a loan that ends before the plan, which belongs in `past_displays`, two loans
+A loan that ends before the plan is refused, since it belongs in `past_displays`. So are two loans
 of one object that share a day, and a showing object's loan that begins before the plan.
+
+## How swaps are planned
+
+Swaps are made on *swap days*, which are closed days that aren't days off. An object comes down on
+the last one that it can reach, and a vacant case waits for the next. A case that starts empty can
+also be filled on the plan's first day, unless that's a day off. Whatever lasts until the plan's
+last day comes down then, even if it's an open day or a day off.
+
+A vacant case takes the first object on its list that's rested and can last. It passes one over only
+if that keeps another case from standing empty that day. If there aren't enough objects, the case
+that's listed later goes without.
+
+An object that's already showing may not reach a swap day. It then comes down on the last open day
+that it can reach and that isn't a day off, or else before the plan starts. `deadline` gives its day
+in the same way. It lets an object go up on a day off, but refuses if the object would then run out
+before anyone could take it down.
 
 A loan is never moved or shortened. Our own displays give way, to leave the object its rest before
 and after each loan, and the light that its loans will need. An object's Planned and Peak count its
@@ -148,20 +182,42 @@ loans up to the plan's last day. `plan` lists each whole loan after the objects:
     Loans   To         Dates                      Light       Peak
       Iris  Riverside  2028-04-01/2028-06-29  2,160,000  3,546,000
 
-    Needs attention
-      Iris comes down early, on 2027-05-17, for its loan to Riverside.
-
 Light is the whole loan's, and Peak is the most in any rolling period that ends on one of its days.
-A display comes down early if it would stay longer without the loans that begin after it goes up,
-and the first of those is named. `deadline` prints that line third. In JSON, the display has
-`"early_for": "Riverside"`, and an object that has loans ends with `loans`.
 
-Earlier light or another loan can make a promise unsafe. The plan is still given, and "Needs
-attention" ends with lines such as these. In JSON, the first loan has `"rest_days_short": 27`, and
-the second has a `peak` above its object's `allowance`.
+## What needs attention
 
-      Iris goes to Riverside 27 days before its rest is over.
-      Iris goes 360,000 lux-minutes over its allowance at Castle.
+A plan is given even if it has something to warn of. These are its warnings, with what `--json`
+has for each.
+
+- **"Textiles stands empty from ... to ..."** gives each run of days on which a case has no object.
+  In JSON, those are in the case's `empty`.
+- **"Iris is over its allowance from light that it had before the plan."** Its past and current
+  displays, counted up to the day before the plan, exceed its allowance in the rolling period that
+  ends on the plan's first day. Loans don't affect that. In JSON, only such an object has
+  `"over_before_plan": true`, after `peak_period`.
+- **"Iris went up 344 days before its rest was over."** An object that's already showing didn't have
+  its full rest. That's its case's first warning, and the last line from `deadline`. In JSON, the
+  display ends with `"rest_days_short": 344`.
+- **"Iris can't last until a closed day"** or **"can't take another day"** means that an object
+  that's already showing can't reach a swap day, and says when to take it out. In JSON, its `ending`
+  is `open_day` or `before_start`, where other displays have `closed_day` or `end_of_plan`.
+- **"Iris comes down early, on 2027-05-17, for its loan to Riverside."** It would stay longer
+  without the loans that begin after it goes up. The first of those is named, even if a later one is
+  what needs the light. `deadline` prints that line third. In JSON, the display has `"early_for":
+  "Riverside"`.
+- **"Iris goes to Riverside 27 days before its rest is over"** or **"goes 360,000 lux-minutes over
+  its allowance at Castle"** means that earlier light or another loan has made a promise unsafe.
+  These warnings come last. In JSON, an object that has loans ends with `loans`, where the first of
+  these has `"rest_days_short": 27`, and the second has a `peak` above its object's `allowance`.
+
+A display that can't last the plan is *blocked by days off* in three cases, and the wording says so.
+In JSON, `"blocked_by_days_off": true` follows its `ending`.
+
+| It comes down | and | Wording |
+|-|-|-|
+| on a closed day | could safely reach a later one | "the last closed day that it can reach that isn't a day off" |
+| on an open day | could safely reach a closed day of the plan | "can't last until a closed day that isn't a day off" |
+| before the plan | has a last safe day | "can only reach days off" |
 
 ## Using the library
 
@@ -178,17 +234,20 @@ pub fn take_down_dates(description: Str) -> List<Text> {
 }
 ```
 
-The rules are applied in src/budget.stet (allowance, rest, loans and deadlines), src/rotation.stet
-(one case) and src/planner.stet (the whole plan). Most of what the claims mean is in src/specs/, and
-src/specs/harm.stet is the place to start.
+A description is checked in src/checks.stet. The rules are applied in src/budget.stet (allowance,
+rest, loans and deadlines), src/rotation.stet (one case) and src/planner.stet (the whole plan). Most
+of what the claims mean is in src/specs/, where harm.stet is the place to start, and the lemmas are
+in src/proofs/. The command's tests are in src/command/, with a file for each subject.
+[NOTES.md](NOTES.md) has the finer rules.
 
 ## What's proved
 
-The proofs run from an exhibition's description, once it has been read, to the answer that
-`report.plan` or `what_if.deadline` returns. Rolling periods are whole days.
+A proof covers every input, where a test covers only those that it tries. In short, it's proved that
+no plan takes an object over its allowance, cuts its rest short or shows it while it's on loan, and
+that every day on which a case stands empty is reported. `stet prove` checks that.
 
-They count only the light that's described. So a missing season that another session covers, or a
-change of brightness that isn't listed, can give a plan that takes an object over its allowance.
+The proofs run from an exhibition's description, once it has been read, to the answer that
+`report.plan` or `what_if.deadline` returns. They say all of the following.
 
 **Light**
 
@@ -227,7 +286,8 @@ change of brightness that isn't listed, can give a plan that takes an object ove
 - Each display runs to its deadline. That's the last swap day that the object's allowance and loans
   let it reach, or the plan's end if it lasts that long. An object that's already showing may reach
   neither, and then comes down on the last safe day that isn't a day off, or before the plan starts.
-- A display is marked as blocked by days off exactly in the three cases under "Days off".
+- A display is marked as blocked by days off exactly in the three cases under "What needs
+  attention".
 - A display is marked as coming down early exactly when it would stay longer without the loans that
   begin after it goes up. It names the borrower of the first of those loans.
 - A case holds one object at a time, and only approved objects are put up.
@@ -241,8 +301,9 @@ change of brightness that isn't listed, can give a plan that takes an object ove
   exactly the days on which a case has no object.
 - The report has each object's light during the plan, and its peak. That's the most light in any
   rolling period that ends within the plan, so a later loan can have a higher peak.
-- An object is flagged exactly when its past and current displays, up to the day before the plan, are
-  over its allowance in the rolling period that ends on the plan's first day. Loans aren't counted.
+- An object is flagged exactly when its past and current displays, up to the day before the plan,
+  are over its allowance in the rolling period that ends on the plan's first day. Loans aren't
+  counted.
 - The report has every loan, by date, with its borrower, dates, light and peak. A loan is flagged
   exactly when the rest before it is short, with the days that it misses.
 - A description is only refused for a problem that it has.
@@ -251,8 +312,7 @@ change of brightness that isn't listed, can give a plan that takes an object ove
 
 - The answer is the deadline that the object's past displays and loans leave it, and it names a
   borrower as a plan does.
-- Following it keeps the object's allowance and rest, counting its loans, as a plan does. It doesn't
-  count the displays that `plan` gives the object, so following both can break either rule.
+- Following it keeps the object's allowance and rest, counting its loans, as a plan does.
 - It never has the object come down on a day off within the plan, other than its last day. It's
   marked as blocked by days off as a plan's display is.
 - An object that's already showing is flagged exactly when its rest was short.
@@ -266,24 +326,61 @@ or if it looks up a day or an item that isn't there. That neither happens is onl
 
 ## What's only tested
 
-- Reading the JSON, with its dates, hours and weekday names, and the command line. That includes
-  refusing a session for its `during` only when that leaves something out.
-- Printing an answer as text or JSON, including the list of what needs attention. So the wording of
+`stet test --scripts` runs the tests. These jobs are tested, and have no proof.
+
+- The command reads its arguments and the JSON, with its dates, hours and weekday names. It refuses
+  a session for its `during` only when that leaves something out.
+- It prints an answer as text or JSON, including the list of what needs attention. So the wording of
   each warning is only tested, and so is the warning that a loan takes an object over its allowance.
-- How cases share objects that several want on one day: that as many as possible are filled, that
-  the later case goes without, and that each in turn gets its best choice.
-- That lights which add up to more than sunlight, and past light that's too much to count, are
-  refused.
-- That the report lists each empty day only once, and gives the earliest of the periods that tie for
-  a peak.
+- When several cases want the same objects on one day, as many as possible are filled, the later
+  case goes without, and each in turn gets its best choice.
+- Lights that add up to more than sunlight, and past light that's too much to count, are refused.
+- A file with several problems is refused for the first, in the order that NOTES.md gives.
+- The report lists each empty day only once, and gives the earliest of the periods that tie for a
+  peak.
 
 Generated plans and deadlines are audited against a slow model of the rules, with loans, with days
 off, and with hours that start and end on any minute. Printed plans are compared with the library's.
 A script checks a 20-year plan for 500 cases and 5,000 objects, with no loans, then with one for
 every object, and then with 2,000 days off in each gallery too. Each takes a few seconds to make.
-Another checks that long closures, seasons and runs of days off don't slow the planner down. A
-loan's peak is found a day at a time, so each loan that runs to the year 9999 adds about a tenth of
-a second.
+Another checks that long closures, seasons and runs of days off don't slow the planner down.
 
-The planner doesn't look ahead. It may use a shared object now that another case will lack later, so
-a different order of `approved` objects can give fewer empty days.
+## Limits
+
+**It counts only the light that's described.** The first two of these can give a plan that takes an
+object over its allowance.
+
+- A missing season can't be noticed if another session covers its days. If late Fridays are listed
+  for every year, and the daytime hours stop in December, January counts as closed but for its
+  Fridays.
+- A change of brightness that isn't listed in `earlier_lux` can't be noticed.
+- A past display that's listed twice counts twice, with no warning.
+- Clock changes don't count, so every day has 1,440 minutes. If lights are on through the night when
+  the clocks go back, enter that hour as an event.
+- A rolling period is whole days, so one that starts at noon isn't considered.
+
+**A plan isn't always the fullest one.**
+
+- The planner doesn't look ahead. It may use a shared object now that another case will lack later,
+  so a different order of `approved` objects can give fewer empty days.
+- A gallery that's open every day has no swap day, so a new display lasts the whole plan or never
+  goes up. Listing closures gives it some.
+- A plan says nothing of the days after it. For a gallery that stays open afterward, end the plan on
+  a swap day.
+
+**`deadline` sees less than `plan` does.**
+
+- It doesn't count the displays that `plan` gives the object, so following both can break the
+  object's allowance or its rest.
+- It doesn't warn of past light that's over the allowance, or of a short rest before a loan.
+
+**Far-off dates are slow.**
+
+- A very old display in a case slows a museum that has many events. With 20 galleries of 1,000
+  events each, a display in 1925 makes a 20-year plan take about five times as long, and a mistyped
+  year can make it take minutes.
+- A loan's peak is found a day at a time, so each loan that runs to the year 9999 adds about a tenth
+  of a second.
+
+**The library is only for this project.** Another Stet project can't `stet add` it, and nothing is
+exported to other languages.
