@@ -112,7 +112,6 @@ fn Matching.find_free_object(
     wanted = if asker == case { objects } else { @choices[asker][..] }
     for at, object in wanted {
       invariant @are_wanted(wanted_by) and @adds_to(wanted_by, old wanted_by, case, objects)
-      invariant every queued in askers { @can_ask(queued, case, is_confined) }
       invariant if is_confined { @stay_needed(wanted_by) }
       invariant if is_fresh {
         @are_seen(wanted_by, [asker] + askers.items(), case, objects)

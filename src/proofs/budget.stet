@@ -79,8 +79,6 @@ proof fn only_loans_add_light(
     if any loan in history.loans { loan.dates.has(last) } {
       prove history.has_room(case, stay.first, stay.last, last)
       fewer_days_less_light(history.displays, first, stay.last, first, day)
-      prove Place.case(case).exposure(max(first, stay.first), day)
-        <= Place.case(case).exposure(max(first, stay.first), stay.last)
     } else {
       // A day with no loan adds nothing.
       prove loan_exposure(history.loans, first, last)
